@@ -1,0 +1,3 @@
+// Boolean search with partial credit.
+
+pub module
