@@ -1,0 +1,112 @@
+// The weighted p-norm that gives an "or" its score, as in Salton, Fox and Wu's extended Boolean
+// model:
+//
+//     ((w1^p x1^p + … + wn^p xn^p) / (w1^p + … + wn^p))^(1/p)
+//
+// A search skips work by trusting that a better part never gives a worse mean, even by a rounding.
+// F64.pow doesn't promise that, so scores only pass through operations that keep their order.
+import ./scores { Score }
+
+// Scores have six places, and a float can't hold a millionth to a power much over 50.
+pub type Exponent = Decimal(2) where 1 <= it <= 50
+
+// How close a connective is to strict logic. :average is :p(1), and :strict is the limit as p
+// grows.
+pub type Strictness = average | p(Exponent) | strict
+
+// How much a part counts beside the others in its group. Only the ratios matter.
+pub type Weight = Decimal(6) where it >= 0
+
+// A part's weight, in the form that its mean multiplies by.
+pub type Share = F64 where 0.0 <= it <= 1.0
+
+// The parts that have been added to a mean so far, in millionths.
+pub type Total = F64 where 0.0 <= it <= 1e6
+
+// A score in halves of a millionth, which can also name the point between two scores.
+type Halves = Int where 0 <= it <= 2_000_000
+
+type Billionths = Int where 0 <= it <= 1_000_000_000
+
+// This many binary digits of p move no mean by as much as a millionth.
+const fraction_places = 20
+
+pub type Mean = largest | norm(Power)
+
+// Raises scores to the power p.
+pub type Power {
+  exponent: F64,
+  // The whole part of p, less one.
+  multiplications: u8,
+  // The binary digits of the rest of p, from the last 1 back to the point.
+  fraction: List<Bool>,
+}
+
+pub fn Mean.of(strictness: Strictness) -> Mean {
+  match strictness {
+    :average => :norm(Power.of(1))
+    :p(exponent) => :norm(Power.of(exponent))
+    :strict => :largest
+  }
+}
+
+// Returns a share for each weight. They're all 0 if the weights are.
+pub fn Mean.shares(self, weights: [Weight]) -> List<Share> {
+  heaviest = weights.max() else 0
+  if heaviest == 0 { return weights.map(_ => Share(0.0)) }
+
+  ratios = weights.map(weight => Share(F64(weight.units) / F64(heaviest.units)))
+  :norm(power) = self else return ratios
+  powers = ratios.map(ratio => ratio.pow(power.exponent))
+  sum = powers.sum()
+  powers.map(each_power => Share(each_power / sum))
+}
+
+// Adds a part to a total, which starts at 0.
+pub fn Mean.add(self, total: Total, share: Share, score: Score) -> Total {
+  match self {
+    :largest => max(total, share * F64(score.units))
+    // Rounding can leave the shares' sum a little over 1.
+    :norm(power) => min(total + share * power.raise(2 * score.units), 1e6)
+  }
+}
+
+// Returns the mean of the parts in a total, to the nearest millionth.
+pub fn Mean.finish(self, total: Total) -> Score {
+  match self {
+    :largest => Score.units(Int(total + 0.5))
+    :norm(power) => power.root(total)
+  }
+}
+
+fn Power.of(exponent: Exponent) -> Power {
+  var digits = ((exponent.units % 100) << fraction_places) / 100, fraction = List<Bool>()
+  for _ in 0..fraction_places {
+    is_set = digits % 2 == 1
+    if is_set or not fraction.is_empty() { fraction.push(is_set) }
+    digits /= 2
+  }
+
+  Power { exponent: F64(exponent), multiplications: u8(exponent.units / 100 - 1), fraction }
+}
+
+fn Power.raise(self, halves: Halves) -> Total {
+  // Each square root moves the digits that came before it one place further from the point.
+  var fractional: Billionths = 1_000_000_000
+  for is_set in @fraction {
+    fractional = (fractional * if is_set { halves * 500 } else { 1_000_000_000 }).isqrt()
+  }
+
+  base = F64(halves) / 2e6
+  var product: Total = F64(halves) / 2.0 * (F64(fractional) / 1e9)
+  for _ in 0..@multiplications { product *= base }
+  product
+}
+
+// Undoes `raise`. F64.pow only makes the first guess, which is seldom off by more than one.
+fn Power.root(self, total: Total) -> Score {
+  var units = ((total / 1e6).pow(1.0 / @exponent) * 1e6).round().to_int_clamped(0, 1_000_000)
+  while units < 1_000_000 and @raise(2 * units + 1) <= total { units += 1 }
+  while units > 0 and total < @raise(2 * units - 1) { units -= 1 }
+  Score.units(units)
+}
