@@ -1,3 +1,76 @@
-// Boolean search with partial credit.
+// Boolean search with partial credit. It ranks items under nested "and", "or" and "not" conditions,
+// so that one that barely misses is still found.
 
 pub module
+
+import ./core/means
+import ./core/queries
+import ./core/scores
+
+// How well something is met, from 0 to 1, with six decimal places.
+pub type Score = scores.Score
+
+// :average, :strict, or :p(exponent) for anything between. :p(1) is the average.
+pub type Strictness = means.Strictness
+
+// The p of a p-norm, from 1 to 50, with two decimal places.
+pub type Exponent = means.Exponent
+
+// How much a part counts beside the others in its group. Only the ratios matter.
+pub type Weight = means.Weight
+
+// What to look for. A Condition is any type of yours that has `==`, usually a variant.
+pub type Query<Condition: Owned> = queries.Query<Condition>
+
+// An item that a search found, and its position in the list that was searched.
+pub data Match<Item> { item: read Item, index: Size, score: Score }
+
+// The grade of a yes-or-no condition.
+pub fn yes_if(is_met: Bool) -> Score {
+  if is_met { 1 } else { 0 }
+}
+
+// Asks for one condition.
+pub fn want<Condition: Owned>(take condition: Condition) -> Query<Condition> {
+  queries.of_shape(:condition(condition))
+}
+
+// An "and". The stricter it is, the more its worst part decides its score.
+pub fn all_of<Condition: Owned>(
+  take parts: List<Query<Condition>>,
+  strictness: Strictness = :p(2),
+) -> Query<Condition> {
+  queries.of_shape(:all_of(strictness, parts))
+}
+
+// An "or". The stricter it is, the more its best part decides its score.
+pub fn any_of<Condition: Owned>(
+  take parts: List<Query<Condition>>,
+  strictness: Strictness = :p(2),
+) -> Query<Condition> {
+  queries.of_shape(:any_of(strictness, parts))
+}
+
+// Returns the `top` best items that score at least `minimum`, best first. Of two that tie, the
+// earlier one comes first. By default, only the items that score 0 are left out.
+//
+// `grade` says how well an item meets a condition. If it fails, so does the search.
+pub fn search<Item, Condition: Owned + Copy + Equal, E>(
+  items: [Item],
+  query: Query<Condition>,
+  grade: fn(Item, Condition) -> Score fails E,
+  top: Size = 10,
+  minimum: Score = 0.000001,
+) -> List<Match<Item>> fails E {
+  translation = queries.translate(query)
+  var matches = List<Match<Item>>()
+  for index, item in items {
+    grades = translation.conditions.map(condition => grade(item, condition))
+    score = translation.formula.score(grades)
+    if score >= minimum { matches.push(Match { item, index, score }) }
+  }
+
+  matches.sort_with((a, b) => a.score > b.score)
+  matches.truncate(top)
+  matches
+}
