@@ -66,6 +66,7 @@ pub fn search<Item, Condition: Owned + Copy + Equal, E>(
   var matches = List<Match<Item>>()
   for index, item in items {
     grades = translation.conditions.map(condition => grade(item, condition))
+    if not translation.requirements.all(requirement => requirement.is_met(grades)) { continue }
     score = translation.formula.score(grades)
     if score >= minimum { matches.push(Match { item, index, score }) }
   }

@@ -1,9 +1,15 @@
 // A query as its author builds it, and its translation into a formula.
 import ./formulas { Formula, Part }
 import ./means { Mean, Strictness, Weight }
+import ./requirements { Requirement }
+import ./scores { Score }
 
 // A Condition is the user's own description of something to look for, usually a variant.
-pub type Query<Condition: Owned> { shape: Shape<Condition>, weight: Weight = 1 }
+pub type Query<Condition: Owned> {
+  shape: Shape<Condition>,
+  weight: Weight = 1,
+  pass_mark: Score? = none,
+}
 
 pub type Shape<Condition: Owned> =
   | condition(Condition)
@@ -23,39 +29,61 @@ pub fn Query.negated(take self) -> Query<Condition> {
   Query { weight: @weight, shape: :negation(self) }
 }
 
+// Excludes every item that fails this, wherever it stands in the query. It still counts toward the
+// score, unless its weight is 0.
+//
+// A condition passes if its grade is `at_least` this much, and a negated one if 1 minus its grade
+// is. An "and" passes if all of its parts do, and an "or" if any does.
+pub fn Query.mandatory(take self, at_least: Score = 1) -> Query<Condition> {
+  Query { ..self, pass_mark: max(at_least, @pass_mark else 0) }
+}
+
 // The formula refers to the conditions by position, and each is listed once.
-pub data Translation<Condition: Owned> { conditions: List<Condition>, formula: Formula }
+pub data Translation<Condition: Owned> {
+  conditions: List<Condition>,
+  formula: Formula,
+  requirements: List<Requirement>,
+}
 
 pub fn translate<Condition: Owned + Copy + Equal>(
   query: Query<Condition>,
 ) -> Translation<Condition> {
   var translator = Translator<Condition> {}
   formula = translator.formula_of(query)
-  Translation { conditions: translator.conditions, formula }
+  Translation { conditions: translator.conditions, formula, requirements: translator.requirements }
 }
 
-type Translator<Condition: Owned> { conditions: List<Condition> = [] }
+type Translator<Condition: Owned> {
+  conditions: List<Condition> = [],
+  requirements: List<Requirement> = [],
+}
 
 fn Translator.formula_of<Condition: Owned + Copy + Equal>(
   edit self,
   query: Query<Condition>,
 ) -> Formula {
-  match query.shape {
+  formula: Formula = match query.shape {
     :condition(condition) => :condition(@position_of(condition))
     :negation(inner) => negate(@formula_of(inner))
-    :any_of(strictness, parts) | :all_of(strictness, parts) => {
-      mean = Mean.of(strictness)
-      is_all = query.shape is :all_of(_, _)
-      var translated = List<Part>()
-      for at, share in mean.shares(parts.map(part => part.weight)) {
-        formula = @formula_of(parts[at])
-        translated.push(Part { share, formula: if is_all { negate(formula) } else { formula } })
-      }
-
-      group = Formula.any_of(mean, translated)
-      if is_all { negate(group) } else { group }
+    :any_of(strictness, parts) => :any_of(Mean.of(strictness), @parts_of(strictness, parts))
+    :all_of(strictness, parts) => {
+      var opposites = @parts_of(strictness, parts)
+      for edit part in opposites { part.formula = negate(part.formula) }
+      :opposite(:any_of(Mean.of(strictness), opposites))
     }
   }
+
+  if query.pass_mark is some(pass_mark) { @requirements.push(Requirement { formula, pass_mark }) }
+  formula
+}
+
+fn Translator.parts_of<Condition: Owned + Copy + Equal>(
+  edit self,
+  strictness: Strictness,
+  parts: [Query<Condition>],
+) -> List<Part> {
+  shares = Mean.of(strictness).shares(parts.map(part => part.weight))
+  List.filled_by(parts.size, at => Part { share: shares[at], formula: @formula_of(parts[at]) })
 }
 
 fn Translator.position_of<Condition: Owned + Copy + Equal>(

@@ -1,0 +1,38 @@
+import nearmiss { Query, Score, Strictness, all_of, any_of, search, want }
+
+fn is_found(query: Query<Int>, item: List<Score>) -> Bool {
+  not search([item], query, (grades, at) => grades[at], minimum: 0).is_empty()
+}
+
+test "nothing makes up for a mandatory condition" (strictness: Strictness) {
+  parts = [want(0).mandatory().weighted(each(0, 1)), want(1).weighted(1000)]
+  query = each(all_of(parts, strictness), any_of(parts, strictness))
+  expect is_found(query, [1, 0])
+  expect not is_found(query, [0.999999, 1])
+}
+
+test "a pass mark lets near misses in" {
+  expect is_found(want(0).mandatory(0.7), [0.7])
+  expect not is_found(want(0).mandatory(0.7), [0.699999])
+  expect not is_found(want(0).mandatory(0.7).mandatory(0.2), [0.5])
+}
+
+test "a mandatory negation rules something out" {
+  expect is_found(want(0).negated().mandatory(), [0])
+  expect not is_found(want(0).negated().mandatory(), [0.000001])
+  expect is_found(want(0).negated().mandatory(0.7), [0.3])
+  expect not is_found(want(0).negated().mandatory(0.7), [0.300001])
+}
+
+test "a mandatory condition counts as it's written inside a negation" {
+  expect is_found(want(0).mandatory().negated(), [1])
+  expect not is_found(want(0).mandatory().negated(), [0])
+}
+
+test "a mandatory group goes by plain logic at any strictness" (strictness: Strictness) {
+  parts = [want(0).weighted(9), want(1)]
+  expect is_found(any_of(parts, strictness).mandatory(), [0, 1])
+  expect not is_found(any_of(parts, strictness).mandatory(), [0.9, 0.9])
+  expect is_found(all_of(parts, strictness).mandatory(0.5), [0.5, 0.5])
+  expect not is_found(all_of(parts, strictness).mandatory(0.5), [1, 0.4])
+}
