@@ -5,6 +5,7 @@ pub module
 
 import ./core/means
 import ./core/queries
+import ./core/ranking
 import ./core/scores
 
 // How well something is met, from 0 to 1, with six decimal places.
@@ -30,9 +31,10 @@ pub fn yes_if(is_met: Bool) -> Score {
   if is_met { 1 } else { 0 }
 }
 
-// Asks for one condition.
-pub fn want<Condition: Owned>(take condition: Condition) -> Query<Condition> {
-  queries.of_shape(:condition(condition))
+// Asks for one condition. One that costs 0 is graded for every item. Any other is graded only where
+// it may change the results, and cheaper ones go first.
+pub fn want<Condition: Owned>(take condition: Condition, cost: Size = 0) -> Query<Condition> {
+  queries.of_shape(:condition(condition, cost))
 }
 
 // An "and". The stricter it is, the more its worst part decides its score.
@@ -54,7 +56,8 @@ pub fn any_of<Condition: Owned>(
 // Returns the `top` best items that score at least `minimum`, best first. Of two that tie, the
 // earlier one comes first. By default, only the items that score 0 are left out.
 //
-// `grade` says how well an item meets a condition. If it fails, so does the search.
+// `grade` says how well an item meets a condition. It's called at most once for each pair, and if
+// it fails, so does the search.
 pub fn search<Item, Condition: Owned + Copy + Equal, E>(
   items: [Item],
   query: Query<Condition>,
@@ -62,16 +65,14 @@ pub fn search<Item, Condition: Owned + Copy + Equal, E>(
   top: Size = 10,
   minimum: Score = 0.000001,
 ) -> List<Match<Item>> fails E {
-  translation = queries.translate(query)
-  var matches = List<Match<Item>>()
-  for index, item in items {
-    grades = translation.conditions.map(condition => grade(item, condition))
-    if not translation.requirements.all(requirement => requirement.is_met(grades)) { continue }
-    score = translation.formula.score(grades)
-    if score >= minimum { matches.push(Match { item, index, score }) }
-  }
+  if top == 0 { return [] }
 
-  matches.sort_with((a, b) => a.score > b.score)
-  matches.truncate(top)
-  matches
+  queries.Translation { conditions, plan } = queries.translate(query)
+  ranked =
+    ranking.rank(plan, items.size, top, minimum, (index, at) => grade(items[index], conditions[at]))
+  ranked.winners.map(winner => Match {
+    item: items[winner.index],
+    index: winner.index,
+    score: winner.score,
+  })
 }

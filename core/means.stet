@@ -79,6 +79,14 @@ pub fn Mean.finish(self, total: Total) -> Score {
   }
 }
 
+// Whether a part that may score as much as `ceiling` could lift a mean that's at least `floor`.
+pub fn Mean.can_lift(self, floor: Score, share: Share, ceiling: Score) -> Bool {
+  match self {
+    :largest => @finish(@add(0.0, share, ceiling)) > floor
+    :norm(_) => share > 0.0
+  }
+}
+
 fn Power.of(exponent: Exponent) -> Power {
   var digits = ((exponent.units % 100) << fraction_places) / 100, fraction = List<Bool>()
   for _ in 0..fraction_places {

@@ -1,6 +1,7 @@
-// A query as its author builds it, and its translation into a formula.
+// A query as its author builds it, and its translation into a plan.
 import ./formulas { Formula, Part }
 import ./means { Mean, Strictness, Weight }
+import ./ranking { Plan }
 import ./requirements { Requirement }
 import ./scores { Score }
 
@@ -12,7 +13,7 @@ pub type Query<Condition: Owned> {
 }
 
 pub type Shape<Condition: Owned> =
-  | condition(Condition)
+  | condition(Condition, cost: Size)
   | negation(Query<Condition>)
   | all_of(Strictness, List<Query<Condition>>)
   | any_of(Strictness, List<Query<Condition>>)
@@ -38,23 +39,21 @@ pub fn Query.mandatory(take self, at_least: Score = 1) -> Query<Condition> {
   Query { ..self, pass_mark: max(at_least, @pass_mark else 0) }
 }
 
-// The formula refers to the conditions by position, and each is listed once.
-pub data Translation<Condition: Owned> {
-  conditions: List<Condition>,
-  formula: Formula,
-  requirements: List<Requirement>,
-}
+// The plan refers to the conditions by position, and each is listed once.
+pub data Translation<Condition: Owned> { conditions: List<Condition>, plan: Plan }
 
 pub fn translate<Condition: Owned + Copy + Equal>(
   query: Query<Condition>,
 ) -> Translation<Condition> {
   var translator = Translator<Condition> {}
   formula = translator.formula_of(query)
-  Translation { conditions: translator.conditions, formula, requirements: translator.requirements }
+  Translator { conditions, costs, requirements } = take translator
+  Translation { conditions, plan: Plan { formula, requirements, costs } }
 }
 
 type Translator<Condition: Owned> {
   conditions: List<Condition> = [],
+  costs: List<Size> = [],
   requirements: List<Requirement> = [],
 }
 
@@ -63,7 +62,7 @@ fn Translator.formula_of<Condition: Owned + Copy + Equal>(
   query: Query<Condition>,
 ) -> Formula {
   formula: Formula = match query.shape {
-    :condition(condition) => :condition(@position_of(condition))
+    :condition(condition, cost) => :condition(@position_of(condition, cost))
     :negation(inner) => negate(@formula_of(inner))
     :any_of(strictness, parts) => :any_of(Mean.of(strictness), @parts_of(strictness, parts))
     :all_of(strictness, parts) => {
@@ -89,9 +88,15 @@ fn Translator.parts_of<Condition: Owned + Copy + Equal>(
 fn Translator.position_of<Condition: Owned + Copy + Equal>(
   edit self,
   condition: Condition,
+  cost: Size,
 ) -> Size {
-  if @conditions.find(condition) is some(at) { return at }
+  if @conditions.find(condition) is some(at) {
+    @costs[at] = max(@costs[at], cost)
+    return at
+  }
+
   @conditions.push(condition)
+  @costs.push(cost)
   @conditions.size - 1
 }
 

@@ -4,3 +4,8 @@
 pub type Score = Decimal(6) where 0 <= it <= 1
 
 pub fn opposite(score: Score) -> Score { 1 - score }
+
+// The best or the worst that a grade could be, where none is one that hasn't been asked for.
+pub fn bound_of(grade: Score?, is_upper: Bool) -> Score {
+  grade else if is_upper { 1 } else { 0 }
+}

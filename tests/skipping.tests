@@ -1,0 +1,56 @@
+import nearmiss { Query, Score, all_of, any_of, search, want }
+
+// Returns each item and condition that a search graded, in order, apart from condition 0.
+fn asked(query: Query<Int>, items: List<List<Score>>, top: Size = 10) -> List<(Int, Int)> {
+  var calls = List<(Int, Int)>()
+  _ = search(List.filled_by(items.size, index => index), query, (index, at) => {
+    if at != 0 { calls.push((index, at)) }
+    items[index][at]
+  }, top)
+
+  calls
+}
+
+test "an item that can't reach the top isn't asked about" {
+  query = all_of([want(0), want(1, cost: 5)], :average)
+  items: List<List<Score>> = [[0.2, 1], [0.9, 0.4], [1, 0.8], [0.7, 1]]
+  expect asked(query, items, top: 1) == [(2, 1), (1, 1)]
+  expect asked(query, items, top: 2) == [(2, 1), (1, 1), (3, 1)]
+  expect asked(query, items, top: 0) == []
+}
+
+test "of many perfect items, only the first few are asked about" {
+  items = List<List<Score>>.filled(1000, [1, 1])
+  expect asked(want(1, cost: 5), items, top: 2) == [(0, 1), (1, 1)]
+}
+
+test "strict logic stops at the part that decides it" {
+  parts = [want(0), want(1, cost: 5)]
+  expect asked(any_of(parts, :strict), [[1, 0], [0, 0]]) == [(1, 1)]
+  expect asked(all_of(parts, :strict), [[1, 0], [0, 0]]) == [(0, 1)]
+}
+
+test "a branch that can't win a strict \"or\" is left alone" {
+  query = any_of([want(0), want(1, cost: 1).weighted(0.5), want(2, cost: 5)], :strict)
+  expect asked(query, [[0.6, 1, 1]]) == [(0, 2)]
+}
+
+test "cheaper conditions go first, and then mandatory ones" {
+  query = all_of([want(1, cost: 9), want(2, cost: 9).mandatory(), want(3, cost: 1)])
+  expect asked(query, [[0, 1, 1, 1]]) == [(0, 3), (0, 2), (0, 1)]
+  expect asked(query, [[0, 1, 0, 1]]) == [(0, 3), (0, 2)]
+}
+
+test "a mandatory \"or\" stops at the first part that passes" {
+  either = any_of([want(1, cost: 1), want(2, cost: 2)]).mandatory().weighted(0)
+  expect asked(all_of([want(0), either]), [[1, 1, 1]]) == [(0, 1)]
+}
+
+test "a costly part with no weight is never asked about" {
+  expect asked(all_of([want(1, cost: 1).weighted(0), want(2, cost: 2)]), [[0, 0, 1]]) == [(0, 2)]
+}
+
+test "a condition that's named twice is graded once, at its higher cost" {
+  query = all_of([want(1), any_of([want(1, cost: 9).negated(), want(2, cost: 1)])])
+  expect asked(query, [[0, 0.5, 0.5]]) == [(0, 2), (0, 1)]
+}
