@@ -23,6 +23,9 @@ pub type Weight = means.Weight
 // What to look for. A Condition is any type of yours that has `==`, usually a variant.
 pub type Query<Condition: Owned> = queries.Query<Condition>
 
+// How a search fails if its query has an "or" with no weighted part, or a negated "and" with none.
+pub type NothingToMeet = queries.NothingToMeet
+
 // An item that a search found, and its position in the list that was searched.
 pub data Match<Item> { item: read Item, index: Size, score: Score }
 
@@ -64,10 +67,10 @@ pub fn search<Item, Condition: Owned + Copy + Equal, E>(
   grade: fn(Item, Condition) -> Score fails E,
   top: Size = 10,
   minimum: Score = 0.000001,
-) -> List<Match<Item>> fails E {
+) -> List<Match<Item>> fails E | NothingToMeet {
+  queries.Translation { conditions, plan } = queries.translate(query)
   if top == 0 { return [] }
 
-  queries.Translation { conditions, plan } = queries.translate(query)
   ranked =
     ranking.rank(plan, items.size, top, minimum, (index, at) => grade(items[index], conditions[at]))
   ranked.winners.map(winner => Match {

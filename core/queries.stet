@@ -39,14 +39,25 @@ pub fn Query.mandatory(take self, at_least: Score = 1) -> Query<Condition> {
   Query { ..self, pass_mark: max(at_least, @pass_mark else 0) }
 }
 
+// A query has an "or" with no weighted part, or the negation of such an "and". Every item would
+// lose credit there, and no condition could be named as the reason.
+pub data NothingToMeet {}
+
+pub NothingToMeet is Shown {
+  fn text(self) -> Text {
+    "the query has a group that can't be met, since it has no weighted part"
+  }
+}
+
 // The plan refers to the conditions by position, and each is listed once.
 pub data Translation<Condition: Owned> { conditions: List<Condition>, plan: Plan }
 
-pub fn translate<Condition: Owned + Copy + Equal>(
-  query: Query<Condition>,
-) -> Translation<Condition> {
+pub fn translate<Condition: Owned + Copy + Equal>(query: Query<Condition>) -> Translation<Condition>
+    fails NothingToMeet {
   var translator = Translator<Condition> {}
   formula = translator.formula_of(query)
+  if has_nothing_to_meet(formula, false) { fail NothingToMeet {} }
+
   Translator { conditions, costs, requirements } = take translator
   Translation { conditions, plan: Plan { formula, requirements, costs } }
 }
@@ -98,6 +109,15 @@ fn Translator.position_of<Condition: Owned + Copy + Equal>(
   @conditions.push(condition)
   @costs.push(cost)
   @conditions.size - 1
+}
+
+fn has_nothing_to_meet(formula: Formula, is_negated: Bool) -> Bool {
+  match formula {
+    :condition(_) => false
+    :opposite(inner) => has_nothing_to_meet(inner, not is_negated)
+    :any_of(_, parts) if not is_negated and parts.all(part => part.share == 0.0) => true
+    :any_of(_, parts) => parts.any(part => has_nothing_to_meet(part.formula, is_negated))
+  }
 }
 
 fn negate(take formula: Formula) -> Formula {

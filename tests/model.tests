@@ -29,8 +29,8 @@ fn random_items(edit rng: Rng) -> List<List<Score>> {
   List.filled_by(rng.below(12), _ => List.filled_by(condition_count, _ => random_score(edit rng)))
 }
 
-fn random_sketch(edit rng: Rng, style: Style, depth: Int = 3) -> Sketch {
-  shape = random_shape(edit rng, style, depth)
+fn random_sketch(edit rng: Rng, style: Style, depth: Int = 3, is_negated: Bool = false) -> Sketch {
+  shape = random_shape(edit rng, style, depth, is_negated)
   if style == :boolean { return Sketch { shape, weight: 2.5, pass_mark: none } }
 
   Sketch {
@@ -40,18 +40,28 @@ fn random_sketch(edit rng: Rng, style: Style, depth: Int = 3) -> Sketch {
   }
 }
 
-fn random_shape(edit rng: Rng, style: Style, depth: Int) -> Shape {
+fn random_shape(edit rng: Rng, style: Style, depth: Int, is_negated: Bool) -> Shape {
   kind = if depth == 0 { 0 } else { rng.below(6) }
   if kind == 0 { return :condition(rng.below(condition_count)) }
-  if kind == 1 { return :negation(random_sketch(edit rng, style, depth - 1)) }
+  if kind == 1 {
+    return :negation(random_sketch(edit rng, style, depth - 1, not is_negated))
+  }
 
   strictness: Strictness = match style {
     :boolean => :strict
     :graded => pick<Strictness>(edit rng, [:average, :p(1.37), :p(2), :p(50), :strict, :strict])
   }
 
-  parts = List.filled_by(rng.below(4), _ => random_sketch(edit rng, style, depth - 1))
-  if kind % 2 == 0 { :all_of(strictness, parts) } else { :any_of(strictness, parts) }
+  var parts =
+    List.filled_by(rng.below(4), _ => random_sketch(edit rng, style, depth - 1, is_negated))
+
+  // A search refuses a group that nothing could meet.
+  is_all = kind % 2 == 0
+  if is_all == is_negated and parts.all(part => part.weight == 0) {
+    parts.push(Sketch { shape: :condition(0), weight: 1, pass_mark: none })
+  }
+
+  if is_all { :all_of(strictness, parts) } else { :any_of(strictness, parts) }
 }
 
 fn query_of(sketch: Sketch, costs: [Size]) -> Query<Int> {

@@ -1,4 +1,4 @@
-import nearmiss { Query, Score, Strictness, all_of, any_of, search, want, yes_if }
+import nearmiss { NothingToMeet, Query, Score, Strictness, all_of, any_of, search, want, yes_if }
 
 // In these tests an item is a list of grades, and a condition is a position in it.
 fn look_up(item: List<Score>, at: Int) -> Score { item[at] }
@@ -34,6 +34,12 @@ test "a heavier part counts for more, even if it's negated afterward" {
 
 test "an \"and\" of nothing is met" {
   expect score(all_of([], each(Strictness.average, :p(2), :strict)), []) == 1
+}
+
+test "a group that nothing could meet is refused" {
+  group = each(any_of<Int>([]), any_of([want(0).weighted(0)]), all_of<Int>([]).negated())
+  expect score(all_of([want(0), group]), [1]) fails NothingToMeet {}
+  expect score(group.negated(), [1]) == 1
 }
 
 test "a strict search finds just what Boolean logic does" {
