@@ -3,6 +3,7 @@
 
 pub module
 
+import ./core/losses
 import ./core/means
 import ./core/queries
 import ./core/ranking
@@ -26,8 +27,24 @@ pub type Query<Condition: Owned> = queries.Query<Condition>
 // How a search fails if its query has an "or" with no weighted part, or a negated "and" with none.
 pub type NothingToMeet = queries.NothingToMeet
 
-// An item that a search found, and its position in the list that was searched.
-pub data Match<Item> { item: read Item, index: Size, score: Score }
+// An item that a search found.
+pub data Match<Item, Condition: Owned> {
+  item: read Item,
+  // Its position in the list that was searched.
+  index: Size,
+  score: Score,
+  // What held it back, largest first. The amounts add up to exactly 1 minus the score.
+  losses: List<Loss<Condition>>,
+}
+
+// The part of an item's lost credit that one condition caused.
+pub data Loss<Condition: Owned> {
+  condition: Condition,
+  // Whether the query wanted the condition to be false, so that a high grade is what hurt.
+  is_negated: Bool,
+  grade: Score,
+  amount: Score,
+}
 
 // The grade of a yes-or-no condition.
 pub fn yes_if(is_met: Bool) -> Score {
@@ -67,15 +84,33 @@ pub fn search<Item, Condition: Owned + Copy + Equal, E>(
   grade: fn(Item, Condition) -> Score fails E,
   top: Size = 10,
   minimum: Score = 0.000001,
-) -> List<Match<Item>> fails E | NothingToMeet {
+) -> List<Match<Item, Condition>> fails E | NothingToMeet {
   queries.Translation { conditions, plan } = queries.translate(query)
   if top == 0 { return [] }
 
   ranked =
     ranking.rank(plan, items.size, top, minimum, (index, at) => grade(items[index], conditions[at]))
-  ranked.winners.map(winner => Match {
-    item: items[winner.index],
-    index: winner.index,
-    score: winner.score,
+
+  ranked.winners.map(winner => {
+    ranking.Candidate { index, score } = winner
+    var known = copy ranked.known[index]
+    amounts = losses.explain(plan, score, edit known, at => grade(items[index], conditions[at]))
+    Match { item: items[index], index, score, losses: largest_first(amounts, conditions, known) }
   })
+}
+
+fn largest_first<Condition: Owned + Copy>(
+  amounts: Map<losses.Cause, Score>,
+  conditions: [Condition],
+  known: [Score?],
+) -> List<Loss<Condition>> {
+  var listed = amounts.map((cause, amount) => Loss {
+    condition: conditions[cause.condition],
+    is_negated: cause.is_negated,
+    grade: known[cause.condition] else panic("a condition is graded before it's blamed"),
+    amount,
+  })
+
+  listed.sort_with((a, b) => a.amount > b.amount)
+  listed
 }

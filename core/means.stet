@@ -87,6 +87,26 @@ pub fn Mean.can_lift(self, floor: Score, share: Share, ceiling: Score) -> Bool {
   }
 }
 
+// Returns how much each part is to blame for a mean that's short of 1, or if it's negated, for one
+// that's over 0. That's the part's term in what the sum of powers lacks, or in what it has. A
+// strict mean takes the limit of those proportions, where the largest term leaves the rest nothing.
+pub fn Mean.blames(self, shares: [Share], scores: [Score], is_negated: Bool) -> List<F64> {
+  require shares.size == scores.size
+
+  terms = List.filled_by(shares.size, at => @add(0.0, shares[at], scores[at]))
+  match self {
+    :norm(_) if is_negated => terms.map(term => F64(term))
+    :norm(_) => List.filled_by(shares.size, at => shares[at] * 1e6 - terms[at])
+    :largest if is_negated => only_largest(terms)
+    :largest => only_largest(shares)
+  }
+}
+
+fn only_largest(values: [F64]) -> List<F64> {
+  largest = values.max()
+  values.map(value => if value == largest { value } else { 0.0 })
+}
+
 fn Power.of(exponent: Exponent) -> Power {
   var digits = ((exponent.units % 100) << fraction_places) / 100, fraction = List<Bool>()
   for _ in 0..fraction_places {

@@ -77,5 +77,8 @@ fn Plan.next_condition(self, known: [Score?]) -> Size {
   var open = List<Size>()
   for requirement in @requirements { requirement.list_open(known, edit open) }
   @formula.list_open(known, edit open)
-  open.min_by(at => @costs[at]) else panic("an unsettled item is waiting for some condition")
+  @cheapest(open) else panic("an unsettled item is waiting for some condition")
 }
+
+// Of conditions that cost the same, this returns the first.
+pub fn Plan.cheapest(self, conditions: [Size]) -> Size? { conditions.min_by(at => @costs[at]) }

@@ -199,6 +199,21 @@ test "skipping evaluations never changes the top results" (seed: u64) {
     items[index][at]
   }, top, minimum)
 
-  expect matches.map(found => (found.index, found.score))
-    == expected.first_items(top).map(found => (found.index, found.score))
+  expect matches.map(found => (found.index, found.score, found.losses))
+    == expected.first_items(top).map(found => (found.index, found.score, found.losses))
+}
+
+test "all that's lost is traced to conditions that fell short" (seed: u64) {
+  var rng = random.new(seed)
+  sketch = random_sketch(edit rng, :graded)
+  items = random_items(edit rng)
+  for found in search(items, query_of(sketch, random_costs(edit rng)), look_up, items.size, 0) {
+    expect found.losses.sum(loss => loss.amount.units) + found.score.units == 1_000_000
+    expect found.losses.map(loss => -loss.amount.units).is_sorted()
+    for loss in found.losses {
+      expect loss.amount > 0 and appears(sketch, loss.condition, loss.is_negated)
+      expect loss.grade == found.item[loss.condition]
+      expect loss.grade != yes_if(not loss.is_negated)
+    }
+  }
 }

@@ -1,0 +1,59 @@
+import nearmiss { Loss, Query, Score, Strictness, all_of, any_of, search, want }
+
+fn losses(query: Query<Int>, item: List<Score>) -> List<Loss<Int>> {
+  search([item], query, (grades, at) => grades[at], minimum: 0)[0].losses
+}
+
+fn amounts(query: Query<Int>, item: List<Score>) -> List<(Int, Score)> {
+  losses(query, item).map(loss => (loss.condition, loss.amount))
+}
+
+test "a perfect item has no losses" (strictness: Strictness) {
+  expect losses(all_of([want(0), want(1).negated()], strictness), [1, 0]) == []
+}
+
+test "in an average, each part loses its weight times what it lacks" {
+  parts = [want(0).weighted(2), want(1), want(2)]
+  query = each(all_of(parts, :average), any_of(parts, :average))
+  expect amounts(query, [0.8, 0, 1]) == [(1, 0.25), (0, 0.1)]
+}
+
+test "a stricter \"and\" puts more of the blame on its worst part" {
+  parts = [want(0), want(1)]
+  expect amounts(all_of(parts, :p(2)), [0.9, 0.3]) == [(1, 0.49), (0, 0.01)]
+  expect amounts(all_of(parts, :strict), [0.9, 0.3]) == [(1, 0.7)]
+  expect amounts(all_of(parts, :strict), [0.3, 0.3]) == [(0, 0.35), (1, 0.35)]
+}
+
+test "a strict \"or\" blames its heaviest parts, since any of them would have met it" {
+  query = any_of([want(0), want(1), want(2).weighted(0.5)], :strict)
+  expect amounts(query, [0.2, 0, 1]) == [(0, 0.25), (1, 0.25)]
+  expect amounts(query, [1, 0, 0]) == []
+}
+
+test "a loss is followed down through groups and negations" {
+  query = all_of([want(0), any_of([want(1), want(2)], :strict).negated()], :average)
+  expect losses(query, [1, 0.1, 0.6])
+    == [Loss<Int> { condition: 2, is_negated: true, grade: 0.6, amount: 0.3 }]
+}
+
+test "a condition that's named twice has one loss" {
+  expect amounts(all_of([want(0), want(1), want(0)], :average), [0.4, 1]) == [(0, 0.4)]
+}
+
+test "a loss that doesn't divide evenly still adds up" {
+  query = all_of([want(0), want(1), want(2)], :strict)
+  expect amounts(query, [0, 0, 0]) == [(0, 0.333334), (1, 0.333333), (2, 0.333333)]
+}
+
+test "a condition that the score didn't need is still blamed" {
+  expect amounts(all_of([want(0), want(1, cost: 5)], :strict), [0, 0]) == [(0, 0.5), (1, 0.5)]
+}
+
+test "the smallest loss is traced at every exponent" {
+  for hundredths in 100..=5000 by 7 {
+    strictness = Strictness.p(nearmiss.Exponent.units(hundredths))
+    expect amounts(all_of([want(0)], strictness), [0.999999]) == [(0, 0.000001)]
+    expect amounts(any_of([want(0)], strictness), [0.999999]) == [(0, 0.000001)]
+  }
+}
