@@ -1,0 +1,87 @@
+// Grades a number or a date by how close it comes to what was wanted. What's in range gets 1, and
+// the grade fades with the distance outside it.
+
+pub module
+
+import time { Date }
+import ./core/scores
+
+pub type Score = scores.Score
+
+// It's in the number's own units, or in days for a date.
+pub type Distance = F64 where 0.0 < it <= F64.max_value()
+
+// How fast a miss loses credit. Each case holds the distance at which the grade is one half.
+pub type Fade =
+  // A straight line, which reaches 0 at twice that distance.
+  | linear(Distance)
+  // Halves again with each such distance, so that even far misses are ranked.
+  | exponential(Distance)
+  // A Gaussian curve, which forgives small misses and then falls quickly.
+  | bell(Distance)
+
+// Any grade for these would be a guess, and a low one would count in an item's favor if negated.
+pub type Ungradable = not_a_number | backward_range
+
+pub Ungradable is Shown {
+  fn text(self) -> Text {
+    match self {
+      :not_a_number => "can't grade closeness to or from NaN"
+      :backward_range => "the range ends before it starts"
+    }
+  }
+}
+
+// The range includes its ends, which may be infinite.
+pub fn between(value: F64, low: F64, high: F64, fade: Fade) -> Score fails Ungradable {
+  if value.is_nan() or low.is_nan() or high.is_nan() { fail :not_a_number }
+  if low > high { fail :backward_range }
+
+  if value < low {
+    grade_miss(low - value, fade)
+  } else if value > high {
+    grade_miss(value - high, fade)
+  } else {
+    1
+  }
+}
+
+pub fn at_most(value: F64, limit: F64, fade: Fade) -> Score fails Ungradable {
+  between(value, -F64.infinity(), limit, fade)
+}
+
+pub fn at_least(value: F64, limit: F64, fade: Fade) -> Score fails Ungradable {
+  between(value, limit, F64.infinity(), fade)
+}
+
+pub fn near(value: F64, target: F64, fade: Fade) -> Score fails Ungradable {
+  between(value, target, target, fade)
+}
+
+// The range includes both of its days.
+pub fn between_dates(date: Date, first: Date, last: Date, fade: Fade) -> Score fails Ungradable {
+  if first > last { fail :backward_range }
+
+  min(on_or_after(date, first, fade), on_or_before(date, last, fade))
+}
+
+pub fn on_or_before(date: Date, last: Date, fade: Fade) -> Score {
+  if date <= last { 1 } else { grade_miss(F64(time.days_between(last, date)), fade) }
+}
+
+pub fn on_or_after(date: Date, first: Date, fade: Fade) -> Score { on_or_before(first, date, fade) }
+
+pub fn near_date(date: Date, target: Date, fade: Fade) -> Score {
+  min(on_or_after(date, target, fade), on_or_before(date, target, fade))
+}
+
+// No miss is rounded up to 1, or it would pass as a mandatory condition.
+fn grade_miss(miss: F64, fade: Fade) -> Score {
+  credit = match fade {
+    :linear(half) => 1.0 - miss / half / 2.0
+    :exponential(half) => (-miss / half).exp2()
+    :bell(half) => (-(miss / half).powi(2)).exp2()
+  }
+
+  Score.units((credit * 1e6).round().to_int_clamped(0, 999_999))
+}
