@@ -8,14 +8,12 @@ pub type Formula = condition(Size) | opposite(Formula) | any_of(Mean, List<Part>
 
 pub data Part { share: Share, formula: Formula }
 
-// No grades that are still unknown could lift the score above this.
-pub fn Formula.ceiling(self, known: [Score?]) -> Score { @bound(known, true) }
+// Where a score can still end up, and the cheapest condition that it's waiting for. There's none
+// once the floor has met the ceiling.
+pub data Outlook { floor: Score, ceiling: Score, next: Size? }
 
-// Nor could they drop it below this.
-pub fn Formula.floor(self, known: [Score?]) -> Score { @bound(known, false) }
-
-pub fn Formula.is_settled(self, known: [Score?]) -> Bool { @floor(known) == @ceiling(known) }
-
+// The highest or lowest score that the unknown grades could lead to. This gives what `outlook`
+// does without allocating, and is all that most items need.
 pub fn Formula.bound(self, known: [Score?], is_upper: Bool) -> Score {
   match self {
     :condition(at) => bound_of(known[at], is_upper)
@@ -31,19 +29,50 @@ pub fn Formula.bound(self, known: [Score?], is_upper: Bool) -> Score {
   }
 }
 
-// Lists the conditions that the score is waiting for. There's at least one, unless it's settled.
-pub fn Formula.list_open(self, known: [Score?], edit open: List<Size>) {
+pub fn Formula.outlook(self, known: [Score?], costs: [Size]) -> Outlook {
   match self {
-    :condition(at) => if known[at] is none { open.push(at) }
-    :opposite(inner) => inner.list_open(known, edit open)
+    :condition(at) => match known[at] {
+      some(grade) => Outlook { floor: grade, ceiling: grade, next: none }
+      none => Outlook { floor: 0, ceiling: 1, next: at }
+    }
+    :opposite(inner) => {
+      Outlook { floor, ceiling, next } = inner.outlook(known, costs)
+      Outlook { floor: opposite(ceiling), ceiling: opposite(floor), next }
+    }
     :any_of(mean, parts) => {
-      floor = @floor(known)
-      if floor == @ceiling(known) { return }
-      for part in parts {
-        if mean.can_lift(floor, part.share, part.formula.ceiling(known)) {
-          part.formula.list_open(known, edit open)
-        }
-      }
+      outlooks = parts.map(part => part.formula.outlook(known, costs))
+      group_outlook(mean, parts, outlooks, costs)
     }
   }
+}
+
+fn group_outlook(mean: Mean, parts: [Part], outlooks: [Outlook], costs: [Size]) -> Outlook {
+  var least: Total = 0.0, most: Total = 0.0
+  for at, part in parts {
+    least = mean.add(least, part.share, outlooks[at].floor)
+    most = mean.add(most, part.share, outlooks[at].ceiling)
+  }
+
+  (floor, ceiling) = (mean.finish(least), mean.finish(most))
+  if floor == ceiling { return Outlook { floor, ceiling, next: none } }
+
+  var next: Size? = none
+  for at, part in parts {
+    if mean.can_lift(floor, part.share, outlooks[at].ceiling) {
+      next = cheaper(next, outlooks[at].next, costs)
+    }
+  }
+
+  if next is none {
+    panic("an unsettled group has an unsettled part that can lift it")
+  }
+
+  Outlook { floor, ceiling, next }
+}
+
+// Of two conditions that cost the same, this returns the first.
+pub fn cheaper(first: Size?, second: Size?, costs: [Size]) -> Size? {
+  a = first else return second
+  b = second else return first
+  if costs[b] < costs[a] { b } else { a }
 }

@@ -1,6 +1,6 @@
 // Traces what an item lost to the conditions that caused it. The whole loss starts at the top of
 // the formula, and each group divides what it gets among its parts, so the pieces always add up.
-import ./formulas { Formula, Part }
+import ./formulas { Formula, cheaper }
 import ./ranking { Plan }
 import ./scores { Score, opposite }
 
@@ -16,36 +16,49 @@ pub fn explain<E>(
   grade: fn(Size) -> Score fails E,
 ) -> Map<Cause, Score> fails E {
   loop {
-    var trace = Trace {}
-    trace.follow(plan.formula, false, opposite(score), known)
-    at = plan.cheapest(trace.open) else return trace.losses
+    var losses = Map<Cause, Score>()
+    at = follow(plan.formula, false, opposite(score), known, plan.costs, edit losses)
+      else return losses
     known[at] = grade(at)
   }
 }
 
-// The losses are only complete if no condition is open.
-type Trace { losses: Map<Cause, Score> = Map(), open: List<Size> = [] }
-
-fn Trace.follow(edit self, formula: Formula, is_negated: Bool, loss: Score, known: [Score?]) {
-  if loss == 0 { return }
+// Adds a formula's loss to its causes. If that takes a grade that isn't known, it stops early and
+// returns the condition to ask for.
+fn follow(
+  formula: Formula,
+  is_negated: Bool,
+  loss: Score,
+  known: [Score?],
+  costs: [Size],
+  edit losses: Map<Cause, Score>,
+) -> Size? {
+  if loss == 0 { return none }
 
   match formula {
-    :condition(condition) => @losses.get_or_insert(Cause { condition, is_negated }, 0) += loss
-    :opposite(inner) => @follow(inner, not is_negated, loss, known)
+    :condition(condition) => {
+      losses.get_or_insert(Cause { condition, is_negated }, 0) += loss
+      none
+    }
+    :opposite(inner) => follow(inner, not is_negated, loss, known, costs, edit losses)
     :any_of(mean, parts) => {
       // Each part is taken at its worst. If it gets no blame even then, it needn't be settled.
-      blames = mean.blames(
-        parts.map(part => part.share),
-        parts.map(part => part.formula.bound(known, is_negated)),
-        is_negated,
-      )
+      outlooks = parts.map(part => part.formula.outlook(known, costs))
+      worst = outlooks.map(outlook => if is_negated { outlook.ceiling } else { outlook.floor })
+      blames = mean.blames(parts.map(part => part.share), worst, is_negated)
 
-      for at, part in parts {
-        if blames[at] > 0.0 { part.formula.list_open(known, edit @open) }
+      var next: Size? = none
+      for at, outlook in outlooks {
+        if blames[at] > 0.0 { next = cheaper(next, outlook.next, costs) }
       }
 
-      if not @open.is_empty() { return }
-      for at, piece in divide(loss, blames) { @follow(parts[at].formula, is_negated, piece, known) }
+      if next is not none { return next }
+      for at, piece in divide(loss, blames) {
+        needed = follow(parts[at].formula, is_negated, piece, known, costs, edit losses)
+        if needed is not none { return needed }
+      }
+
+      none
     }
   }
 }

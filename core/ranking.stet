@@ -3,7 +3,7 @@
 // Items wait in a queue, ordered by the best score that they could still get. Only the one at the
 // front is ever asked about, since any other might lose without it. Once the front one's score is
 // settled, nothing behind it can catch up, so it's the next winner.
-import ./formulas { Formula }
+import ./formulas { Formula, cheaper }
 import ./requirements { Requirement }
 import ./scores { Score }
 
@@ -41,12 +41,11 @@ pub fn rank<E>(
   var winners = List<Candidate>()
   while winners.size < top and queue.pop(is_ahead) is some(front) {
     index = front.index
-    if plan.is_settled(known[index]) {
+    at = plan.next_condition(known[index]) else {
       winners.push(front)
       continue
     }
 
-    at = plan.next_condition(known[index])
     known[index][at] = grade(index, at)
     if plan.best_case(known[index], minimum) is some(score) {
       queue.push(Candidate { index, score }, is_ahead)
@@ -62,23 +61,18 @@ fn is_ahead(a: Candidate, b: Candidate) -> Bool {
 
 // Returns the best score that an item could still get, or none if it's out of the running.
 fn Plan.best_case(self, known: [Score?], minimum: Score) -> Score? {
-  if not @requirements.all(requirement => requirement.may_be_met(known)) { return none }
-  ceiling = @formula.ceiling(known)
+  if @requirements.any(requirement => requirement.verdict(known, @costs) == :failed) { return none }
+  ceiling = @formula.bound(known, true)
   if ceiling >= minimum { ceiling } else { none }
 }
 
-fn Plan.is_settled(self, known: [Score?]) -> Bool {
-  @requirements.all(requirement => requirement.is_surely_met(known)) and @formula.is_settled(known)
-}
+// Returns the cheapest condition that an item is waiting for, or none if it's settled. At equal
+// cost a mandatory one goes first, since it may rule the item out.
+fn Plan.next_condition(self, known: [Score?]) -> Size? {
+  var next: Size? = none
+  for requirement in @requirements {
+    if requirement.verdict(known, @costs) is :open(at) { next = cheaper(next, at, @costs) }
+  }
 
-// The cheapest condition that's still open. At equal cost a mandatory one goes first, since it may
-// rule the item out.
-fn Plan.next_condition(self, known: [Score?]) -> Size {
-  var open = List<Size>()
-  for requirement in @requirements { requirement.list_open(known, edit open) }
-  @formula.list_open(known, edit open)
-  @cheapest(open) else panic("an unsettled item is waiting for some condition")
+  cheaper(next, @formula.outlook(known, @costs).next, @costs)
 }
-
-// Of conditions that cost the same, this returns the first.
-pub fn Plan.cheapest(self, conditions: [Size]) -> Size? { conditions.min_by(at => @costs[at]) }

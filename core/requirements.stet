@@ -1,58 +1,43 @@
 // The mandatory parts of a query. They're judged by plain logic, so no strictness or weight can let
 // in an item that fails one, or keep out one that passes.
-import ./formulas { Formula }
-import ./scores { Score, bound_of, opposite }
+import ./formulas { Formula, cheaper }
+import ./scores { Score, opposite }
 
 // Each of the formula's conditions counts as met if it gets the pass mark.
 pub data Requirement { formula: Formula, pass_mark: Score }
 
-// Whether it's met if every unknown grade turns out well.
-pub fn Requirement.may_be_met(self, known: [Score?]) -> Bool {
-  passes(@formula, false, @pass_mark, known, true)
+// An open verdict has the cheapest condition that it's waiting for.
+pub type Verdict = met | failed | open(Size)
+
+pub fn Requirement.verdict(self, known: [Score?], costs: [Size]) -> Verdict {
+  judge(@formula, false, @pass_mark, known, costs)
 }
 
-// Whether it's met even if every unknown grade turns out badly.
-pub fn Requirement.is_surely_met(self, known: [Score?]) -> Bool {
-  passes(@formula, false, @pass_mark, known, false)
-}
-
-// Lists the conditions that the verdict is waiting for.
-pub fn Requirement.list_open(self, known: [Score?], edit open: List<Size>) {
-  list_undecided(@formula, false, @pass_mark, known, edit open)
-}
-
-fn passes(
+fn judge(
   formula: Formula,
   is_negated: Bool,
   mark: Score,
   known: [Score?],
-  is_hopeful: Bool,
-) -> Bool {
+  costs: [Size],
+) -> Verdict {
   match formula {
-    :condition(at) if is_negated => opposite(bound_of(known[at], not is_hopeful)) >= mark
-    :condition(at) => bound_of(known[at], is_hopeful) >= mark
-    :opposite(inner) => passes(inner, not is_negated, mark, known, is_hopeful)
-    :any_of(_, parts) if is_negated =>
-      parts.all(part => passes(part.formula, true, mark, known, is_hopeful))
-    :any_of(_, parts) => parts.any(part => passes(part.formula, false, mark, known, is_hopeful))
-  }
-}
+    :condition(at) => {
+      grade = known[at] else return if mark == 0 { :met } else { :open(at) }
+      if (if is_negated { opposite(grade) } else { grade }) >= mark { :met } else { :failed }
+    }
+    :opposite(inner) => judge(inner, not is_negated, mark, known, costs)
+    // A negated "or" is an "and" of the negated parts.
+    :any_of(_, parts) => {
+      var next: Size? = none
+      for part in parts {
+        match judge(part.formula, is_negated, mark, known, costs) {
+          :met => if not is_negated { return :met }
+          :failed => if is_negated { return :failed }
+          :open(at) => next = cheaper(next, at, costs)
+        }
+      }
 
-fn list_undecided(
-  formula: Formula,
-  is_negated: Bool,
-  mark: Score,
-  known: [Score?],
-  edit open: List<Size>,
-) {
-  may_pass = passes(formula, is_negated, mark, known, true)
-  if not may_pass or passes(formula, is_negated, mark, known, false) { return }
-
-  match formula {
-    :condition(at) => open.push(at)
-    :opposite(inner) => list_undecided(inner, not is_negated, mark, known, edit open)
-    :any_of(_, parts) => for part in parts {
-      list_undecided(part.formula, is_negated, mark, known, edit open)
+      if next is some(at) { :open(at) } else if is_negated { :met } else { :failed }
     }
   }
 }

@@ -1,0 +1,70 @@
+// Times searches of many items, and of wide and deep queries. It takes the number of items.
+import nearmiss { Query, Score, Strictness, all_of, any_of, search, want }
+
+// An item is a number, and its grades are a hash of that and the condition.
+fn grade(item: Int, condition: Int) -> Score {
+  var mixed =
+    (u64.wrap(item) *% 0x9e37_79b9_7f4a_7c15) +% (u64.wrap(condition) *% 0xc2b2_ae3d_27d4_eb4f)
+  mixed = (mixed ^ (mixed >> 31)) *% 0xbf58_476d_1ce4_e5b9
+  Score.units(Int((mixed >> 20) % 1_000_001))
+}
+
+// Eight conditions, of which the last two have the given cost.
+fn typical(strictness: Strictness, cost: Size) -> Query<Int> {
+  all_of(
+    [
+      want(0).weighted(2),
+      want(1).mandatory(0.1),
+      any_of([want(2), want(3), want(4)], strictness),
+      want(5).negated(),
+      want(6, cost),
+      want(7, cost),
+    ],
+    strictness,
+  )
+}
+
+fn wide(count: Size, cost: Size) -> Query<Int> {
+  all_of(List.filled_by(count, at => want(at, cost)))
+}
+
+fn deep(depth: Size, cost: Size) -> Query<Int> {
+  var query = want(0, cost)
+  for at in 1..depth {
+    query = if at % 2 == 0 {
+      all_of([query, want(at, cost)])
+    } else {
+      any_of([query, want(at, cost)])
+    }
+  }
+
+  query
+}
+
+fn measure(name: Str, item_count: Size, query: Query<Int>) {
+  items = List.filled_by(item_count, index => index)
+  var calls = 0
+  started = Clock.monotonic()
+  matches = search(items, query, (item, condition) => {
+    calls += 1
+    grade(item, condition)
+  })
+
+  elapsed = Clock.monotonic() - started
+  Console.print(
+    "{name}: {item_count} items, {calls} grades, {elapsed.ms()} ms, best {matches[0].score}"
+  )
+}
+
+fn main() {
+  measure("average", 1_000_000, typical(:average, 0))
+  measure("p = 2", 1_000_000, typical(:p(2), 0))
+  measure("p = 2, two costly", 1_000_000, typical(:p(2), 1))
+  measure("p = 1.37", 1_000_000, typical(:p(1.37), 0))
+  measure("p = 50", 1_000_000, typical(:p(50), 0))
+  measure("strict", 1_000_000, typical(:strict, 0))
+  measure("1000 wide", 1000, wide(1000, 0))
+  measure("1000 wide, all costly", 20, wide(1000, 1))
+  measure("1000 deep", 1000, deep(1000, 0))
+  measure("100 deep, all costly", 100, deep(100, 1))
+}
