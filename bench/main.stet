@@ -1,4 +1,4 @@
-// Times searches of many items, and of wide and deep queries. It takes the number of items.
+// Times searches of many items, and of wide and deep queries.
 import nearmiss { Query, Score, Strictness, all_of, any_of, search, want }
 
 // An item is a number, and its grades are a hash of that and the condition.
