@@ -7,6 +7,8 @@
 // F64.pow doesn't promise that, so scores only pass through operations that keep their order.
 import ./scores { Score }
 
+part proofs/means
+
 // Scores have six places, and a float can't hold a millionth to a power much over 50.
 pub type Exponent = Decimal(2) where 1 <= it <= 50
 
@@ -64,6 +66,8 @@ pub fn Mean.shares(self, weights: [Weight]) -> List<Share> {
 
 // Adds a part to a total, which starts at 0.
 pub fn Mean.add(self, total: Total, share: Share, score: Score) -> Total {
+  claim result == @added(total, share, score)
+
   match self {
     :largest => max(total, share * F64(score.units))
     // Rounding can leave the shares' sum a little over 1.
@@ -73,6 +77,8 @@ pub fn Mean.add(self, total: Total, share: Share, score: Score) -> Total {
 
 // Returns the mean of the parts in a total, to the nearest millionth.
 pub fn Mean.finish(self, total: Total) -> Score {
+  claim result == @finished(total)
+
   match self {
     :largest => Score.units(Int(total + 0.5))
     :norm(power) => power.root(total)
@@ -119,22 +125,40 @@ fn Power.of(exponent: Exponent) -> Power {
 }
 
 fn Power.raise(self, halves: Halves) -> Total {
+  claim result == @raised(halves)
+
   // Each square root moves the digits that came before it one place further from the point.
   var fractional: Billionths = 1_000_000_000
-  for is_set in @fraction {
+  for at, is_set in @fraction {
+    invariant fractional == fractional_power(@fraction[..at], halves)
+
     fractional = (fractional * if is_set { halves * 500 } else { 1_000_000_000 }).isqrt()
   }
 
   base = F64(halves) / 2e6
   var product: Total = F64(halves) / 2.0 * (F64(fractional) / 1e9)
-  for _ in 0..@multiplications { product *= base }
+  spec start = product
+  for done in 0..Int(@multiplications) {
+    invariant product == multiplied(start, base, done)
+
+    product *= base
+  }
+
   product
 }
 
 // Undoes `raise`. F64.pow only makes the first guess, which is seldom off by more than one.
 fn Power.root(self, total: Total) -> Score {
+  claim result == @root_up_to(total, 1_000_000)
+
   var units = ((total / 1e6).pow(1.0 / @exponent) * 1e6).round().to_int_clamped(0, 1_000_000)
   while units < 1_000_000 and @raise(2 * units + 1) <= total { units += 1 }
-  while units > 0 and total < @raise(2 * units - 1) { units -= 1 }
+  while units > 0 and total < @raise(2 * units - 1) {
+    invariant units == 1_000_000 or total < @raised(2 * units + 1)
+
+    units -= 1
+  }
+
+  proof root_is_unique(self, total, units, 1_000_000)
   Score.units(units)
 }

@@ -1,0 +1,135 @@
+// Why a mean never falls when one of its parts rises, rounding included.
+part of means
+
+// These say what `add`, `finish` and `raise` return, without their loops.
+
+pub spec fn Mean.added(self, total: Total, share: Share, score: Score) -> Total {
+  match self {
+    :largest => max(total, share * F64(score.units))
+    :norm(power) => min(total + share * power.raised(2 * score.units), 1e6)
+  }
+}
+
+pub spec fn Mean.finished(self, total: Total) -> Score {
+  match self {
+    :largest => Score.units(Int(total + 0.5))
+    :norm(power) => power.root_up_to(total, 1_000_000)
+  }
+}
+
+spec fn Power.raised(self, halves: Halves) -> Total {
+  opaque
+  multiplied(
+    F64(halves) / 2.0 * (F64(fractional_power(@fraction, halves)) / 1e9),
+    F64(halves) / 2e6,
+    Int(@multiplications),
+  )
+}
+
+spec fn fractional_power(digits: [Bool], halves: Halves) -> Billionths {
+  is_set = digits.last() else return 1_000_000_000
+  before = fractional_power(digits[..digits.size - 1], halves)
+  (before * if is_set { halves * 500 } else { 1_000_000_000 }).isqrt()
+}
+
+spec fn multiplied(start: Total, base: Share, times: Int) -> Total {
+  if times <= 0 { start } else { scaled(multiplied(start, base, times - 1), base) }
+}
+
+spec fn scaled(total: Total, share: Share) -> Total {
+  prove total * share <= 1e6 * 1.0 by { product_rises(total, 1e6, share, 1.0) }
+
+  total * share
+}
+
+proof fn product_rises(low: Total, high: Total, low_share: Share, high_share: Share) {
+  require low <= high, low_share <= high_share
+  claim low * low_share <= high * high_share
+}
+
+type Millionths = Int where 0 <= it <= 1_000_000
+
+// The highest score up to a limit whose lower edge the total reaches.
+spec fn Power.root_up_to(self, total: Total, limit: Millionths) -> Score {
+  claim result.units <= limit
+
+  if limit == 0 or @raised(2 * limit - 1) <= total { return Score.units(limit) }
+  @root_up_to(total, limit - 1)
+}
+
+pub proof fn added_rises(
+  mean: Mean,
+  low: Total,
+  high: Total,
+  share: Share,
+  worse: Score,
+  better: Score,
+) {
+  require low <= high, worse <= better
+  claim mean.added(low, share, worse) <= mean.added(high, share, better)
+
+  if mean is :norm(power) { raised_rises(power, 2 * worse.units, 2 * better.units) }
+}
+
+pub proof fn finished_rises(mean: Mean, low: Total, high: Total) {
+  require low <= high
+  claim mean.finished(low) <= mean.finished(high)
+
+  match mean {
+    :largest => rounding_rises(low, high)
+    :norm(power) => root_rises(power, low, high, 1_000_000)
+  }
+}
+
+proof fn rounding_rises(low: Total, high: Total) {
+  require low <= high
+  claim Int(low + 0.5) <= Int(high + 0.5)
+}
+
+proof fn raised_rises(power: Power, low: Halves, high: Halves) {
+  require low <= high
+  claim power.raised(low) <= power.raised(high)
+
+  fractional_power_rises(power.fraction, low, high)
+  multiplied_rises(
+    F64(low) / 2.0 * (F64(fractional_power(power.fraction, low)) / 1e9),
+    F64(high) / 2.0 * (F64(fractional_power(power.fraction, high)) / 1e9),
+    F64(low) / 2e6,
+    F64(high) / 2e6,
+    Int(power.multiplications),
+  )
+}
+
+proof fn fractional_power_rises(digits: [Bool], low: Halves, high: Halves) {
+  require low <= high
+  claim fractional_power(digits, low) <= fractional_power(digits, high)
+
+  if digits.size > 0 { fractional_power_rises(digits[..digits.size - 1], low, high) }
+}
+
+proof fn multiplied_rises(low: Total, high: Total, low_base: Share, high_base: Share, times: Int) {
+  require low <= high, low_base <= high_base
+  claim multiplied(low, low_base, times) <= multiplied(high, high_base, times)
+
+  if times > 0 { multiplied_rises(low, high, low_base, high_base, times - 1) }
+}
+
+proof fn root_rises(power: Power, low: Total, high: Total, limit: Millionths) {
+  require low <= high
+  claim power.root_up_to(low, limit) <= power.root_up_to(high, limit)
+
+  if limit > 0 { root_rises(power, low, high, limit - 1) }
+}
+
+// Wherever the search for a root starts, it ends in the same place.
+proof fn root_is_unique(power: Power, total: Total, units: Millionths, limit: Millionths) {
+  require units <= limit
+  require units == 0 or power.raised(2 * units - 1) <= total
+  require units == limit or total < power.raised(2 * units + 1)
+  claim power.root_up_to(total, limit).units == units
+
+  if units < limit {
+    raised_rises(power, 2 * units + 1, 2 * limit - 1)
+    root_is_unique(power, total, units, limit - 1)
+  }
+}
