@@ -1,12 +1,24 @@
 // The tree that scores an item. It needs no "and", since that's the opposite of an "or" of
 // opposites.
 import ./means { Mean, Share, Total }
-import ./scores { Score, bound_of, opposite }
+import ./scores { Score, agrees, bound_of, extends, opposite }
+
+part proofs/formulas
 
 // A condition is named by its position in an item's list of grades.
 pub type Formula = condition(Size) | opposite(Formula) | any_of(Mean, List<Part>)
 
 pub data Part { share: Share, formula: Formula }
+
+// An item's score, if every one of its conditions were graded.
+pub spec fn Formula.score(self, grades: [Score]) -> Score {
+  match self {
+    :condition(at) => grades.get(at) else 0
+    :opposite(inner) => 1 - inner.score(grades)
+    :any_of(mean, parts) =>
+      mean.of_parts(shares_of(parts), parts.map(part => part.formula.score(grades)))
+  }
+}
 
 // Where a score can still end up, and the cheapest condition that it's waiting for. There's none
 // once the floor has met the ceiling.
@@ -15,12 +27,23 @@ pub data Outlook { floor: Score, ceiling: Score, next: Size? }
 // The highest or lowest score that the unknown grades could lead to. This gives what `outlook`
 // does without allocating, and is all that most items need.
 pub fn Formula.bound(self, known: [Score?], is_upper: Bool) -> Score {
+  claim result == @bounded(known, is_upper)
+
   match self {
     :condition(at) => bound_of(known[at], is_upper)
     :opposite(inner) => opposite(inner.bound(known, not is_upper))
     :any_of(mean, parts) => {
       var total: Total = 0.0
-      for part in parts {
+      for at, part in parts {
+        invariant identical(
+          total,
+          mean.total_of(shares_of(parts), bounds_of(parts, known, is_upper), at),
+        )
+
+        prove identical(
+          mean.total_of(shares_of(parts), bounds_of(parts, known, is_upper), at + 1),
+          mean.added(total, part.share, part.formula.bounded(known, is_upper)),
+        )
         total = mean.add(total, part.share, part.formula.bound(known, is_upper))
       }
 
@@ -30,6 +53,10 @@ pub fn Formula.bound(self, known: [Score?], is_upper: Bool) -> Score {
 }
 
 pub fn Formula.outlook(self, known: [Score?], costs: [Size]) -> Outlook {
+  claim result.floor == @bounded(known, false) and result.ceiling == @bounded(known, true)
+  claim (result.next is none) == (result.floor == result.ceiling)
+  claim if result.next is some(at) { at < known.size and known[at] is none }
+
   match self {
     :condition(at) => match known[at] {
       some(grade) => Outlook { floor: grade, ceiling: grade, next: none }
@@ -41,14 +68,37 @@ pub fn Formula.outlook(self, known: [Score?], costs: [Size]) -> Outlook {
     }
     :any_of(mean, parts) => {
       outlooks = parts.map(part => part.formula.outlook(known, costs))
+      prove outlooks.map(outlook => outlook.floor) == bounds_of(parts, known, false)
+      prove outlooks.map(outlook => outlook.ceiling) == bounds_of(parts, known, true)
       group_outlook(mean, parts, outlooks, costs)
     }
   }
 }
 
 fn group_outlook(mean: Mean, parts: [Part], outlooks: [Outlook], costs: [Size]) -> Outlook {
+  require outlooks.size == parts.size
+
+  spec floors = outlooks.map(outlook => outlook.floor)
+  spec ceilings = outlooks.map(outlook => outlook.ceiling)
+
+  claim result.floor == mean.of_parts(shares_of(parts), floors)
+  claim result.ceiling == mean.of_parts(shares_of(parts), ceilings)
+  claim (result.next is none) == (result.floor == result.ceiling)
+  claim result.next is none or any outlook in outlooks { outlook.next == result.next }
+
   var least: Total = 0.0, most: Total = 0.0
   for at, part in parts {
+    invariant identical(least, mean.total_of(shares_of(parts), floors, at))
+    invariant identical(most, mean.total_of(shares_of(parts), ceilings, at))
+
+    prove identical(
+      mean.total_of(shares_of(parts), floors, at + 1),
+      mean.added(least, part.share, floors[at]),
+    )
+    prove identical(
+      mean.total_of(shares_of(parts), ceilings, at + 1),
+      mean.added(most, part.share, ceilings[at]),
+    )
     least = mean.add(least, part.share, outlooks[at].floor)
     most = mean.add(most, part.share, outlooks[at].ceiling)
   }
@@ -58,6 +108,8 @@ fn group_outlook(mean: Mean, parts: [Part], outlooks: [Outlook], costs: [Size]) 
 
   var next: Size? = none
   for at, part in parts {
+    invariant next is none or any outlook in outlooks { outlook.next == next }
+
     if mean.can_lift(floor, part.share, outlooks[at].ceiling) {
       next = cheaper(next, outlooks[at].next, costs)
     }

@@ -66,7 +66,7 @@ pub fn Mean.shares(self, weights: [Weight]) -> List<Share> {
 
 // Adds a part to a total, which starts at 0.
 pub fn Mean.add(self, total: Total, share: Share, score: Score) -> Total {
-  claim result == @added(total, share, score)
+  claim identical(result, @added(total, share, score))
 
   match self {
     :largest => max(total, share * F64(score.units))
@@ -125,7 +125,7 @@ fn Power.of(exponent: Exponent) -> Power {
 }
 
 fn Power.raise(self, halves: Halves) -> Total {
-  claim result == @raised(halves)
+  claim identical(result, @raised(halves))
 
   // Each square root moves the digits that came before it one place further from the point.
   var fractional: Billionths = 1_000_000_000
@@ -139,7 +139,7 @@ fn Power.raise(self, halves: Halves) -> Total {
   var product: Total = F64(halves) / 2.0 * (F64(fractional) / 1e9)
   spec start = product
   for done in 0..Int(@multiplications) {
-    invariant product == multiplied(start, base, done)
+    invariant identical(product, multiplied(start, base, done))
 
     product *= base
   }

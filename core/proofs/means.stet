@@ -4,6 +4,7 @@ part of means
 // These say what `add`, `finish` and `raise` return, without their loops.
 
 pub spec fn Mean.added(self, total: Total, share: Share, score: Score) -> Total {
+  opaque
   match self {
     :largest => max(total, share * F64(score.units))
     :norm(power) => min(total + share * power.raised(2 * score.units), 1e6)
@@ -11,6 +12,7 @@ pub spec fn Mean.added(self, total: Total, share: Share, score: Score) -> Total 
 }
 
 pub spec fn Mean.finished(self, total: Total) -> Score {
+  opaque
   match self {
     :largest => Score.units(Int(total + 0.5))
     :norm(power) => power.root_up_to(total, 1_000_000)
@@ -57,7 +59,65 @@ spec fn Power.root_up_to(self, total: Total, limit: Millionths) -> Score {
   @root_up_to(total, limit - 1)
 }
 
-pub proof fn added_rises(
+// The total of the first few parts.
+pub spec fn Mean.total_of(self, shares: [Share], scores: [Score], count: Int) -> Total {
+  if count <= 0 or count > shares.size or count > scores.size { return 0.0 }
+  @added(@total_of(shares, scores, count - 1), shares[count - 1], scores[count - 1])
+}
+
+pub spec fn Mean.of_parts(self, shares: [Share], scores: [Score]) -> Score {
+  @finished(@total_of(shares, scores, shares.size))
+}
+
+pub proof fn mean_rises(mean: Mean, shares: [Share], worse: [Score], better: [Score]) {
+  require worse.size == better.size, every at in 0..worse.size { worse[at] <= better[at] }
+  claim mean.of_parts(shares, worse) <= mean.of_parts(shares, better)
+
+  total_rises(mean, shares, worse, better, shares.size)
+  finished_rises(
+    mean,
+    mean.total_of(shares, worse, shares.size),
+    mean.total_of(shares, better, shares.size),
+  )
+}
+
+// A strict mean of equal shares is 1 if any part is, as long as the rest are 0.
+pub proof fn strict_mean_is_any(shares: [Share], scores: [Score]) {
+  require shares.size == scores.size, every share in shares { share == 1.0 }
+  require every score in scores { score == 0 or score == 1 }
+  claim Mean.largest.of_parts(shares, scores) == if scores.has(1) { 1 } else { 0 }
+
+  strict_total_is_any(shares, scores, shares.size)
+}
+
+proof fn strict_total_is_any(shares: [Share], scores: [Score], count: Int) {
+  require 0 <= count <= shares.size == scores.size, every share in shares { share == 1.0 }
+  require every score in scores { score == 0 or score == 1 }
+  claim Mean.largest.total_of(shares, scores, count)
+    == if any at in 0..count { scores[at] == 1 } { 1e6 } else { 0.0 }
+
+  if count > 0 { strict_total_is_any(shares, scores, count - 1) }
+}
+
+proof fn total_rises(mean: Mean, shares: [Share], worse: [Score], better: [Score], count: Int) {
+  require worse.size == better.size, every at in 0..worse.size { worse[at] <= better[at] }
+  claim mean.total_of(shares, worse, count) <= mean.total_of(shares, better, count)
+
+  if 0 < count <= min(shares.size, worse.size) {
+    last = count - 1
+    total_rises(mean, shares, worse, better, last)
+    added_rises(
+      mean,
+      mean.total_of(shares, worse, last),
+      mean.total_of(shares, better, last),
+      shares[last],
+      worse[last],
+      better[last],
+    )
+  }
+}
+
+proof fn added_rises(
   mean: Mean,
   low: Total,
   high: Total,
@@ -71,7 +131,7 @@ pub proof fn added_rises(
   if mean is :norm(power) { raised_rises(power, 2 * worse.units, 2 * better.units) }
 }
 
-pub proof fn finished_rises(mean: Mean, low: Total, high: Total) {
+proof fn finished_rises(mean: Mean, low: Total, high: Total) {
   require low <= high
   claim mean.finished(low) <= mean.finished(high)
 
