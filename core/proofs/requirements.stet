@@ -1,0 +1,65 @@
+// Why a verdict on some of an item's grades holds for all of them.
+part of requirements
+
+pub proof fn verdict_is_final(requirement: Requirement, known: [Score?], grades: [Score]) {
+  require agrees(known, grades)
+  claim if requirement.is_decided(known, true) { requirement.is_met(grades) }
+  claim if requirement.is_decided(known, false) { not requirement.is_met(grades) }
+
+  ends_as_judged(requirement.formula, false, requirement.pass_mark, known, grades, true)
+  ends_as_judged(requirement.formula, false, requirement.pass_mark, known, grades, false)
+}
+
+proof fn ends_as_judged(
+  formula: Formula,
+  is_negated: Bool,
+  mark: Score,
+  known: [Score?],
+  grades: [Score],
+  is_met: Bool,
+) {
+  require agrees(known, grades)
+  claim if must_end(formula, is_negated, mark, known, is_met) {
+    passes(formula, is_negated, mark, grades) == is_met
+  }
+
+  match formula {
+    :condition(_) => {}
+    :opposite(inner) => ends_as_judged(inner, not is_negated, mark, known, grades, is_met)
+    :any_of(_, parts) => {
+      prove every part in parts {
+        if must_end(part.formula, is_negated, mark, known, is_met) {
+          passes(part.formula, is_negated, mark, grades) == is_met
+        }
+      } by {
+        ends_as_judged(part.formula, is_negated, mark, known, grades, is_met)
+      }
+    }
+  }
+}
+
+// Whether `verdict` is :met, or else whether it's :failed.
+pub spec fn Requirement.is_decided(self, known: [Score?], is_met: Bool) -> Bool {
+  must_end(@formula, false, @pass_mark, known, is_met)
+}
+
+spec fn must_end(
+  formula: Formula,
+  is_negated: Bool,
+  mark: Score,
+  known: [Score?],
+  is_met: Bool,
+) -> Bool {
+  match formula {
+    :condition(at) if at < known.size and known[at] is some(grade) =>
+      ((if is_negated { 1 - grade } else { grade }) >= mark) == is_met
+    :condition(_) => mark == 0 and is_met
+    :opposite(inner) => must_end(inner, not is_negated, mark, known, is_met)
+    :any_of(_, parts) if is_negated == is_met => every part in parts {
+      must_end(part.formula, is_negated, mark, known, is_met)
+    }
+    :any_of(_, parts) => any part in parts {
+      must_end(part.formula, is_negated, mark, known, is_met)
+    }
+  }
+}
