@@ -71,14 +71,30 @@ pub fn rank<E>(
   }
 
   claim if succeeds { result.known.size == item_count }
+  claim if succeeds {
+    every index, row in result.known {
+      every at, held in row {
+        if grade(index, at) returns answer { held is none or held == answer }
+      }
+    }
+  }
 
   var known = List<List<Score?>>(), queue = Heap<Candidate>()
   for index in 0..item_count {
     invariant known.size == index and is_heap(queue.items(), is_ahead)
     invariant is_sound(plan, minimum, known, queue.items(), [])
+    invariant every item, row in known {
+      every at, held in row {
+        if grade(item, at) returns answer { held is none or held == answer }
+      }
+    }
 
     var row = List<Score?>.filled(plan.costs.size, none)
     for at, cost in plan.costs {
+      invariant every each_at, held in row {
+        if grade(index, each_at) returns answer { held is none or held == answer }
+      }
+
       if cost == 0 { row[at] = grade(index, at) }
     }
 
@@ -92,6 +108,11 @@ pub fn rank<E>(
   while winners.size < top and not queue.is_empty() {
     invariant known.size == item_count and winners.size <= top and is_heap(queue.items(), is_ahead)
     invariant is_sound(plan, minimum, known, queue.items(), winners)
+    invariant every item, row in known {
+      every at, held in row {
+        if grade(item, at) returns answer { held is none or held == answer }
+      }
+    }
 
     spec waiting = queue.items()
     front = dequeue(edit queue)
