@@ -34,6 +34,10 @@ pub Ungradable is Shown {
 
 // The range includes its ends, which may be infinite.
 pub fn between(value: F64, low: F64, high: F64, fade: Fade) -> Score fails Ungradable {
+  // Full credit goes to just the numbers in range.
+  claim fails == (value.is_nan() or not (low <= high))
+  claim if succeeds { (result == 1) == (low <= value <= high) }
+
   if value.is_nan() or low.is_nan() or high.is_nan() { fail :not_a_number }
   if low > high { fail :backward_range }
 
@@ -60,12 +64,17 @@ pub fn near(value: F64, target: F64, fade: Fade) -> Score fails Ungradable {
 
 // The range includes both of its days.
 pub fn between_dates(date: Date, first: Date, last: Date, fade: Fade) -> Score fails Ungradable {
+  claim fails == (first > last)
+  claim if succeeds { (result == 1) == (first <= date <= last) }
+
   if first > last { fail :backward_range }
 
   min(on_or_after(date, first, fade), on_or_before(date, last, fade))
 }
 
 pub fn on_or_before(date: Date, last: Date, fade: Fade) -> Score {
+  claim (result == 1) == (date <= last)
+
   if date <= last { 1 } else { grade_miss(F64(time.days_between(last, date)), fade) }
 }
 

@@ -15,6 +15,9 @@ pub fn explain<E>(
   edit known: List<Score?>,
   grade: fn(Size) -> Score fails E,
 ) -> Map<Cause, Score> fails E {
+  // All that the item lost is traced to some condition.
+  claim if succeeds { total_of(result) == opposite(score).units }
+
   loop {
     var losses = Map<Cause, Score>()
     at = follow(plan.formula, false, opposite(score), known, plan.costs, edit losses)
@@ -33,6 +36,9 @@ fn follow(
   costs: [Size],
   edit losses: Map<Cause, Score>,
 ) -> Size? {
+  claim if result is none { total_of(losses) == total_of(old losses) + loss.units }
+  claim if result is some(at) { at < known.size and known[at] is none }
+
   if loss == 0 { return none }
 
   match formula {
@@ -49,11 +55,16 @@ fn follow(
 
       var next: Size? = none
       for at, outlook in outlooks {
+        invariant if next is some(open) { open < known.size and known[open] is none }
+
         if blames[at] > 0.0 { next = cheaper(next, outlook.next, costs) }
       }
 
       if next is not none { return next }
-      for at, piece in divide(loss, blames) {
+      pieces = divide(loss, blames)
+      for at, piece in pieces {
+        invariant total_of(losses) == total_of(old losses) + pieces[..at].sum(done => done.units)
+
         needed = follow(parts[at].formula, is_negated, piece, known, costs, edit losses)
         if needed is not none { return needed }
       }
@@ -65,8 +76,12 @@ fn follow(
 
 // Divides a loss in proportion to the blames, into pieces that add up to it exactly.
 fn divide(loss: Score, blames: [F64]) -> List<Score> {
+  claim result.sum(piece => piece.units) == loss.units
+
   largest = blames.max() else panic("a group that lost something has a part")
   pieces = loss.split_by_weights(blames.map(blame => Int(blame / largest * 1e12)))
     else panic("a group that lost something has a part to blame")
   pieces.map(piece => Score(piece))
 }
+
+spec fn total_of(losses: Map<Cause, Score>) -> Int { losses.values().sum(loss => loss.units) }
