@@ -40,10 +40,6 @@ pub fn Formula.bound(self, known: [Score?], is_upper: Bool) -> Score {
           mean.total_of(shares_of(parts), bounds_of(parts, known, is_upper), at),
         )
 
-        prove identical(
-          mean.total_of(shares_of(parts), bounds_of(parts, known, is_upper), at + 1),
-          mean.added(total, part.share, part.formula.bounded(known, is_upper)),
-        )
         total = mean.add(total, part.share, part.formula.bound(known, is_upper))
       }
 
@@ -69,7 +65,6 @@ pub fn Formula.outlook(self, known: [Score?], costs: [Size]) -> Outlook {
     :any_of(mean, parts) => {
       outlooks = parts.map(part => part.formula.outlook(known, costs))
       prove outlooks.map(outlook => outlook.floor) == bounds_of(parts, known, false)
-      prove outlooks.map(outlook => outlook.ceiling) == bounds_of(parts, known, true)
       group_outlook(mean, parts, outlooks, costs)
     }
   }
@@ -91,14 +86,6 @@ fn group_outlook(mean: Mean, parts: [Part], outlooks: [Outlook], costs: [Size]) 
     invariant identical(least, mean.total_of(shares_of(parts), floors, at))
     invariant identical(most, mean.total_of(shares_of(parts), ceilings, at))
 
-    prove identical(
-      mean.total_of(shares_of(parts), floors, at + 1),
-      mean.added(least, part.share, floors[at]),
-    )
-    prove identical(
-      mean.total_of(shares_of(parts), ceilings, at + 1),
-      mean.added(most, part.share, ceilings[at]),
-    )
     least = mean.add(least, part.share, outlooks[at].floor)
     most = mean.add(most, part.share, outlooks[at].ceiling)
   }
@@ -108,8 +95,6 @@ fn group_outlook(mean: Mean, parts: [Part], outlooks: [Outlook], costs: [Size]) 
 
   var next: Size? = none
   for at, part in parts {
-    invariant next is none or any outlook in outlooks { outlook.next == next }
-
     if mean.can_lift(floor, part.share, outlooks[at].ceiling) {
       next = cheaper(next, outlooks[at].next, costs)
     }

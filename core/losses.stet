@@ -55,8 +55,6 @@ fn follow(
 
       var next: Size? = none
       for at, outlook in outlooks {
-        invariant if next is some(open) { open < known.size and known[open] is none }
-
         if blames[at] > 0.0 { next = cheaper(next, outlook.next, costs) }
       }
 

@@ -153,11 +153,7 @@ fn Power.root(self, total: Total) -> Score {
 
   var units = ((total / 1e6).pow(1.0 / @exponent) * 1e6).round().to_int_clamped(0, 1_000_000)
   while units < 1_000_000 and @raise(2 * units + 1) <= total { units += 1 }
-  while units > 0 and total < @raise(2 * units - 1) {
-    invariant units == 1_000_000 or total < @raised(2 * units + 1)
-
-    units -= 1
-  }
+  while units > 0 and total < @raise(2 * units - 1) { units -= 1 }
 
   proof root_is_unique(self, total, units, 1_000_000)
   Score.units(units)

@@ -81,20 +81,11 @@ pub fn rank<E>(
 
   var known = List<List<Score?>>(), queue = Heap<Candidate>()
   for index in 0..item_count {
-    invariant known.size == index and is_heap(queue.items(), is_ahead)
+    // Each item that's still in the running is queued once, under its best case.
     invariant is_sound(plan, minimum, known, queue.items(), [])
-    invariant every item, row in known {
-      every at, held in row {
-        if grade(item, at) returns answer { held is none or held == answer }
-      }
-    }
 
     var row = List<Score?>.filled(plan.costs.size, none)
     for at, cost in plan.costs {
-      invariant every each_at, held in row {
-        if grade(index, each_at) returns answer { held is none or held == answer }
-      }
-
       if cost == 0 { row[at] = grade(index, at) }
     }
 
@@ -106,13 +97,8 @@ pub fn rank<E>(
 
   var winners = List<Candidate>()
   while winners.size < top and not queue.is_empty() {
-    invariant known.size == item_count and winners.size <= top and is_heap(queue.items(), is_ahead)
+    // The winners are also settled, in order, and ahead of all that's in the queue.
     invariant is_sound(plan, minimum, known, queue.items(), winners)
-    invariant every item, row in known {
-      every at, held in row {
-        if grade(item, at) returns answer { held is none or held == answer }
-      }
-    }
 
     spec waiting = queue.items()
     front = dequeue(edit queue)

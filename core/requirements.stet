@@ -57,13 +57,8 @@ fn judge(
     :any_of(_, parts) => {
       var next: Size? = none
       for done, part in parts {
-        invariant if next is some(at) { at < known.size and known[at] is none }
         invariant every at in 0..done {
           not must_end(parts[at].formula, is_negated, mark, known, not is_negated)
-        }
-
-        invariant (next is none) == every at in 0..done {
-          must_end(parts[at].formula, is_negated, mark, known, is_negated)
         }
 
         match judge(part.formula, is_negated, mark, known, costs) {

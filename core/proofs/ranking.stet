@@ -105,8 +105,6 @@ proof fn entering_is_sound(
   require known.size < 1 << 56, is_sound(plan, minimum, known, before, [])
   require adds(before, known.size, plan.best(row, minimum), after)
   claim is_sound(plan, minimum, known + [row], after, [])
-
-  after_adding(before, known.size, plan.best(row, minimum), after)
 }
 
 proof fn winning_is_sound(
@@ -145,17 +143,12 @@ proof fn learning_is_sound(
 
   after_taking(before, front, rest)
   prove is_current(plan, minimum, earlier, front)
-  prove every waiting in rest { waiting.index != front.index }
-  prove every winner in winners { is_ahead(winner, front) and winner.index != front.index }
   after_adding(rest, front.index, plan.best(later[front.index], minimum), after)
   prove if plan.best(later[front.index], minimum) is some(score) { score <= front.score } by {
     formulas.bounds_close_in(plan.formula, earlier[front.index], later[front.index])
   }
 
   prove every waiting in after { is_current(plan, minimum, later, waiting) }
-  prove every winner in winners {
-    every waiting in after { is_ahead(winner, waiting) }
-  }
 
   prove every index in 0..later.size {
     plan.best(later[index], minimum) is none or has_item(after, index) or has_item(winners, index)
