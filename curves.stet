@@ -6,6 +6,8 @@ pub module
 import time { Date }
 import ./core/scores
 
+pub type AnyScore = scores.AnyScore
+
 pub type Score = scores.Score
 
 // It's in the number's own units, or in days for a date.

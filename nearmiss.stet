@@ -9,6 +9,12 @@ import ./core/queries
 import ./core/ranking
 import ./core/scores
 
+pub type AnyWeight = means.AnyWeight
+
+pub type AnyExponent = means.AnyExponent
+
+pub type AnyScore = scores.AnyScore
+
 // How well something is met, from 0 to 1, with six decimal places.
 pub type Score = scores.Score
 
@@ -49,6 +55,23 @@ pub data Loss<Condition: Owned> {
 // The grade of a yes-or-no condition.
 pub fn yes_if(is_met: Bool) -> Score {
   if is_met { 1 } else { 0 }
+}
+
+// Rounds a float, such as a model's confidence, to a Score. Returns none unless that's from 0 to 1.
+pub fn score_of(fraction: F64) -> Score? {
+  Score.of(try scores.AnyScore.from_float(fraction, :half_even))
+}
+
+// Rounds a float to a Weight. Returns none if that's negative or doesn't fit.
+pub fn weight_of(weight: F64) -> Weight? {
+  Weight.of(try means.AnyWeight.from_float(weight, :half_even))
+}
+
+// Rounds a float to a p-norm's p, where infinity is :strict. Returns none for any other that isn't
+// from 1 to 50.
+pub fn strictness_of(p: F64) -> Strictness? {
+  if p == F64.infinity() { return :strict }
+  :p(try Exponent.of(try means.AnyExponent.from_float(p, :half_even)))
 }
 
 // Asks for one condition. One that costs 0 is graded for every item. Any other is graded only where

@@ -10,14 +10,16 @@ import ./scores { Score }
 part proofs/means
 
 // Scores have six places, and a float can't hold a millionth to a power much over 50.
-pub type Exponent = Decimal(2) where 1 <= it <= 50
+pub type Exponent = AnyExponent where 1 <= it <= 50
+pub type AnyExponent = Decimal(2)
 
 // How close a connective is to strict logic. :average is :p(1), and :strict is the limit as p
 // grows.
 pub type Strictness = average | p(Exponent) | strict
 
 // How much a part counts beside the others in its group. Only the ratios matter.
-pub type Weight = Decimal(6) where it >= 0
+pub type Weight = AnyWeight where it >= 0
+pub type AnyWeight = Decimal(6)
 
 // A part's weight, in the form that its mean multiplies by.
 pub type Share = F64 where 0.0 <= it <= 1.0

@@ -1,7 +1,8 @@
 // Scores are exact decimals, so that ties are real ties and losses add up to the last digit.
 
 // How well something is met, from 0 for not at all to 1 for fully.
-pub type Score = Decimal(6) where 0 <= it <= 1
+pub type Score = AnyScore where 0 <= it <= 1
+pub type AnyScore = Decimal(6)
 
 pub fn opposite(score: Score) -> Score { 1 - score }
 

@@ -65,6 +65,16 @@ test "the best come first, and the earlier of two that tie" {
   expect search(items[..0], want(0), look_up).is_empty()
 }
 
+test "floats are rounded, and those out of range are refused" {
+  expect nearmiss.score_of(2.0 / 3.0) == 0.666667
+  expect nearmiss.score_of(each(-0.1, 1.1, F64.nan())) is none
+  expect nearmiss.weight_of(2.5) == 2.5
+  expect nearmiss.weight_of(each(-1.0, 1e300, F64.nan())) is none
+  expect nearmiss.strictness_of(1.504) == :p(1.5)
+  expect nearmiss.strictness_of(F64.infinity()) == :strict
+  expect nearmiss.strictness_of(each(0.9, 51.0, F64.nan())) is none
+}
+
 data Offline {}
 
 test "a failure to grade fails the search" {
