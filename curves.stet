@@ -6,9 +6,9 @@ pub module
 import time { Date }
 import ./core/scores
 
-pub type AnyScore = scores.AnyScore
-
+// These are the same types as in nearmiss.
 pub type Score = scores.Score
+pub type AnyScore = scores.AnyScore
 
 // It's in the number's own units, or in days for a date.
 pub type Distance = F64 where 0.0 < it <= F64.max_value()
@@ -17,7 +17,7 @@ pub type Distance = F64 where 0.0 < it <= F64.max_value()
 pub type Fade =
   // A straight line, which reaches 0 at twice that distance.
   | linear(Distance)
-  // Halves again with each such distance, so that even far misses are ranked.
+  // Halves again with each such distance, so that far misses keep some credit.
   | exponential(Distance)
   // A Gaussian curve, which forgives small misses and then falls quickly.
   | bell(Distance)

@@ -9,12 +9,6 @@ import ./core/queries
 import ./core/ranking
 import ./core/scores
 
-pub type AnyWeight = means.AnyWeight
-
-pub type AnyExponent = means.AnyExponent
-
-pub type AnyScore = scores.AnyScore
-
 // How well something is met, from 0 to 1, with six decimal places.
 pub type Score = scores.Score
 
@@ -26,6 +20,11 @@ pub type Exponent = means.Exponent
 
 // How much a part counts beside the others in its group. Only the ratios matter.
 pub type Weight = means.Weight
+
+// The same three numbers without their ranges, which is what arithmetic on them gives.
+pub type AnyScore = scores.AnyScore
+pub type AnyExponent = means.AnyExponent
+pub type AnyWeight = means.AnyWeight
 
 // What to look for. A Condition is any type of yours that has `==`, usually a variant.
 pub type Query<Condition: Owned> = queries.Query<Condition>

@@ -70,6 +70,7 @@ pub fn rank<E>(
     }
   }
 
+  // And all that it knows came from `grade`.
   claim if succeeds { result.known.size == item_count }
   claim if succeeds {
     every index, row in result.known {
