@@ -15,3 +15,16 @@
 4. Skipping evaluations never changes the top results: their items, order, scores or explanations.
 5. All that an item lost is traced to conditions, and none of it to a condition that it met in full.
 6. A costly condition is evaluated at most once for an item, and only if the answer may be needed.
+
+## Other rules
+- A search fails with `NothingToMeet` if the query has an "or" with no weighted part, or a negated
+  "and" with none, since that loss has no condition to blame. Otherwise such an "and" scores 1.
+- Equal conditions are one condition. It's graded once, at the highest cost that it was given, and has
+  one loss, or two if it's both wanted and negated.
+- Among conditions that cost the same, mandatory ones are graded first, and then the earliest.
+- A costly condition may be graded just to explain a returned item, after its score is settled.
+- Parts that tie for the blame in a strict group share it equally, and a strict "or" blames its
+  heaviest parts. A share that rounds to 0 isn't listed.
+- Making a part mandatory twice keeps the higher pass mark. Negating a part keeps its weight.
+- A search for the top 0 grades nothing.
+- If `grade` fails, the search fails in the same way, and returns nothing.

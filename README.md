@@ -1,2 +1,118 @@
 # nearmiss
-Boolean search with partial credit. SPEC.md says what it's for.
+Boolean search with partial credit, as a Stet package. It ranks your items under nested "and", "or"
+and "not" conditions, so that one that barely misses is still found, and says what held each back.
+
+Add it with `stet add DIR local/nearmiss`, where DIR is this folder.
+
+```stet
+import local/nearmiss { Score, all_of, search, want, yes_if }
+import local/nearmiss/curves
+
+data Flat { name: Text, rent: F64, minutes_to_park: F64, allows_pets: Bool }
+
+type Wish = in_budget | near_park | allows_pets
+
+// This may be slow, use ports or fail.
+fn grade(flat: Flat, wish: Wish) -> Score {
+  match wish {
+    :in_budget => curves.at_most(flat.rent, 1500.0, :linear(200.0))
+    :near_park => curves.at_most(flat.minutes_to_park, 10.0, :exponential(10.0))
+    :allows_pets => yes_if(flat.allows_pets)
+  }
+}
+
+fn main() {
+  flats = [
+    Flat { name: "Mill Lane", rent: 1400.0, minutes_to_park: 20.0, allows_pets: true },
+    Flat { name: "Park View", rent: 1450.0, minutes_to_park: 2.0, allows_pets: false },
+    Flat { name: "Elm Street", rent: 1520.0, minutes_to_park: 6.0, allows_pets: true },
+  ]
+
+  query = all_of([
+    want(Wish.in_budget).weighted(2),
+    want(Wish.near_park, cost: 100),
+    want(Wish.allows_pets).mandatory().weighted(0),
+  ])
+
+  for found in search(flats, query, grade, top: 5) {
+    Console.print("{found.score} {found.item.name}")
+    for loss in found.losses { Console.print("  lost {loss.amount} on {loss.condition}") }
+  }
+}
+```
+```text
+0.955279 Elm Street
+  lost 0.044721 on in_budget
+0.776393 Mill Lane
+  lost 0.223607 on near_park
+```
+demo/main.stet is a longer example, with dates, nesting and negation.
+
+## Queries
+A condition is any value of yours that has `==`. Your `grade` function gives it a `Score` for an
+item, which is an exact decimal from 0 to 1 with six places.
+
+| Call | What it does |
+|-|-|
+| `want(condition, cost)` | Asks for a condition. At the default cost of 0, it's graded for every item. Otherwise it's graded only where it may change the results, cheapest first. |
+| `all_of(parts, strictness)` | An "and". |
+| `any_of(parts, strictness)` | An "or". |
+| `.negated()` | A "not", which scores 1 minus the score. |
+| `.weighted(w)` | Sets how much a part counts in its group. The default is 1. |
+| `.mandatory(at_least)` | Excludes the items that fail this part. The default pass mark is 1. With a weight of 0, it only filters. |
+| `search(items, query, grade, top, minimum)` | Returns the best `top` items (10 by default) that score at least `minimum` (by default, anything over 0). Ties keep the list's order. |
+| `yes_if`, `score_of`, `weight_of`, `strictness_of` | Convert from a Bool or a float. |
+
+Each group has its own strictness: `:average`, `:strict`, or `:p(x)` for x from 1 to 50. The default
+is `:p(2)`. An "or" scores `(Σ wᵖxᵖ / Σ wᵖ)^(1/p)`, and an "and" scores 1 minus the "or" of what its
+parts lack. With one part met and one failed, they give:
+
+| | `:average` | `:p(2)` | `:p(5)` | `:strict` |
+|-|-|-|-|-|
+| `all_of` | 0.5 | 0.29 | 0.13 | 0 |
+| `any_of` | 0.5 | 0.71 | 0.87 | 1 |
+
+So if any one part should be fully enough, as with "a garden or a balcony", make that "or" strict and
+leave its weights equal.
+
+A mandatory group ignores strictness and weights: an "and" passes if all of its parts do, and an "or"
+if any does. To rule something out, write `want(x).negated().mandatory()`, in that order.
+
+## Curves
+`curves` grades numbers by `at_most`, `at_least`, `near` and `between`, and dates by `on_or_before`,
+`on_or_after`, `near_date` and `between_dates`. Outside the range, the grade fades by `:linear(d)`,
+`:exponential(d)` or `:bell(d)`, where d is the distance that gets half credit, in days for a date.
+They fail on NaN, and on a range that's backward.
+
+## Losses
+A match's `losses` name each condition that cost it something, largest first, with its grade and the
+amount. The amounts add up to 1 minus the score. The stricter an "and" is, the more of its loss goes
+to its worst part. An amount is a share of the blame, and meeting that condition may gain more or less.
+
+## Speed
+A million items under eight conditions take about 0.25 s and 130 MB, apart from your own grading. With
+two of those conditions costly, finding the top ten graded them 512 times instead of two million. At
+p = 50 it's four times slower, and at a p that isn't a multiple of 0.25, such as 1.37, about twelve
+times. bench/main.stet measures these times. The query is walked by recursion, and has been run 20,000 levels deep.
+
+## What's proved
+`search` translates a query into a formula. For any formula, with the arithmetic's real rounding:
+- At full strictness with equal weights, yes-or-no conditions score exactly as in Boolean logic.
+- Doing better on a condition that isn't negated never lowers a score.
+- An item that fails a mandatory condition is never ranked.
+- The ranked items, their order and their scores are those that grading everything would give.
+- An item's losses add up to exactly 1 minus its score.
+
+It's also proved that `between`, `between_dates` and `on_or_before`, which the other curves call, give
+full credit to just the values in range. All of these are about calls that return.
+
+## What's only tested
+Random queries, a plain model and examples check the rest:
+- The translation, which includes the weights and finding the mandatory parts, and the last step of
+  `search`, which builds the matches.
+- That each group's score is within a millionth of the formula above.
+- Which conditions get the blame, and that skipping evaluations doesn't change that.
+- That no condition is graded twice for an item, and which ones are skipped.
+- The shapes of the curves.
+- That a search ends and doesn't panic. Indexes and ranges are checked at run time, and so is it that
+  an unsettled score has a condition to ask about, and that a loss has a part to blame.
