@@ -25,6 +25,7 @@
 - A costly condition may be graded just to explain a returned item, after its score is settled.
 - Parts that tie for the blame in a strict group share it equally, and a strict "or" blames its
   heaviest parts. A share that rounds to 0 isn't listed.
-- Making a part mandatory twice keeps the higher pass mark. Negating a part keeps its weight.
+- Making a part mandatory twice keeps the higher pass mark, and a mark of 0 excludes nothing.
+- Negating a part keeps its weight.
 - A search for the top 0 grades nothing.
 - If `grade` fails, the search fails in the same way, and returns nothing.

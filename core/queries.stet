@@ -9,7 +9,8 @@ import ./scores { Score }
 pub type Query<Condition: Owned> {
   shape: Shape<Condition>,
   weight: Weight = 1,
-  pass_mark: Score? = none,
+  // Everything reaches a mark of 0, so that stands for a part that isn't mandatory.
+  pass_mark: Score = 0,
 }
 
 pub type Shape<Condition: Owned> =
@@ -36,7 +37,7 @@ pub fn Query.negated(take self) -> Query<Condition> {
 // A condition passes if its grade is `at_least` this much, and a negated one if 1 minus its grade
 // is. An "and" passes if all of its parts do, and an "or" if any does.
 pub fn Query.mandatory(take self, at_least: Score = 1) -> Query<Condition> {
-  Query { ..self, pass_mark: max(at_least, @pass_mark else 0) }
+  Query { ..self, pass_mark: max(at_least, @pass_mark) }
 }
 
 // A query has an "or" with no weighted part, or the negation of such an "and". Every item would
@@ -83,7 +84,10 @@ fn Translator.formula_of<Condition: Owned + Copy + Equal>(
     }
   }
 
-  if query.pass_mark is some(pass_mark) { @requirements.push(Requirement { formula, pass_mark }) }
+  if query.pass_mark > 0 {
+    @requirements.push(Requirement { formula, pass_mark: query.pass_mark })
+  }
+
   formula
 }
 

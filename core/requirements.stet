@@ -49,7 +49,7 @@ fn judge(
 
   match formula {
     :condition(at) => {
-      grade = known[at] else return if mark == 0 { :met } else { :open(at) }
+      grade = known[at] else return :open(at)
       if (if is_negated { opposite(grade) } else { grade }) >= mark { :met } else { :failed }
     }
     :opposite(inner) => judge(inner, not is_negated, mark, known, costs)

@@ -17,6 +17,11 @@ test "a pass mark lets near misses in" {
   expect not is_found(want(0).mandatory(0.7).mandatory(0.2), [0.5])
 }
 
+test "a pass mark of 0 excludes nothing, even on an empty \"or\"" {
+  expect is_found(want(0).mandatory(0), [0])
+  expect is_found(any_of<Int>([]).mandatory(0).negated(), [])
+}
+
 test "a mandatory negation rules something out" {
   expect is_found(want(0).negated().mandatory(), [0])
   expect not is_found(want(0).negated().mandatory(), [0.000001])

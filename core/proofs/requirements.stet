@@ -53,7 +53,7 @@ spec fn must_end(
   match formula {
     :condition(at) if at < known.size and known[at] is some(grade) =>
       ((if is_negated { 1 - grade } else { grade }) >= mark) == is_met
-    :condition(_) => mark == 0 and is_met
+    :condition(_) => false
     :opposite(inner) => must_end(inner, not is_negated, mark, known, is_met)
     :any_of(_, parts) if is_negated == is_met => every part in parts {
       must_end(part.formula, is_negated, mark, known, is_met)
