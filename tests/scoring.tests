@@ -65,6 +65,17 @@ test "the best come first, and the earlier of two that tie" {
   expect search(items[..0], want(0), look_up).is_empty()
 }
 
+test "by default, a search returns the ten best" {
+  items = List.filled_by(12, index => List.filled(1, Score.units(index + 1)))
+  expect search(items, want(0), look_up).map(found => found.index)
+    == [11, 10, 9, 8, 7, 6, 5, 4, 3, 2]
+}
+
+test "by default, the least credit is enough to be found" {
+  items: List<List<Score>> = [[0], [0.000001]]
+  expect search(items, want(0), look_up).map(found => found.index) == [1]
+}
+
 test "floats are rounded, and those out of range are refused" {
   expect nearmiss.score_of(2.0 / 3.0) == 0.666667
   expect nearmiss.score_of(each(-0.1, 1.1, F64.nan())) is none

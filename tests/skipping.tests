@@ -19,6 +19,12 @@ test "an item that can't reach the top isn't asked about" {
   expect asked(query, items, top: 0) == []
 }
 
+test "by default, a condition is graded for every item, unless none is wanted" {
+  items: List<List<Score>> = [[0, 1], [0, 0.5], [0, 0]]
+  expect asked(want(1), items, top: 1) == [(0, 1), (1, 1), (2, 1)]
+  expect asked(want(1), items, top: 0) == []
+}
+
 test "of many perfect items, only the first few are asked about" {
   items = List<List<Score>>.filled(1000, [1, 1])
   expect asked(want(1, cost: 5), items, top: 2) == [(0, 1), (1, 1)]
