@@ -25,6 +25,60 @@ test "a further miss never gets more credit" (a: F64, b: F64, limit: F64, fade: 
   expect at_least(min(a, b), limit, fade) <= at_least(max(a, b), limit, fade)
 }
 
+test "on either side of a range, a further miss never gets more credit" (
+  values: [F64; 6],
+  fade: Fade,
+) {
+  if values.any(value => value.is_nan()) { return }
+  [far_below, below, low, high, above, far_above] = values.sorted() else panic("there are six")
+  expect between(far_below, low, high, fade) <= between(below, low, high, fade)
+  expect between(far_above, low, high, fade) <= between(above, low, high, fade)
+  expect near(far_below, low, fade) <= near(below, low, fade)
+  expect near(far_above, high, fade) <= near(above, high, fade)
+}
+
+// Generated floats are seldom where a curve is still falling, so the next two tests walk along it.
+fn each_fade() -> Fade {
+  half: Distance = each(0.5, 7.0, 90.0)
+  each(Fade.linear(half), :exponential(half), :bell(half))
+}
+
+test "each step away from a number loses credit or keeps it, the same on both sides" {
+  fade = each_fade()
+  var nearer: Score = 1
+  for quarters in 1..=8000 {
+    miss = F64(quarters) / 4.0
+    credit = at_most(10.0 + miss, 10.0, fade)
+    expect credit <= nearer
+    expect at_least(10.0 - miss, 10.0, fade) == credit
+    expect near(10.0 - miss, 10.0, fade) == credit and near(10.0 + miss, 10.0, fade) == credit
+    expect between(-5.0 - miss, -5.0, 10.0, fade) == credit
+    expect between(10.0 + miss, -5.0, 10.0, fade) == credit
+    nearer = credit
+  }
+
+  expect nearer == 0
+}
+
+test "each day away from a date loses credit or keeps it, as a number would" {
+  fade = each_fade()
+  (first, last) = (day("2028-02-20"), day("2028-02-25"))
+  var nearer: Score = 1
+  for days in 0..=2000 {
+    early = first.plus_days(-days) else panic("that's a date")
+    late = last.plus_days(days) else panic("that's a date")
+    credit = on_or_before(late, last, fade)
+    expect credit <= nearer and credit == at_most(F64(days), 0.0, fade)
+    expect on_or_after(early, first, fade) == credit
+    expect near_date(early, first, fade) == credit and near_date(late, last, fade) == credit
+    expect between_dates(early, first, last, fade) == credit
+    expect between_dates(late, first, last, fade) == credit
+    nearer = credit
+  }
+
+  expect nearer == 0
+}
+
 test "infinities are graded, and NaN isn't" {
   fade = each(Fade.linear(1.0), :exponential(1.0), :bell(1.0))
   expect at_most(F64.infinity(), 5.0, fade) == 0
