@@ -1,0 +1,117 @@
+// Random queries and items, for the tests that compare a search with a model.
+import nearmiss { Query, Score, Strictness, Weight, all_of, any_of, want }
+import random { Rng }
+
+// So few that a query often names one twice.
+pub const condition_count = 5
+
+// A query in a form that the model can read.
+pub data Sketch { shape: Shape, weight: Weight, pass_mark: Score? }
+
+pub type Shape =
+  | condition(Int)
+  | negation(Sketch)
+  | all_of(Strictness, List<Sketch>)
+  | any_of(Strictness, List<Sketch>)
+
+// A Boolean query is strict, with equal weights and nothing mandatory.
+pub type Style = boolean | graded
+
+pub fn pick<T: Copy + Owned>(edit rng: Rng, choices: [T]) -> T { choices[rng.below(choices.size)] }
+
+// Most are round, so that ties are common.
+pub fn random_score(edit rng: Rng) -> Score {
+  pick<Score>(edit rng, [0, 0, 0.5, 1, 1, 0.000001, 0.999999, Score.units(rng.below(1_000_001))])
+}
+
+pub fn random_items(edit rng: Rng) -> List<List<Score>> {
+  List.filled_by(rng.below(12), _ => List.filled_by(condition_count, _ => random_score(edit rng)))
+}
+
+pub fn random_sketch(
+  edit rng: Rng,
+  style: Style,
+  depth: Int = 3,
+  is_negated: Bool = false,
+) -> Sketch {
+  shape = random_shape(edit rng, style, depth, is_negated)
+  if style == :boolean { return Sketch { shape, weight: 2.5, pass_mark: none } }
+
+  Sketch {
+    shape,
+    weight: pick<Weight>(edit rng, [0, 0.001, 0.3, 1, 1, 1, 2, 7]),
+    pass_mark: if rng.below(12) == 0 { random_score(edit rng) } else { none },
+  }
+}
+
+fn random_shape(edit rng: Rng, style: Style, depth: Int, is_negated: Bool) -> Shape {
+  kind = if depth == 0 { 0 } else { rng.below(6) }
+  if kind == 0 { return :condition(rng.below(condition_count)) }
+  if kind == 1 {
+    return :negation(random_sketch(edit rng, style, depth - 1, not is_negated))
+  }
+
+  strictness: Strictness = match style {
+    :boolean => :strict
+    :graded => pick<Strictness>(edit rng, [:average, :p(1.37), :p(2), :p(50), :strict, :strict])
+  }
+
+  var parts =
+    List.filled_by(rng.below(4), _ => random_sketch(edit rng, style, depth - 1, is_negated))
+
+  // A search refuses a group that nothing could meet.
+  is_all = kind % 2 == 0
+  if is_all == is_negated and parts.all(part => part.weight == 0) {
+    parts.push(Sketch { shape: :condition(0), weight: 1, pass_mark: none })
+  }
+
+  if is_all { :all_of(strictness, parts) } else { :any_of(strictness, parts) }
+}
+
+pub fn query_of(sketch: Sketch, costs: [Size]) -> Query<Int> {
+  query = match sketch.shape {
+    :condition(at) => want(at, costs[at])
+    :negation(inner) => query_of(inner, costs).negated()
+    :all_of(strictness, parts) => all_of(parts.map(part => query_of(part, costs)), strictness)
+    :any_of(strictness, parts) => any_of(parts.map(part => query_of(part, costs)), strictness)
+  }
+
+  weighted = query.weighted(sketch.weight)
+  if sketch.pass_mark is some(mark) { weighted.mandatory(mark) } else { weighted }
+}
+
+pub const all_free: [Size; condition_count] = [0; condition_count]
+
+pub fn random_costs(edit rng: Rng) -> List<Size> {
+  List.filled_by(condition_count, _ => rng.below(4))
+}
+
+pub fn look_up(item: List<Score>, at: Int) -> Score { item[at] }
+
+// Fuzzy logic, which is Boolean logic on 0 and 1.
+pub fn logic(sketch: Sketch, item: [Score]) -> Score {
+  match sketch.shape {
+    :condition(at) => item[at]
+    :negation(inner) => 1 - logic(inner, item)
+    :all_of(_, parts) => parts.map(part => logic(part, item)).min() else 1
+    :any_of(_, parts) => parts.map(part => logic(part, item)).max() else 0
+  }
+}
+
+pub fn is_excluded(sketch: Sketch, item: [Score]) -> Bool {
+  if sketch.pass_mark is some(mark) and logic(sketch, item) < mark { return true }
+  match sketch.shape {
+    :condition(_) => false
+    :negation(inner) => is_excluded(inner, item)
+    :all_of(_, parts) | :any_of(_, parts) => parts.any(part => is_excluded(part, item))
+  }
+}
+
+// Whether a condition appears under an odd number of negations, or else under an even number.
+pub fn appears(sketch: Sketch, at: Int, is_negated: Bool) -> Bool {
+  match sketch.shape {
+    :condition(named) => named == at and not is_negated
+    :negation(inner) => appears(inner, at, not is_negated)
+    :all_of(_, parts) | :any_of(_, parts) => parts.any(part => appears(part, at, is_negated))
+  }
+}
