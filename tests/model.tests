@@ -4,7 +4,7 @@ import nearmiss { Score, Strictness, search, yes_if }
 import random
 import ./sketches {
   Sketch, all_free, appears, condition_count, is_excluded, logic, look_up, pick, query_of,
-  random_costs, random_items, random_score, random_sketch,
+  random_costs, random_items, random_score, random_sketch, with_nothing_mandatory,
 }
 
 fn model_score(sketch: Sketch, item: [Score]) -> F64 {
@@ -65,18 +65,39 @@ test "a strict search of yes-or-no conditions is a Boolean one" (seed: u64) {
   expect matches.all(found => found.score == 1)
 }
 
+// Whether a mandatory part asks for a condition to be false. A negation further out doesn't undo
+// that, so the query as a whole may still want the condition.
+fn is_ruled_out(sketch: Sketch, at: Int) -> Bool {
+  if sketch.pass_mark is not none and appears(sketch, at, true) { return true }
+  match sketch.shape {
+    :condition(_) => false
+    :negation(inner) => is_ruled_out(inner, at)
+    :all_of(_, parts) | :any_of(_, parts) => parts.any(part => is_ruled_out(part, at))
+  }
+}
+
 test "doing better on a condition that isn't negated never lowers a score" (seed: u64) {
   var rng = random.new(seed)
   sketch = random_sketch(edit rng, :graded)
-  at = rng.below(condition_count)
-  if appears(sketch, at, true) { return }
-
+  costs = random_costs(edit rng)
+  (query, lenient) = (query_of(sketch, costs), query_of(with_nothing_mandatory(sketch), costs))
   for item in random_items(edit rng) {
-    var better = copy item
-    better[at] = max(item[at], random_score(edit rng))
-    pair = [better, item]
-    matches = search(pair, query_of(sketch, all_free), look_up, minimum: 0)
-    if matches.size == 2 { expect matches[0].index == 0 }
+    for at in 0..condition_count {
+      if appears(sketch, at, true) { continue }
+      var better = copy item
+      better[at] = max(item[at], random_score(edit rng))
+
+      // The earlier of two that tie comes first, so the better one only loses with a lower score.
+      pair = [better, item]
+      expect search(pair, lenient, look_up, minimum: 0).map(found => found.index) == [0, 1]
+
+      // Wherever the worse one is found, the better one is too, and ahead of it.
+      if not is_ruled_out(sketch, at) {
+        minimum = pick<Score>(edit rng, [0, 0.000001, 0.5, 1])
+        indexes = search(pair, query, look_up, minimum: minimum).map(found => found.index)
+        expect indexes == [0, 1][..indexes.size]
+      }
+    }
   }
 }
 

@@ -68,6 +68,17 @@ fn random_shape(edit rng: Rng, style: Style, depth: Int, is_negated: Bool) -> Sh
   if is_all { :all_of(strictness, parts) } else { :any_of(strictness, parts) }
 }
 
+pub fn with_nothing_mandatory(sketch: Sketch) -> Sketch {
+  shape: Shape = match sketch.shape {
+    :condition(at) => :condition(at)
+    :negation(inner) => :negation(with_nothing_mandatory(inner))
+    :all_of(strictness, parts) => :all_of(strictness, parts.map(with_nothing_mandatory))
+    :any_of(strictness, parts) => :any_of(strictness, parts.map(with_nothing_mandatory))
+  }
+
+  Sketch { shape, weight: sketch.weight, pass_mark: none }
+}
+
 pub fn query_of(sketch: Sketch, costs: [Size]) -> Query<Int> {
   query = match sketch.shape {
     :condition(at) => want(at, costs[at])
