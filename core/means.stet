@@ -105,14 +105,16 @@ pub fn Mean.blames(self, shares: [Share], scores: [Score], is_negated: Bool) -> 
   match self {
     :norm(_) if is_negated => terms.map(term => F64(term))
     :norm(_) => List.filled_by(shares.size, at => shares[at] * 1e6 - terms[at])
-    :largest if is_negated => only_largest(terms)
-    :largest => only_largest(shares)
+    // Terms that should tie can differ by two roundings each, since a share such as 1/3 is inexact.
+    :largest if is_negated => only_largest(terms, tolerance: 4.0 * F64.epsilon())
+    :largest => only_largest(shares, tolerance: 0.0)
   }
 }
 
-fn only_largest(values: [F64]) -> List<F64> {
-  largest = values.max()
-  values.map(value => if value == largest { value } else { 0.0 })
+// Gives the largest value to those that are within a fraction of it, and 0 to the rest.
+fn only_largest(values: [F64], tolerance: F64) -> List<F64> {
+  largest = values.max() else return []
+  values.map(value => if value >= largest * (1.0 - tolerance) { largest } else { 0.0 })
 }
 
 fn Power.of(exponent: Exponent) -> Power {

@@ -1,4 +1,4 @@
-import nearmiss { Loss, Query, Score, Strictness, all_of, any_of, search, want }
+import nearmiss { Loss, Query, Score, Strictness, Weight, all_of, any_of, search, want }
 
 fn losses(query: Query<Int>, item: List<Score>) -> List<Loss<Int>> {
   search([item], query, (grades, at) => grades[at], minimum: 0)[0].losses
@@ -23,6 +23,26 @@ test "a stricter \"and\" puts more of the blame on its worst part" {
   expect amounts(all_of(parts, :p(2)), [0.9, 0.3]) == [(1, 0.49), (0, 0.01)]
   expect amounts(all_of(parts, :strict), [0.9, 0.3]) == [(1, 0.7)]
   expect amounts(all_of(parts, :strict), [0.3, 0.3]) == [(0, 0.35), (1, 0.35)]
+}
+
+test "weighted parts that tie in a strict \"and\" share the blame equally" {
+  for heavy in 2..=40 {
+    for light in 1..heavy {
+      query = all_of([want(0).weighted(Weight(heavy)), want(1).weighted(Weight(light))], :strict)
+
+      // Each part lacks the other's weight in hundredths, so their weighted lacks are equal.
+      item = [light, heavy].map(lack => Score.units(1_000_000 - lack * 10_000))
+      half = Score.units(light * 5000)
+      expect amounts(query, item) == [(0, half), (1, half)]
+    }
+  }
+}
+
+test "parts that all but tie in a strict \"and\" don't share the blame" {
+  query = all_of([want(0).weighted(0.999999), want(1)], :strict)
+
+  // Their weighted lacks are 0.999998000001 and 0.999998.
+  expect amounts(query, [0.000001, 0.000002]) == [(0, 0.999998)]
 }
 
 test "a strict \"or\" blames its heaviest parts, since any of them would have met it" {
