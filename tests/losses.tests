@@ -25,6 +25,11 @@ test "a stricter \"and\" puts more of the blame on its worst part" {
   expect amounts(all_of(parts, :strict), [0.3, 0.3]) == [(0, 0.35), (1, 0.35)]
 }
 
+test "an \"or\" blames each part for what its power lacks" {
+  // The squares lack 0.64 and 0.36, where the scores lack 0.4 and 0.2.
+  expect amounts(any_of([want(0), want(1)], :p(2)), [0.6, 0.8]) == [(0, 0.187452), (1, 0.105441)]
+}
+
 test "weighted parts that tie in a strict \"and\" share the blame equally" {
   for heavy in 2..=40 {
     for light in 1..heavy {

@@ -1,5 +1,5 @@
 // Random queries and items, for the tests that compare a search with a model.
-import nearmiss { Query, Score, Strictness, Weight, all_of, any_of, want }
+import nearmiss { Query, Score, Strictness, Weight, all_of, any_of, search, want }
 import random { Rng }
 
 // So few that a query often names one twice.
@@ -98,6 +98,18 @@ pub fn random_costs(edit rng: Rng) -> List<Size> {
 }
 
 pub fn look_up(item: List<Score>, at: Int) -> Score { item[at] }
+
+// What a part scores on its own, or what its negation does. This asks the package, since a model of
+// blame or of skipping needs the same roundings, and model.tests checks those scores.
+pub fn credit_of(sketch: Sketch, is_negated: Bool, item: [Score]) -> Score {
+  query = query_of(with_nothing_mandatory(sketch), all_free)
+  wanted = if is_negated { query.negated() } else { query }
+  matches = search([0], wanted, (_, at) => item[at], minimum: 0) catch _ {
+    panic("a sketch has no group that can't be met")
+  }
+
+  matches[0].score
+}
 
 // Fuzzy logic, which is Boolean logic on 0 and 1.
 pub fn logic(sketch: Sketch, item: [Score]) -> Score {
