@@ -47,6 +47,25 @@ test "cheaper conditions go first, and then mandatory ones" {
   expect asked(query, [[0, 1, 0, 1]]) == [(0, 3), (0, 2)]
 }
 
+test "whatever they're needed for, cheaper conditions go first, and the earlier of two that tie" {
+  costs: [Size; 3] = [each(1..=3), each(1..=3), each(1..=3)]
+  parts = [1, 2, 3].map(at => want(at, costs[at - 1]))
+  expected = [1, 2, 3].sorted_by(at => costs[at - 1]).map(at => (0, at))
+
+  // For the score.
+  expect asked(all_of(parts), [[0, 1, 1, 1]]) == expected
+  expect asked(any_of(parts, :strict), [[0, 0.5, 0.5, 0.5]]) == expected
+
+  // For a mandatory group, and for mandatory parts.
+  expect asked(all_of([all_of(parts).mandatory().weighted(0)]), [[0, 1, 1, 1]]) == expected
+  expect asked(all_of([any_of(parts).mandatory().weighted(0)]), [[0, 0, 0, 0]]) == expected
+  expect asked(all_of(parts.map(part => part.mandatory().weighted(0))), [[0, 1, 1, 1]]) == expected
+
+  // For the explanation alone, since condition 0 settles the score.
+  settled = all_of([want(0)] + parts, :strict)
+  expect asked(all_of([settled, want(0).negated()]), [[0, 1, 1, 1]]) == expected
+}
+
 test "a mandatory \"or\" stops at the first part that passes" {
   either = any_of([want(1, cost: 1), want(2, cost: 2)]).mandatory().weighted(0)
   expect asked(all_of([want(0), either]), [[1, 1, 1]]) == [(0, 1)]
@@ -57,6 +76,7 @@ test "a costly part with no weight is never asked about" {
 }
 
 test "a condition that's named twice is graded once, at its higher cost" {
-  query = all_of([want(1), any_of([want(1, cost: 9).negated(), want(2, cost: 1)])])
+  (first, second): (Size, Size) = each((0, 9), (9, 0), (1, 9), (9, 1))
+  query = all_of([want(1, first), any_of([want(1, second).negated(), want(2, cost: 2)])])
   expect asked(query, [[0, 0.5, 0.5]]) == [(0, 2), (0, 1)]
 }
