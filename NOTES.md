@@ -7,6 +7,11 @@
   just as it's written. To rule something out, negate it first and make the negation mandatory.
 - **Are items with no credit at all returned?** Not by default, so that a strict search returns just
   what a Boolean one would.
+- **How hard must a search look to see that a grade isn't needed?** Deciding it exactly is as hard as
+  satisfiability. So it's judged one group and one mention at a time: the item could still be returned,
+  and the part could still move each group that it's in, or be blamed there. A grade can therefore be
+  spent in vain on a condition that's both wanted and negated, or on a light part that could lift its
+  own strict "or", but never past `minimum` or past a rival in a group further out.
 
 ## Rules that must always hold
 1. At full strictness with equal weights, yes-or-no conditions behave exactly like Boolean logic.
@@ -21,8 +26,10 @@
   "and" with none, since that loss has no condition to blame. Otherwise such an "and" scores 1.
 - Equal conditions are one condition. It's graded once, at the highest cost that it was given, and has
   one loss, or two if it's both wanted and negated.
-- Among conditions that cost the same, mandatory ones are graded first, and then the earliest.
-- A costly condition may be graded just to explain a returned item, after its score is settled.
+- Among conditions that cost the same, mandatory ones are graded first, and then the earliest. A
+  mandatory part goes before the rest of a mandatory group that it's in.
+- A costly condition may be graded just to explain a returned item, after its score is settled. That
+  goes one group at a time, from the outside in, and cheapest first within each.
 - Parts that tie for the blame in a strict group share it equally, and a strict "or" blames its
   heaviest parts. A share that rounds to 0 isn't listed.
 - Making a part mandatory twice keeps the higher pass mark, and a mark of 0 excludes nothing.
