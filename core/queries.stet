@@ -5,6 +5,8 @@ import ./ranking { Plan }
 import ./requirements { Requirement }
 import ./scores { Score }
 
+part proofs/translation
+
 // A Condition is the user's own description of something to look for, usually a variant.
 pub type Query<Condition: Owned> {
   shape: Shape<Condition>,
@@ -55,6 +57,8 @@ pub data Translation<Condition: Owned> { conditions: List<Condition>, plan: Plan
 
 pub fn translate<Condition: Owned + Copy + Equal>(query: Query<Condition>) -> Translation<Condition>
     fails NothingToMeet {
+  claim if succeeds { is_plan_of(result.plan, query, result.conditions) }
+
   var translator = Translator<Condition> {}
   formula = translator.formula_of(query)
   if has_nothing_to_meet(formula, false) { fail NothingToMeet {} }
@@ -73,17 +77,34 @@ fn Translator.formula_of<Condition: Owned + Copy + Equal>(
   edit self,
   query: Query<Condition>,
 ) -> Formula {
+  claim translates_to(query, result, @conditions)
+  claim adds(old self, self, query.mandatory_parts())
+
   formula: Formula = match query.shape {
     :condition(condition, cost) => :condition(@position_of(condition, cost))
     :negation(inner) => negate(@formula_of(inner))
     :any_of(strictness, parts) => :any_of(Mean.of(strictness), @parts_of(strictness, parts))
     :all_of(strictness, parts) => {
       var opposites = @parts_of(strictness, parts)
-      for edit part in opposites { part.formula = negate(part.formula) }
+      spec plain = opposites
+      for done, edit part in opposites {
+        invariant opposites.size == plain.size
+        invariant every at in 0..plain.size {
+          identical(opposites[at].share, plain[at].share)
+            and identical(
+              opposites[at].formula,
+              if at < done { flipped(plain[at].formula) } else { plain[at].formula },
+            )
+        }
+
+        part.formula = negate(part.formula)
+      }
+
       :opposite(:any_of(Mean.of(strictness), opposites))
     }
   }
 
+  prove translates_to(query, formula, @conditions)
   if query.pass_mark > 0 {
     @requirements.push(Requirement { formula, pass_mark: query.pass_mark })
   }
@@ -96,8 +117,41 @@ fn Translator.parts_of<Condition: Owned + Copy + Equal>(
   strictness: Strictness,
   parts: [Query<Condition>],
 ) -> List<Part> {
+  claim result.size == parts.size
+  claim has_shares(result, strictness, parts)
+  claim every at in 0..parts.size { translates_to(parts[at], result[at].formula, @conditions) }
+  claim adds(old self, self, parts.flat_map(part => part.mandatory_parts()))
+
   shares = Mean.of(strictness).shares(parts.map(part => part.weight))
-  List.filled_by(parts.size, at => Part { share: shares[at], formula: @formula_of(parts[at]) })
+  var translated = List<Part>()
+  for done, part in parts {
+    invariant translated.size == done
+    invariant every at in 0..done { identical(translated[at].share, shares[at]) }
+    invariant every at in 0..done {
+      translates_to(parts[at], translated[at].formula, @conditions)
+    }
+
+    invariant adds(old self, self, parts[..done].flat_map(earlier => earlier.mandatory_parts()))
+
+    spec before = self
+    formula = @formula_of(part)
+    prove every at in 0..done {
+      translates_to(parts[at], translated[at].formula, @conditions)
+    } by {
+      formula_survives(parts[at], translated[at].formula, before.conditions, @conditions)
+    }
+
+    proof adds_more(
+      old self,
+      before,
+      self,
+      parts[..done].flat_map(earlier => earlier.mandatory_parts()),
+      part.mandatory_parts(),
+    )
+    translated.push(Part { share: shares[done], formula })
+  }
+
+  translated
 }
 
 fn Translator.position_of<Condition: Owned + Copy + Equal>(
@@ -125,6 +179,8 @@ fn has_nothing_to_meet(formula: Formula, is_negated: Bool) -> Bool {
 }
 
 fn negate(take formula: Formula) -> Formula {
+  claim identical(result, flipped(formula))
+
   match take formula {
     :opposite(inner) => inner
     other => :opposite(other)

@@ -1,7 +1,33 @@
 // Why a mean never falls when one of its parts rises, rounding included.
 part of means
 
-// These say what `add`, `finish` and `raise` return, without their loops.
+// These say what `shares`, `add`, `finish` and `raise` return, without their loops or guards.
+
+pub spec fn Mean.shares_for(self, weights: [Weight]) -> [Share] {
+  opaque
+
+  claim result.size == weights.size
+
+  heaviest = weights.max() else 0
+  if heaviest == 0 { return weights.map(_ => Share(0.0)) }
+
+  ratios = weights.map(weight => ratio_of(weight.units, heaviest.units))
+  :norm(power) = self else return ratios
+  powers = ratios.map(ratio => ratio.pow(power.exponent))
+  powers.map(each_power => as_share(each_power / powers.sum()))
+}
+
+spec fn ratio_of(weight: Int, heaviest: Int) -> Share {
+  // A proof's numbers have no limit, but only those that fit can be converted.
+  if not (0 <= weight <= heaviest <= Int.max_value()) { return 1.0 }
+  as_share(F64(weight) / F64(heaviest))
+}
+
+spec fn as_share(fraction: F64) -> Share {
+  claim 0.0 <= result <= 1.0
+
+  if 0.0 <= fraction <= 1.0 { fraction } else { 0.0 }
+}
 
 pub spec fn Mean.added(self, total: Total, share: Share, score: Score) -> Total {
   opaque
