@@ -5,7 +5,7 @@ import ./ranking { Plan }
 import ./requirements { Requirement }
 import ./scores { Score }
 
-part proofs/translation
+part proofs/queries, proofs/translation
 
 // A Condition is the user's own description of something to look for, usually a variant.
 pub type Query<Condition: Owned> {

@@ -13,7 +13,7 @@ pub spec fn Requirement.is_met(self, grades: [Score]) -> Bool {
   passes(@formula, false, @pass_mark, grades)
 }
 
-spec fn passes(formula: Formula, is_negated: Bool, mark: Score, grades: [Score]) -> Bool {
+pub spec fn passes(formula: Formula, is_negated: Bool, mark: Score, grades: [Score]) -> Bool {
   match formula {
     :condition(at) if is_negated => 1 - (grades.get(at) else 0) >= mark
     :condition(at) => (grades.get(at) else 0) >= mark

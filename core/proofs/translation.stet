@@ -1,4 +1,4 @@
-// What it takes for a plan to be a query's translation.
+// What it takes for a plan to be a query's translation, and why it then means the same.
 part of queries
 
 // The plan has the query's formula, and a requirement for each mandatory part and for no other.
@@ -69,10 +69,7 @@ spec fn has_shares<Condition: Owned>(
   strictness: Strictness,
   parts: [Query<Condition>],
 ) -> Bool {
-  identical(
-    translated.map(part => part.share),
-    Mean.of(strictness).shares_for(parts.map(part => part.weight)),
-  )
+  identical(translated.map(part => part.share), shares_for(strictness, parts))
 }
 
 spec fn Query.node_count(self) -> Int {
@@ -163,5 +160,122 @@ proof fn adds_more<Condition: Owned + Equal>(
       middle.conditions,
       end.conditions,
     )
+  }
+}
+
+// An item's grades, in the order that a plan lists the conditions.
+pub spec fn row_of(conditions: [Int], grades: [Score]) -> [Score] {
+  conditions.map(condition => grade_of(condition, grades))
+}
+
+// A plan gives each item the query's score, and excludes just the items that the query does.
+pub proof fn plan_means_the_same(
+  plan: Plan,
+  query: Query<Int>,
+  conditions: [Int],
+  grades: [Score],
+) {
+  require is_plan_of(plan, query, conditions)
+
+  spec row = row_of(conditions, grades)
+
+  claim plan.formula.score(row) == score_of(query, grades)
+  claim excludes(query, grades)
+    == any requirement in plan.requirements { not requirement.is_met(row) }
+
+  scores_the_same(query, plan.formula, conditions, grades)
+  mandatory = query.mandatory_parts()
+  prove every at in 0..mandatory.size {
+    plan.requirements[at].is_met(row)
+      == passes(mandatory[at], false, mandatory[at].pass_mark, grades)
+  } by {
+    passes_the_same(
+      mandatory[at],
+      plan.requirements[at].formula,
+      conditions,
+      false,
+      mandatory[at].pass_mark,
+      grades,
+    )
+  }
+}
+
+proof fn scores_the_same(query: Query<Int>, formula: Formula, conditions: [Int], grades: [Score]) {
+  require translates_to(query, formula, conditions)
+  decreases query.node_count()
+
+  spec row = row_of(conditions, grades)
+
+  claim formula.score(row) == score_of(query, grades)
+
+  match query.shape {
+    :condition(_, _) => {}
+    :negation(inner) => scores_the_same(inner, flipped(formula), conditions, grades)
+    :any_of(_, parts) => if formula is :any_of(_, translated) {
+      prove every at in 0..parts.size {
+        translated[at].formula.score(row) == score_of(parts[at], grades)
+      } by {
+        scores_the_same(parts[at], translated[at].formula, conditions, grades)
+      }
+
+      prove translated.map(part => part.formula.score(row))
+        == parts.map(part => score_of(part, grades))
+    }
+    :all_of(_, parts) => if formula is :opposite(:any_of(_, opposites)) {
+      prove every at in 0..parts.size {
+        opposites[at].formula.score(row) == 1 - score_of(parts[at], grades)
+      } by {
+        scores_the_same(parts[at], flipped(opposites[at].formula), conditions, grades)
+      }
+
+      prove opposites.map(part => part.formula.score(row))
+        == parts.map(part => Score(1 - score_of(part, grades)))
+    }
+  }
+}
+
+proof fn passes_the_same(
+  query: Query<Int>,
+  formula: Formula,
+  conditions: [Int],
+  is_negated: Bool,
+  mark: Score,
+  grades: [Score],
+) {
+  require translates_to(query, formula, conditions)
+  decreases query.node_count()
+
+  spec row = row_of(conditions, grades)
+
+  claim requirements.passes(formula, is_negated, mark, row)
+    == passes(query, is_negated, mark, grades)
+
+  match query.shape {
+    :condition(_, _) => {}
+    :negation(inner) =>
+      passes_the_same(inner, flipped(formula), conditions, not is_negated, mark, grades)
+    :any_of(_, parts) => if formula is :any_of(_, translated) {
+      prove every at in 0..parts.size {
+        requirements.passes(translated[at].formula, is_negated, mark, row)
+          == passes(parts[at], is_negated, mark, grades)
+      } by {
+        passes_the_same(parts[at], translated[at].formula, conditions, is_negated, mark, grades)
+      }
+    }
+    :all_of(_, parts) => if formula is :opposite(:any_of(_, opposites)) {
+      prove every at in 0..parts.size {
+        requirements.passes(opposites[at].formula, not is_negated, mark, row)
+          == passes(parts[at], is_negated, mark, grades)
+      } by {
+        passes_the_same(
+          parts[at],
+          flipped(opposites[at].formula),
+          conditions,
+          is_negated,
+          mark,
+          grades,
+        )
+      }
+    }
   }
 }
