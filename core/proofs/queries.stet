@@ -44,3 +44,155 @@ pub spec fn passes(query: Query<Int>, is_negated: Bool, mark: Score, grades: [Sc
     :any_of(_, parts) => any part in parts { passes(part, false, mark, grades) }
   }
 }
+
+// At full strictness with equal weights, yes-or-no conditions behave exactly like Boolean logic.
+pub proof fn strict_is_boolean(query: Query<Int>, grades: [Score]) {
+  require is_strict_and_even(query), every grade in grades { grade == 0 or grade == 1 }
+  claim score_of(query, grades) == if is_true(query, grades) { 1 } else { 0 }
+
+  match query.shape {
+    :condition(_, _) => {}
+    :negation(inner) => strict_is_boolean(inner, grades)
+    :all_of(_, parts) | :any_of(_, parts) => {
+      prove every part in parts {
+        score_of(part, grades) == if is_true(part, grades) { 1 } else { 0 }
+      } by {
+        strict_is_boolean(part, grades)
+      }
+
+      means.equal_weights_are_even(parts.map(part => part.weight))
+      means.strict_mean_is_any(shares_for(:strict, parts), scores_of(parts, grades))
+      means.strict_mean_is_any(shares_for(:strict, parts), lacks_of(parts, grades))
+    }
+  }
+}
+
+// Doing better on a condition that isn't negated never lowers a score, and doing better on one
+// that's only negated never raises it.
+pub proof fn improving_never_hurts(
+  query: Query<Int>,
+  condition: Int,
+  before: [Score],
+  after: [Score],
+) {
+  require improves(condition, before, after)
+  claim names(query, condition, true) or score_of(query, before) <= score_of(query, after)
+  claim names(query, condition, false) or score_of(query, before) >= score_of(query, after)
+
+  match query.shape {
+    :condition(_, _) => {}
+    :negation(inner) => improving_never_hurts(inner, condition, before, after)
+    :all_of(strictness, parts) | :any_of(strictness, parts) => {
+      prove every part in parts {
+        (names(part, condition, true) or score_of(part, before) <= score_of(part, after))
+          and (names(part, condition, false) or score_of(part, before) >= score_of(part, after))
+      } by {
+        improving_never_hurts(part, condition, before, after)
+      }
+
+      if not names(query, condition, true) { group_rises(strictness, parts, before, after) }
+      if not names(query, condition, false) { group_rises(strictness, parts, after, before) }
+    }
+  }
+}
+
+proof fn group_rises(strictness: Strictness, parts: [Query<Int>], worse: [Score], better: [Score]) {
+  require every part in parts { score_of(part, worse) <= score_of(part, better) }
+  claim mean_of(strictness, parts, scores_of(parts, worse))
+    <= mean_of(strictness, parts, scores_of(parts, better))
+  claim mean_of(strictness, parts, lacks_of(parts, better))
+    <= mean_of(strictness, parts, lacks_of(parts, worse))
+
+  (mean, shares) = (Mean.of(strictness), shares_for(strictness, parts))
+  means.mean_rises(mean, shares, scores_of(parts, worse), scores_of(parts, better))
+  means.mean_rises(mean, shares, lacks_of(parts, better), lacks_of(parts, worse))
+}
+
+// Nor does doing better get an item excluded, unless a mandatory part negates that condition.
+pub proof fn improving_never_excludes(
+  query: Query<Int>,
+  condition: Int,
+  before: [Score],
+  after: [Score],
+) {
+  require improves(condition, before, after)
+  require every part in query.mandatory_parts() { not names(part, condition, true) }
+  claim excludes(query, before) or not excludes(query, after)
+
+  prove every part in query.mandatory_parts() {
+    if passes(part, false, part.pass_mark, before) { passes(part, false, part.pass_mark, after) }
+  } by {
+    still_passes(part, false, part.pass_mark, condition, before, after)
+  }
+}
+
+proof fn still_passes(
+  query: Query<Int>,
+  is_negated: Bool,
+  mark: Score,
+  condition: Int,
+  before: [Score],
+  after: [Score],
+) {
+  require improves(condition, before, after), not names(query, condition, not is_negated)
+  claim if passes(query, is_negated, mark, before) { passes(query, is_negated, mark, after) }
+
+  match query.shape {
+    :condition(_, _) => {}
+    :negation(inner) => still_passes(inner, not is_negated, mark, condition, before, after)
+    :all_of(_, parts) | :any_of(_, parts) => {
+      prove every part in parts {
+        if passes(part, is_negated, mark, before) { passes(part, is_negated, mark, after) }
+      } by {
+        still_passes(part, is_negated, mark, condition, before, after)
+      }
+    }
+  }
+}
+
+spec fn scores_of(parts: [Query<Int>], grades: [Score]) -> [Score] {
+  parts.map(part => score_of(part, grades))
+}
+
+spec fn lacks_of(parts: [Query<Int>], grades: [Score]) -> [Score] {
+  parts.map(part => Score(1 - score_of(part, grades)))
+}
+
+pub spec fn is_true(query: Query<Int>, grades: [Score]) -> Bool {
+  match query.shape {
+    :condition(condition, _) => grade_of(condition, grades) == 1
+    :negation(inner) => not is_true(inner, grades)
+    :all_of(_, parts) => every part in parts { is_true(part, grades) }
+    :any_of(_, parts) => any part in parts { is_true(part, grades) }
+  }
+}
+
+// Whether every group is strict, and gives all of its parts the same weight, which isn't 0.
+pub spec fn is_strict_and_even(query: Query<Int>) -> Bool {
+  match query.shape {
+    :condition(_, _) => true
+    :negation(inner) => is_strict_and_even(inner)
+    :all_of(strictness, parts) | :any_of(strictness, parts) => strictness == :strict
+      and every part in parts {
+        part.weight == parts[0].weight and part.weight > 0 and is_strict_and_even(part)
+      }
+  }
+}
+
+// Whether a condition appears under an odd number of negations, or else under an even number.
+pub spec fn names(query: Query<Int>, condition: Int, is_negated: Bool) -> Bool {
+  match query.shape {
+    :condition(named, _) => named == condition and not is_negated
+    :negation(inner) => names(inner, condition, not is_negated)
+    :all_of(_, parts) | :any_of(_, parts) => any part in parts {
+      names(part, condition, is_negated)
+    }
+  }
+}
+
+// Whether one condition's grade is at least as good as it was, and the others are the same.
+spec fn improves(condition: Int, before: [Score], after: [Score]) -> Bool {
+  before.size == after.size and every at in 0..before.size {
+    if at == condition { before[at] <= after[at] } else { before[at] == after[at] }
+  }
+}
