@@ -107,6 +107,31 @@ pub fn search<Item, Condition: Owned + Copy + Equal, E>(
   top: Size = 10,
   minimum: Score = 0.000001,
 ) -> List<Match<Item, Condition>> fails E | NothingToMeet {
+  // The matches are the ranking's winners. proved.stet says what that means for the query.
+  claim if succeeds {
+    queries.translate(query) returns translation and every table: List<List<Score>> {
+      if table.size == items.size and every index in 0..items.size {
+        every at, condition in translation.conditions {
+          grade(items[index], condition) returns answer and table[index].get(at) == answer
+        }
+      } {
+        ranking.is_true_top(
+          translation.plan,
+          table,
+          top,
+          minimum,
+          result.map(found => ranking.Candidate { index: found.index, score: found.score }),
+        )
+      }
+    }
+  }
+
+  claim if succeeds {
+    every found in result {
+      found.index < items.size and identical(found.item, items[found.index])
+    }
+  }
+
   queries.Translation { conditions, plan } = queries.translate(query)
   if top == 0 { return [] }
 

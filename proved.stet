@@ -1,6 +1,8 @@
 // This file is only here for its proofs, and the package's users can't import it.
+import ./core/queries { Query }
 import ./core/ranking { Candidate, Plan }
 import ./core/scores { Score }
+import ./nearmiss { Match }
 
 // A function that takes a closure is only proved for those that it's given. A table of grades
 // stands for every closure that gives the same answer each time.
@@ -16,4 +18,114 @@ pub fn rank_table(plan: Plan, grades: [List<Score>], top: Size, minimum: Score) 
   ranked = ranking.rank(plan, grades.size, top, minimum, (index, at) => grades[index][at])
   prove ranking.all_agree(ranked.known, grades)
   ranked.winners
+}
+
+// The same for a whole search, in the terms of the query that was written. Each item is a list of
+// grades, and each condition is a position in it.
+pub fn search_table(
+  items: [List<Score>],
+  query: Query<Int>,
+  top: Size,
+  minimum: Score,
+) -> List<Match<List<Score>, Int>> {
+  // Skipping evaluations never changes the top results.
+  claim if succeeds { is_true_top(items, query, top, minimum, result) }
+
+  // An item that fails a mandatory part is never returned, wherever that part is in the query.
+  claim if succeeds {
+    every found in result { not queries.excludes(query, found.item) }
+  }
+
+  matches = nearmiss.search(items, query, look_up, top, minimum)
+
+  // This is the table that the search's own claim speaks of.
+  queries.Translation { conditions, plan } = queries.translate(query)
+  table = items.map(item => conditions.map(condition => look_up(item, condition)))
+  prove every index in 0..items.size { table[index] == queries.row_of(conditions, items[index]) }
+  prove every index in 0..items.size {
+    every at, condition in conditions { table[index].get(at) == look_up(items[index], condition) }
+  }
+
+  prove ranking.is_true_top(plan, table, top, minimum, matches.map(found => Candidate {
+    index: found.index,
+    score: found.score,
+  }))
+
+  proof top_is_the_querys(items, query, top, minimum, matches, plan, conditions, table)
+  matches
+}
+
+proof fn top_is_the_querys(
+  items: [List<Score>],
+  query: Query<Int>,
+  top: Size,
+  minimum: Score,
+  matches: [Match<List<Score>, Int>],
+  plan: Plan,
+  conditions: [Int],
+  table: [List<Score>],
+) {
+  require queries.is_plan_of(plan, query, conditions), table.size == items.size
+  require every index in 0..items.size { table[index] == queries.row_of(conditions, items[index]) }
+  require ranking.is_true_top(plan, table, top, minimum, matches.map(found => Candidate {
+    index: found.index,
+    score: found.score,
+  }))
+
+  require every found in matches {
+    found.index < items.size and found.item == items[found.index]
+  }
+
+  claim is_true_top(items, query, top, minimum, matches)
+
+  prove every index in 0..items.size {
+    plan.formula.score(table[index]) == queries.score_of(query, items[index])
+      and plan.admits(table[index], minimum) == qualifies(items[index], query, minimum)
+  } by {
+    queries.plan_means_the_same(plan, query, conditions, items[index])
+  }
+
+  winners = matches.map(found => Candidate { index: found.index, score: found.score })
+  prove every at in 0..matches.size {
+    winners[at].index == matches[at].index and winners[at].score == matches[at].score
+  }
+}
+
+fn look_up(item: List<Score>, condition: Int) -> Score { item.get(condition) else 0 }
+
+// Whether these are the matches that grading every condition of every item would give.
+spec fn is_true_top(
+  items: [List<Score>],
+  query: Query<Int>,
+  top: Size,
+  minimum: Score,
+  matches: [Match<List<Score>, Int>],
+) -> Bool {
+  matches.size <= top
+    and (every found in matches {
+      found.index < items.size
+        and found.item == items[found.index]
+        and qualifies(items[found.index], query, minimum)
+        and found.score == queries.score_of(query, items[found.index])
+    })
+    and (every later in 0..matches.size {
+      every at in 0..later {
+        outranks(matches[at], matches[later].index, matches[later].score)
+      }
+    })
+    and every index in 0..items.size {
+      not qualifies(items[index], query, minimum)
+        or (any found in matches { found.index == index })
+        or (matches.size == top and every found in matches {
+          outranks(found, index, queries.score_of(query, items[index]))
+        })
+    }
+}
+
+spec fn qualifies(item: [Score], query: Query<Int>, minimum: Score) -> Bool {
+  queries.score_of(query, item) >= minimum and not queries.excludes(query, item)
+}
+
+spec fn outranks(found: Match<List<Score>, Int>, index: Int, score: Score) -> Bool {
+  if found.score == score { found.index < index } else { found.score > score }
 }

@@ -58,6 +58,7 @@ pub data Translation<Condition: Owned> { conditions: List<Condition>, plan: Plan
 pub fn translate<Condition: Owned + Copy + Equal>(query: Query<Condition>) -> Translation<Condition>
     fails NothingToMeet {
   claim if succeeds { is_plan_of(result.plan, query, result.conditions) }
+  claim if succeeds { result.plan.costs.size == result.conditions.size }
 
   var translator = Translator<Condition> {}
   formula = translator.formula_of(query)
@@ -72,6 +73,7 @@ type Translator<Condition: Owned> {
   costs: List<Size> = [],
   requirements: List<Requirement> = [],
 }
+  claim @costs.size == @conditions.size
 
 fn Translator.formula_of<Condition: Owned + Copy + Equal>(
   edit self,

@@ -73,6 +73,10 @@ pub fn rank<E>(
   // And all that it knows came from `grade`.
   claim if succeeds { result.known.size == item_count }
   claim if succeeds {
+    every row in result.known { row.size == plan.costs.size }
+  }
+
+  claim if succeeds {
     every index, row in result.known {
       every at, held in row {
         if grade(index, at) returns answer { held is none or held == answer }
