@@ -132,6 +132,12 @@ pub fn search<Item, Condition: Owned + Copy + Equal, E>(
     }
   }
 
+  claim if succeeds {
+    every found in result {
+      found.losses.sum(loss => loss.amount.units) == 1_000_000 - found.score.units
+    }
+  }
+
   queries.Translation { conditions, plan } = queries.translate(query)
   if top == 0 { return [] }
 
@@ -151,6 +157,9 @@ fn largest_first<Condition: Owned + Copy>(
   conditions: [Condition],
   known: [Score?],
 ) -> List<Loss<Condition>> {
+  claim result.sum(loss => loss.amount.units) == amounts.values().sum(amount => amount.units)
+  claim every at in 1..result.size { result[at - 1].amount >= result[at].amount }
+
   var listed = amounts.map((cause, amount) => Loss {
     condition: conditions[cause.condition],
     is_negated: cause.is_negated,

@@ -36,6 +36,13 @@ pub fn search_table(
     every found in result { not queries.excludes(query, found.item) }
   }
 
+  // All that an item lost is traced to conditions.
+  claim if succeeds {
+    every found in result {
+      found.losses.sum(loss => loss.amount.units) == 1_000_000 - found.score.units
+    }
+  }
+
   matches = nearmiss.search(items, query, look_up, top, minimum)
 
   // This is the table that the search's own claim speaks of.
