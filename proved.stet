@@ -28,6 +28,9 @@ pub fn search_table(
   top: Size,
   minimum: Score,
 ) -> List<Match<List<Score>, Int>> {
+  // Only a query with a group that nothing could meet is refused.
+  claim succeeds == query.can_be_met(false)
+
   // Skipping evaluations never changes the top results.
   claim if succeeds { is_true_top(items, query, top, minimum, result) }
 

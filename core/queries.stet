@@ -57,13 +57,14 @@ pub data Translation<Condition: Owned> { conditions: List<Condition>, plan: Plan
 
 pub fn translate<Condition: Owned + Copy + Equal>(query: Query<Condition>) -> Translation<Condition>
     fails NothingToMeet {
+  claim fails == not query.can_be_met(false)
   claim if succeeds { is_plan_of(result.plan, query, result.conditions) }
   claim if succeeds { result.plan.costs.size == result.conditions.size }
 
+  if query.has_nothing_to_meet(false) { fail NothingToMeet {} }
+
   var translator = Translator<Condition> {}
   formula = translator.formula_of(query)
-  if has_nothing_to_meet(formula, false) { fail NothingToMeet {} }
-
   Translator { conditions, costs, requirements } = take translator
   Translation { conditions, plan: Plan { formula, requirements, costs } }
 }
@@ -171,12 +172,17 @@ fn Translator.position_of<Condition: Owned + Copy + Equal>(
   @conditions.size - 1
 }
 
-fn has_nothing_to_meet(formula: Formula, is_negated: Bool) -> Bool {
-  match formula {
-    :condition(_) => false
-    :opposite(inner) => has_nothing_to_meet(inner, not is_negated)
-    :any_of(_, parts) if not is_negated and parts.all(part => part.share == 0.0) => true
-    :any_of(_, parts) => parts.any(part => has_nothing_to_meet(part.formula, is_negated))
+fn Query.has_nothing_to_meet(self, is_negated: Bool) -> Bool {
+  claim result == not @can_be_met(is_negated)
+
+  match @shape {
+    :condition(_, _) => false
+    :negation(inner) => inner.has_nothing_to_meet(not is_negated)
+    :all_of(_, parts) | :any_of(_, parts) => {
+      is_or = (@shape is :any_of(_, _)) != is_negated
+      (is_or and parts.all(part => part.weight == 0))
+        or parts.any(part => part.has_nothing_to_meet(is_negated))
+    }
   }
 }
 

@@ -45,6 +45,18 @@ pub spec fn passes(query: Query<Int>, is_negated: Bool, mark: Score, grades: [Sc
   }
 }
 
+// Whether every "or", and every negated "and", has a part whose weight isn't 0.
+pub spec fn Query.can_be_met(self, is_negated: Bool) -> Bool {
+  match @shape {
+    :condition(_, _) => true
+    :negation(inner) => inner.can_be_met(not is_negated)
+    :all_of(_, parts) => (not is_negated or any part in parts { part.weight > 0 })
+      and every part in parts { part.can_be_met(is_negated) }
+    :any_of(_, parts) => (is_negated or any part in parts { part.weight > 0 })
+      and every part in parts { part.can_be_met(is_negated) }
+  }
+}
+
 // At full strictness with equal weights, yes-or-no conditions behave exactly like Boolean logic.
 pub proof fn strict_is_boolean(query: Query<Int>, grades: [Score]) {
   require is_strict_and_even(query), every grade in grades { grade == 0 or grade == 1 }
