@@ -2,7 +2,7 @@
 import ./core/queries { Query }
 import ./core/ranking { Candidate, Plan }
 import ./core/scores { Score }
-import ./nearmiss { Match }
+import ./nearmiss { Match, Strictness, Weight }
 
 // A function that takes a closure is only proved for those that it's given. A table of grades
 // stands for every closure that gives the same answer each time.
@@ -138,4 +138,45 @@ spec fn qualifies(item: [Score], query: Query<Int>, minimum: Score) -> Bool {
 
 spec fn outranks(found: Match<List<Score>, Int>, index: Int, score: Score) -> Bool {
   if found.score == score { found.index < index } else { found.score > score }
+}
+
+// These tie the calls that build a query to the words that the claims above use.
+
+pub proof fn want_is_its_grade(condition: Int, cost: Size, item: [Score]) {
+  spec query = nearmiss.want(condition, cost)
+
+  claim queries.score_of(query, item) == (item.get(condition) else 0)
+  claim not queries.excludes(query, item)
+}
+
+pub proof fn negated_is_the_opposite(query: Query<Int>, item: [Score]) {
+  claim queries.score_of(query.negated(), item) == 1 - queries.score_of(query, item)
+  claim queries.excludes(query.negated(), item) == queries.excludes(query, item)
+}
+
+pub proof fn groups_are_and_and_or(parts: List<Query<Int>>, strictness: Strictness, item: [Score]) {
+  spec all = nearmiss.all_of(parts, strictness)
+  spec either = nearmiss.any_of(parts, strictness)
+
+  claim queries.is_true(all, item) == every part in parts { queries.is_true(part, item) }
+  claim queries.is_true(either, item) == any part in parts { queries.is_true(part, item) }
+
+  // A mandatory part stays mandatory in any group.
+  claim queries.excludes(all, item) == any part in parts { queries.excludes(part, item) }
+  claim queries.excludes(either, item) == any part in parts { queries.excludes(part, item) }
+}
+
+pub proof fn no_weight_lifts_an_exclusion(query: Query<Int>, weight: Weight, item: [Score]) {
+  claim queries.excludes(query.weighted(weight), item) == queries.excludes(query, item)
+
+  queries.excludes_by_shape(query, query.weighted(weight), item)
+}
+
+pub proof fn mandatory_excludes_what_fails(query: Query<Int>, mark: Score, item: [Score]) {
+  claim queries.score_of(query.mandatory(mark), item) == queries.score_of(query, item)
+  claim queries.excludes(query.mandatory(mark), item)
+    == (queries.excludes(query, item)
+      or (mark > 0 and not queries.passes(query, false, mark, item)))
+
+  queries.excludes_by_shape(query, query.mandatory(mark), item)
 }

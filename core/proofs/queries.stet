@@ -162,6 +162,41 @@ proof fn still_passes(
   }
 }
 
+// Two queries of one shape exclude the same items, apart from those that a higher pass mark adds.
+pub proof fn excludes_by_shape(query: Query<Int>, other: Query<Int>, grades: [Score]) {
+  require identical(other.shape, query.shape), other.pass_mark >= query.pass_mark
+  claim excludes(other, grades)
+    == (excludes(query, grades)
+      or (other.pass_mark > 0 and not passes(query, false, other.pass_mark, grades)))
+
+  passes_lower_mark(query, false, query.pass_mark, other.pass_mark, grades)
+  prove passes(other, false, other.pass_mark, grades)
+    == passes(query, false, other.pass_mark, grades)
+}
+
+proof fn passes_lower_mark(
+  query: Query<Int>,
+  is_negated: Bool,
+  low: Score,
+  high: Score,
+  grades: [Score],
+) {
+  require low <= high
+  claim if passes(query, is_negated, high, grades) { passes(query, is_negated, low, grades) }
+
+  match query.shape {
+    :condition(_, _) => {}
+    :negation(inner) => passes_lower_mark(inner, not is_negated, low, high, grades)
+    :all_of(_, parts) | :any_of(_, parts) => {
+      prove every part in parts {
+        if passes(part, is_negated, high, grades) { passes(part, is_negated, low, grades) }
+      } by {
+        passes_lower_mark(part, is_negated, low, high, grades)
+      }
+    }
+  }
+}
+
 spec fn scores_of(parts: [Query<Int>], grades: [Score]) -> [Score] {
   parts.map(part => score_of(part, grades))
 }
