@@ -51,15 +51,6 @@ pub fn search_table(
   // This is the table that the search's own claim speaks of.
   queries.Translation { conditions, plan } = queries.translate(query)
   table = items.map(item => conditions.map(condition => look_up(item, condition)))
-  prove every index in 0..items.size { table[index] == queries.row_of(conditions, items[index]) }
-  prove every index in 0..items.size {
-    every at, condition in conditions { table[index].get(at) == look_up(items[index], condition) }
-  }
-
-  prove ranking.is_true_top(plan, table, top, minimum, matches.map(found => Candidate {
-    index: found.index,
-    score: found.score,
-  }))
 
   proof top_is_the_querys(items, query, top, minimum, matches, plan, conditions, table)
   matches
@@ -93,11 +84,6 @@ proof fn top_is_the_querys(
       and plan.admits(table[index], minimum) == qualifies(items[index], query, minimum)
   } by {
     queries.plan_means_the_same(plan, query, conditions, items[index])
-  }
-
-  winners = matches.map(found => Candidate { index: found.index, score: found.score })
-  prove every at in 0..matches.size {
-    winners[at].index == matches[at].index and winners[at].score == matches[at].score
   }
 }
 
@@ -168,8 +154,6 @@ pub proof fn groups_are_and_and_or(parts: List<Query<Int>>, strictness: Strictne
 
 pub proof fn no_weight_lifts_an_exclusion(query: Query<Int>, weight: Weight, item: [Score]) {
   claim queries.excludes(query.weighted(weight), item) == queries.excludes(query, item)
-
-  queries.excludes_by_shape(query, query.weighted(weight), item)
 }
 
 pub proof fn mandatory_excludes_what_fails(query: Query<Int>, mark: Score, item: [Score]) {

@@ -62,24 +62,13 @@ pub fn Mean.shares(self, weights: [Weight]) -> List<Share> {
   if heaviest == 0 { return weights.map(_ => Share(0.0)) }
 
   ratios = weights.map(weight => Share(F64(weight.units) / F64(heaviest.units)))
-  prove every at in 0..weights.size {
-    identical(ratios[at], ratio_of(weights[at].units, heaviest.units))
-  }
-
   prove identical(ratios, weights.map(weight => ratio_of(weight.units, heaviest.units)))
+
   :norm(power) = self else return ratios
   powers = ratios.map(ratio => ratio.pow(power.exponent))
   sum = powers.sum()
   shares = powers.map(each_power => Share(each_power / sum))
-  prove identical(
-    powers,
-    weights
-      .map(weight => ratio_of(weight.units, heaviest.units))
-      .map(ratio => ratio.pow(power.exponent)),
-  )
   prove every at in 0..weights.size { identical(shares[at], as_share(powers[at] / powers.sum())) }
-  prove identical(shares, powers.map(each_power => as_share(each_power / powers.sum())))
-  proof unfold @shares_for(weights)
   shares
 }
 

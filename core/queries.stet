@@ -91,7 +91,6 @@ fn Translator.formula_of<Condition: Owned + Copy + Equal>(
       var opposites = @parts_of(strictness, parts)
       spec plain = opposites
       for done, edit part in opposites {
-        invariant opposites.size == plain.size
         invariant every at in 0..plain.size {
           identical(opposites[at].share, plain[at].share)
             and identical(
@@ -107,7 +106,6 @@ fn Translator.formula_of<Condition: Owned + Copy + Equal>(
     }
   }
 
-  prove translates_to(query, formula, @conditions)
   if query.pass_mark > 0 {
     @requirements.push(Requirement { formula, pass_mark: query.pass_mark })
   }
@@ -130,11 +128,11 @@ fn Translator.parts_of<Condition: Owned + Copy + Equal>(
   for done, part in parts {
     invariant translated.size == done
     invariant every at in 0..done { identical(translated[at].share, shares[at]) }
+
+    // The parts so far keep their meaning as later ones add conditions and requirements.
     invariant every at in 0..done {
       translates_to(parts[at], translated[at].formula, @conditions)
-    }
-
-    invariant adds(old self, self, parts[..done].flat_map(earlier => earlier.mandatory_parts()))
+    } and adds(old self, self, parts[..done].flat_map(earlier => earlier.mandatory_parts()))
 
     spec before = self
     formula = @formula_of(part)
@@ -144,13 +142,6 @@ fn Translator.parts_of<Condition: Owned + Copy + Equal>(
       formula_survives(parts[at], translated[at].formula, before.conditions, @conditions)
     }
 
-    proof adds_more(
-      old self,
-      before,
-      self,
-      parts[..done].flat_map(earlier => earlier.mandatory_parts()),
-      part.mandatory_parts(),
-    )
     translated.push(Part { share: shares[done], formula })
   }
 

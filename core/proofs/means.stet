@@ -111,17 +111,9 @@ pub proof fn equal_weights_are_even(weights: [Weight]) {
   require every weight in weights { weight == weights[0] and weight > 0 }
   claim every share in Mean.largest.shares_for(weights) { share == 1.0 }
 
-  unfold Mean.largest.shares_for(weights)
   prove every weight in weights {
     weights.max() == weight and ratio_of(weight.units, weight.units) == 1.0
-  } by {
-    own_ratio_is_one(weight.units)
   }
-}
-
-proof fn own_ratio_is_one(weight: Int) {
-  require weight > 0
-  claim ratio_of(weight, weight) == 1.0
 }
 
 // A strict mean of equal shares is 1 if any part is, as long as the rest are 0.

@@ -170,8 +170,6 @@ pub proof fn excludes_by_shape(query: Query<Int>, other: Query<Int>, grades: [Sc
       or (other.pass_mark > 0 and not passes(query, false, other.pass_mark, grades)))
 
   passes_lower_mark(query, false, query.pass_mark, other.pass_mark, grades)
-  prove passes(other, false, other.pass_mark, grades)
-    == passes(query, false, other.pass_mark, grades)
 }
 
 proof fn passes_lower_mark(

@@ -140,29 +140,6 @@ proof fn formula_survives<Condition: Owned + Equal>(
   }
 }
 
-proof fn adds_more<Condition: Owned + Equal>(
-  start: Translator<Condition>,
-  middle: Translator<Condition>,
-  end: Translator<Condition>,
-  first: [Query<Condition>],
-  second: [Query<Condition>],
-) {
-  require adds(start, middle, first), adds(middle, end, second)
-  claim adds(start, end, first + second)
-
-  count = start.requirements.size
-  prove every at in count..middle.requirements.size {
-    enforces(middle.requirements[at], first[at - count], end.conditions)
-  } by {
-    formula_survives(
-      first[at - count],
-      middle.requirements[at].formula,
-      middle.conditions,
-      end.conditions,
-    )
-  }
-}
-
 // An item's grades, in the order that a plan lists the conditions.
 pub spec fn row_of(conditions: [Int], grades: [Score]) -> [Score] {
   conditions.map(condition => grade_of(condition, grades))
