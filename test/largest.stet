@@ -1,0 +1,30 @@
+// Runs the largest searches that README.md speaks of.
+import nearmiss { Score, all_of, any_of, search, want }
+
+// A group of equal scores has that score, however deep it is.
+fn is_deep_query_scored(depth: Size, grade: Score) -> Bool {
+  var query = want(0)
+  for level in 1..depth {
+    query = if level % 2 == 0 { all_of([query, want(0)]) } else { any_of([query, want(0)]) }
+  }
+
+  [found] = search([0], query.mandatory(grade), (_, _) => grade) else return false
+  found.score == grade and found.losses.sum(loss => loss.amount.units) == 1_000_000 - grade.units
+}
+
+// Each item's grades are its number in millionths, so the best come last.
+fn are_the_best_of_a_million_found() -> Bool {
+  items = List.filled_by(1_000_000, index => index)
+  query = all_of(List.filled_by(8, at => want(at, cost: at / 6)))
+  matches = search(items, query, (item, _) => Score.units(item), top: 3)
+  matches.map(found => (found.index, found.score))
+    == [(999_999, 0.999999), (999_998, 0.999998), (999_997, 0.999997)]
+}
+
+fn main() {
+  if not is_deep_query_scored(20_000, 1) { panic("a query 20,000 levels deep went wrong") }
+
+  // Tracing a loss takes time by the square of the depth.
+  if not is_deep_query_scored(2000, 0.25) { panic("a loss 2,000 levels deep went wrong") }
+  if not are_the_best_of_a_million_found() { panic("a search of a million items went wrong") }
+}
