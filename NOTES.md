@@ -9,9 +9,9 @@
   what a Boolean one would.
 - **How hard must a search look to see that a grade isn't needed?** Deciding it exactly is as hard as
   satisfiability. So it's judged one group and one mention at a time: the item could still be returned,
-  and the part could still move each group that it's in, or be blamed there. A grade can therefore be
-  spent in vain on a condition that's both wanted and negated, or on a light part that could lift its
-  own strict "or", but never past `minimum` or past a rival in a group further out.
+  and the part could still move each group that it's in, or be blamed there. Some grades are then spent
+  in vain. One is a condition that cancels out, being both wanted and negated. Another is a light part
+  that could lift its own strict "or", but never up to `minimum` or past a rival in an outer group.
 
 ## Rules that must always hold
 1. At full strictness with equal weights, yes-or-no conditions behave exactly like Boolean logic.

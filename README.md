@@ -54,7 +54,7 @@ item, which is an exact decimal from 0 to 1 with six places.
 
 | Call | What it does |
 |-|-|
-| `want(condition, cost)` | Asks for a condition. At the default cost of 0, it's graded for every item. Otherwise it's graded only where it may change the results, cheapest first. |
+| `want(condition, cost)` | Asks for a condition. At the default cost of 0, it's graded for every item. Otherwise it's graded only where it may change the results, cheapest first. NOTES.md says how that's judged. |
 | `all_of(parts, strictness)` | An "and". |
 | `any_of(parts, strictness)` | An "or". |
 | `.negated()` | A "not", which scores 1 minus the score. |
@@ -93,26 +93,46 @@ to its worst part. An amount is a share of the blame, and meeting that condition
 A million items under eight conditions take about 0.25 s and 130 MB, apart from your own grading. With
 two of those conditions costly, finding the top ten graded them 512 times instead of two million. At
 p = 50 it's four times slower, and at a p that isn't a multiple of 0.25, such as 1.37, about twelve
-times. bench/main.stet measures these times. The query is walked by recursion, and has been run 20,000 levels deep.
+times. bench/main.stet measures these times. The query is walked by recursion, and has been run 20,000
+levels deep. Tracing a loss takes time by the square of the depth, which is half a minute at that one.
 
 ## What's proved
-`search` translates a query into a formula. For any formula, with the arithmetic's real rounding:
-- At full strictness with equal weights, yes-or-no conditions score exactly as in Boolean logic.
-- Doing better on a condition that isn't negated never lowers a score.
-- An item that fails a mandatory condition is never ranked.
-- The ranked items, their order and their scores are those that grading everything would give.
-- An item's losses add up to exactly 1 minus its score.
+These hold of `search`, for any query that you can build, with the arithmetic's real rounding:
+- The matches, their order and their scores are those that grading everything would give, whatever
+  the costs are. No item is left out, unless it's excluded, under `minimum` or beaten by `top` others.
+- An item that fails a mandatory part is never returned, wherever that part is in the query.
+- At full strictness with equal weights over 0, yes-or-no conditions score exactly as in Boolean logic.
+- Doing better on a condition that isn't negated never lowers a score. Nor does it get an item
+  excluded, unless a mandatory part negates that condition.
+- A match's losses add up to exactly 1 minus its score.
+- A query is refused just when it has an "or" with no weighted part, or a negated "and" with none.
 
 It's also proved that `between`, `between_dates` and `on_or_before`, which the other curves call, give
-full credit to just the values in range. All of these are about calls that return.
+full credit to just the values in range.
+
+The claims are in proved.stet, and core/proofs/queries.stet says what a query means. The proofs stop here:
+- They're about calls that return.
+- They use numbers for the conditions and a table for `grade`. That stands for any `grade` that
+  doesn't fail, and gives the same answer each time.
+- A group's score is taken to be what the package's own arithmetic makes of its parts' scores and
+  weights. That this is the p-norm is only tested.
 
 ## What's only tested
-Random queries, a plain model and examples check the rest:
-- The translation, which includes the weights and finding the mandatory parts, and the last step of
-  `search`, which builds the matches.
-- That each group's score is within a millionth of the formula above.
-- Which conditions get the blame, and that skipping evaluations doesn't change that.
-- That no condition is graded twice for an item, and which ones are skipped.
-- The shapes of the curves.
+Random queries are compared with plain models for:
+- Each group's score, which is within a millionth of the formula above.
+- How a loss is divided, that none of it goes to a condition that was met in full, and that skipping
+  evaluations doesn't change it.
+- Each costly grade that's asked for: that it's asked once, that the item could still be returned, that
+  the answer may be needed, and that it's the cheapest that the score or a mandatory part is waiting for.
+
+Trying every answer also finds no wasted grade in small Boolean queries that name each condition once,
+or in one group of weighted conditions. Other queries can waste one, as NOTES.md says.
+
+Examples and generated values check the rest:
+- The defaults, and that a weight, a strictness and a cost reach the part that they're given to.
+- The order of grading for an explanation, and the cost of a condition that's named twice.
+- The shapes of the curves, and that a nearer value never gets less credit from any of them.
+- That a failure of `grade` fails the search.
 - That a search ends and doesn't panic. Indexes and ranges are checked at run time, and so is it that
-  an unsettled score has a condition to ask about, and that a loss has a part to blame.
+  an unsettled score has a condition to ask about, that a loss has a part to blame, and that a blamed
+  condition was graded.

@@ -126,12 +126,14 @@ pub fn search<Item, Condition: Owned + Copy + Equal, E>(
     }
   }
 
+  // Each match holds the item that was ranked.
   claim if succeeds {
     every found in result {
       found.index < items.size and identical(found.item, items[found.index])
     }
   }
 
+  // All that it lost is listed.
   claim if succeeds {
     every found in result {
       found.losses.sum(loss => loss.amount.units) == 1_000_000 - found.score.units
