@@ -23,7 +23,8 @@
 
 ## Other rules
 - A search fails with `NothingToMeet` if the query has an "or" with no weighted part, or a negated
-  "and" with none, since that loss has no condition to blame. Otherwise such an "and" scores 1.
+  "and" with none, since that loss has no condition to blame. Otherwise such an "and" scores 1, as
+  does the negation of such an "or".
 - Equal conditions are one condition. It's graded once, at the highest cost that it was given, and has
   one loss, or two if it's both wanted and negated.
 - Among conditions that cost the same, mandatory ones are graded first, and then the earliest. A

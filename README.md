@@ -105,7 +105,7 @@ These hold of `search`, for any query that you can build, with the arithmetic's 
 - Doing better on a condition that isn't negated never lowers a score. Nor does it get an item
   excluded, unless a mandatory part negates that condition.
 - A match's losses add up to exactly 1 minus its score.
-- A query is refused just when it has an "or" with no weighted part, or a negated "and" with none.
+- A query is refused just when an "or" that isn't negated, or an "and" that is, has no weighted part.
 
 It's also proved that `between`, `between_dates` and `on_or_before`, which the other curves call, give
 full credit to just the values in range.
