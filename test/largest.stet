@@ -1,5 +1,5 @@
 // Runs the largest searches that README.md speaks of.
-import nearmiss { Score, all_of, any_of, search, want }
+import nearmiss { Score, all_of, any_of, search, want, yes_if }
 
 // A group of equal scores has that score, however deep it is.
 fn is_deep_query_scored(depth: Size, grade: Score) -> Bool {
@@ -10,6 +10,16 @@ fn is_deep_query_scored(depth: Size, grade: Score) -> Bool {
 
   [found] = search([0], query.mandatory(grade), (_, _) => grade) else return false
   found.score == grade and found.losses.sum(loss => loss.amount.units) == 1_000_000 - grade.units
+}
+
+// The first condition settles the score, so all of the others are graded just to explain it.
+fn is_deep_costly_query_explained(depth: Size) -> Bool {
+  var query = want(0)
+  for at in 1..depth { query = all_of([query, want(at, cost: 1)], :strict) }
+
+  items = List.filled_by(10, index => index)
+  matches = search(items, query, (_, at) => yes_if(at != 0), minimum: 0)
+  matches.size == 10 and matches.all(found => found.losses.map(loss => loss.condition) == [0])
 }
 
 // Each item's grades are its number in millionths, so the best come last.
@@ -27,4 +37,11 @@ fn main() {
   // Tracing a loss takes time by the square of the depth.
   if not is_deep_query_scored(2000, 0.25) { panic("a loss 2,000 levels deep went wrong") }
   if not are_the_best_of_a_million_found() { panic("a search of a million items went wrong") }
+
+  started = Clock.monotonic()
+  if not is_deep_costly_query_explained(1000) { panic("a costly query's loss went wrong") }
+  elapsed = Clock.monotonic() - started
+  if elapsed > 20s {
+    panic("explaining ten items 1,000 levels deep took {elapsed}")
+  }
 }
