@@ -94,7 +94,8 @@ A million items under eight conditions take about 0.25 s and 130 MB, apart from 
 two of those conditions costly, finding the top ten graded them 512 times instead of two million. At
 p = 50 it's four times slower, and at a p that isn't a multiple of 0.25, such as 1.37, about twelve
 times. bench/main.stet measures these times. The query is walked by recursion, and has been run 20,000
-levels deep. Tracing a loss takes time by the square of the depth, which is half a minute at that one.
+levels deep. Scoring and explaining an item take a few passes over the query, and a few more for each
+costly grade.
 
 ## What's proved
 These hold of `search`, for any query that you can build, with the arithmetic's real rounding:

@@ -22,7 +22,19 @@ pub spec fn Formula.score(self, grades: [Score]) -> Score {
 
 // Where a score can still end up, and the cheapest condition that it's waiting for. There's none
 // once the floor has met the ceiling.
-pub data Outlook { floor: Score, ceiling: Score, next: Size? }
+pub data Outlook {
+  floor: Score,
+  ceiling: Score,
+  next: Size?,
+  // The same for each part of a group, or of the group that this is the opposite of.
+  parts: List<Outlook> = [],
+}
+
+// Whether this and all of its parts only wait for grades that aren't known.
+pub spec fn Outlook.waits_for_unknown(self, known: [Score?]) -> Bool {
+  (if @next is some(at) { at < known.size and known[at] is none } else { true })
+    and every part in @parts { part.waits_for_unknown(known) }
+}
 
 // The highest or lowest score that the unknown grades could lead to. This gives what `outlook`
 // does without allocating, and is all that most items need.
@@ -51,7 +63,7 @@ pub fn Formula.bound(self, known: [Score?], is_upper: Bool) -> Score {
 pub fn Formula.outlook(self, known: [Score?], costs: [Size]) -> Outlook {
   claim result.floor == @bounded(known, false) and result.ceiling == @bounded(known, true)
   claim (result.next is none) == (result.floor == result.ceiling)
-  claim if result.next is some(at) { at < known.size and known[at] is none }
+  claim result.waits_for_unknown(known)
 
   match self {
     :condition(at) => match known[at] {
@@ -59,8 +71,8 @@ pub fn Formula.outlook(self, known: [Score?], costs: [Size]) -> Outlook {
       none => Outlook { floor: 0, ceiling: 1, next: at }
     }
     :opposite(inner) => {
-      Outlook { floor, ceiling, next } = inner.outlook(known, costs)
-      Outlook { floor: opposite(ceiling), ceiling: opposite(floor), next }
+      Outlook { floor, ceiling, next, parts } = inner.outlook(known, costs)
+      Outlook { floor: opposite(ceiling), ceiling: opposite(floor), next, parts }
     }
     :any_of(mean, parts) => {
       outlooks = parts.map(part => part.formula.outlook(known, costs))
@@ -70,16 +82,22 @@ pub fn Formula.outlook(self, known: [Score?], costs: [Size]) -> Outlook {
   }
 }
 
-fn group_outlook(mean: Mean, parts: [Part], outlooks: [Outlook], costs: [Size]) -> Outlook {
+fn group_outlook(
+  mean: Mean,
+  parts: [Part],
+  take outlooks: List<Outlook>,
+  costs: [Size],
+) -> Outlook {
   require outlooks.size == parts.size
 
-  spec floors = outlooks.map(outlook => outlook.floor)
-  spec ceilings = outlooks.map(outlook => outlook.ceiling)
+  spec floors = (old outlooks).map(outlook => outlook.floor)
+  spec ceilings = (old outlooks).map(outlook => outlook.ceiling)
 
   claim result.floor == mean.of_parts(shares_of(parts), floors)
   claim result.ceiling == mean.of_parts(shares_of(parts), ceilings)
   claim (result.next is none) == (result.floor == result.ceiling)
-  claim result.next is none or any outlook in outlooks { outlook.next == result.next }
+  claim result.parts == old outlooks
+  claim result.next is none or any part in result.parts { part.next == result.next }
 
   var least: Total = 0.0, most: Total = 0.0
   for at, part in parts {
@@ -91,7 +109,9 @@ fn group_outlook(mean: Mean, parts: [Part], outlooks: [Outlook], costs: [Size]) 
   }
 
   (floor, ceiling) = (mean.finish(least), mean.finish(most))
-  if floor == ceiling { return Outlook { floor, ceiling, next: none } }
+  if floor == ceiling {
+    return Outlook { floor, ceiling, next: none, parts: outlooks }
+  }
 
   var next: Size? = none
   for at, part in parts {
@@ -104,7 +124,7 @@ fn group_outlook(mean: Mean, parts: [Part], outlooks: [Outlook], costs: [Size]) 
     panic("an unsettled group has an unsettled part that can lift it")
   }
 
-  Outlook { floor, ceiling, next }
+  Outlook { floor, ceiling, next, parts: outlooks }
 }
 
 // Of two conditions that cost the same, this returns the first.

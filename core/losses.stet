@@ -1,6 +1,6 @@
 // Traces what an item lost to the conditions that caused it. The whole loss starts at the top of
 // the formula, and each group divides what it gets among its parts, so the pieces always add up.
-import ./formulas { Formula, cheaper }
+import ./formulas { Formula, Outlook, cheaper }
 import ./ranking { Plan }
 import ./scores { Score, opposite }
 
@@ -20,24 +20,29 @@ pub fn explain<E>(
 
   loop {
     var losses = Map<Cause, Score>()
-    at = follow(plan.formula, false, opposite(score), known, plan.costs, edit losses)
+    outlook = plan.formula.outlook(known, plan.costs)
+    at = follow(plan.formula, outlook, false, opposite(score), plan.costs, edit losses)
       else return losses
     known[at] = grade(at)
   }
 }
 
-// Adds a formula's loss to its causes. If that takes a grade that isn't known, it stops early and
-// returns the condition to ask for.
+// Adds a formula's loss to its causes. If that takes a grade that its outlook is still waiting for,
+// it stops early and returns the condition to ask for.
 fn follow(
   formula: Formula,
+  outlook: Outlook,
   is_negated: Bool,
   loss: Score,
-  known: [Score?],
   costs: [Size],
   edit losses: Map<Cause, Score>,
 ) -> Size? {
   claim if result is none { total_of(losses) == total_of(old losses) + loss.units }
-  claim if result is some(at) { at < known.size and known[at] is none }
+  claim every known: List<Score?> {
+    if outlook.waits_for_unknown(known) and result is some(at) {
+      at < known.size and known[at] is none
+    }
+  }
 
   if loss == 0 { return none }
 
@@ -46,16 +51,15 @@ fn follow(
       losses.get_or_insert(Cause { condition, is_negated }, 0) += loss
       none
     }
-    :opposite(inner) => follow(inner, not is_negated, loss, known, costs, edit losses)
+    :opposite(inner) => follow(inner, outlook, not is_negated, loss, costs, edit losses)
     :any_of(mean, parts) => {
       // Each part is taken at its worst. If it gets no blame even then, it needn't be settled.
-      outlooks = parts.map(part => part.formula.outlook(known, costs))
-      worst = outlooks.map(outlook => if is_negated { outlook.ceiling } else { outlook.floor })
+      worst = outlook.parts.map(part => if is_negated { part.ceiling } else { part.floor })
       blames = mean.blames(parts.map(part => part.share), worst, is_negated)
 
       var next: Size? = none
-      for at, outlook in outlooks {
-        if blames[at] > 0.0 { next = cheaper(next, outlook.next, costs) }
+      for at, part in outlook.parts {
+        if blames[at] > 0.0 { next = cheaper(next, part.next, costs) }
       }
 
       if next is not none { return next }
@@ -63,7 +67,7 @@ fn follow(
       for at, piece in pieces {
         invariant total_of(losses) == total_of(old losses) + pieces[..at].sum(done => done.units)
 
-        needed = follow(parts[at].formula, is_negated, piece, known, costs, edit losses)
+        needed = follow(parts[at].formula, outlook.parts[at], is_negated, piece, costs, edit losses)
         if needed is not none { return needed }
       }
 

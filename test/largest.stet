@@ -33,9 +33,7 @@ fn are_the_best_of_a_million_found() -> Bool {
 
 fn main() {
   if not is_deep_query_scored(20_000, 1) { panic("a query 20,000 levels deep went wrong") }
-
-  // Tracing a loss takes time by the square of the depth.
-  if not is_deep_query_scored(2000, 0.25) { panic("a loss 2,000 levels deep went wrong") }
+  if not is_deep_query_scored(20_000, 0.25) { panic("a loss 20,000 levels deep went wrong") }
   if not are_the_best_of_a_million_found() { panic("a search of a million items went wrong") }
 
   started = Clock.monotonic()
