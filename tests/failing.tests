@@ -1,0 +1,29 @@
+// A grade is asked for at the start, during the ranking, or for an explanation, and any may fail.
+import nearmiss { search }
+import random
+import ./sketches { query_of, random_costs, random_items, random_sketch }
+
+data Offline {}
+
+test "whichever grade fails, the search stops there and fails in the same way" (seed: u64) {
+  var rng = random.new(seed)
+  query = query_of(random_sketch(edit rng, :graded), random_costs(edit rng))
+  items = random_items(edit rng)
+
+  var call_count = 0
+  _ = search(items, query, (item, at) => {
+    call_count += 1
+    item[at]
+  }, minimum: 0)
+
+  for failing in 1..=call_count {
+    var call = 0
+    expect search(items, query, (item, at) => {
+      call += 1
+      if call == failing { fail Offline {} }
+      item[at]
+    }, minimum: 0) fails Offline {}
+
+    expect call == failing
+  }
+}
