@@ -3,7 +3,7 @@
 import nearmiss { Score, Strictness, search, yes_if }
 import random
 import ./sketches {
-  Sketch, all_free, appears, condition_count, is_excluded, logic, look_up, pick, query_of,
+  Sketch, Style, all_free, appears, condition_count, is_excluded, logic, look_up, pick, query_of,
   random_costs, random_items, random_score, random_sketch, with_nothing_mandatory,
 }
 
@@ -37,7 +37,7 @@ fn model_norm(strictness: Strictness, parts: [Sketch], values: [F64]) -> F64 {
 
 test "the items and their scores are the model's" (seed: u64) {
   var rng = random.new(seed)
-  sketch = random_sketch(edit rng, :graded)
+  sketch = random_sketch(edit rng, each(Style.graded, :extreme))
   items = random_items(edit rng)
   matches = search(items, query_of(sketch, random_costs(edit rng)), look_up, items.size, 0)
   for index, item in items {
@@ -78,7 +78,7 @@ fn is_ruled_out(sketch: Sketch, at: Int) -> Bool {
 
 test "doing better on a condition that isn't negated never lowers a score" (seed: u64) {
   var rng = random.new(seed)
-  sketch = random_sketch(edit rng, :graded)
+  sketch = random_sketch(edit rng, each(Style.graded, :extreme))
   costs = random_costs(edit rng)
   (query, lenient) = (query_of(sketch, costs), query_of(with_nothing_mandatory(sketch), costs))
   for item in random_items(edit rng) {
@@ -103,7 +103,7 @@ test "doing better on a condition that isn't negated never lowers a score" (seed
 
 test "skipping evaluations never changes the top results" (seed: u64) {
   var rng = random.new(seed)
-  sketch = random_sketch(edit rng, :graded)
+  sketch = random_sketch(edit rng, each(Style.graded, :extreme))
   items = random_items(edit rng)
   (top, minimum) = (rng.below(6), pick<Score>(edit rng, [0, 0.000001, 0.5, 1]))
   everything = search(items, query_of(sketch, all_free), look_up, items.size, 0)
@@ -123,7 +123,7 @@ test "skipping evaluations never changes the top results" (seed: u64) {
 
 test "all that's lost is traced to conditions that fell short" (seed: u64) {
   var rng = random.new(seed)
-  sketch = random_sketch(edit rng, :graded)
+  sketch = random_sketch(edit rng, each(Style.graded, :extreme))
   items = random_items(edit rng)
   for found in search(items, query_of(sketch, random_costs(edit rng)), look_up, items.size, 0) {
     expect found.losses.sum(loss => loss.amount.units) + found.score.units == 1_000_000

@@ -1,5 +1,5 @@
 // Random queries and items, for the tests that compare a search with a model.
-import nearmiss { Query, Score, Strictness, Weight, all_of, any_of, search, want }
+import nearmiss { Exponent, Query, Score, Strictness, Weight, all_of, any_of, search, want }
 import random { Rng }
 
 // So few that a query often names one twice.
@@ -14,8 +14,9 @@ pub type Shape =
   | all_of(Strictness, List<Sketch>)
   | any_of(Strictness, List<Sketch>)
 
-// A Boolean query is strict, with equal weights and nothing mandatory.
-pub type Style = boolean | graded
+// A Boolean query is strict, with equal weights and nothing mandatory. A graded one has a few round
+// weights and exponents, and an extreme one has any that their types allow.
+pub type Style = boolean | graded | extreme
 
 pub fn pick<T: Copy + Owned>(edit rng: Rng, choices: [T]) -> T { choices[rng.below(choices.size)] }
 
@@ -39,9 +40,19 @@ pub fn random_sketch(
 
   Sketch {
     shape,
-    weight: pick<Weight>(edit rng, [0, 0.001, 0.3, 1, 1, 1, 2, 7]),
+    weight: random_weight(edit rng, style),
     pass_mark: if rng.below(12) == 0 { random_score(edit rng) } else { none },
   }
+}
+
+fn random_weight(edit rng: Rng, style: Style) -> Weight {
+  if style != :extreme {
+    return pick<Weight>(edit rng, [0, 0.001, 0.3, 1, 1, 1, 2, 7])
+  }
+
+  small = rng.below(4)
+  any_size = rng.below(2 << rng.below(62))
+  Weight.units(pick(edit rng, [small, any_size, Int.max_value() - small]))
 }
 
 fn random_shape(edit rng: Rng, style: Style, depth: Int, is_negated: Bool) -> Shape {
@@ -54,6 +65,7 @@ fn random_shape(edit rng: Rng, style: Style, depth: Int, is_negated: Bool) -> Sh
   strictness: Strictness = match style {
     :boolean => :strict
     :graded => pick<Strictness>(edit rng, [:average, :p(1.37), :p(2), :p(50), :strict, :strict])
+    :extreme => if rng.below(4) == 0 { :strict } else { :p(Exponent.units(100 + rng.below(4901))) }
   }
 
   var parts =
@@ -94,7 +106,8 @@ pub fn query_of(sketch: Sketch, costs: [Size]) -> Query<Int> {
 pub const all_free: [Size; condition_count] = [0; condition_count]
 
 pub fn random_costs(edit rng: Rng) -> List<Size> {
-  List.filled_by(condition_count, _ => rng.below(4))
+  unit = pick(edit rng, [1, 1 << 50])
+  List.filled_by(condition_count, _ => rng.below(4) * unit)
 }
 
 pub fn look_up(item: List<Score>, at: Int) -> Score { item[at] }
