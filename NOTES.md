@@ -12,6 +12,16 @@
   and the part could still move each group that it's in, or be blamed there. Some grades are then spent
   in vain. One is a condition that cancels out, being both wanted and negated. Another is a light part
   that could lift its own strict "or", but never up to `minimum` or past a rival in an outer group.
+  A third is a part whose effect is lost in rounding, such as one with half the weight at p = 50.
+- **Should an "and" with no weighted part count?** It scores 1, like an empty one, so it fully meets a
+  strict "or" around it. It could be refused instead, or be left out of its group.
+- **Should a group that can't be met be refused where it has no weight?** It is, though it could cost
+  nothing there. So the parts of a mandatory "or" that only filters still need weights.
+- **May a float round to full credit, or to no weight?** `score_of` and `weight_of` take the nearest
+  millionth, which forgives a float's own errors. But 0.9999996 then passes a mandatory condition,
+  where a curve never rounds a miss up, and a group whose weights are all tiny has none.
+- **Should a query's depth be limited?** It isn't, so one that's deep enough panics or fills memory, as
+  README.md says. A search could fail at a limit that the caller sets.
 
 ## Rules that must always hold
 1. At full strictness with equal weights, yes-or-no conditions behave exactly like Boolean logic.

@@ -61,7 +61,7 @@ item, which is an exact decimal from 0 to 1 with six places.
 | `.weighted(w)` | Sets how much a part counts in its group. The default is 1. |
 | `.mandatory(at_least)` | Excludes the items that fail this part. The default pass mark is 1. With a weight of 0, it only filters. |
 | `search(items, query, grade, top, minimum)` | Returns the best `top` items (10 by default) that score at least `minimum` (by default, anything over 0). Ties keep the list's order. |
-| `yes_if`, `score_of`, `weight_of`, `strictness_of` | Convert from a Bool or a float. |
+| `yes_if`, `score_of`, `weight_of`, `strictness_of` | Convert from a Bool or a float. Scores and weights round to six places, so 0.9999996 is full credit, and 0.0000004 is no weight. |
 
 Each group has its own strictness: `:average`, `:strict`, or `:p(x)` for x from 1 to 50. The default
 is `:p(2)`. An "or" scores `(Σ wᵖxᵖ / Σ wᵖ)^(1/p)`, and an "and" scores 1 minus the "or" of what its
@@ -78,6 +78,9 @@ leave its weights equal.
 A mandatory group ignores strictness and weights: an "and" passes if all of its parts do, and an "or"
 if any does. To rule something out, write `want(x).negated().mandatory()`, in that order.
 
+An "and" whose parts all have a weight of 0 scores 1 for every item, and that counts in the group
+around it. So if you gather your filters in one, give it a weight of 0 too.
+
 ## Curves
 `curves` grades numbers by `at_most`, `at_least`, `near` and `between`, and dates by `on_or_before`,
 `on_or_after`, `near_date` and `between_dates`. Outside the range, the grade fades by `:linear(d)`,
@@ -93,9 +96,15 @@ to its worst part. An amount is a share of the blame, and meeting that condition
 A million items under eight conditions take about 0.25 s and 130 MB, apart from your own grading. With
 two of those conditions costly, finding the top ten graded them 512 times instead of two million. At
 p = 50 it's four times slower, and at a p that isn't a multiple of 0.25, such as 1.37, about twelve
-times. bench/main.stet measures these times. The query is walked by recursion, and has been run 20,000
-levels deep. Scoring and explaining an item take a few passes over the query, and a few more for each
-costly grade.
+times. bench/main.stet measures these times.
+
+Scoring and explaining an item take a few passes over the query, and a few more for each costly grade.
+So an item that needs all of 1,000 costly conditions takes about 20 ms, and 10,000 take 2 s.
+
+If your queries come from strangers, limit how deep they go:
+- A query 20,000 levels deep works, but one of 50,000 runs out of stack and panics.
+- Each mandatory part is kept and checked separately, even inside another. Nesting 3,000 of them takes
+  1 GB.
 
 ## What's proved
 These hold of `search`, for any query that you can build, with the arithmetic's real rounding:
@@ -125,15 +134,17 @@ Random queries are compared with plain models for:
   evaluations doesn't change it.
 - Each costly grade that's asked for: that it's asked once, that the item could still be returned, that
   the answer may be needed, and that it's the cheapest that the score or a mandatory part is waiting for.
+- That whichever grade fails, the search stops there and fails too.
 
-Trying every answer also finds no wasted grade in small Boolean queries that name each condition once,
-or in one group of weighted conditions. Other queries can waste one, as NOTES.md says.
+Trying every answer also finds no wasted grade in small Boolean queries that name each condition once.
+Nor does it in one group that's `:average`, `:p(2)` or `:strict`, with weights from 0.5 to 3 or of 0,
+and the default `minimum`. Other queries can waste grades, even with one group, as NOTES.md says.
 
 Examples and generated values check the rest:
 - The defaults, and that a weight, a strictness and a cost reach the part that they're given to.
 - The order of grading for an explanation, and the cost of a condition that's named twice.
 - The shapes of the curves, and that a nearer value never gets less credit from any of them.
-- That a failure of `grade` fails the search.
+- The number of passes, by timing deep and wide queries that have nothing mandatory.
 - That a search ends and doesn't panic. Indexes and ranges are checked at run time, and so is it that
   an unsettled score has a condition to ask about, that a loss has a part to blame, and that a blamed
   condition was graded.
