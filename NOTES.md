@@ -1,40 +1,43 @@
 # Notes
 
 ## Open questions
-- **What is it to fail a graded condition that's mandatory?** Taken as anything short of full credit,
-  unless the query gives a lower pass mark.
-- **Does a mandatory condition count inside an "or" or a "not"?** The spec says "always", so it does,
-  just as it's written. To rule something out, negate it first and make the negation mandatory.
-- **Are items with no credit at all returned?** Not by default, so that a strict search returns just
-  what a Boolean one would.
-- **How hard must a search look to see that a grade isn't needed?** Deciding it exactly is as hard as
-  satisfiability. So it's judged one group and one mention at a time: the item could still be returned,
-  and the part could still move each group that it's in, or be blamed there. Some grades are then spent
-  in vain. One is a condition that cancels out, being both wanted and negated. Another is a light part
-  that could lift its own strict "or", but never up to `minimum` or past a rival in an outer group.
-  A third is a part whose effect is lost in rounding, such as one with half the weight at p = 50.
-- **Should an "and" with no weighted part count?** It scores 1, like an empty one, so it fully meets a
-  strict "or" around it. It could be refused instead, or be left out of its group.
-- **Should a group that can't be met be refused where it has no weight?** It is, though it could cost
-  nothing there. So the parts of a mandatory "or" that only filters still need weights.
-- **May a float round to full credit, or to no weight?** `score_of` and `weight_of` take the nearest
-  millionth, which forgives a float's own errors. But 0.9999996 then passes a mandatory condition,
-  where a curve never rounds a miss up, and a group whose weights are all tiny has none.
-- **Should a query's depth be limited?** It isn't, so one that's deep enough panics or fills memory, as
-  README.md says. A search could fail at a limit that the caller sets.
+- **Is a mandatory part judged one mention at a time, as a range is?** Taken so. With x unknown, a
+  lenient "x and not x" lets an item through as unconfirmed, though no grade could pass it at a mark of
+  1. An ordinary "x or not x" excludes it, though every grade would pass it at 0.5.
+- **Does `mandatory(0)` count as one of the two times that a part is made mandatory?** Taken so. It
+  excludes nothing by itself, but that part can't be lenient any more.
+- **Does a weight of 0 keep a condition off the list to find out, where it isn't in a group?** Taken
+  not to. The weight of a whole query, or one that's replaced after a negation, has no effect on the
+  range, so it has none on the list.
 
 ## Rules that must always hold
 1. At full strictness with equal weights, yes-or-no conditions behave exactly like Boolean logic.
-2. Doing better on a condition that isn't negated never lowers an item's score.
-3. An item that fails a mandatory condition is never returned.
-4. Skipping evaluations never changes the top results: their items, order, scores or explanations.
+2. Doing better on a condition that isn't negated never lowers an item's score, or either end of its
+   range.
+3. An item that's known to fail a mandatory part is never returned. Whatever its unknown grades really
+   are, a match passes every mandatory part, unless it's marked unconfirmed.
+4. Skipping evaluations never changes the top results: their items, order, scores, ranges, losses,
+   marks or lists.
 5. All that an item lost is traced to conditions, and none of it to a condition that it met in full.
-6. A costly condition is evaluated at most once for an item, and only if the answer may be needed.
+6. A costly condition is evaluated at most once for an item, even if the answer is "unknown", and only
+   if the answer may be needed. That includes for a returned item's range, mark and list.
+7. Whatever the unknown grades really are, a match's true score lies in its range. Learning a grade
+   never widens a range.
+8. With nothing unknown, both orders give the results of `search`, and ask for no more grades.
 
 ## Other rules
+- To fail a mandatory condition is to get anything short of full credit, unless the query gives a lower
+  pass mark.
+- A mandatory part counts inside an "or" or a "not", just as it's written.
+- Items with no credit at all aren't returned by default, so that a strict search returns just what a
+  Boolean one would.
 - A search fails with `NothingToMeet` if the query has an "or" with no weighted part, or a negated
   "and" with none, since that loss has no condition to blame. Otherwise such an "and" scores 1, as
-  does the negation of such an "or".
+  does the negation of such an "or", so it fully meets a strict "or" around it.
+- A group that can't be met is refused even where it has no weight. So the parts of a mandatory "or"
+  that only filters still need weights.
+- `score_of` and `weight_of` take the nearest millionth. So 0.9999996 passes a mandatory condition, and
+  a group whose weights are all tiny has none.
 - Equal conditions are one condition. It's graded once, at the highest cost that it was given, and has
   one loss, or two if it's both wanted and negated.
 - Among conditions that cost the same, mandatory ones are graded first, and then the earliest. A
@@ -47,3 +50,27 @@
 - Negating a part keeps its weight.
 - A search for the top 0 grades nothing.
 - If `grade` fails, the search fails in the same way, and returns nothing.
+
+### With unknown grades
+- A part's low takes each mention of an unknown condition at its worst, and its high at its best.
+- A match's score is its low if the search is cautious, which is the default, and its high if it's
+  hopeful. `minimum` and the losses go by that score. Ties go by the other end, and then the list's order.
+- In both orders, an item has to pass a mandatory part with its unknowns at their worst for that part,
+  or at their best if it's lenient. One that passes a lenient part only at its best is unconfirmed.
+- Leniency changes no score, and loosens no other mandatory part. A part that's made mandatory twice is
+  lenient only if it was both times.
+- A match lists the unknown conditions that are reached through parts with a weight over 0 and a range
+  that's open, and all those in a lenient part that it passes only at its best. A weight counts however
+  small it is.
+- An item's costly conditions are graded for its score and its mandatory parts first, and then for the
+  other end of its range. Only one that will be returned is graded for its mark, then its list, and
+  then its losses. The cheapest goes first within each of those.
+
+## Limits
+- Whether a grade is needed is judged one group and one mention at a time, since deciding it exactly is
+  as hard as satisfiability: the item could still be returned, and the part could still move each group
+  that it's in, or be blamed there. Some grades are then spent in vain. One is a condition that cancels
+  out, being both wanted and negated. Another is a light part that could lift its own strict "or", but
+  never up to `minimum` or past a rival in an outer group. A third is a part whose effect is lost in
+  rounding, such as one with half the weight at p = 50.
+- A query's depth isn't limited, so one that's deep enough panics or fills memory, as README.md says.
