@@ -7,7 +7,7 @@ import ./core/losses
 import ./core/means
 import ./core/queries
 import ./core/ranking
-import ./core/scores
+import ./core/scores { Answer }
 
 // How well something is met, from 0 to 1, with six decimal places.
 pub type Score = scores.Score
@@ -32,6 +32,10 @@ pub type Query<Condition: Owned> = queries.Query<Condition>
 // How a search fails if its query has an "or" with no weighted part, or a negated "and" with none.
 pub type NothingToMeet = queries.NothingToMeet
 
+// Whether a search with unknown grades goes by each item's low score, which is :cautious, or by its
+// high one, which is :hopeful.
+pub type Order = ranking.Order
+
 // An item that a search found.
 pub data Match<Item, Condition: Owned> {
   item: read Item,
@@ -48,6 +52,29 @@ pub data Loss<Condition: Owned> {
   // Whether the query wanted the condition to be false, so that a high grade is what hurt.
   is_negated: Bool,
   grade: Score,
+  amount: Score,
+}
+
+// An item that a search with unknown grades found.
+pub data RangedMatch<Item, Condition: Owned> {
+  item: read Item,
+  // Its position in the list that was searched.
+  index: Size,
+  // Its low if the search was cautious, and its high if it was hopeful.
+  score: Score,
+  // What it scores with each mention of an unknown condition at its worst, and at its best.
+  low: Score,
+  high: Score,
+  // What held it back, largest first. The amounts add up to exactly 1 minus the score.
+  losses: List<RangedLoss<Condition>>,
+}
+
+// A Loss whose condition may be unknown.
+pub data RangedLoss<Condition: Owned> {
+  condition: Condition,
+  is_negated: Bool,
+  // This is none if the condition is unknown, and so was taken at its worst.
+  grade: Score?,
   amount: Score,
 }
 
@@ -109,10 +136,12 @@ pub fn search<Item, Condition: Owned + Copy + Equal, E>(
 ) -> List<Match<Item, Condition>> fails E | NothingToMeet {
   // The matches are the ranking's winners. proved.stet says what that means for the query.
   claim if succeeds {
-    queries.translate(query) returns translation and every table: List<List<Score>> {
+    queries.translate(query) returns translation and every table: List<List<Score?>> {
       if table.size == items.size and every index in 0..items.size {
         every at, condition in translation.conditions {
-          grade(items[index], condition) returns answer and table[index].get(at) == answer
+          grade(items[index], condition) returns answer
+            and at < table[index].size
+            and table[index][at] == answer
         }
       } {
         ranking.is_true_top(
@@ -120,7 +149,12 @@ pub fn search<Item, Condition: Owned + Copy + Equal, E>(
           table,
           top,
           minimum,
-          result.map(found => ranking.Candidate { index: found.index, score: found.score }),
+          :cautious,
+          result.map(found => ranking.Candidate {
+            index: found.index,
+            score: found.score,
+            other_end: found.score,
+          }),
         )
       }
     }
@@ -143,29 +177,95 @@ pub fn search<Item, Condition: Owned + Copy + Equal, E>(
   queries.Translation { conditions, plan } = queries.translate(query)
   if top == 0 { return [] }
 
-  ranked =
-    ranking.rank(plan, items.size, top, minimum, (index, at) => grade(items[index], conditions[at]))
+  ranked = ranking.rank(
+    plan,
+    items.size,
+    top,
+    minimum,
+    :cautious,
+    (index, at) => grade(items[index], conditions[at]),
+  )
 
   ranked.winners.map(winner => {
-    ranking.Candidate { index, score } = winner
+    ranking.Candidate { index, score, .. } = winner
     var known = copy ranked.known[index]
-    amounts = losses.explain(plan, score, edit known, at => grade(items[index], conditions[at]))
-    Match { item: items[index], index, score, losses: largest_first(amounts, conditions, known) }
+    amounts =
+      losses.explain(plan, score, false, edit known, at => grade(items[index], conditions[at]))
+    listed = largest_first(amounts, conditions, known).map(loss => Loss {
+      condition: loss.condition,
+      is_negated: loss.is_negated,
+      grade: loss.grade else panic("this search has no unknown grades"),
+      amount: loss.amount,
+    })
+
+    Match { item: items[index], index, score, losses: listed }
+  })
+}
+
+// The same as `search`, except that `grade` may return none for a grade that's unknown. That's an
+// answer, so it isn't asked for again.
+//
+// `minimum` applies to the end of an item's range that `order` picks. Of two that tie there, the
+// one whose other end is higher comes first, and then the earlier one. In both orders, an item has
+// to pass each mandatory part with that part's unknowns at their worst.
+pub fn search_with_unknowns<Item, Condition: Owned + Copy + Equal, E>(
+  items: [Item],
+  query: Query<Condition>,
+  grade: fn(Item, Condition) -> Score? fails E,
+  top: Size = 10,
+  minimum: Score = 0.000001,
+  order: Order = :cautious,
+) -> List<RangedMatch<Item, Condition>> fails E | NothingToMeet {
+  queries.Translation { conditions, plan } = queries.translate(query)
+  if top == 0 { return [] }
+
+  ranked = ranking.rank(
+    plan,
+    items.size,
+    top,
+    minimum,
+    order,
+    (index, at) => grade(items[index], conditions[at]),
+  )
+
+  ranked.winners.map(winner => {
+    ranking.Candidate { index, score, other_end } = winner
+    (low, high) = if order.is_high { (other_end, score) } else { (score, other_end) }
+    var known = copy ranked.known[index]
+    amounts = losses.explain(
+      plan,
+      score,
+      order.is_high,
+      edit known,
+      at => grade(items[index], conditions[at]),
+    )
+    RangedMatch {
+      item: items[index],
+      index,
+      score,
+      low,
+      high,
+      losses: largest_first(amounts, conditions, known),
+    }
   })
 }
 
 fn largest_first<Condition: Owned + Copy>(
   amounts: Map<losses.Cause, Score>,
   conditions: [Condition],
-  known: [Score?],
-) -> List<Loss<Condition>> {
+  known: [Answer],
+) -> List<RangedLoss<Condition>> {
   claim result.sum(loss => loss.amount.units) == amounts.values().sum(amount => amount.units)
   claim every at in 1..result.size { result[at - 1].amount >= result[at].amount }
 
-  var listed = amounts.map((cause, amount) => Loss {
+  var listed = amounts.map((cause, amount) => RangedLoss {
     condition: conditions[cause.condition],
     is_negated: cause.is_negated,
-    grade: known[cause.condition] else panic("a condition is graded before it's blamed"),
+    grade: match known[cause.condition] {
+      :unasked => panic("a condition is graded before it's blamed")
+      :unknown => none
+      :graded(grade) => grade
+    },
     amount,
   })
 

@@ -1,21 +1,27 @@
 // This file is only here for its proofs, and the package's users can't import it.
 import ./core/queries { Query }
-import ./core/ranking { Candidate, Plan }
+import ./core/ranking { Candidate, Order, Plan }
 import ./core/scores { Score }
 import ./nearmiss { Match, Strictness, Weight }
 
 // A function that takes a closure is only proved for those that it's given. A table of grades
 // stands for every closure that gives the same answer each time.
-pub fn rank_table(plan: Plan, grades: [List<Score>], top: Size, minimum: Score) -> List<Candidate> {
+pub fn rank_table(
+  plan: Plan,
+  grades: [List<Score?>],
+  top: Size,
+  minimum: Score,
+  order: Order,
+) -> List<Candidate> {
   // Skipping evaluations never changes the top results.
-  claim ranking.is_true_top(plan, grades, top, minimum, result)
+  claim ranking.is_true_top(plan, grades, top, minimum, order, result)
 
   // An item that fails a mandatory condition is never returned.
   claim every winner in result {
-    every requirement in plan.requirements { requirement.is_met(grades[winner.index]) }
+    every requirement in plan.requirements { requirement.is_met(grades[winner.index], false) }
   }
 
-  ranked = ranking.rank(plan, grades.size, top, minimum, (index, at) => grades[index][at])
+  ranked = ranking.rank(plan, grades.size, top, minimum, order, (index, at) => grades[index][at])
   prove ranking.all_agree(ranked.known, grades)
   ranked.winners
 }
@@ -50,7 +56,7 @@ pub fn search_table(
 
   // This is the table that the search's own claim speaks of.
   queries.Translation { conditions, plan } = queries.translate(query)
-  table = items.map(item => conditions.map(condition => look_up(item, condition)))
+  table = items.map(item => conditions.map(condition => some(look_up(item, condition))))
 
   proof top_is_the_querys(items, query, top, minimum, matches, plan, conditions, table)
   matches
@@ -64,13 +70,17 @@ proof fn top_is_the_querys(
   matches: [Match<List<Score>, Int>],
   plan: Plan,
   conditions: [Int],
-  table: [List<Score>],
+  table: [List<Score?>],
 ) {
   require queries.is_plan_of(plan, query, conditions), table.size == items.size
-  require every index in 0..items.size { table[index] == queries.row_of(conditions, items[index]) }
-  require ranking.is_true_top(plan, table, top, minimum, matches.map(found => Candidate {
+  require every index in 0..items.size {
+    table[index] == queries.row_of(conditions, queries.all_known(items[index]))
+  }
+
+  require ranking.is_true_top(plan, table, top, minimum, :cautious, matches.map(found => Candidate {
     index: found.index,
     score: found.score,
+    other_end: found.score,
   }))
 
   require every found in matches {
@@ -80,10 +90,11 @@ proof fn top_is_the_querys(
   claim is_true_top(items, query, top, minimum, matches)
 
   prove every index in 0..items.size {
-    plan.formula.score(table[index]) == queries.score_of(query, items[index])
-      and plan.admits(table[index], minimum) == qualifies(items[index], query, minimum)
+    plan.formula.score(table[index], false) == queries.score_of(query, items[index])
+      and plan.formula.score(table[index], true) == queries.score_of(query, items[index])
+      and plan.admits(table[index], minimum, :cautious) == qualifies(items[index], query, minimum)
   } by {
-    queries.plan_means_the_same(plan, query, conditions, items[index])
+    queries.plan_means_the_same(plan, query, conditions, queries.all_known(items[index]))
   }
 }
 

@@ -1,7 +1,7 @@
 // The tree that scores an item. It needs no "and", since that's the opposite of an "or" of
 // opposites.
 import ./means { Mean, Share, Total }
-import ./scores { Score, agrees, bound_of, extends, opposite }
+import ./scores { Answer, Score, agrees, bound_of, end_of, extends, opposite }
 
 part proofs/formulas
 
@@ -10,18 +10,18 @@ pub type Formula = condition(Size) | opposite(Formula) | any_of(Mean, List<Part>
 
 pub data Part { share: Share, formula: Formula }
 
-// An item's score, if every one of its conditions were graded.
-pub spec fn Formula.score(self, grades: [Score]) -> Score {
+// One end of an item's range, if every one of its conditions were asked for.
+pub spec fn Formula.score(self, grades: [Score?], is_high: Bool) -> Score {
   match self {
-    :condition(at) => grades.get(at) else 0
-    :opposite(inner) => 1 - inner.score(grades)
+    :condition(at) => end_of(grades, at, is_high)
+    :opposite(inner) => 1 - inner.score(grades, not is_high)
     :any_of(mean, parts) =>
-      mean.of_parts(shares_of(parts), parts.map(part => part.formula.score(grades)))
+      mean.of_parts(shares_of(parts), parts.map(part => part.formula.score(grades, is_high)))
   }
 }
 
-// Where a score can still end up, and the cheapest condition that it's waiting for. There's none
-// once the floor has met the ceiling.
+// Where one end of a range can still end up, and the cheapest condition that it's waiting for.
+// There's none once the floor has met the ceiling.
 pub data Outlook {
   floor: Score,
   ceiling: Score,
@@ -30,29 +30,29 @@ pub data Outlook {
   parts: List<Outlook> = [],
 }
 
-// Whether this and all of its parts only wait for grades that aren't known.
-pub spec fn Outlook.waits_for_unknown(self, known: [Score?]) -> Bool {
-  (if @next is some(at) { at < known.size and known[at] is none } else { true })
-    and every part in @parts { part.waits_for_unknown(known) }
+// Whether this and all of its parts only wait for grades that haven't been asked for.
+pub spec fn Outlook.waits_for_unasked(self, known: [Answer]) -> Bool {
+  (if @next is some(at) { at < known.size and known[at] == :unasked } else { true })
+    and every part in @parts { part.waits_for_unasked(known) }
 }
 
-// The highest or lowest score that the unknown grades could lead to. This gives what `outlook`
-// does without allocating, and is all that most items need.
-pub fn Formula.bound(self, known: [Score?], is_upper: Bool) -> Score {
-  claim result == @bounded(known, is_upper)
+// The most or the least that one end of a range could come to. This gives what `outlook` does
+// without allocating, and is all that most items need.
+pub fn Formula.bound(self, known: [Answer], is_upper: Bool, is_high: Bool) -> Score {
+  claim result == @bounded(known, is_upper, is_high)
 
   match self {
-    :condition(at) => bound_of(known[at], is_upper)
-    :opposite(inner) => opposite(inner.bound(known, not is_upper))
+    :condition(at) => bound_of(known[at], is_upper, is_high)
+    :opposite(inner) => opposite(inner.bound(known, not is_upper, not is_high))
     :any_of(mean, parts) => {
       var total: Total = 0.0
       for at, part in parts {
         invariant identical(
           total,
-          mean.total_of(shares_of(parts), bounds_of(parts, known, is_upper), at),
+          mean.total_of(shares_of(parts), bounds_of(parts, known, is_upper, is_high), at),
         )
 
-        total = mean.add(total, part.share, part.formula.bound(known, is_upper))
+        total = mean.add(total, part.share, part.formula.bound(known, is_upper, is_high))
       }
 
       mean.finish(total)
@@ -60,23 +60,25 @@ pub fn Formula.bound(self, known: [Score?], is_upper: Bool) -> Score {
   }
 }
 
-pub fn Formula.outlook(self, known: [Score?], costs: [Size]) -> Outlook {
-  claim result.floor == @bounded(known, false) and result.ceiling == @bounded(known, true)
+pub fn Formula.outlook(self, known: [Answer], costs: [Size], is_high: Bool) -> Outlook {
+  claim result.floor == @bounded(known, false, is_high)
+    and result.ceiling == @bounded(known, true, is_high)
   claim (result.next is none) == (result.floor == result.ceiling)
-  claim result.waits_for_unknown(known)
+  claim result.waits_for_unasked(known)
 
   match self {
-    :condition(at) => match known[at] {
-      some(grade) => Outlook { floor: grade, ceiling: grade, next: none }
-      none => Outlook { floor: 0, ceiling: 1, next: at }
+    :condition(at) => Outlook {
+      floor: bound_of(known[at], false, is_high),
+      ceiling: bound_of(known[at], true, is_high),
+      next: if known[at] == :unasked { at } else { none },
     }
     :opposite(inner) => {
-      Outlook { floor, ceiling, next, parts } = inner.outlook(known, costs)
+      Outlook { floor, ceiling, next, parts } = inner.outlook(known, costs, not is_high)
       Outlook { floor: opposite(ceiling), ceiling: opposite(floor), next, parts }
     }
     :any_of(mean, parts) => {
-      outlooks = parts.map(part => part.formula.outlook(known, costs))
-      prove outlooks.map(outlook => outlook.floor) == bounds_of(parts, known, false)
+      outlooks = parts.map(part => part.formula.outlook(known, costs, is_high))
+      prove outlooks.map(outlook => outlook.floor) == bounds_of(parts, known, false, is_high)
       group_outlook(mean, parts, outlooks, costs)
     }
   }

@@ -2,28 +2,30 @@
 // the formula, and each group divides what it gets among its parts, so the pieces always add up.
 import ./formulas { Formula, Outlook, cheaper }
 import ./ranking { Plan }
-import ./scores { Score, opposite }
+import ./scores { Answer, Score, answer_of, opposite }
 
 // A condition, by its position, and whether the query wanted it to be false.
 pub data Cause { condition: Size, is_negated: Bool }
 
 // Returns how much each cause cost an item whose score is settled. The score may not have needed
-// every grade that the explanation does, so this can ask for more.
+// every grade that the explanation does, so this can ask for more. `is_high` says which end of the
+// item's range the score is.
 pub fn explain<E>(
   plan: Plan,
   score: Score,
-  edit known: List<Score?>,
-  grade: fn(Size) -> Score fails E,
+  is_high: Bool,
+  edit known: List<Answer>,
+  grade: fn(Size) -> Score? fails E,
 ) -> Map<Cause, Score> fails E {
   // All that the item lost is traced to some condition.
   claim if succeeds { total_of(result) == opposite(score).units }
 
   loop {
     var losses = Map<Cause, Score>()
-    outlook = plan.formula.outlook(known, plan.costs)
+    outlook = plan.formula.outlook(known, plan.costs, is_high)
     at = follow(plan.formula, outlook, false, opposite(score), plan.costs, edit losses)
       else return losses
-    known[at] = grade(at)
+    known[at] = answer_of(grade(at))
   }
 }
 
@@ -38,9 +40,9 @@ fn follow(
   edit losses: Map<Cause, Score>,
 ) -> Size? {
   claim if result is none { total_of(losses) == total_of(old losses) + loss.units }
-  claim every known: List<Score?> {
-    if outlook.waits_for_unknown(known) and result is some(at) {
-      at < known.size and known[at] is none
+  claim every known: List<Answer> {
+    if outlook.waits_for_unasked(known) and result is some(at) {
+      at < known.size and known[at] == :unasked
     }
   }
 

@@ -3,9 +3,9 @@ import ./formulas { Formula, Part }
 import ./means { Mean, Strictness, Weight }
 import ./ranking { Plan }
 import ./requirements { Requirement }
-import ./scores { Score }
+import ./scores { Score, end_of }
 
-part proofs/queries, proofs/translation
+part proofs/queries, proofs/ranges, proofs/translation
 
 // A Condition is the user's own description of something to look for, usually a variant.
 pub type Query<Condition: Owned> {

@@ -1,72 +1,90 @@
 // Finds the best items while asking for few grades, by Chang and Hwang's minimal probing.
 //
-// Items wait in a queue, ordered by the best score that they could still get. Only the one at the
-// front is ever asked about, since any other might lose without it. Once the front one's score is
+// Items wait in a queue, ordered by the best range that they could still get. Only the one at the
+// front is ever asked about, since any other might lose without it. Once the front one's range is
 // settled, nothing behind it can catch up, so it's the next winner.
 import ./formulas { Formula, cheaper }
 import ./requirements { Requirement }
-import ./scores { Score, agrees, extends }
+import ./scores { Answer, Score, agrees, answer_of, extends }
 
 part proofs/ranking
 
 // A query that's ready to run. It has a cost for each condition.
 pub data Plan { formula: Formula, requirements: List<Requirement>, costs: List<Size> }
 
-// An item, and the best score that it could still get. For a winner, that's its score.
-pub data Candidate { index: Size, score: Score }
+// Which end of an item's range is its score: the low one if cautious, and the high one if hopeful.
+pub table Order | is_high: Bool {
+  cautious      | false
+  hopeful       | true
+}
 
-// `known` has a row for each item, with the grades that were asked for.
-pub data Ranking { winners: List<Candidate>, known: List<List<Score?>> }
+// An item, and the best that each end of its range could still be. For a winner, that's its range.
+pub data Candidate { index: Size, score: Score, other_end: Score }
+
+// `known` has a row for each item, with the answers that it got.
+pub data Ranking { winners: List<Candidate>, known: List<List<Answer>> }
 
 // Whether these are the winners that grading every condition of every item would give.
 pub spec fn is_true_top(
   plan: Plan,
-  grades: [List<Score>],
+  grades: [List<Score?>],
   top: Size,
   minimum: Score,
+  order: Order,
   winners: [Candidate],
 ) -> Bool {
   winners.size <= top
     and (every winner in winners {
       winner.index < grades.size
-        and plan.admits(grades[winner.index], minimum)
-        and winner.score == plan.formula.score(grades[winner.index])
+        and plan.admits(grades[winner.index], minimum, order)
+        and winner == plan.candidate(winner.index, grades[winner.index], order)
     })
     and (every later in 0..winners.size {
-      every at in 0..later {
-        outranks(winners[at], winners[later].index, winners[later].score)
-      }
+      every at in 0..later { outranks(winners[at], winners[later]) }
     })
     and every index in 0..grades.size {
-      not plan.admits(grades[index], minimum)
+      not plan.admits(grades[index], minimum, order)
         or (any winner in winners { winner.index == index })
         or (winners.size == top and every winner in winners {
-          outranks(winner, index, plan.formula.score(grades[index]))
+          outranks(winner, plan.candidate(index, grades[index], order))
         })
     }
 }
 
-pub spec fn Plan.admits(self, grades: [Score], minimum: Score) -> Bool {
-  @formula.score(grades) >= minimum
-    and every requirement in @requirements { requirement.is_met(grades) }
+pub spec fn Plan.candidate(self, index: Size, grades: [Score?], order: Order) -> Candidate {
+  Candidate {
+    index,
+    score: @formula.score(grades, order.is_high),
+    other_end: @formula.score(grades, not order.is_high),
+  }
 }
 
-spec fn outranks(winner: Candidate, index: Int, score: Score) -> Bool {
-  if winner.score == score { winner.index < index } else { winner.score > score }
+pub spec fn Plan.admits(self, grades: [Score?], minimum: Score, order: Order) -> Bool {
+  @formula.score(grades, order.is_high) >= minimum
+    and every requirement in @requirements { requirement.is_met(grades, false) }
 }
 
-// `grade` takes the positions of an item and a condition.
+spec fn outranks(winner: Candidate, rival: Candidate) -> Bool {
+  if winner.score != rival.score { return winner.score > rival.score }
+  if winner.other_end != rival.other_end { return winner.other_end > rival.other_end }
+  winner.index < rival.index
+}
+
+// `grade` takes the positions of an item and a condition, and returns none if it's unknown.
 pub fn rank<E>(
   plan: Plan,
   item_count: Size,
   top: Size,
   minimum: Score,
-  grade: fn(Size, Size) -> Score fails E,
+  order: Order,
+  grade: fn(Size, Size) -> Score? fails E,
 ) -> Ranking fails E {
   // The winners are right, whatever the grades that were skipped would have been.
   claim if succeeds {
-    every grades: List<List<Score>> {
-      if all_agree(result.known, grades) { is_true_top(plan, grades, top, minimum, result.winners) }
+    every grades: List<List<Score?>> {
+      if all_agree(result.known, grades) {
+        is_true_top(plan, grades, top, minimum, order, result.winners)
+      }
     }
   }
 
@@ -79,48 +97,49 @@ pub fn rank<E>(
   claim if succeeds {
     every index, row in result.known {
       every at, held in row {
-        if grade(index, at) returns answer { held is none or held == answer }
+        if grade(index, at) returns answer { held == :unasked or held == answer_of(answer) }
       }
     }
   }
 
-  var known = List<List<Score?>>(), queue = Heap<Candidate>()
+  var known = List<List<Answer>>(), queue = Heap<Candidate>()
   for index in 0..item_count {
     // Each item that's still in the running is queued once, under its best case.
-    invariant is_sound(plan, minimum, known, queue.items(), [])
+    invariant is_sound(plan, minimum, order, known, queue.items(), [])
 
-    var row = List<Score?>.filled(plan.costs.size, none)
+    var row = List<Answer>.filled(plan.costs.size, :unasked)
     for at, cost in plan.costs {
-      if cost == 0 { row[at] = grade(index, at) }
+      if cost == 0 { row[at] = answer_of(grade(index, at)) }
     }
 
     spec waiting = queue.items()
-    enqueue(edit queue, index, plan.best_case(row, minimum))
-    proof entering_is_sound(plan, minimum, known, row, waiting, queue.items())
+    enqueue(edit queue, plan.best_case(index, row, minimum, order))
+    proof entering_is_sound(plan, minimum, order, known, row, waiting, queue.items())
     known.push(row)
   }
 
   var winners = List<Candidate>()
   while winners.size < top and not queue.is_empty() {
     // The winners are also settled, in order, and ahead of all that's in the queue.
-    invariant is_sound(plan, minimum, known, queue.items(), winners)
+    invariant is_sound(plan, minimum, order, known, queue.items(), winners)
 
     spec waiting = queue.items()
     front = dequeue(edit queue)
     index = front.index
-    at = plan.next_condition(known[index]) else {
-      proof winning_is_sound(plan, minimum, known, waiting, queue.items(), winners, front)
+    at = plan.next_condition(known[index], order) else {
+      proof winning_is_sound(plan, minimum, order, known, waiting, queue.items(), winners, front)
       winners.push(front)
       continue
     }
 
     spec earlier = known
     spec rest = queue.items()
-    known[index][at] = grade(index, at)
-    enqueue(edit queue, index, plan.best_case(known[index], minimum))
+    known[index][at] = answer_of(grade(index, at))
+    enqueue(edit queue, plan.best_case(index, known[index], minimum, order))
     proof learning_is_sound(
       plan,
       minimum,
+      order,
       earlier,
       known,
       waiting,
@@ -131,22 +150,21 @@ pub fn rank<E>(
     )
   }
 
-  prove every grades: List<List<Score>> {
-    if all_agree(known, grades) { is_true_top(plan, grades, top, minimum, winners) }
+  prove every grades: List<List<Score?>> {
+    if all_agree(known, grades) { is_true_top(plan, grades, top, minimum, order, winners) }
   } by {
-    winners_are_right(plan, minimum, known, queue.items(), winners, grades, top)
+    winners_are_right(plan, minimum, order, known, queue.items(), winners, grades, top)
   }
 
   Ranking { winners, known }
 }
 
 // An item with no best case is out of the running, and isn't added.
-fn enqueue(edit queue: Heap<Candidate>, index: Size, best_case: Score?) {
+fn enqueue(edit queue: Heap<Candidate>, best_case: Candidate?) {
   proved require is_heap(queue.items(), is_ahead)
-  claim is_heap(queue.items(), is_ahead)
-    and adds((old queue).items(), index, best_case, queue.items())
+  claim is_heap(queue.items(), is_ahead) and adds((old queue).items(), best_case, queue.items())
 
-  if best_case is some(score) { queue.push(Candidate { index, score }, is_ahead) }
+  if best_case is some(candidate) { queue.push(candidate, is_ahead) }
 }
 
 fn dequeue(edit queue: Heap<Candidate>) -> Candidate {
@@ -157,35 +175,56 @@ fn dequeue(edit queue: Heap<Candidate>) -> Candidate {
 }
 
 fn is_ahead(a: Candidate, b: Candidate) -> Bool {
-  a.score > b.score or (a.score == b.score and a.index < b.index)
+  if a.score != b.score { return a.score > b.score }
+  a.other_end > b.other_end or (a.other_end == b.other_end and a.index < b.index)
 }
 
-// Returns the best score that an item could still get, or none if it's out of the running.
-fn Plan.best_case(self, known: [Score?], minimum: Score) -> Score? {
-  claim result == @best(known, minimum)
+// Returns the best range that an item could still get, or none if it's out of the running.
+fn Plan.best_case(self, index: Size, known: [Answer], minimum: Score, order: Order) -> Candidate? {
+  claim result == @best(index, known, minimum, order)
 
-  if @requirements.any(requirement => requirement.verdict(known, @costs) == :failed) { return none }
-  ceiling = @formula.bound(known, true)
-  if ceiling >= minimum { ceiling } else { none }
+  if @requirements.any(requirement => requirement.verdict(known, @costs, false) == :failed) {
+    return none
+  }
+
+  score = @formula.bound(known, true, order.is_high)
+  if score < minimum { return none }
+
+  // With nothing unknown, the two ends are the same.
+  other_end = if known.has(:unknown) {
+    @formula.bound(known, true, not order.is_high)
+  } else {
+    score
+  }
+
+  Candidate { index, score, other_end }
 }
 
 // Returns the cheapest condition that an item is waiting for, or none if it's settled. At equal
-// cost a mandatory one goes first, since it may rule the item out.
-fn Plan.next_condition(self, known: [Score?]) -> Size? {
-  claim if result is some(at) { at < known.size and known[at] is none } else { @is_settled(known) }
+// cost a mandatory one goes first, since it may rule the item out. The other end of its range goes
+// last, since that only counts in a tie or once the item is returned.
+fn Plan.next_condition(self, known: [Answer], order: Order) -> Size? {
+  claim if result is some(at) {
+    at < known.size and known[at] == :unasked
+  } else {
+    @is_settled(known)
+  }
 
   var next: Size? = none
   for done, requirement in @requirements {
     invariant if next is some(at) {
-      at < known.size and known[at] is none
+      at < known.size and known[at] == :unasked
     } else {
       every at in 0..done {
-        @requirements[at].is_decided(known, true) or @requirements[at].is_decided(known, false)
+        @requirements[at].is_decided(known, false, true)
+          or @requirements[at].is_decided(known, false, false)
       }
     }
 
-    if requirement.verdict(known, @costs) is :open(at) { next = cheaper(next, at, @costs) }
+    if requirement.verdict(known, @costs, false) is :open(at) { next = cheaper(next, at, @costs) }
   }
 
-  cheaper(next, @formula.outlook(known, @costs).next, @costs)
+  next = cheaper(next, @formula.outlook(known, @costs, order.is_high).next, @costs)
+  if next is not none or not known.has(:unknown) { return next }
+  @formula.outlook(known, @costs, not order.is_high).next
 }

@@ -6,18 +6,43 @@ pub type AnyScore = Decimal(6)
 
 pub fn opposite(score: Score) -> Score { 1 - score }
 
-// The best or the worst that a grade could be, where none is one that hasn't been asked for.
-pub fn bound_of(grade: Score?, is_upper: Bool) -> Score {
-  grade else if is_upper { 1 } else { 0 }
+// What a search has been told about one of an item's conditions.
+pub type Answer = unasked | unknown | graded(Score)
+
+// A grade of none is unknown.
+pub fn answer_of(grade: Score?) -> Answer {
+  if grade is some(score) { :graded(score) } else { :unknown }
 }
 
-// Whether these could be an item's grades, given those that are known.
-pub spec fn agrees(known: [Score?], grades: [Score]) -> Bool {
-  every at in 0..known.size { known[at] is none or grades.get(at) == known[at] }
+// There are two kinds of doubt, and so two flags wherever a score is worked out. `is_high` picks an
+// end of the range that the unknown grades leave. `is_upper` picks the most or the least that this
+// end could come to, once the rest are asked for.
+pub fn bound_of(answer: Answer, is_upper: Bool, is_high: Bool) -> Score {
+  match answer {
+    :unasked => if is_upper { 1 } else { 0 }
+    :unknown => if is_high { 1 } else { 0 }
+    :graded(grade) => grade
+  }
+}
+
+// One end of a condition's range, if it were asked for.
+pub spec fn end_of(grades: [Score?], at: Int, is_high: Bool) -> Score {
+  if 0 <= at < grades.size {
+    grades[at] else if is_high { 1 } else { 0 }
+  } else {
+    0
+  }
+}
+
+// Whether these could be an item's grades, given the answers so far.
+pub spec fn agrees(known: [Answer], grades: [Score?]) -> Bool {
+  every at in 0..known.size {
+    known[at] == :unasked or (at < grades.size and known[at] == answer_of(grades[at]))
+  }
 }
 
 // Whether `later` knows all that `earlier` does.
-pub spec fn extends(earlier: [Score?], later: [Score?]) -> Bool {
+pub spec fn extends(earlier: [Answer], later: [Answer]) -> Bool {
   earlier.size == later.size
-    and every at in 0..earlier.size { earlier[at] is none or later[at] == earlier[at] }
+    and every at in 0..earlier.size { earlier[at] == :unasked or later[at] == earlier[at] }
 }

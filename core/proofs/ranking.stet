@@ -2,38 +2,44 @@
 // `is_sound` true, and that's enough for the result once it stops.
 part of ranking
 
-pub spec fn all_agree(known: [List<Score?>], grades: [List<Score>]) -> Bool {
+pub spec fn all_agree(known: [List<Answer>], grades: [List<Score?>]) -> Bool {
   known.size == grades.size and every index in 0..known.size { agrees(known[index], grades[index]) }
 }
 
 // What `best_case` returns.
-spec fn Plan.best(self, known: [Score?], minimum: Score) -> Score? {
+spec fn Plan.best(self, index: Size, known: [Answer], minimum: Score, order: Order) -> Candidate? {
   opaque
-  if any requirement in @requirements { requirement.is_decided(known, false) } { return none }
-  ceiling = @formula.bounded(known, true)
-  if ceiling >= minimum { ceiling } else { none }
+  if any requirement in @requirements { requirement.is_decided(known, false, false) } {
+    return none
+  }
+
+  score = @formula.bounded(known, true, order.is_high)
+  if score < minimum { return none }
+  Candidate { index, score, other_end: @formula.bounded(known, true, not order.is_high) }
 }
 
-spec fn Plan.is_settled(self, known: [Score?]) -> Bool {
+spec fn Plan.is_settled(self, known: [Answer]) -> Bool {
   opaque
-  @formula.bounded(known, false) == @formula.bounded(known, true)
+  @formula.bounded(known, false, false) == @formula.bounded(known, true, false)
+    and @formula.bounded(known, false, true) == @formula.bounded(known, true, true)
     and every requirement in @requirements {
-      requirement.is_decided(known, true) or requirement.is_decided(known, false)
+      requirement.is_decided(known, false, true) or requirement.is_decided(known, false, false)
     }
 }
 
 spec fn is_sound(
   plan: Plan,
   minimum: Score,
-  known: [List<Score?>],
+  order: Order,
+  known: [List<Answer>],
   queue: [Candidate],
   winners: [Candidate],
 ) -> Bool {
   opaque
-  (every waiting in queue { is_current(plan, minimum, known, waiting) })
+  (every waiting in queue { is_current(plan, minimum, order, known, waiting) })
     and has_no_repeats(queue)
     and (every winner in winners {
-      is_current(plan, minimum, known, winner) and plan.is_settled(known[winner.index])
+      is_current(plan, minimum, order, known, winner) and plan.is_settled(known[winner.index])
     })
     and (every later in 0..winners.size {
       every at in 0..later { is_ahead(winners[at], winners[later]) }
@@ -42,17 +48,21 @@ spec fn is_sound(
       every waiting in queue { is_ahead(winner, waiting) }
     })
     and every index in 0..known.size {
-      plan.best(known[index], minimum) is none or has_item(queue, index) or has_item(winners, index)
+      plan.best(index, known[index], minimum, order) is none
+        or has_item(queue, index)
+        or has_item(winners, index)
     }
 }
 
 spec fn is_current(
   plan: Plan,
   minimum: Score,
-  known: [List<Score?>],
+  order: Order,
+  known: [List<Answer>],
   candidate: Candidate,
 ) -> Bool {
-  candidate.index < known.size and plan.best(known[candidate.index], minimum) == candidate.score
+  candidate.index < known.size
+    and plan.best(candidate.index, known[candidate.index], minimum, order) == candidate
 }
 
 spec fn has_item(candidates: [Candidate], index: Int) -> Bool {
@@ -63,9 +73,9 @@ spec fn has_no_repeats(queue: [Candidate]) -> Bool {
   every waiting in queue { queue.count_of(waiting) <= 1 }
 }
 
-spec fn adds(before: [Candidate], index: Size, best: Score?, after: [Candidate]) -> Bool {
-  if best is some(score) {
-    is_permutation(after, before + [Candidate { index, score }])
+spec fn adds(before: [Candidate], best: Candidate?, after: [Candidate]) -> Bool {
+  if best is some(candidate) {
+    is_permutation(after, before + [candidate])
   } else {
     after == before
   }
@@ -76,12 +86,11 @@ spec fn takes_front(before: [Candidate], front: Candidate, after: [Candidate]) -
     and every waiting in before { not is_ahead(waiting, front) }
 }
 
-proof fn after_adding(before: [Candidate], index: Size, best: Score?, after: [Candidate]) {
-  require adds(before, index, best, after), has_no_repeats(before), not has_item(before, index)
+proof fn after_adding(before: [Candidate], index: Size, best: Candidate?, after: [Candidate]) {
+  require adds(before, best, after), has_no_repeats(before), not has_item(before, index)
+  require if best is some(candidate) { candidate.index == index }
   claim has_no_repeats(after)
-  claim every waiting in after {
-    before.has(waiting) or (waiting.index == index and best == waiting.score)
-  }
+  claim every waiting in after { before.has(waiting) or best == waiting }
 
   claim every waiting in before { after.has(waiting) }
   claim best is none or has_item(after, index)
@@ -97,28 +106,30 @@ proof fn after_taking(before: [Candidate], front: Candidate, after: [Candidate])
 proof fn entering_is_sound(
   plan: Plan,
   minimum: Score,
-  known: [List<Score?>],
-  row: List<Score?>,
+  order: Order,
+  known: [List<Answer>],
+  row: List<Answer>,
   before: [Candidate],
   after: [Candidate],
 ) {
-  require known.size < 1 << 56, is_sound(plan, minimum, known, before, [])
-  require adds(before, known.size, plan.best(row, minimum), after)
-  claim is_sound(plan, minimum, known + [row], after, [])
+  require known.size < 1 << 56, is_sound(plan, minimum, order, known, before, [])
+  require adds(before, plan.best(known.size, row, minimum, order), after)
+  claim is_sound(plan, minimum, order, known + [row], after, [])
 }
 
 proof fn winning_is_sound(
   plan: Plan,
   minimum: Score,
-  known: [List<Score?>],
+  order: Order,
+  known: [List<Answer>],
   before: [Candidate],
   after: [Candidate],
   winners: [Candidate],
   front: Candidate,
 ) {
-  require is_sound(plan, minimum, known, before, winners), takes_front(before, front, after)
+  require is_sound(plan, minimum, order, known, before, winners), takes_front(before, front, after)
   require front.index < known.size, plan.is_settled(known[front.index])
-  claim is_sound(plan, minimum, known, after, winners + [front])
+  claim is_sound(plan, minimum, order, known, after, winners + [front])
 
   after_taking(before, front, after)
 }
@@ -126,81 +137,98 @@ proof fn winning_is_sound(
 proof fn learning_is_sound(
   plan: Plan,
   minimum: Score,
-  earlier: [List<Score?>],
-  later: [List<Score?>],
+  order: Order,
+  earlier: [List<Answer>],
+  later: [List<Answer>],
   before: [Candidate],
   rest: [Candidate],
   after: [Candidate],
   winners: [Candidate],
   front: Candidate,
 ) {
-  require is_sound(plan, minimum, earlier, before, winners), takes_front(before, front, rest)
+  require is_sound(plan, minimum, order, earlier, before, winners), takes_front(before, front, rest)
   require front.index < earlier.size == later.size,
     extends(earlier[front.index], later[front.index])
   require every index in 0..earlier.size { index == front.index or later[index] == earlier[index] }
-  require adds(rest, front.index, plan.best(later[front.index], minimum), after)
-  claim is_sound(plan, minimum, later, after, winners)
+  require adds(rest, plan.best(front.index, later[front.index], minimum, order), after)
+  claim is_sound(plan, minimum, order, later, after, winners)
 
   after_taking(before, front, rest)
-  prove is_current(plan, minimum, earlier, front)
-  after_adding(rest, front.index, plan.best(later[front.index], minimum), after)
-  prove if plan.best(later[front.index], minimum) is some(score) { score <= front.score } by {
-    formulas.bounds_close_in(plan.formula, earlier[front.index], later[front.index])
+  prove is_current(plan, minimum, order, earlier, front)
+  after_adding(rest, front.index, plan.best(front.index, later[front.index], minimum, order), after)
+  prove if plan.best(front.index, later[front.index], minimum, order) is some(best) {
+    not is_ahead(best, front)
+  } by {
+    formulas.bounds_close_in(plan.formula, earlier[front.index], later[front.index], false)
+    formulas.bounds_close_in(plan.formula, earlier[front.index], later[front.index], true)
   }
 
-  prove every waiting in after { is_current(plan, minimum, later, waiting) }
+  prove every waiting in after { is_current(plan, minimum, order, later, waiting) }
 
   prove every index in 0..later.size {
-    plan.best(later[index], minimum) is none or has_item(after, index) or has_item(winners, index)
+    plan.best(index, later[index], minimum, order) is none
+      or has_item(after, index)
+      or has_item(winners, index)
   }
 }
 
-proof fn best_is_right(plan: Plan, minimum: Score, known: [Score?], grades: [Score]) {
+proof fn best_is_right(
+  plan: Plan,
+  minimum: Score,
+  order: Order,
+  index: Size,
+  known: [Answer],
+  grades: [Score?],
+) {
   require agrees(known, grades)
-  claim if plan.admits(grades, minimum) {
-    plan.best(known, minimum) is some(best) and plan.formula.score(grades) <= best
+  claim if plan.admits(grades, minimum, order) {
+    plan.best(index, known, minimum, order) is some(best)
+      and not outranks(plan.candidate(index, grades, order), best)
   }
 
-  claim if plan.is_settled(known) and plan.best(known, minimum) is some(best) {
-    plan.admits(grades, minimum) and plan.formula.score(grades) == best
+  claim if plan.is_settled(known) and plan.best(index, known, minimum, order) is some(best) {
+    plan.admits(grades, minimum, order) and plan.candidate(index, grades, order) == best
   }
 
-  formulas.score_is_bounded(plan.formula, known, grades)
+  formulas.score_is_bounded(plan.formula, known, grades, false)
+  formulas.score_is_bounded(plan.formula, known, grades, true)
   prove every requirement in plan.requirements {
-    (if requirement.is_decided(known, true) { requirement.is_met(grades) })
-      and if requirement.is_decided(known, false) { not requirement.is_met(grades) }
+    (if requirement.is_decided(known, false, true) { requirement.is_met(grades, false) })
+      and if requirement.is_decided(known, false, false) { not requirement.is_met(grades, false) }
   } by {
-    requirements.verdict_is_final(requirement, known, grades)
+    requirements.verdict_is_final(requirement, known, grades, false)
   }
 }
 
 proof fn winners_are_right(
   plan: Plan,
   minimum: Score,
-  known: [List<Score?>],
+  order: Order,
+  known: [List<Answer>],
   queue: [Candidate],
   winners: [Candidate],
-  grades: [List<Score>],
+  grades: [List<Score?>],
   top: Size,
 ) {
-  require is_sound(plan, minimum, known, queue, winners), all_agree(known, grades)
+  require is_sound(plan, minimum, order, known, queue, winners), all_agree(known, grades)
   require winners.size == top or (winners.size < top and queue.size == 0)
-  claim is_true_top(plan, grades, top, minimum, winners)
+  claim is_true_top(plan, grades, top, minimum, order, winners)
 
   prove every winner in winners {
     winner.index < grades.size
-      and plan.admits(grades[winner.index], minimum)
-      and winner.score == plan.formula.score(grades[winner.index])
+      and plan.admits(grades[winner.index], minimum, order)
+      and winner == plan.candidate(winner.index, grades[winner.index], order)
   } by {
-    best_is_right(plan, minimum, known[winner.index], grades[winner.index])
+    best_is_right(plan, minimum, order, winner.index, known[winner.index], grades[winner.index])
   }
 
   prove every index in 0..grades.size {
-    if plan.admits(grades[index], minimum) and not has_item(winners, index) {
-      winners.size == top
-        and every winner in winners { outranks(winner, index, plan.formula.score(grades[index])) }
+    if plan.admits(grades[index], minimum, order) and not has_item(winners, index) {
+      winners.size == top and every winner in winners {
+        outranks(winner, plan.candidate(index, grades[index], order))
+      }
     }
   } by {
-    best_is_right(plan, minimum, known[index], grades[index])
+    best_is_right(plan, minimum, order, index, known[index], grades[index])
   }
 }

@@ -141,30 +141,36 @@ proof fn formula_survives<Condition: Owned + Equal>(
 }
 
 // An item's grades, in the order that a plan lists the conditions.
-pub spec fn row_of(conditions: [Int], grades: [Score]) -> [Score] {
-  conditions.map(condition => grade_of(condition, grades))
+pub spec fn row_of(conditions: [Int], grades: [Score?]) -> [Score?] {
+  conditions.map(condition => if 0 <= condition < grades.size {
+    grades[condition]
+  } else {
+    some(Score(0))
+  })
 }
 
-// A plan gives each item the query's score, and excludes just the items that the query does.
+// A plan gives each item the query's range, and excludes just the items that the query does.
 pub proof fn plan_means_the_same(
   plan: Plan,
   query: Query<Int>,
   conditions: [Int],
-  grades: [Score],
+  grades: [Score?],
 ) {
   require is_plan_of(plan, query, conditions)
 
   spec row = row_of(conditions, grades)
 
-  claim plan.formula.score(row) == score_of(query, grades)
-  claim excludes(query, grades)
-    == any requirement in plan.requirements { not requirement.is_met(row) }
+  claim plan.formula.score(row, false) == range_end(query, grades, false)
+  claim plan.formula.score(row, true) == range_end(query, grades, true)
+  claim keeps_out(query, grades)
+    == any requirement in plan.requirements { not requirement.is_met(row, false) }
 
-  scores_the_same(query, plan.formula, conditions, grades)
+  scores_the_same(query, plan.formula, conditions, grades, false)
+  scores_the_same(query, plan.formula, conditions, grades, true)
   mandatory = query.mandatory_parts()
   prove every at in 0..mandatory.size {
-    plan.requirements[at].is_met(row)
-      == passes(mandatory[at], false, mandatory[at].pass_mark, grades)
+    plan.requirements[at].is_met(row, false)
+      == passes_at(mandatory[at], false, mandatory[at].pass_mark, grades, false)
   } by {
     passes_the_same(
       mandatory[at],
@@ -173,40 +179,47 @@ pub proof fn plan_means_the_same(
       false,
       mandatory[at].pass_mark,
       grades,
+      false,
     )
   }
 }
 
-proof fn scores_the_same(query: Query<Int>, formula: Formula, conditions: [Int], grades: [Score]) {
+proof fn scores_the_same(
+  query: Query<Int>,
+  formula: Formula,
+  conditions: [Int],
+  grades: [Score?],
+  is_high: Bool,
+) {
   require translates_to(query, formula, conditions)
   decreases query.node_count()
 
   spec row = row_of(conditions, grades)
 
-  claim formula.score(row) == score_of(query, grades)
+  claim formula.score(row, is_high) == range_end(query, grades, is_high)
 
   match query.shape {
     :condition(_, _) => {}
-    :negation(inner) => scores_the_same(inner, flipped(formula), conditions, grades)
+    :negation(inner) => scores_the_same(inner, flipped(formula), conditions, grades, not is_high)
     :any_of(_, parts) => if formula is :any_of(_, translated) {
       prove every at in 0..parts.size {
-        translated[at].formula.score(row) == score_of(parts[at], grades)
+        translated[at].formula.score(row, is_high) == range_end(parts[at], grades, is_high)
       } by {
-        scores_the_same(parts[at], translated[at].formula, conditions, grades)
+        scores_the_same(parts[at], translated[at].formula, conditions, grades, is_high)
       }
 
-      prove translated.map(part => part.formula.score(row))
-        == parts.map(part => score_of(part, grades))
+      prove translated.map(part => part.formula.score(row, is_high))
+        == parts.map(part => range_end(part, grades, is_high))
     }
     :all_of(_, parts) => if formula is :opposite(:any_of(_, opposites)) {
       prove every at in 0..parts.size {
-        opposites[at].formula.score(row) == 1 - score_of(parts[at], grades)
+        opposites[at].formula.score(row, not is_high) == 1 - range_end(parts[at], grades, is_high)
       } by {
-        scores_the_same(parts[at], flipped(opposites[at].formula), conditions, grades)
+        scores_the_same(parts[at], flipped(opposites[at].formula), conditions, grades, is_high)
       }
 
-      prove opposites.map(part => part.formula.score(row))
-        == parts.map(part => Score(1 - score_of(part, grades)))
+      prove opposites.map(part => part.formula.score(row, not is_high))
+        == parts.map(part => Score(1 - range_end(part, grades, is_high)))
     }
   }
 }
@@ -217,32 +230,41 @@ proof fn passes_the_same(
   conditions: [Int],
   is_negated: Bool,
   mark: Score,
-  grades: [Score],
+  grades: [Score?],
+  is_at_best: Bool,
 ) {
   require translates_to(query, formula, conditions)
   decreases query.node_count()
 
   spec row = row_of(conditions, grades)
 
-  claim requirements.passes(formula, is_negated, mark, row)
-    == passes(query, is_negated, mark, grades)
+  claim requirements.passes(formula, is_negated, mark, row, is_at_best)
+    == passes_at(query, is_negated, mark, grades, is_at_best)
 
   match query.shape {
     :condition(_, _) => {}
     :negation(inner) =>
-      passes_the_same(inner, flipped(formula), conditions, not is_negated, mark, grades)
+      passes_the_same(inner, flipped(formula), conditions, not is_negated, mark, grades, is_at_best)
     :any_of(_, parts) => if formula is :any_of(_, translated) {
       prove every at in 0..parts.size {
-        requirements.passes(translated[at].formula, is_negated, mark, row)
-          == passes(parts[at], is_negated, mark, grades)
+        requirements.passes(translated[at].formula, is_negated, mark, row, is_at_best)
+          == passes_at(parts[at], is_negated, mark, grades, is_at_best)
       } by {
-        passes_the_same(parts[at], translated[at].formula, conditions, is_negated, mark, grades)
+        passes_the_same(
+          parts[at],
+          translated[at].formula,
+          conditions,
+          is_negated,
+          mark,
+          grades,
+          is_at_best,
+        )
       }
     }
     :all_of(_, parts) => if formula is :opposite(:any_of(_, opposites)) {
       prove every at in 0..parts.size {
-        requirements.passes(opposites[at].formula, not is_negated, mark, row)
-          == passes(parts[at], is_negated, mark, grades)
+        requirements.passes(opposites[at].formula, not is_negated, mark, row, is_at_best)
+          == passes_at(parts[at], is_negated, mark, grades, is_at_best)
       } by {
         passes_the_same(
           parts[at],
@@ -251,6 +273,7 @@ proof fn passes_the_same(
           is_negated,
           mark,
           grades,
+          is_at_best,
         )
       }
     }

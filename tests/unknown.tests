@@ -1,0 +1,163 @@
+// Examples of searches in which a grade may be unknown, which is none.
+import nearmiss {
+  Order, Query, RangedLoss, RangedMatch, Score, all_of, any_of, search_with_unknowns, want,
+}
+
+// A flat's grades go with the query's conditions, which are numbered from 0.
+data Flat { name: Text, grades: List<Score?> }
+
+fn flat(name: Str, take grades: List<Score?>) -> Flat { Flat { name, grades } }
+
+fn look_up(item: Flat, condition: Int) -> Score? { item.grades[condition] }
+
+fn names(matches: [RangedMatch<Flat, Int>]) -> List<Text> {
+  matches.map(found => copy found.item.name)
+}
+
+fn ranges(matches: [RangedMatch<Flat, Int>]) -> List<(Text, Score, Score)> {
+  matches.map(found => (copy found.item.name, found.low, found.high))
+}
+
+fn loss(condition: Int, grade: Score?, amount: Score, is_negated: Bool = false) -> RangedLoss<Int> {
+  RangedLoss { condition, is_negated, grade, amount }
+}
+
+// Returns the name and the condition of each grade that a search asked for, in order.
+fn asked(flats: [Flat], query: Query<Int>, order: Order, top: Size = 10) -> List<(Text, Int)> {
+  var calls = List<(Text, Int)>()
+  _ = search_with_unknowns(flats, query, (item, condition) => {
+    calls.push((copy item.name, condition))
+    look_up(item, condition)
+  }, top, 0, order)
+
+  calls
+}
+
+const cheap = 0
+const quiet = 1
+const basement = 2
+
+fn cheap_and_quiet() -> Query<Int> {
+  all_of([want(cheap).weighted(2), want(quiet), want(basement).negated()], :average)
+}
+
+fn six_flats() -> List<Flat> {
+  [
+    flat("Blank", [none, none, none]),
+    flat("Elm", [1, 0, 0]),
+    flat("Ash", [1, none, 0]),
+    flat("Cedar", [1, 0.6, none]),
+    flat("Birch", [0.9, 0.8, 0]),
+    flat("Dale", [1, 1, 0]),
+  ]
+}
+
+test "by default, a search goes by the low, and then by the high" {
+  flats = six_flats()
+  matches = search_with_unknowns(flats, cheap_and_quiet(), look_up)
+  expect ranges(matches) == [
+    ("Dale", 1, 1),
+    ("Birch", 0.9, 0.9),
+    ("Ash", 0.75, 1),
+    ("Elm", 0.75, 0.75),
+    ("Cedar", 0.65, 0.9),
+  ]
+
+  expect matches.all(found => found.score == found.low)
+  expect matches[4].losses == [loss(basement, none, 0.25, is_negated: true), loss(quiet, 0.6, 0.1)]
+}
+
+test "a hopeful search goes by the high, and then by the low" {
+  flats = six_flats()
+  matches = search_with_unknowns(flats, cheap_and_quiet(), look_up, order: :hopeful)
+  expect names(matches) == ["Dale", "Ash", "Blank", "Birch", "Cedar", "Elm"]
+  expect matches.all(found => found.score == found.high)
+  expect matches[2].low == 0 and matches[2].high == 1
+  expect matches[1].losses == []
+  expect matches[4].losses == [loss(quiet, 0.6, 0.1)]
+}
+
+test "the minimum applies to the end that the order picks" {
+  (flats, query) = (six_flats(), cheap_and_quiet())
+  expect names(search_with_unknowns(flats, query, look_up, 10, 0.95, :hopeful))
+    == ["Dale", "Ash", "Blank"]
+  expect names(search_with_unknowns(flats, query, look_up, 10, 0.95, :cautious)) == ["Dale"]
+}
+
+test "by default, a search returns the ten best, and the least credit is enough" {
+  flats = List.filled_by(12, index => flat("{index}", [Score.units(index)]))
+  expect search_with_unknowns(flats, want(0), look_up).size == 10
+  expect names(search_with_unknowns(flats[..2], want(0), look_up)) == ["1"]
+}
+
+test "a loss is divided with the unknowns at the score's end" {
+  (flats, query) = ([flat("A", [0.8, none])], all_of([want(cheap), want(quiet)], :p(2)))
+  cautious = search_with_unknowns(flats, query, look_up)
+  hopeful = search_with_unknowns(flats, query, look_up, order: :hopeful)
+  expect ranges(cautious) == [("A", 0.278890, 0.858579)] and ranges(hopeful) == ranges(cautious)
+  expect cautious[0].losses == [loss(quiet, none, 0.693375), loss(cheap, 0.8, 0.027735)]
+  expect hopeful[0].losses == [loss(cheap, 0.8, 0.141421)]
+}
+
+test "strict logic can settle a score that has unknowns" {
+  (garden, balcony) = (0, 1)
+  query =
+    all_of([any_of([want(garden), want(balcony)], :strict), want(basement).negated()], :strict)
+  flats = [flat("A", [0, none, 0]), flat("B", [1, none, 0]), flat("C", [none, none, 1])]
+  expect ranges(search_with_unknowns(flats, query, look_up)) == [("B", 1, 1)]
+
+  hopeful = search_with_unknowns(flats, query, look_up, order: :hopeful)
+  expect ranges(hopeful) == [("B", 1, 1), ("A", 0, 1)]
+}
+
+const pets = 1
+const flooded = 2
+
+fn with_filters(take allows_pets: Query<Int>) -> Query<Int> {
+  is_dry = want(flooded).negated().mandatory()
+  all_of([want(cheap), allows_pets.weighted(0), is_dry.weighted(0)], :average)
+}
+
+fn four_flats() -> List<Flat> {
+  [flat("A", [1, none, 0]), flat("B", [0.8, 1, 0]), flat("C", [1, 0, 0]), flat("D", [1, 1, none])]
+}
+
+test "in both orders, an unknown fails a mandatory part" {
+  (flats, query) = (four_flats(), with_filters(want(pets).mandatory()))
+  expect names(search_with_unknowns(flats, query, look_up, order: each(Order.all))) == ["B"]
+}
+
+test "a mandatory part's unknowns are at their worst for it, whatever is around it" {
+  (flats, query) = ([flat("A", [none])], want(0).mandatory().negated())
+  expect search_with_unknowns(flats, query, look_up, 10, 0, each(Order.all)).is_empty()
+}
+
+test "each mention of an unknown is at its own worst, and it's graded once" {
+  furnished = want(0, cost: each(0, 1))
+  (flats, query) = ([flat("A", [none])], any_of([furnished, furnished.negated()], :average))
+  matches = search_with_unknowns(flats, query, look_up, minimum: 0)
+  expect ranges(matches) == [("A", 0, 1)]
+  expect matches[0].losses == [loss(0, none, 0.5), loss(0, none, 0.5, is_negated: true)]
+  expect asked(flats, query, :cautious) == [("A", 0)]
+}
+
+test "a costly condition is only asked about for the items that the order may return" {
+  park = 1
+  query = all_of([want(cheap), want(park, cost: 100)], :average)
+  flats = [flat("A", [1, none]), flat("B", [0.8, 1]), flat("C", [0.2, 1])]
+  expect ranges(search_with_unknowns(flats, query, look_up, top: 1)) == [("B", 0.9, 0.9)]
+  expect asked(flats, query, :cautious, top: 1).filter(call => call.1 == park)
+    == [("A", park), ("B", park)]
+
+  expect ranges(search_with_unknowns(flats, query, look_up, top: 1, order: :hopeful))
+    == [("A", 0.5, 1)]
+  expect asked(flats, query, :hopeful, top: 1).filter(call => call.1 == park) == [("A", park)]
+  expect asked(flats, query, :hopeful, top: 0) == []
+}
+
+test "a costly condition that only moves the other end can break a tie" {
+  query = any_of([want(0), want(1, cost: 1)], :strict)
+  flats = [flat("A", [none, 0.2]), flat("B", [none, 0.7])]
+  expect ranges(search_with_unknowns(flats, query, look_up, top: 1, order: :hopeful))
+    == [("B", 0.7, 1)]
+}
