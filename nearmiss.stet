@@ -65,6 +65,8 @@ pub data RangedMatch<Item, Condition: Owned> {
   // What it scores with each mention of an unknown condition at its worst, and at its best.
   low: Score,
   high: Score,
+  // Whether it passes some lenient mandatory part only with that part's unknowns at their best.
+  is_unconfirmed: Bool,
   // What held it back, largest first. The amounts add up to exactly 1 minus the score.
   losses: List<RangedLoss<Condition>>,
 }
@@ -207,7 +209,7 @@ pub fn search<Item, Condition: Owned + Copy + Equal, E>(
 //
 // `minimum` applies to the end of an item's range that `order` picks. Of two that tie there, the
 // one whose other end is higher comes first, and then the earlier one. In both orders, an item has
-// to pass each mandatory part with that part's unknowns at their worst.
+// to pass each mandatory part with that part's unknowns at their worst, unless it's lenient.
 pub fn search_with_unknowns<Item, Condition: Owned + Copy + Equal, E>(
   items: [Item],
   query: Query<Condition>,
@@ -245,6 +247,7 @@ pub fn search_with_unknowns<Item, Condition: Owned + Copy + Equal, E>(
       score,
       low,
       high,
+      is_unconfirmed: plan.is_unconfirmed(ranked.known[index]),
       losses: largest_first(amounts, conditions, known),
     }
   })

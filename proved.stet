@@ -18,7 +18,9 @@ pub fn rank_table(
 
   // An item that fails a mandatory condition is never returned.
   claim every winner in result {
-    every requirement in plan.requirements { requirement.is_met(grades[winner.index], false) }
+    every requirement in plan.requirements {
+      requirement.is_met(grades[winner.index], requirement.is_lenient)
+    }
   }
 
   ranked = ranking.rank(plan, grades.size, top, minimum, order, (index, at) => grades[index][at])

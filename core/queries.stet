@@ -13,6 +13,8 @@ pub type Query<Condition: Owned> {
   weight: Weight = 1,
   // Everything reaches a mark of 0, so that stands for a part that isn't mandatory.
   pass_mark: Score = 0,
+  // This holds until the part is made mandatory in the ordinary way.
+  is_lenient: Bool = true,
 }
 
 pub type Shape<Condition: Owned> =
@@ -37,8 +39,16 @@ pub fn Query.negated(take self) -> Query<Condition> {
 // score, unless its weight is 0.
 //
 // A condition passes if its grade is `at_least` this much, and a negated one if 1 minus its grade
-// is. An "and" passes if all of its parts do, and an "or" if any does.
+// is. An "and" passes if all of its parts do, and an "or" if any does. A grade that's unknown
+// is taken at its worst for passing this part.
 pub fn Query.mandatory(take self, at_least: Score = 1) -> Query<Condition> {
+  Query { ..self, pass_mark: max(at_least, @pass_mark), is_lenient: false }
+}
+
+// The same as `mandatory`, except that a grade that's unknown is taken at its best. A match that
+// passes only in that way is marked unconfirmed. This doesn't loosen any other mandatory part, or
+// this one if it's also made mandatory in the ordinary way.
+pub fn Query.mandatory_leniently(take self, at_least: Score = 1) -> Query<Condition> {
   Query { ..self, pass_mark: max(at_least, @pass_mark) }
 }
 
@@ -107,7 +117,11 @@ fn Translator.formula_of<Condition: Owned + Copy + Equal>(
   }
 
   if query.pass_mark > 0 {
-    @requirements.push(Requirement { formula, pass_mark: query.pass_mark })
+    @requirements.push(Requirement {
+      formula,
+      pass_mark: query.pass_mark,
+      is_lenient: query.is_lenient,
+    })
   }
 
   formula

@@ -61,7 +61,7 @@ pub spec fn Plan.candidate(self, index: Size, grades: [Score?], order: Order) ->
 
 pub spec fn Plan.admits(self, grades: [Score?], minimum: Score, order: Order) -> Bool {
   @formula.score(grades, order.is_high) >= minimum
-    and every requirement in @requirements { requirement.is_met(grades, false) }
+    and every requirement in @requirements { requirement.is_met(grades, requirement.is_lenient) }
 }
 
 spec fn outranks(winner: Candidate, rival: Candidate) -> Bool {
@@ -183,7 +183,9 @@ fn is_ahead(a: Candidate, b: Candidate) -> Bool {
 fn Plan.best_case(self, index: Size, known: [Answer], minimum: Score, order: Order) -> Candidate? {
   claim result == @best(index, known, minimum, order)
 
-  if @requirements.any(requirement => requirement.verdict(known, @costs, false) == :failed) {
+  if @requirements.any(
+    requirement => requirement.verdict(known, @costs, requirement.is_lenient) == :failed
+  ) {
     return none
   }
 
@@ -200,14 +202,32 @@ fn Plan.best_case(self, index: Size, known: [Answer], minimum: Score, order: Ord
   Candidate { index, score, other_end }
 }
 
-// Returns the cheapest condition that an item is waiting for, or none if it's settled. At equal
-// cost a mandatory one goes first, since it may rule the item out. The other end of its range goes
-// last, since that only counts in a tie or once the item is returned.
+// Returns the next condition to ask about for an item, or none if it's settled.
 fn Plan.next_condition(self, known: [Answer], order: Order) -> Size? {
   claim if result is some(at) {
     at < known.size and known[at] == :unasked
   } else {
     @is_settled(known)
+  }
+
+  // At equal cost a mandatory one goes first, since it may rule the item out.
+  for_score = @formula.outlook(known, @costs, order.is_high).next
+  next = cheaper(@next_mandatory(known, allows_leniency: true), for_score, @costs)
+  if next is not none or not known.has(:unknown) { return next }
+
+  // The other end of its range only counts in a tie or once it's returned, and its mark only then.
+  @formula.outlook(known, @costs, not order.is_high).next
+    else @next_mandatory(known, allows_leniency: false)
+}
+
+// Returns the cheapest condition that the requirements are waiting for.
+fn Plan.next_mandatory(self, known: [Answer], allows_leniency: Bool) -> Size? {
+  claim if result is some(at) {
+    at < known.size and known[at] == :unasked
+  } else {
+    every requirement in @requirements {
+      requirement.is_settled(known, allows_leniency and requirement.is_lenient)
+    }
   }
 
   var next: Size? = none
@@ -216,15 +236,18 @@ fn Plan.next_condition(self, known: [Answer], order: Order) -> Size? {
       at < known.size and known[at] == :unasked
     } else {
       every at in 0..done {
-        @requirements[at].is_decided(known, false, true)
-          or @requirements[at].is_decided(known, false, false)
+        @requirements[at].is_settled(known, allows_leniency and @requirements[at].is_lenient)
       }
     }
 
-    if requirement.verdict(known, @costs, false) is :open(at) { next = cheaper(next, at, @costs) }
+    verdict = requirement.verdict(known, @costs, allows_leniency and requirement.is_lenient)
+    if verdict is :open(at) { next = cheaper(next, at, @costs) }
   }
 
-  next = cheaper(next, @formula.outlook(known, @costs, order.is_high).next, @costs)
-  if next is not none or not known.has(:unknown) { return next }
-  @formula.outlook(known, @costs, not order.is_high).next
+  next
+}
+
+// Whether a winner passes some mandatory part only with its unknown grades at their best.
+pub fn Plan.is_unconfirmed(self, known: [Answer]) -> Bool {
+  @requirements.any(requirement => requirement.verdict(known, @costs, false) == :failed)
 }

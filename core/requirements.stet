@@ -5,8 +5,10 @@ import ./scores { Answer, Score, agrees, end_of, opposite }
 
 part proofs/requirements
 
-// Each of the formula's conditions counts as met if it gets the pass mark.
-pub data Requirement { formula: Formula, pass_mark: Score }
+// Each of the formula's conditions counts as met if it gets the pass mark. An item has to meet a
+// lenient requirement with its unknown grades at their best, and any other with them at their
+// worst.
+pub data Requirement { formula: Formula, pass_mark: Score, is_lenient: Bool }
 
 // Whether an item would meet it, if every one of its conditions were asked for. Each mention of an
 // unknown one is at its best for that, or else at its worst.

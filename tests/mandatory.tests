@@ -41,3 +41,8 @@ test "a mandatory group goes by plain logic at any strictness" (strictness: Stri
   expect is_found(all_of(parts, strictness).mandatory(0.5), [0.5, 0.5])
   expect not is_found(all_of(parts, strictness).mandatory(0.5), [1, 0.4])
 }
+
+test "with nothing unknown, a lenient part is like any other" {
+  expect is_found(want(0).mandatory_leniently(0.7), [0.7])
+  expect not is_found(want(0).mandatory_leniently(0.7), [0.699999])
+}

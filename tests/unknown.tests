@@ -161,3 +161,67 @@ test "a costly condition that only moves the other end can break a tie" {
   expect ranges(search_with_unknowns(flats, query, look_up, top: 1, order: :hopeful))
     == [("B", 0.7, 1)]
 }
+
+fn marks(matches: [RangedMatch<Flat, Int>]) -> List<Bool> {
+  matches.map(found => found.is_unconfirmed)
+}
+
+// Returns whether a flat with these grades is marked unconfirmed, or none if it's excluded.
+fn mark_of(query: Query<Int>, grades: List<Score?>) -> Bool? {
+  marks(search_with_unknowns([flat("A", grades)], query, look_up, 10, 0, each(Order.all))).first()
+}
+
+test "a lenient part lets an unknown through, as unconfirmed" {
+  (flats, query) = (four_flats(), with_filters(want(pets).mandatory_leniently()))
+  matches = search_with_unknowns(flats, query, look_up, order: each(Order.all))
+  expect ranges(matches) == [("A", 1, 1), ("B", 0.8, 0.8)]
+  expect marks(matches) == [true, false]
+  expect matches[0].losses == []
+}
+
+test "a part that's made mandatory twice is lenient only if it was both times" {
+  (flats, part) = (four_flats(), want(pets))
+  query = with_filters(
+    each(
+      part.mandatory_leniently().mandatory(),
+      part.mandatory().mandatory_leniently(),
+      part.mandatory(0).mandatory_leniently(),
+    )
+  )
+
+  expect names(search_with_unknowns(flats, query, look_up, order: each(Order.all))) == ["B"]
+}
+
+test "a part that's made lenient twice keeps the higher mark" {
+  (first, second): (Score, Score) = each((0.7, 0.2), (0.2, 0.7))
+  query = want(0).mandatory_leniently(first).mandatory_leniently(second)
+  (grade, mark): (Score?, Bool?) = each((none, true), (0.7, false), (0.699999, none))
+  expect mark_of(query, [grade]) == mark
+}
+
+test "by default, a lenient part needs full credit" {
+  expect mark_of(want(0).mandatory_leniently(), [0.999999]) is none
+}
+
+test "leniency doesn't loosen a mandatory part inside or around it" {
+  query = each(
+    all_of([want(0).mandatory(), want(1)]).mandatory_leniently(),
+    all_of([want(0).mandatory_leniently(), want(1)]).mandatory(),
+    want(0).mandatory_leniently().negated().negated().mandatory(),
+  )
+
+  expect mark_of(query, [none, 1]) is none
+}
+
+test "a costly condition is graded to settle a match's mark" {
+  (cats, dogs) = (0, 1)
+  query = any_of([want(cats), want(dogs, cost: 100)], :strict).mandatory_leniently()
+  flats = [flat("A", [0, 0]), flat("B", [none, 0]), flat("C", [none, 1])]
+  matches = search_with_unknowns(flats, query, look_up, 10, 0, each(Order.all))
+  expect ranges(matches) == [("C", 1, 1), ("B", 0, 1)]
+  expect marks(matches) == [false, true]
+
+  // Here the range doesn't need it.
+  filtered = all_of([query.weighted(0)])
+  expect marks(search_with_unknowns(flats, filtered, look_up)) == [true, false]
+}

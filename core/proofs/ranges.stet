@@ -39,7 +39,9 @@ pub spec fn passes_at(
 
 // Whether a mandatory part keeps an item out.
 pub spec fn keeps_out(query: Query<Int>, grades: [Score?]) -> Bool {
-  any part in query.mandatory_parts() { not passes_at(part, false, part.pass_mark, grades, false) }
+  any part in query.mandatory_parts() {
+    not passes_at(part, false, part.pass_mark, grades, part.is_lenient)
+  }
 }
 
 // An item with nothing unknown.

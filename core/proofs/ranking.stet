@@ -9,7 +9,9 @@ pub spec fn all_agree(known: [List<Answer>], grades: [List<Score?>]) -> Bool {
 // What `best_case` returns.
 spec fn Plan.best(self, index: Size, known: [Answer], minimum: Score, order: Order) -> Candidate? {
   opaque
-  if any requirement in @requirements { requirement.is_decided(known, false, false) } {
+  if any requirement in @requirements {
+    requirement.is_decided(known, requirement.is_lenient, false)
+  } {
     return none
   }
 
@@ -23,7 +25,7 @@ spec fn Plan.is_settled(self, known: [Answer]) -> Bool {
   @formula.bounded(known, false, false) == @formula.bounded(known, true, false)
     and @formula.bounded(known, false, true) == @formula.bounded(known, true, true)
     and every requirement in @requirements {
-      requirement.is_decided(known, false, true) or requirement.is_decided(known, false, false)
+      requirement.is_settled(known, requirement.is_lenient) and requirement.is_settled(known, false)
     }
 }
 
@@ -193,10 +195,14 @@ proof fn best_is_right(
   formulas.score_is_bounded(plan.formula, known, grades, false)
   formulas.score_is_bounded(plan.formula, known, grades, true)
   prove every requirement in plan.requirements {
-    (if requirement.is_decided(known, false, true) { requirement.is_met(grades, false) })
-      and if requirement.is_decided(known, false, false) { not requirement.is_met(grades, false) }
+    (if requirement.is_decided(known, requirement.is_lenient, true) {
+      requirement.is_met(grades, requirement.is_lenient)
+    })
+      and if requirement.is_decided(known, requirement.is_lenient, false) {
+        not requirement.is_met(grades, requirement.is_lenient)
+      }
   } by {
-    requirements.verdict_is_final(requirement, known, grades, false)
+    requirements.verdict_is_final(requirement, known, grades, requirement.is_lenient)
   }
 }
 

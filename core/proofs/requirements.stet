@@ -57,6 +57,11 @@ pub spec fn Requirement.is_decided(self, known: [Answer], is_at_best: Bool, is_m
   must_end(@formula, false, @pass_mark, known, is_at_best, is_met)
 }
 
+// Whether `verdict` is either of those.
+pub spec fn Requirement.is_settled(self, known: [Answer], is_at_best: Bool) -> Bool {
+  @is_decided(known, is_at_best, true) or @is_decided(known, is_at_best, false)
+}
+
 spec fn must_end(
   formula: Formula,
   is_negated: Bool,

@@ -29,7 +29,9 @@ spec fn enforces<Condition: Owned + Equal>(
   part: Query<Condition>,
   conditions: [Condition],
 ) -> Bool {
-  requirement.pass_mark == part.pass_mark and translates_to(part, requirement.formula, conditions)
+  requirement.pass_mark == part.pass_mark
+    and requirement.is_lenient == part.is_lenient
+    and translates_to(part, requirement.formula, conditions)
 }
 
 // Each group keeps its strictness and its parts' weights, and an "and" becomes the opposite of an
@@ -163,14 +165,14 @@ pub proof fn plan_means_the_same(
   claim plan.formula.score(row, false) == range_end(query, grades, false)
   claim plan.formula.score(row, true) == range_end(query, grades, true)
   claim keeps_out(query, grades)
-    == any requirement in plan.requirements { not requirement.is_met(row, false) }
+    == any requirement in plan.requirements { not requirement.is_met(row, requirement.is_lenient) }
 
   scores_the_same(query, plan.formula, conditions, grades, false)
   scores_the_same(query, plan.formula, conditions, grades, true)
   mandatory = query.mandatory_parts()
   prove every at in 0..mandatory.size {
-    plan.requirements[at].is_met(row, false)
-      == passes_at(mandatory[at], false, mandatory[at].pass_mark, grades, false)
+    plan.requirements[at].is_met(row, mandatory[at].is_lenient)
+      == passes_at(mandatory[at], false, mandatory[at].pass_mark, grades, mandatory[at].is_lenient)
   } by {
     passes_the_same(
       mandatory[at],
@@ -179,7 +181,7 @@ pub proof fn plan_means_the_same(
       false,
       mandatory[at].pass_mark,
       grades,
-      false,
+      mandatory[at].is_lenient,
     )
   }
 }
