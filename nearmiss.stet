@@ -3,6 +3,7 @@
 
 pub module
 
+import ./core/doubts
 import ./core/losses
 import ./core/means
 import ./core/queries
@@ -69,6 +70,9 @@ pub data RangedMatch<Item, Condition: Owned> {
   is_unconfirmed: Bool,
   // What held it back, largest first. The amounts add up to exactly 1 minus the score.
   losses: List<RangedLoss<Condition>>,
+  // The unknown conditions that keep its range open or leave it unconfirmed, in the order that the
+  // query first names them.
+  to_find_out: List<Condition>,
 }
 
 // A Loss whose condition may be unknown.
@@ -234,6 +238,7 @@ pub fn search_with_unknowns<Item, Condition: Owned + Copy + Equal, E>(
     ranking.Candidate { index, score, other_end } = winner
     (low, high) = if order.is_high { (other_end, score) } else { (score, other_end) }
     var known = copy ranked.known[index]
+    unknowns = doubts.to_find_out(plan, edit known, at => grade(items[index], conditions[at]))
     amounts = losses.explain(
       plan,
       score,
@@ -241,6 +246,7 @@ pub fn search_with_unknowns<Item, Condition: Owned + Copy + Equal, E>(
       edit known,
       at => grade(items[index], conditions[at]),
     )
+
     RangedMatch {
       item: items[index],
       index,
@@ -249,6 +255,7 @@ pub fn search_with_unknowns<Item, Condition: Owned + Copy + Equal, E>(
       high,
       is_unconfirmed: plan.is_unconfirmed(ranked.known[index]),
       losses: largest_first(amounts, conditions, known),
+      to_find_out: unknowns.map(at => copy conditions[at]),
     }
   })
 }

@@ -8,7 +8,8 @@ part proofs/formulas
 // A condition is named by its position in an item's list of grades.
 pub type Formula = condition(Size) | opposite(Formula) | any_of(Mean, List<Part>)
 
-pub data Part { share: Share, formula: Formula }
+// A weight that's tiny beside the others can have a share of 0, but it's still a weight.
+pub data Part { share: Share, has_weight: Bool, formula: Formula }
 
 // One end of an item's range, if every one of its conditions were asked for.
 pub spec fn Formula.score(self, grades: [Score?], is_high: Bool) -> Score {

@@ -1,6 +1,6 @@
 // Examples of searches in which a grade may be unknown, which is none.
 import nearmiss {
-  Order, Query, RangedLoss, RangedMatch, Score, all_of, any_of, search_with_unknowns, want,
+  Order, Query, RangedLoss, RangedMatch, Score, Weight, all_of, any_of, search_with_unknowns, want,
 }
 
 // A flat's grades go with the query's conditions, which are numbered from 0.
@@ -16,6 +16,10 @@ fn names(matches: [RangedMatch<Flat, Int>]) -> List<Text> {
 
 fn ranges(matches: [RangedMatch<Flat, Int>]) -> List<(Text, Score, Score)> {
   matches.map(found => (copy found.item.name, found.low, found.high))
+}
+
+fn lists(matches: [RangedMatch<Flat, Int>]) -> List<List<Int>> {
+  matches.map(found => copy found.to_find_out)
 }
 
 fn loss(condition: Int, grade: Score?, amount: Score, is_negated: Bool = false) -> RangedLoss<Int> {
@@ -65,6 +69,7 @@ test "by default, a search goes by the low, and then by the high" {
 
   expect matches.all(found => found.score == found.low)
   expect matches[4].losses == [loss(basement, none, 0.25, is_negated: true), loss(quiet, 0.6, 0.1)]
+  expect lists(matches) == [[], [], [quiet], [], [basement]]
 }
 
 test "a hopeful search goes by the high, and then by the low" {
@@ -75,6 +80,7 @@ test "a hopeful search goes by the high, and then by the low" {
   expect matches[2].low == 0 and matches[2].high == 1
   expect matches[1].losses == []
   expect matches[4].losses == [loss(quiet, 0.6, 0.1)]
+  expect lists(matches) == [[], [quiet], [cheap, quiet, basement], [], [basement], []]
 }
 
 test "the minimum applies to the end that the order picks" {
@@ -105,9 +111,11 @@ test "strict logic can settle a score that has unknowns" {
     all_of([any_of([want(garden), want(balcony)], :strict), want(basement).negated()], :strict)
   flats = [flat("A", [0, none, 0]), flat("B", [1, none, 0]), flat("C", [none, none, 1])]
   expect ranges(search_with_unknowns(flats, query, look_up)) == [("B", 1, 1)]
+  expect lists(search_with_unknowns(flats, query, look_up)) == [[]]
 
   hopeful = search_with_unknowns(flats, query, look_up, order: :hopeful)
   expect ranges(hopeful) == [("B", 1, 1), ("A", 0, 1)]
+  expect lists(hopeful) == [[], [balcony]]
 }
 
 const pets = 1
@@ -138,6 +146,7 @@ test "each mention of an unknown is at its own worst, and it's graded once" {
   matches = search_with_unknowns(flats, query, look_up, minimum: 0)
   expect ranges(matches) == [("A", 0, 1)]
   expect matches[0].losses == [loss(0, none, 0.5), loss(0, none, 0.5, is_negated: true)]
+  expect lists(matches) == [[0]]
   expect asked(flats, query, :cautious) == [("A", 0)]
 }
 
@@ -177,6 +186,7 @@ test "a lenient part lets an unknown through, as unconfirmed" {
   expect ranges(matches) == [("A", 1, 1), ("B", 0.8, 0.8)]
   expect marks(matches) == [true, false]
   expect matches[0].losses == []
+  expect lists(matches) == [[pets], []]
 }
 
 test "a part that's made mandatory twice is lenient only if it was both times" {
@@ -220,8 +230,49 @@ test "a costly condition is graded to settle a match's mark" {
   matches = search_with_unknowns(flats, query, look_up, 10, 0, each(Order.all))
   expect ranges(matches) == [("C", 1, 1), ("B", 0, 1)]
   expect marks(matches) == [false, true]
+  expect lists(matches) == [[], [cats]]
 
   // Here the range doesn't need it.
   filtered = all_of([query.weighted(0)])
   expect marks(search_with_unknowns(flats, filtered, look_up)) == [true, false]
+}
+
+fn list_of(query: Query<Int>, grades: List<Score?>) -> List<Int> {
+  lists(search_with_unknowns([flat("A", grades)], query, look_up, 10, 0, each(Order.all)))[0]
+}
+
+test "conditions are listed in the order that the query first names them" {
+  query = all_of([want(2).weighted(0), want(1).mandatory_leniently().weighted(0), want(0), want(2)])
+  expect list_of(query, [none, none, none]) == [2, 1, 0]
+}
+
+test "a part isn't followed if it has no weight, or if its range is closed" {
+  query = all_of([want(0), want(1).weighted(0), any_of([want(2), want(3)], :strict)])
+  expect list_of(query, [none, none, none, 1]) == [0]
+}
+
+test "a weight counts however small it is" {
+  parts = [
+    want(0).weighted(Weight.units(Int.max_value())),
+    want(1, cost: each(0, 1)).weighted(0.000001),
+  ]
+  expect list_of(all_of(parts, :p(50)), [none, none]) == [0, 1]
+}
+
+test "a weight that isn't in a group doesn't count" {
+  expect list_of(want(0).weighted(0), [none]) == [0]
+  expect list_of(all_of([want(0).weighted(0).negated().weighted(1)]), [none]) == [0]
+}
+
+test "a costly condition that can't move the range is still graded for the list" {
+  query = any_of([want(0), want(1), want(2, cost: 5).weighted(0.5)], :strict)
+  expect list_of(query, [none, 0.6, none]) == [0, 2]
+  expect list_of(query, [none, 0.6, 1]) == [0]
+}
+
+test "every unknown in a lenient part is listed, if it's passed only at its best" {
+  part = all_of([want(0), any_of([want(1), want(2, cost: 5)], :strict)]).mandatory_leniently()
+  query = all_of([part.weighted(0)])
+  expect list_of(query, [none, 1, none]) == [0, 2]
+  expect list_of(query, [1, 1, none]) == []
 }
