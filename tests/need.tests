@@ -2,16 +2,8 @@
 import nearmiss { Score, all_of, any_of, search, want, yes_if }
 import random
 import ./sketches {
-  Sketch, all_free, condition_count, look_up, pick, query_of, random_costs, random_items,
+  Sketch, all_free, condition_count, look_up, parts_of, pick, query_of, random_costs, random_items,
   random_sketch,
-}
-
-fn parts_of(sketch: Sketch) -> List<Sketch> {
-  match sketch.shape {
-    :condition(_) => []
-    :negation(inner) => [inner]
-    :all_of(_, parts) | :any_of(_, parts) => parts
-  }
 }
 
 // A group's score if its parts had these. This asks the package, to get the same rounding.

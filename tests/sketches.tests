@@ -6,7 +6,7 @@ import random { Rng }
 pub const condition_count = 5
 
 // A query in a form that the model can read.
-pub data Sketch { shape: Shape, weight: Weight, pass_mark: Score? }
+pub data Sketch { shape: Shape, weight: Weight, pass_mark: Score?, is_lenient: Bool = false }
 
 pub type Shape =
   | condition(Int)
@@ -42,6 +42,7 @@ pub fn random_sketch(
     shape,
     weight: random_weight(edit rng, style),
     pass_mark: if rng.below(12) == 0 { random_score(edit rng) } else { none },
+    is_lenient: rng.below(2) == 0,
   }
 }
 
@@ -80,6 +81,14 @@ fn random_shape(edit rng: Rng, style: Style, depth: Int, is_negated: Bool) -> Sh
   if is_all { :all_of(strictness, parts) } else { :any_of(strictness, parts) }
 }
 
+pub fn parts_of(sketch: Sketch) -> List<Sketch> {
+  match sketch.shape {
+    :condition(_) => []
+    :negation(inner) => [inner]
+    :all_of(_, parts) | :any_of(_, parts) => parts
+  }
+}
+
 pub fn with_nothing_mandatory(sketch: Sketch) -> Sketch {
   shape: Shape = match sketch.shape {
     :condition(at) => :condition(at)
@@ -100,7 +109,8 @@ pub fn query_of(sketch: Sketch, costs: [Size]) -> Query<Int> {
   }
 
   weighted = query.weighted(sketch.weight)
-  if sketch.pass_mark is some(mark) { weighted.mandatory(mark) } else { weighted }
+  mark = sketch.pass_mark else return weighted
+  if sketch.is_lenient { weighted.mandatory_leniently(mark) } else { weighted.mandatory(mark) }
 }
 
 pub const all_free: [Size; condition_count] = [0; condition_count]
