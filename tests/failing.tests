@@ -1,6 +1,7 @@
 // A grade is asked for at the start, during the ranking, or for an explanation, and any may fail.
-import nearmiss { search }
+import nearmiss { Order, search, search_with_unknowns }
 import random
+import ./guesses { random_filtered_sketch, random_partial_items }
 import ./sketches { query_of, random_costs, random_items, random_sketch }
 
 data Offline {}
@@ -23,6 +24,29 @@ test "whichever grade fails, the search stops there and fails in the same way" (
       if call == failing { fail Offline {} }
       item[at]
     }, minimum: 0) fails Offline {}
+
+    expect call == failing
+  }
+}
+
+test "a grade that fails isn't taken for an unknown one, whatever it was asked for" (seed: u64) {
+  var rng = random.new(seed)
+  query = query_of(random_filtered_sketch(edit rng, :graded), random_costs(edit rng))
+  (items, order) = (random_partial_items(edit rng), each(Order.all))
+
+  var call_count = 0
+  _ = search_with_unknowns(items, query, (item, at) => {
+    call_count += 1
+    item[at]
+  }, 10, 0, order)
+
+  for failing in 1..=call_count {
+    var call = 0
+    expect search_with_unknowns(items, query, (item, at) => {
+      call += 1
+      if call == failing { fail Offline {} }
+      item[at]
+    }, 10, 0, order) fails Offline {}
 
     expect call == failing
   }

@@ -3,8 +3,8 @@
 import nearmiss { Match, Order, RangedLoss, Score, search, yes_if }
 import random { Rng }
 import ./sketches {
-  Shape, Sketch, condition_count, logic, parts_of, pick, query_of, random_items, random_score,
-  random_sketch,
+  Shape, Sketch, Style, condition_count, logic, parts_of, pick, query_of, random_items,
+  random_score, random_sketch,
 }
 
 // All that a match says about an item.
@@ -36,8 +36,7 @@ pub fn random_partial_items(edit rng: Rng) -> List<List<Score?>> {
 }
 
 // Half of these have a lenient filter too, since few random parts are both lenient and large.
-pub fn random_filtered_sketch(edit rng: Rng) -> Sketch {
-  style = pick<sketches.Style>(edit rng, [:graded, :extreme])
+pub fn random_filtered_sketch(edit rng: Rng, style: Style) -> Sketch {
   sketch = random_sketch(edit rng, style)
   if rng.below(2) == 0 { return sketch }
 

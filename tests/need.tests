@@ -1,6 +1,10 @@
 // Checks each grade that a search asks for against a plain model of what it's still waiting for.
-import nearmiss { Score, all_of, any_of, search, want, yes_if }
+import nearmiss { Order, Score, all_of, any_of, search, search_with_unknowns, want, yes_if }
 import random
+import ./guesses {
+  by_mention, mandatory_parts, model_list, model_search, random_filtered_sketch,
+  random_partial_items,
+}
 import ./sketches {
   Sketch, all_free, condition_count, look_up, parts_of, pick, query_of, random_costs, random_items,
   random_sketch,
@@ -169,5 +173,91 @@ test "a costly condition is only graded while it may be needed, cheapest first" 
     }
 
     known[index][at] = items[index][at]
+  }
+}
+
+// An item that may have unknown grades, part of the way through a search.
+data Progress { item: List<Score?>, is_asked: List<Bool> }
+
+// What's known of each mention, with the unknowns at one end.
+fn Progress.at_end(self, is_at_best: Bool) -> List<Score?> {
+  grades = guesses.guesses(@item, is_at_best)
+  List.filled_by<Score?>(grades.size, at => if @is_asked[at % condition_count] {
+    grades[at]
+  } else {
+    none
+  })
+}
+
+// The conditions that the mandatory parts are waiting for, to admit an item or else to mark it.
+fn Progress.needed_for_parts(self, sketch: Sketch, is_admitting: Bool) -> List<Int> {
+  mandatory_parts(sketch).flat_map(part => {
+    known = @at_end(is_admitting and part.is_lenient)
+    needed_to_pass(by_mention(part), false, part.pass_mark else 0, known)
+  })
+}
+
+// The conditions that would be listed if all of the answers to come were "unknown".
+fn Progress.needed_for_list(self, sketch: Sketch) -> List<Int> {
+  vague =
+    List.filled_by<Score?>(condition_count, at => if @is_asked[at] { @item[at] } else { none })
+  model_list(sketch, vague).filter(at => not @is_asked[at])
+}
+
+test "with unknowns too, a costly condition is only graded while it may be needed" (seed: u64) {
+  var rng = random.new(seed)
+  sketch = random_filtered_sketch(edit rng, :graded)
+  (items, costs) = (random_partial_items(edit rng), random_costs(edit rng))
+  (top, minimum) = (1 + rng.below(6), pick<Score>(edit rng, [0, 0.000001, 0.5, 1]))
+  order = each(Order.all)
+  (mentions, is_hopeful) = (by_mention(sketch), order == :hopeful)
+  everything = model_search(sketch, items, minimum, order)
+  winners = everything.first_items(top)
+
+  var calls = List<(Int, Int)>()
+  indexes = List.filled_by(items.size, index => index)
+  _ = search_with_unknowns(indexes, query_of(sketch, costs), (index, at) => {
+    calls.push((index, at))
+    items[index][at]
+  }, top, minimum, order)
+
+  var rows = items.map(item => Progress { item, is_asked: costs.map(cost => cost == 0) })
+  for (index, at) in calls.filter(call => costs[call.1] > 0) {
+    row = rows[index]
+    (for_score, for_other_end) = (row.at_end(is_hopeful), row.at_end(not is_hopeful))
+
+    // The item could still be returned, even by someone who knew how all of the others end up.
+    best =
+      (score_bound(mentions, for_score, true), score_bound(mentions, for_other_end, true), -index)
+    ahead = winners.count(winner => {
+      (winner.score, if is_hopeful { winner.low } else { winner.high }, -winner.index) > best
+    })
+
+    expect best.0 >= minimum and ahead < top
+    for part in mandatory_parts(sketch) {
+      expect logic_bound(by_mention(part), row.at_end(part.is_lenient), true)
+        >= (part.pass_mark else 0)
+    }
+
+    stages = [
+      row.needed_for_parts(sketch, is_admitting: true) + needed_for_score(mentions, for_score),
+      needed_for_score(mentions, for_other_end),
+      row.needed_for_parts(sketch, is_admitting: false),
+      row.needed_for_list(sketch),
+    ]
+
+    if stages[0].is_empty() and stages[1].is_empty() {
+      expect winners.any(winner => winner.index == index)
+    }
+
+    if stages.first_where(stage => not stage.is_empty()) is some(needed) {
+      expect at
+        == needed.map(mention => mention % condition_count).min_by(condition => costs[condition])
+    } else {
+      expect needed_to_explain(mentions, false, for_score)
+        .any(mention => mention % condition_count == at)
+    }
+
+    rows[index].is_asked[at] = true
   }
 }

@@ -4,15 +4,15 @@ import nearmiss { Order, RangedLoss, Score, search, search_with_unknowns, yes_if
 import random
 import ./guesses { Entry, entries_of, model_search, random_filtered_sketch, random_partial_items }
 import ./sketches {
-  all_free, condition_count, is_excluded, pick, query_of, random_costs, random_items, random_score,
-  with_nothing_mandatory,
+  Style, all_free, condition_count, is_excluded, pick, query_of, random_costs, random_items,
+  random_score, with_nothing_mandatory,
 }
 
 fn look_up(item: List<Score?>, at: Int) -> Score? { item[at] }
 
 test "whatever is skipped, all that's returned is the model's" (seed: u64) {
   var rng = random.new(seed)
-  sketch = random_filtered_sketch(edit rng)
+  sketch = random_filtered_sketch(edit rng, each(Style.graded, :extreme))
   (items, order) = (random_partial_items(edit rng), each(Order.all))
   minimum = pick<Score>(edit rng, [0, 0, 0.000001, 0.5, 1])
   expected = model_search(sketch, items, minimum, order)
@@ -37,7 +37,7 @@ test "whatever the unknown grades are, a match scores in its range, and passes u
   seed: u64,
 ) {
   var rng = random.new(seed)
-  sketch = random_filtered_sketch(edit rng)
+  sketch = random_filtered_sketch(edit rng, each(Style.graded, :extreme))
   (query, items) = (query_of(sketch, random_costs(edit rng)), random_partial_items(edit rng))
   unfiltered = query_of(with_nothing_mandatory(sketch), all_free)
   for found in search_with_unknowns(items, query, look_up, items.size, 0, each(Order.all)) {
@@ -53,7 +53,7 @@ test "whatever the unknown grades are, a match scores in its range, and passes u
 
 test "learning a grade never widens a range, and learning all that's listed closes it" (seed: u64) {
   var rng = random.new(seed)
-  sketch = random_filtered_sketch(edit rng)
+  sketch = random_filtered_sketch(edit rng, each(Style.graded, :extreme))
   (query, items) = (query_of(sketch, random_costs(edit rng)), random_partial_items(edit rng))
   unfiltered = query_of(with_nothing_mandatory(sketch), all_free)
   for found in search_with_unknowns(items, query, look_up, items.size, 0) {
@@ -74,7 +74,8 @@ test "learning a grade never widens a range, and learning all that's listed clos
 
 test "no loss goes to a condition that was met, or to an unknown in a hopeful search" (seed: u64) {
   var rng = random.new(seed)
-  query = query_of(random_filtered_sketch(edit rng), random_costs(edit rng))
+  query =
+    query_of(random_filtered_sketch(edit rng, each(Style.graded, :extreme)), random_costs(edit rng))
   (items, order) = (random_partial_items(edit rng), each(Order.all))
   for found in search_with_unknowns(items, query, look_up, items.size, 0, order) {
     expect found.losses.sum(loss => loss.amount.units) + found.score.units == 1_000_000
@@ -87,7 +88,8 @@ test "no loss goes to a condition that was met, or to an unknown in a hopeful se
 
 test "with nothing unknown, both orders ask and answer just as the plain search does" (seed: u64) {
   var rng = random.new(seed)
-  query = query_of(random_filtered_sketch(edit rng), random_costs(edit rng))
+  query =
+    query_of(random_filtered_sketch(edit rng, each(Style.graded, :extreme)), random_costs(edit rng))
   items = random_items(edit rng)
   (top, minimum) = (rng.below(12), pick<Score>(edit rng, [0, 0.000001, 0.5, 1]))
   indexes = List.filled_by(items.size, index => index)
