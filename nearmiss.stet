@@ -197,14 +197,7 @@ pub fn search<Item, Condition: Owned + Copy + Equal, E>(
     var known = copy ranked.known[index]
     amounts =
       losses.explain(plan, score, false, edit known, at => grade(items[index], conditions[at]))
-    listed = largest_first(amounts, conditions, known).map(loss => Loss {
-      condition: loss.condition,
-      is_negated: loss.is_negated,
-      grade: loss.grade else panic("this search has no unknown grades"),
-      amount: loss.amount,
-    })
-
-    Match { item: items[index], index, score, losses: listed }
+    Match { item: items[index], index, score, losses: largest_first(amounts, conditions, known) }
   })
 }
 
@@ -254,13 +247,33 @@ pub fn search_with_unknowns<Item, Condition: Owned + Copy + Equal, E>(
       low,
       high,
       is_unconfirmed: plan.is_unconfirmed(ranked.known[index]),
-      losses: largest_first(amounts, conditions, known),
+      losses: ranged_largest_first(amounts, conditions, known),
       to_find_out: unknowns.map(at => copy conditions[at]),
     }
   })
 }
 
 fn largest_first<Condition: Owned + Copy>(
+  amounts: Map<losses.Cause, Score>,
+  conditions: [Condition],
+  known: [Answer],
+) -> List<Loss<Condition>> {
+  claim result.sum(loss => loss.amount.units) == amounts.values().sum(amount => amount.units)
+  claim every at in 1..result.size { result[at - 1].amount >= result[at].amount }
+
+  var listed = amounts.map((cause, amount) => Loss {
+    condition: conditions[cause.condition],
+    is_negated: cause.is_negated,
+    grade: blamed_grade(known[cause.condition]) else panic("a plain search has no unknown grades"),
+    amount,
+  })
+
+  listed.sort_with((a, b) => a.amount > b.amount)
+  listed
+}
+
+// Making one kind of list from the other would slow a search that returns many items.
+fn ranged_largest_first<Condition: Owned + Copy>(
   amounts: Map<losses.Cause, Score>,
   conditions: [Condition],
   known: [Answer],
@@ -271,14 +284,18 @@ fn largest_first<Condition: Owned + Copy>(
   var listed = amounts.map((cause, amount) => RangedLoss {
     condition: conditions[cause.condition],
     is_negated: cause.is_negated,
-    grade: match known[cause.condition] {
-      :unasked => panic("a condition is graded before it's blamed")
-      :unknown => none
-      :graded(grade) => grade
-    },
+    grade: blamed_grade(known[cause.condition]),
     amount,
   })
 
   listed.sort_with((a, b) => a.amount > b.amount)
   listed
+}
+
+fn blamed_grade(answer: Answer) -> Score? {
+  match answer {
+    :unasked => panic("a condition is graded before it's blamed")
+    :unknown => none
+    :graded(grade) => grade
+  }
 }

@@ -53,11 +53,22 @@ pub fn Formula.bound(self, known: [Answer], is_upper: Bool, is_high: Bool) -> Sc
           mean.total_of(shares_of(parts), bounds_of(parts, known, is_upper, is_high), at),
         )
 
-        total = mean.add(total, part.share, part.formula.bound(known, is_upper, is_high))
+        total = mean.add(total, part.share, part.bound(known, is_upper, is_high))
       }
 
       mean.finish(total)
     }
+  }
+}
+
+// Most parts are a condition or its opposite, and a call for each would be most of the work.
+inline fn Part.bound(self, known: [Answer], is_upper: Bool, is_high: Bool) -> Score {
+  claim result == @formula.bounded(known, is_upper, is_high)
+
+  match @formula {
+    :condition(at) => bound_of(known[at], is_upper, is_high)
+    :opposite(:condition(at)) => opposite(bound_of(known[at], not is_upper, not is_high))
+    else => @formula.bound(known, is_upper, is_high)
   }
 }
 
@@ -68,10 +79,10 @@ pub fn Formula.outlook(self, known: [Answer], costs: [Size], is_high: Bool) -> O
   claim result.waits_for_unasked(known)
 
   match self {
-    :condition(at) => Outlook {
-      floor: bound_of(known[at], false, is_high),
-      ceiling: bound_of(known[at], true, is_high),
-      next: if known[at] == :unasked { at } else { none },
+    :condition(at) if known[at] is :unasked => Outlook { floor: 0, ceiling: 1, next: at }
+    :condition(at) => {
+      grade = bound_of(known[at], false, is_high)
+      Outlook { floor: grade, ceiling: grade, next: none }
     }
     :opposite(inner) => {
       Outlook { floor, ceiling, next, parts } = inner.outlook(known, costs, not is_high)

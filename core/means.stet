@@ -161,7 +161,9 @@ fn Power.raise(self, halves: Halves) -> Total {
 fn Power.root(self, total: Total) -> Score {
   claim result == @root_up_to(total, 1_000_000)
 
-  var units = ((total / 1e6).pow(1.0 / @exponent) * 1e6).round().to_int_clamped(0, 1_000_000)
+  // The default p is 2, and a square root is much quicker than a power.
+  guess = if @exponent == 2.0 { (total / 1e6).sqrt() } else { (total / 1e6).pow(1.0 / @exponent) }
+  var units = (guess * 1e6).round().to_int_clamped(0, 1_000_000)
   while units < 1_000_000 and @raise(2 * units + 1) <= total { units += 1 }
   while units > 0 and total < @raise(2 * units - 1) { units -= 1 }
 

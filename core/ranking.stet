@@ -102,18 +102,19 @@ pub fn rank<E>(
     }
   }
 
-  var known = List<List<Answer>>(), queue = Heap<Candidate>()
+  var known = List<List<Answer>>(), queue = Heap<Candidate>(), has_unknown = false
   for index in 0..item_count {
     // Each item that's still in the running is queued once, under its best case.
     invariant is_sound(plan, minimum, order, known, queue.items(), [])
 
-    var row = List<Answer>.filled(plan.costs.size, :unasked)
-    for at, cost in plan.costs {
-      if cost == 0 { row[at] = answer_of(grade(index, at)) }
-    }
+    row = List<Answer>.filled_by(plan.costs.size, at => {
+      answer = if plan.costs[at] == 0 { answer_of(grade(index, at)) } else { :unasked }
+      if answer is :unknown { has_unknown = true }
+      answer
+    })
 
     spec waiting = queue.items()
-    enqueue(edit queue, plan.best_case(index, row, minimum, order))
+    enqueue(edit queue, plan.best_case(index, row, minimum, order, has_unknown))
     proof entering_is_sound(plan, minimum, order, known, row, waiting, queue.items())
     known.push(row)
   }
@@ -134,8 +135,10 @@ pub fn rank<E>(
 
     spec earlier = known
     spec rest = queue.items()
-    known[index][at] = answer_of(grade(index, at))
-    enqueue(edit queue, plan.best_case(index, known[index], minimum, order))
+    answer = answer_of(grade(index, at))
+    if answer is :unknown { has_unknown = true }
+    known[index][at] = answer
+    enqueue(edit queue, plan.best_case(index, known[index], minimum, order, has_unknown))
     proof learning_is_sound(
       plan,
       minimum,
@@ -180,7 +183,15 @@ fn is_ahead(a: Candidate, b: Candidate) -> Bool {
 }
 
 // Returns the best range that an item could still get, or none if it's out of the running.
-fn Plan.best_case(self, index: Size, known: [Answer], minimum: Score, order: Order) -> Candidate? {
+fn Plan.best_case(
+  self,
+  index: Size,
+  known: [Answer],
+  minimum: Score,
+  order: Order,
+  has_unknown: Bool,
+) -> Candidate? {
+  proved require has_unknown or not known.has(:unknown)
   claim result == @best(index, known, minimum, order)
 
   if @requirements.any(
@@ -192,12 +203,8 @@ fn Plan.best_case(self, index: Size, known: [Answer], minimum: Score, order: Ord
   score = @formula.bound(known, true, order.is_high)
   if score < minimum { return none }
 
-  // With nothing unknown, the two ends are the same.
-  other_end = if known.has(:unknown) {
-    @formula.bound(known, true, not order.is_high)
-  } else {
-    score
-  }
+  // Until the search has met an unknown grade, the two ends are the same.
+  other_end = if has_unknown { @formula.bound(known, true, not order.is_high) } else { score }
 
   Candidate { index, score, other_end }
 }

@@ -18,11 +18,9 @@ pub fn answer_of(grade: Score?) -> Answer {
 // end of the range that the unknown grades leave. `is_upper` picks the most or the least that this
 // end could come to, once the rest are asked for.
 pub fn bound_of(answer: Answer, is_upper: Bool, is_high: Bool) -> Score {
-  match answer {
-    :unasked => if is_upper { 1 } else { 0 }
-    :unknown => if is_high { 1 } else { 0 }
-    :graded(grade) => grade
-  }
+  if answer is :graded(grade) { return grade }
+  is_full = if answer is :unasked { is_upper } else { is_high }
+  if is_full { 1 } else { 0 }
 }
 
 // One end of a condition's range, if it were asked for.
