@@ -192,13 +192,25 @@ pub fn search<Item, Condition: Owned + Copy + Equal, E>(
     (index, at) => grade(items[index], conditions[at]),
   )
 
-  ranked.winners.map(winner => {
+  matches = ranked.winners.map(winner => {
     ranking.Candidate { index, score, .. } = winner
     var known = copy ranked.known[index]
     amounts =
       losses.explain(plan, score, false, edit known, at => grade(items[index], conditions[at]))
-    Match { item: items[index], index, score, losses: largest_first(amounts, conditions, known) }
+    listed = largest_first(amounts, conditions, known)
+    prove listed.sum(loss => loss.amount.units) == 1_000_000 - score.units
+    Match { item: items[index], index, score, losses: listed }
   })
+
+  prove if every row in ranked.known { not row.has(:unknown) } {
+    ranked.winners == matches.map(found => ranking.Candidate {
+      index: found.index,
+      score: found.score,
+      other_end: found.score,
+    })
+  }
+
+  matches
 }
 
 // The same as `search`, except that `grade` may return none for a grade that's unknown. That's an
@@ -215,6 +227,51 @@ pub fn search_with_unknowns<Item, Condition: Owned + Copy + Equal, E>(
   minimum: Score = 0.000001,
   order: Order = :cautious,
 ) -> List<RangedMatch<Item, Condition>> fails E | NothingToMeet {
+  // The matches are the ranking's winners, and are marked just where they need confirming.
+  claim if succeeds {
+    queries.translate(query) returns translation and every table: List<List<Score?>> {
+      if table.size == items.size and every index in 0..items.size {
+        every at, condition in translation.conditions {
+          grade(items[index], condition) returns answer
+            and at < table[index].size
+            and table[index][at] == answer
+        }
+      } {
+        ranking.is_true_top(
+          translation.plan,
+          table,
+          top,
+          minimum,
+          order,
+          result.map(found => ranking.Candidate {
+            index: found.index,
+            score: found.score,
+            other_end: if order.is_high { found.low } else { found.high },
+          }),
+        )
+          and every found in result {
+            found.is_unconfirmed == translation.plan.needs_confirming(table[found.index])
+          }
+      }
+    }
+  }
+
+  // Each match holds the item that was ranked, and its score is one end of its range.
+  claim if succeeds {
+    every found in result {
+      found.index < items.size
+        and identical(found.item, items[found.index])
+        and found.score == if order.is_high { found.high } else { found.low }
+    }
+  }
+
+  // All that it lost is listed.
+  claim if succeeds {
+    every found in result {
+      found.losses.sum(loss => loss.amount.units) == 1_000_000 - found.score.units
+    }
+  }
+
   queries.Translation { conditions, plan } = queries.translate(query)
   if top == 0 { return [] }
 

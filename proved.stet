@@ -2,7 +2,7 @@
 import ./core/queries { Query }
 import ./core/ranking { Candidate, Order, Plan }
 import ./core/scores { Score }
-import ./nearmiss { Match, Strictness, Weight }
+import ./nearmiss { Match, RangedMatch, Strictness, Weight }
 
 // A function that takes a closure is only proved for those that it's given. A table of grades
 // stands for every closure that gives the same answer each time.
@@ -97,6 +97,9 @@ proof fn top_is_the_querys(
       and plan.admits(table[index], minimum, :cautious) == qualifies(items[index], query, minimum)
   } by {
     queries.plan_means_the_same(plan, query, conditions, queries.all_known(items[index]))
+    queries.known_range_is_the_score(query, items[index], false)
+    queries.known_range_is_the_score(query, items[index], true)
+    queries.known_needs_no_leniency(query, items[index])
   }
 }
 
@@ -139,6 +142,166 @@ spec fn outranks(found: Match<List<Score>, Int>, index: Int, score: Score) -> Bo
   if found.score == score { found.index < index } else { found.score > score }
 }
 
+// The same again for a search with unknown grades, which are none.
+pub fn search_partial_table(
+  items: [List<Score?>],
+  query: Query<Int>,
+  top: Size,
+  minimum: Score,
+  order: Order,
+) -> List<RangedMatch<List<Score?>, Int>> {
+  claim succeeds == query.can_be_met(false)
+
+  // Skipping evaluations changes no item, place, range or mark.
+  claim if succeeds { is_ranged_top(items, query, top, minimum, order, result) }
+
+  // Whatever the unknown grades really are, a match's true score is in its range, and it passes
+  // every mandatory part unless it's marked.
+  claim if succeeds {
+    every found in result {
+      every truth: List<Score> {
+        if queries.learns(found.item, queries.all_known(truth)) { covers(found, query, truth) }
+      }
+    }
+  }
+
+  claim if succeeds {
+    every found in result {
+      found.losses.sum(loss => loss.amount.units) == 1_000_000 - found.score.units
+    }
+  }
+
+  matches = nearmiss.search_with_unknowns(items, query, look_up_partial, top, minimum, order)
+
+  queries.Translation { conditions, plan } = queries.translate(query)
+  table = items.map(item => conditions.map(condition => look_up_partial(item, condition)))
+
+  proof ranged_top_is_the_querys(
+    items, query, top, minimum, order, matches, plan, conditions, table,
+  )
+  prove every found in matches {
+    every truth: List<Score> {
+      if queries.learns(found.item, queries.all_known(truth)) { covers(found, query, truth) }
+    }
+  } by {
+    queries.truth_is_covered(query, found.item, truth)
+  }
+
+  matches
+}
+
+proof fn ranged_top_is_the_querys(
+  items: [List<Score?>],
+  query: Query<Int>,
+  top: Size,
+  minimum: Score,
+  order: Order,
+  matches: [RangedMatch<List<Score?>, Int>],
+  plan: Plan,
+  conditions: [Int],
+  table: [List<Score?>],
+) {
+  require queries.is_plan_of(plan, query, conditions), table.size == items.size
+  require every index in 0..items.size { table[index] == queries.row_of(conditions, items[index]) }
+  require ranking.is_true_top(plan, table, top, minimum, order, matches.map(found => Candidate {
+    index: found.index,
+    score: found.score,
+    other_end: if order.is_high { found.low } else { found.high },
+  }))
+
+  require every found in matches {
+    found.index < items.size
+      and found.item == items[found.index]
+      and found.score == (if order.is_high { found.high } else { found.low })
+      and found.is_unconfirmed == plan.needs_confirming(table[found.index])
+  }
+
+  claim is_ranged_top(items, query, top, minimum, order, matches)
+
+  prove every index in 0..items.size {
+    plan.formula.score(table[index], false) == queries.range_end(query, items[index], false)
+      and plan.formula.score(table[index], true) == queries.range_end(query, items[index], true)
+      and plan.admits(table[index], minimum, order) == gets_in(items[index], query, minimum, order)
+      and (queries.keeps_out(query, items[index])
+        or plan.needs_confirming(table[index]) == queries.is_unconfirmed(query, items[index]))
+  } by {
+    queries.plan_means_the_same(plan, query, conditions, items[index])
+  }
+}
+
+fn look_up_partial(item: List<Score?>, condition: Int) -> Score? {
+  if 0 <= condition < item.size { item[condition] } else { 0 }
+}
+
+spec fn covers(found: RangedMatch<List<Score?>, Int>, query: Query<Int>, truth: [Score]) -> Bool {
+  found.low <= queries.score_of(query, truth) <= found.high
+    and (found.is_unconfirmed or not queries.excludes(query, truth))
+}
+
+// Whether these are the matches that asking about every condition of every item would give.
+spec fn is_ranged_top(
+  items: [List<Score?>],
+  query: Query<Int>,
+  top: Size,
+  minimum: Score,
+  order: Order,
+  matches: [RangedMatch<List<Score?>, Int>],
+) -> Bool {
+  matches.size <= top
+    and (every found in matches {
+      found.index < items.size
+        and found.item == items[found.index]
+        and gets_in(items[found.index], query, minimum, order)
+        and found.low == queries.range_end(query, items[found.index], false)
+        and found.high == queries.range_end(query, items[found.index], true)
+        and found.score == (if order == :hopeful { found.high } else { found.low })
+        and found.is_unconfirmed == queries.is_unconfirmed(query, items[found.index])
+    })
+    and (every later in 0..matches.size {
+      every at in 0..later {
+        goes_before(
+          matches[at],
+          matches[later].index,
+          matches[later].low,
+          matches[later].high,
+          order,
+        )
+      }
+    })
+    and every index in 0..items.size {
+      not gets_in(items[index], query, minimum, order)
+        or (any found in matches { found.index == index })
+        or (matches.size == top and every found in matches {
+          goes_before(
+            found,
+            index,
+            queries.range_end(query, items[index], false),
+            queries.range_end(query, items[index], true),
+            order,
+          )
+        })
+    }
+}
+
+spec fn gets_in(item: [Score?], query: Query<Int>, minimum: Score, order: Order) -> Bool {
+  queries.range_end(query, item, order == :hopeful) >= minimum
+    and not queries.keeps_out(query, item)
+}
+
+spec fn goes_before(
+  found: RangedMatch<List<Score?>, Int>,
+  index: Int,
+  low: Score,
+  high: Score,
+  order: Order,
+) -> Bool {
+  if found.low == low and found.high == high { return found.index < index }
+  match order {
+    :cautious => found.low > low or (found.low == low and found.high > high)
+    :hopeful => found.high > high or (found.high == high and found.low > low)
+  }
+}
+
 // These tie the calls that build a query to the words that the claims above use.
 
 pub proof fn want_is_its_grade(condition: Int, cost: Size, item: [Score]) {
@@ -176,4 +339,24 @@ pub proof fn mandatory_excludes_what_fails(query: Query<Int>, mark: Score, item:
       or (mark > 0 and not queries.passes(query, false, mark, item)))
 
   queries.excludes_by_shape(query, query.mandatory(mark), item)
+}
+
+pub proof fn leniency_changes_no_score(
+  query: Query<Int>,
+  mark: Score,
+  item: [Score?],
+  is_high: Bool,
+) {
+  claim queries.range_end(query.mandatory_leniently(mark), item, is_high)
+    == queries.range_end(query, item, is_high)
+  claim queries.range_end(query.mandatory(mark), item, is_high)
+    == queries.range_end(query, item, is_high)
+}
+
+pub proof fn leniency_only_concerns_unknowns(query: Query<Int>, mark: Score, item: [Score]) {
+  claim queries.excludes(query.mandatory_leniently(mark), item)
+    == queries.excludes(query.mandatory(mark), item)
+
+  queries.excludes_by_shape(query, query.mandatory(mark), item)
+  queries.excludes_by_shape(query, query.mandatory_leniently(mark), item)
 }

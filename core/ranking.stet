@@ -64,6 +64,10 @@ pub spec fn Plan.admits(self, grades: [Score?], minimum: Score, order: Order) ->
     and every requirement in @requirements { requirement.is_met(grades, requirement.is_lenient) }
 }
 
+pub spec fn Plan.needs_confirming(self, grades: [Score?]) -> Bool {
+  any requirement in @requirements { not requirement.is_met(grades, false) }
+}
+
 spec fn outranks(winner: Candidate, rival: Candidate) -> Bool {
   if winner.score != rival.score { return winner.score > rival.score }
   if winner.other_end != rival.other_end { return winner.other_end > rival.other_end }
@@ -88,6 +92,10 @@ pub fn rank<E>(
     }
   }
 
+  claim if succeeds {
+    every winner in result.winners { is_final(plan, result.known, winner) }
+  }
+
   // And all that it knows came from `grade`.
   claim if succeeds { result.known.size == item_count }
   claim if succeeds {
@@ -106,6 +114,7 @@ pub fn rank<E>(
   for index in 0..item_count {
     // Each item that's still in the running is queued once, under its best case.
     invariant is_sound(plan, minimum, order, known, queue.items(), [])
+    invariant has_unknown or every row in known { not row.has(:unknown) }
 
     row = List<Answer>.filled_by(plan.costs.size, at => {
       answer = if plan.costs[at] == 0 { answer_of(grade(index, at)) } else { :unasked }
@@ -123,6 +132,7 @@ pub fn rank<E>(
   while winners.size < top and not queue.is_empty() {
     // The winners are also settled, in order, and ahead of all that's in the queue.
     invariant is_sound(plan, minimum, order, known, queue.items(), winners)
+    invariant has_unknown or every row in known { not row.has(:unknown) }
 
     spec waiting = queue.items()
     front = dequeue(edit queue)
@@ -159,6 +169,7 @@ pub fn rank<E>(
     winners_are_right(plan, minimum, order, known, queue.items(), winners, grades, top)
   }
 
+  proof winners_are_final(plan, minimum, order, known, queue.items(), winners)
   Ranking { winners, known }
 }
 
@@ -204,6 +215,7 @@ fn Plan.best_case(
   if score < minimum { return none }
 
   // Until the search has met an unknown grade, the two ends are the same.
+  proof if not has_unknown { formulas.ends_meet(@formula, known, true) }
   other_end = if has_unknown { @formula.bound(known, true, not order.is_high) } else { score }
 
   Candidate { index, score, other_end }
@@ -220,7 +232,11 @@ fn Plan.next_condition(self, known: [Answer], order: Order) -> Size? {
   // At equal cost a mandatory one goes first, since it may rule the item out.
   for_score = @formula.outlook(known, @costs, order.is_high).next
   next = cheaper(@next_mandatory(known, allows_leniency: true), for_score, @costs)
-  if next is not none or not known.has(:unknown) { return next }
+  if next is not none { return next }
+  if not known.has(:unknown) {
+    proof settles_early(self, known, order)
+    return none
+  }
 
   // The other end of its range only counts in a tie or once it's returned, and its mark only then.
   @formula.outlook(known, @costs, not order.is_high).next
@@ -256,5 +272,12 @@ fn Plan.next_mandatory(self, known: [Answer], allows_leniency: Bool) -> Size? {
 
 // Whether a winner passes some mandatory part only with its unknown grades at their best.
 pub fn Plan.is_unconfirmed(self, known: [Answer]) -> Bool {
+  proved require every requirement in @requirements { requirement.is_settled(known, false) }
+  claim every grades: List<Score?> {
+    if agrees(known, grades) { result == @needs_confirming(grades) }
+  } by {
+    mark_is_right(self, known, grades)
+  }
+
   @requirements.any(requirement => requirement.verdict(known, @costs, false) == :failed)
 }

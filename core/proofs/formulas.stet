@@ -121,6 +121,26 @@ pub proof fn bounds_close_in(formula: Formula, earlier: [Answer], later: [Answer
   }
 }
 
+// With nothing unknown, the two ends of a range have the same bounds.
+pub proof fn ends_meet(formula: Formula, known: [Answer], is_upper: Bool) {
+  require not known.has(:unknown)
+  claim formula.bounded(known, is_upper, false) == formula.bounded(known, is_upper, true)
+
+  match formula {
+    :condition(_) => {}
+    :opposite(inner) => ends_meet(inner, known, not is_upper)
+    :any_of(_, parts) => {
+      prove every part in parts {
+        part.formula.bounded(known, is_upper, false) == part.formula.bounded(known, is_upper, true)
+      } by {
+        ends_meet(part.formula, known, is_upper)
+      }
+
+      prove bounds_of(parts, known, is_upper, false) == bounds_of(parts, known, is_upper, true)
+    }
+  }
+}
+
 // What `bound` returns.
 pub spec fn Formula.bounded(self, known: [Answer], is_upper: Bool, is_high: Bool) -> Score {
   match self {

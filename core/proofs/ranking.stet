@@ -174,6 +174,24 @@ proof fn learning_is_sound(
   }
 }
 
+// With nothing unknown, an item is settled once its score and its admission are.
+proof fn settles_early(plan: Plan, known: [Answer], order: Order) {
+  require not known.has(:unknown)
+  require plan.formula.bounded(known, false, order.is_high)
+    == plan.formula.bounded(known, true, order.is_high)
+  require every requirement in plan.requirements {
+    requirement.is_settled(known, requirement.is_lenient)
+  }
+
+  claim plan.is_settled(known)
+
+  formulas.ends_meet(plan.formula, known, false)
+  formulas.ends_meet(plan.formula, known, true)
+  prove every requirement in plan.requirements { requirement.is_settled(known, false) } by {
+    requirements.verdicts_meet(requirement, known)
+  }
+}
+
 proof fn best_is_right(
   plan: Plan,
   minimum: Score,
@@ -237,4 +255,42 @@ proof fn winners_are_right(
   } by {
     best_is_right(plan, minimum, order, index, known[index], grades[index])
   }
+}
+
+proof fn mark_is_right(plan: Plan, known: [Answer], grades: [Score?]) {
+  require agrees(known, grades)
+  require every requirement in plan.requirements { requirement.is_settled(known, false) }
+  claim every requirement in plan.requirements {
+    requirement.is_met(grades, false) == not requirement.is_decided(known, false, false)
+  } by {
+    requirements.verdict_is_final(requirement, known, grades, false)
+  }
+}
+
+proof fn winners_are_final(
+  plan: Plan,
+  minimum: Score,
+  order: Order,
+  known: [List<Answer>],
+  queue: [Candidate],
+  winners: [Candidate],
+) {
+  require is_sound(plan, minimum, order, known, queue, winners)
+  claim every winner in winners { is_final(plan, known, winner) }
+
+  prove every winner in winners { is_final(plan, known, winner) } by {
+    prove is_current(plan, minimum, order, known, winner)
+    if not known[winner.index].has(:unknown) {
+      formulas.ends_meet(plan.formula, known[winner.index], true)
+    }
+  }
+}
+
+// Whether a winner needs no more answers for its mark, and has one score if nothing was unknown.
+pub spec fn is_final(plan: Plan, known: [List<Answer>], winner: Candidate) -> Bool {
+  winner.index < known.size
+    and (every requirement in plan.requirements {
+      requirement.is_settled(known[winner.index], false)
+    })
+    and (known[winner.index].has(:unknown) or winner.other_end == winner.score)
 }

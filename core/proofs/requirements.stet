@@ -52,6 +52,40 @@ proof fn ends_as_judged(
   }
 }
 
+// With nothing unknown, a verdict is the same at best and at worst.
+pub proof fn verdicts_meet(requirement: Requirement, known: [Answer]) {
+  require not known.has(:unknown)
+  claim requirement.is_settled(known, false) == requirement.is_settled(known, true)
+
+  endings_meet(requirement.formula, false, requirement.pass_mark, known, true)
+  endings_meet(requirement.formula, false, requirement.pass_mark, known, false)
+}
+
+proof fn endings_meet(
+  formula: Formula,
+  is_negated: Bool,
+  mark: Score,
+  known: [Answer],
+  is_met: Bool,
+) {
+  require not known.has(:unknown)
+  claim must_end(formula, is_negated, mark, known, false, is_met)
+    == must_end(formula, is_negated, mark, known, true, is_met)
+
+  match formula {
+    :condition(_) => {}
+    :opposite(inner) => endings_meet(inner, not is_negated, mark, known, is_met)
+    :any_of(_, parts) => {
+      prove every part in parts {
+        must_end(part.formula, is_negated, mark, known, false, is_met)
+          == must_end(part.formula, is_negated, mark, known, true, is_met)
+      } by {
+        endings_meet(part.formula, is_negated, mark, known, is_met)
+      }
+    }
+  }
+}
+
 // Whether `verdict` is :met, or else whether it's :failed.
 pub spec fn Requirement.is_decided(self, known: [Answer], is_at_best: Bool, is_met: Bool) -> Bool {
   must_end(@formula, false, @pass_mark, known, is_at_best, is_met)

@@ -166,13 +166,16 @@ pub proof fn plan_means_the_same(
   claim plan.formula.score(row, true) == range_end(query, grades, true)
   claim keeps_out(query, grades)
     == any requirement in plan.requirements { not requirement.is_met(row, requirement.is_lenient) }
+  claim keeps_out(query, grades) or is_unconfirmed(query, grades) == plan.needs_confirming(row)
 
   scores_the_same(query, plan.formula, conditions, grades, false)
   scores_the_same(query, plan.formula, conditions, grades, true)
   mandatory = query.mandatory_parts()
   prove every at in 0..mandatory.size {
-    plan.requirements[at].is_met(row, mandatory[at].is_lenient)
-      == passes_at(mandatory[at], false, mandatory[at].pass_mark, grades, mandatory[at].is_lenient)
+    every is_at_best: Bool {
+      plan.requirements[at].is_met(row, is_at_best)
+        == passes_at(mandatory[at], false, mandatory[at].pass_mark, grades, is_at_best)
+    }
   } by {
     passes_the_same(
       mandatory[at],
@@ -181,7 +184,7 @@ pub proof fn plan_means_the_same(
       false,
       mandatory[at].pass_mark,
       grades,
-      mandatory[at].is_lenient,
+      is_at_best,
     )
   }
 }
