@@ -356,7 +356,4 @@ pub proof fn leniency_changes_no_score(
 pub proof fn leniency_only_concerns_unknowns(query: Query<Int>, mark: Score, item: [Score]) {
   claim queries.excludes(query.mandatory_leniently(mark), item)
     == queries.excludes(query.mandatory(mark), item)
-
-  queries.excludes_by_shape(query, query.mandatory(mark), item)
-  queries.excludes_by_shape(query, query.mandatory_leniently(mark), item)
 }

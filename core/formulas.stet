@@ -90,7 +90,6 @@ pub fn Formula.outlook(self, known: [Answer], costs: [Size], is_high: Bool) -> O
     }
     :any_of(mean, parts) => {
       outlooks = parts.map(part => part.formula.outlook(known, costs, is_high))
-      prove outlooks.map(outlook => outlook.floor) == bounds_of(parts, known, false, is_high)
       group_outlook(mean, parts, outlooks, costs)
     }
   }

@@ -254,15 +254,7 @@ fn Plan.next_mandatory(self, known: [Answer], allows_leniency: Bool) -> Size? {
   }
 
   var next: Size? = none
-  for done, requirement in @requirements {
-    invariant if next is some(at) {
-      at < known.size and known[at] == :unasked
-    } else {
-      every at in 0..done {
-        @requirements[at].is_settled(known, allows_leniency and @requirements[at].is_lenient)
-      }
-    }
-
+  for requirement in @requirements {
     verdict = requirement.verdict(known, @costs, allows_leniency and requirement.is_lenient)
     if verdict is :open(at) { next = cheaper(next, at, @costs) }
   }

@@ -135,8 +135,6 @@ pub proof fn ends_meet(formula: Formula, known: [Answer], is_upper: Bool) {
       } by {
         ends_meet(part.formula, known, is_upper)
       }
-
-      prove bounds_of(parts, known, is_upper, false) == bounds_of(parts, known, is_upper, true)
     }
   }
 }

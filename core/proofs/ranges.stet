@@ -96,9 +96,6 @@ pub proof fn known_range_is_the_score(query: Query<Int>, grades: [Score], is_hig
       } by {
         known_range_is_the_score(part, grades, is_high)
       }
-
-      prove ends_of(parts, all_known(grades), is_high) == scores_of(parts, grades)
-      prove end_lacks_of(parts, all_known(grades), is_high) == lacks_of(parts, grades)
     }
   }
 }

@@ -165,8 +165,6 @@ proof fn learning_is_sound(
     formulas.bounds_close_in(plan.formula, earlier[front.index], later[front.index], true)
   }
 
-  prove every waiting in after { is_current(plan, minimum, order, later, waiting) }
-
   prove every index in 0..later.size {
     plan.best(index, later[index], minimum, order) is none
       or has_item(after, index)
@@ -185,8 +183,8 @@ proof fn settles_early(plan: Plan, known: [Answer], order: Order) {
 
   claim plan.is_settled(known)
 
-  formulas.ends_meet(plan.formula, known, false)
-  formulas.ends_meet(plan.formula, known, true)
+  formulas.ends_meet(plan.formula, known, false)  // The ends have the same floor.
+  formulas.ends_meet(plan.formula, known, true)   // And the same ceiling.
   prove every requirement in plan.requirements { requirement.is_settled(known, false) } by {
     requirements.verdicts_meet(requirement, known)
   }
@@ -210,8 +208,8 @@ proof fn best_is_right(
     plan.admits(grades, minimum, order) and plan.candidate(index, grades, order) == best
   }
 
-  formulas.score_is_bounded(plan.formula, known, grades, false)
-  formulas.score_is_bounded(plan.formula, known, grades, true)
+  formulas.score_is_bounded(plan.formula, known, grades, false)  // For the low.
+  formulas.score_is_bounded(plan.formula, known, grades, true)   // For the high.
   prove every requirement in plan.requirements {
     (if requirement.is_decided(known, requirement.is_lenient, true) {
       requirement.is_met(grades, requirement.is_lenient)
@@ -279,7 +277,6 @@ proof fn winners_are_final(
   claim every winner in winners { is_final(plan, known, winner) }
 
   prove every winner in winners { is_final(plan, known, winner) } by {
-    prove is_current(plan, minimum, order, known, winner)
     if not known[winner.index].has(:unknown) {
       formulas.ends_meet(plan.formula, known[winner.index], true)
     }

@@ -57,8 +57,8 @@ pub proof fn verdicts_meet(requirement: Requirement, known: [Answer]) {
   require not known.has(:unknown)
   claim requirement.is_settled(known, false) == requirement.is_settled(known, true)
 
-  endings_meet(requirement.formula, false, requirement.pass_mark, known, true)
-  endings_meet(requirement.formula, false, requirement.pass_mark, known, false)
+  endings_meet(requirement.formula, false, requirement.pass_mark, known, true)   // For :met.
+  endings_meet(requirement.formula, false, requirement.pass_mark, known, false)  // For :failed.
 }
 
 proof fn endings_meet(

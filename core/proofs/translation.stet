@@ -168,8 +168,8 @@ pub proof fn plan_means_the_same(
     == any requirement in plan.requirements { not requirement.is_met(row, requirement.is_lenient) }
   claim keeps_out(query, grades) or is_unconfirmed(query, grades) == plan.needs_confirming(row)
 
-  scores_the_same(query, plan.formula, conditions, grades, false)
-  scores_the_same(query, plan.formula, conditions, grades, true)
+  scores_the_same(query, plan.formula, conditions, grades, false)  // The low is the same.
+  scores_the_same(query, plan.formula, conditions, grades, true)   // And so is the high.
   mandatory = query.mandatory_parts()
   prove every at in 0..mandatory.size {
     every is_at_best: Bool {
