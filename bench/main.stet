@@ -1,5 +1,5 @@
 // Times searches of many items, and of wide and deep queries.
-import nearmiss { Query, Score, Strictness, all_of, any_of, search, want }
+import nearmiss { Query, Score, Strictness, all_of, any_of, search, search_with_unknowns, want }
 
 // An item is a number, and its grades are a hash of that and the condition.
 fn grade(item: Int, condition: Int) -> Score {
@@ -56,6 +56,23 @@ fn measure(name: Str, item_count: Size, query: Query<Int>) {
   )
 }
 
+// A tenth of the grades are unknown.
+fn measure_with_unknowns(name: Str, item_count: Size, query: Query<Int>, order: nearmiss.Order) {
+  items = List.filled_by(item_count, index => index)
+  var calls = 0
+  started = Clock.monotonic()
+  matches = search_with_unknowns(items, query, (item, condition) => {
+    calls += 1
+    score = grade(item, condition)
+    if score.units % 10 == 0 { none } else { score }
+  }, order: order)
+
+  elapsed = Clock.monotonic() - started
+  Console.print(
+    "{name}: {item_count} items, {calls} grades, {elapsed.ms()} ms, best {matches[0].score}"
+  )
+}
+
 fn main() {
   measure("average", 1_000_000, typical(:average, 0))
   measure("p = 2", 1_000_000, typical(:p(2), 0))
@@ -67,4 +84,7 @@ fn main() {
   measure("1000 wide, all costly", 20, wide(1000, 1))
   measure("1000 deep", 1000, deep(1000, 0))
   measure("100 deep, all costly", 100, deep(100, 1))
+  measure_with_unknowns("cautious", 1_000_000, typical(:p(2), 0), :cautious)
+  measure_with_unknowns("hopeful, two costly", 1_000_000, typical(:p(2), 1), :hopeful)
+  measure_with_unknowns("cautious, 1000 wide, all costly", 20, wide(1000, 1), :cautious)
 }

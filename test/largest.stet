@@ -1,5 +1,5 @@
 // Runs the largest searches that README.md speaks of.
-import nearmiss { Score, all_of, any_of, search, want, yes_if }
+import nearmiss { Score, all_of, any_of, search, search_with_unknowns, want, yes_if }
 
 // A group of equal scores has that score, however deep it is.
 fn is_deep_query_scored(depth: Size, grade: Score) -> Bool {
@@ -31,10 +31,35 @@ fn are_the_best_of_a_million_found() -> Bool {
     == [(999_999, 0.999999), (999_998, 0.999998), (999_997, 0.999997)]
 }
 
+fn is_deep_unknown_listed(depth: Size) -> Bool {
+  var query = want(0, cost: 1)
+  for level in 1..depth {
+    query = if level % 2 == 0 { all_of([query, want(1)]) } else { any_of([query, want(1)]) }
+  }
+
+  [found] = search_with_unknowns([0], query.mandatory_leniently(), (_, _) => none, minimum: 0)
+    else return false
+  (found.low, found.high) == (0, 1) and found.is_unconfirmed and found.to_find_out == [0, 1]
+}
+
+// Each item's high is 1, so the order comes from its low, where the best are last.
+fn are_a_million_ties_broken() -> Bool {
+  items = List.filled_by(1_000_000, index => index)
+  query = any_of(List.filled_by(8, at => want(at, cost: at / 6)), :strict)
+  matches = search_with_unknowns(items, query, (item, at) => {
+    if at == 0 { none } else { Score.units(item) }
+  }, top: 2, order: :hopeful)
+
+  matches.map(found => (found.index, found.low, found.high))
+    == [(999_999, 0.999999, 1), (999_998, 0.999998, 1)]
+}
+
 fn main() {
   if not is_deep_query_scored(20_000, 1) { panic("a query 20,000 levels deep went wrong") }
   if not is_deep_query_scored(20_000, 0.25) { panic("a loss 20,000 levels deep went wrong") }
   if not are_the_best_of_a_million_found() { panic("a search of a million items went wrong") }
+  if not is_deep_unknown_listed(20_000) { panic("an unknown 20,000 levels deep went wrong") }
+  if not are_a_million_ties_broken() { panic("a hopeful search of a million items went wrong") }
 
   started = Clock.monotonic()
   if not is_deep_costly_query_explained(1000) { panic("a costly query's loss went wrong") }

@@ -1,10 +1,10 @@
 // Scoring and explaining an item should take a few passes over the query, and a few more for each
 // costly grade. This times deep and wide queries against one pass on the same machine.
-import nearmiss { Query, Score, Strictness, all_of, any_of, search, want }
+import nearmiss { Query, Score, Strictness, all_of, any_of, search, search_with_unknowns, want }
 
 const size = 2000
 
-// The most that was measured is about 15. Work that grew faster than the query would take hundreds.
+// The most that was measured is about 20. Work that grew faster than the query would take hundreds.
 const most_passes = 100.0
 
 // Whether every hundredth condition is costly, and if so, which of those are cheapest.
@@ -52,29 +52,38 @@ fn seconds_per_pass(shape: Shape, item: (Score, Score)) -> F64 {
 }
 
 // An item's free conditions count as one grade between them.
-fn passes_per_grade(shape: Shape, item: (Score, Score)) -> F64 {
+fn passes_per_grade(shape: Shape, item: (Score, Score), has_unknowns: Bool) -> F64 {
   query = query_of(shape)
   items = List.filled(2, item)
   var grades = items.size
   started = Clock.monotonic()
-  _ = search(items, query, (graded, condition) => {
-    if cost_of(condition, shape) > 0 { grades += 1 }
-    grade(graded, condition)
-  }, minimum: 0)
+  if has_unknowns {
+    _ = search_with_unknowns(items, query, (graded, condition) => {
+      if cost_of(condition, shape) > 0 { grades += 1 }
+      if condition % 3 == 1 { none } else { grade(graded, condition) }
+    }, minimum: 0)
+  } else {
+    _ = search(items, query, (graded, condition) => {
+      if cost_of(condition, shape) > 0 { grades += 1 }
+      grade(graded, condition)
+    }, minimum: 0)
+  }
 
   seconds = (Clock.monotonic() - started).float_seconds()
   seconds / F64(grades) / seconds_per_pass(shape, item)
 }
 
 // A busy machine can slow any one run, so the fastest of five counts.
-fn check(shape: Shape, item: (Score, Score)) {
+fn check(shape: Shape, item: (Score, Score), has_unknowns: Bool) {
   var passes = F64.infinity()
   for _ in 0..5 {
-    passes = min(passes, passes_per_grade(shape, item))
+    passes = min(passes, passes_per_grade(shape, item, has_unknowns))
     if passes <= most_passes { return }
   }
 
-  panic("{passes.to_fixed(0)} passes for each grade of {item} under {shape}")
+  panic(
+    "{passes.to_fixed(0)} passes for each grade of {item} under {shape}, with unknowns: {has_unknowns}"
+  )
 }
 
 fn main() {
@@ -83,7 +92,11 @@ fn main() {
     for strictness in [Strictness.average, :p(2), :strict] {
       for per_level in [1, 40, size] {
         for costs in Costs.all {
-          for item in items { check(Shape { is_and, strictness, per_level, costs }, item) }
+          shape = Shape { is_and, strictness, per_level, costs }
+          for item in items {
+            check(shape, item, has_unknowns: false)
+            check(shape, item, has_unknowns: true)
+          }
         }
       }
     }
