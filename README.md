@@ -61,6 +61,8 @@ item, which is an exact decimal from 0 to 1 with six places.
 | `.weighted(w)` | Sets how much a part counts in its group. The default is 1. |
 | `.mandatory(at_least)` | Excludes the items that fail this part. The default pass mark is 1. With a weight of 0, it only filters. |
 | `search(items, query, grade, top, minimum)` | Returns the best `top` items (10 by default) that score at least `minimum` (by default, anything over 0). Ties keep the list's order. |
+| `search_with_unknowns(items, query, grade, top, minimum, order)` | The same, where a grade may be unknown. See below. |
+| `.mandatory_leniently(at_least)` | The same as `.mandatory`, but gives an unknown grade the benefit of the doubt. |
 | `yes_if`, `score_of`, `weight_of`, `strictness_of` | Convert from a Bool or a float. Scores and weights round to six places, so 0.9999996 is full credit, and 0.0000004 is no weight. |
 
 Each group has its own strictness: `:average`, `:strict`, or `:p(x)` for x from 1 to 50. The default
@@ -92,11 +94,92 @@ A match's `losses` name each condition that cost it something, largest first, wi
 amount. The amounts add up to 1 minus the score. The stricter an "and" is, the more of its loss goes
 to its worst part. An amount is a share of the blame, and meeting that condition may gain more or less.
 
+## Unknown grades
+In `search_with_unknowns`, your `grade` function may return none, for "unknown". That's an answer, so
+it isn't asked for again. If `grade` fails, the search still fails.
+
+```stet
+import local/nearmiss { Order, Score, all_of, search_with_unknowns, want, yes_if }
+import local/nearmiss/curves
+
+data Flat { name: Text, rent: F64, decibels: F64?, allows_pets: Bool? }
+
+type Wish = in_budget | quiet | allows_pets
+
+// Where the listing doesn't say, `try` returns none.
+fn grade(flat: Flat, wish: Wish) -> Score? {
+  match wish {
+    :in_budget => curves.at_most(flat.rent, 1500.0, :linear(200.0))
+    :quiet => curves.at_most(try flat.decibels, 45.0, :linear(10.0))
+    :allows_pets => yes_if(try flat.allows_pets)
+  }
+}
+
+fn main() {
+  flats = [
+    Flat { name: "Mill Lane", rent: 1400.0, decibels: none, allows_pets: true },
+    Flat { name: "Park View", rent: 1450.0, decibels: 40.0, allows_pets: false },
+    Flat { name: "Elm Street", rent: 1500.0, decibels: 49.0, allows_pets: none },
+  ]
+
+  wishes = [
+    want(Wish.in_budget),
+    want(Wish.quiet),
+    want(Wish.allows_pets).mandatory_leniently().weighted(0),
+  ]
+
+  for order in [Order.cautious, :hopeful] {
+    Console.print("{order}:")
+    for found in search_with_unknowns(flats, all_of(wishes, :average), grade, order: order) {
+      mark = if found.is_unconfirmed { ", unconfirmed" } else { "" }
+      Console.print("  {found.low} to {found.high} {found.item.name}{mark}")
+      for loss in found.losses {
+        reason = if loss.grade is some(given) { "graded {given}" } else { "unknown" }
+        Console.print("    lost {loss.amount} on {loss.condition}, {reason}")
+      }
+
+      for wish in found.to_find_out { Console.print("    find out: {wish}") }
+    }
+  }
+}
+```
+```text
+cautious:
+  0.900000 to 0.900000 Elm Street, unconfirmed
+    lost 0.100000 on quiet, graded 0.800000
+    find out: allows_pets
+  0.500000 to 1.000000 Mill Lane
+    lost 0.500000 on quiet, unknown
+    find out: quiet
+hopeful:
+  0.500000 to 1.000000 Mill Lane
+    find out: quiet
+  0.900000 to 0.900000 Elm Street, unconfirmed
+    lost 0.100000 on quiet, graded 0.800000
+    find out: allows_pets
+```
+
+| A match's | Is |
+|-|-|
+| `low`, `high` | Its score with each mention of an unknown condition at its worst, and at its best. The worst is 0 where it's wanted, and 1 where it's negated. |
+| `score` | Its low if `order` is `:cautious`, which is the default, and its high if it's `:hopeful`. `minimum` applies to this. Ties go by the other end, higher first, and then by the list's order. |
+| `is_unconfirmed` | Whether it passes some lenient part only with that part's unknowns at their best. |
+| `losses` | What it lost at that score. One on an unknown condition has a `grade` of none, and a hopeful search has no such loss. |
+| `to_find_out` | The unknown conditions that are reached through weighted parts whose low and high differ, and all those in a lenient part that it passes only at its best. They're in the order that the query first names them. |
+
+In both orders, an item has to pass a `.mandatory` part with that part's unknowns at their worst. Use
+`.mandatory_leniently` for something that you can ring up and ask. It changes no score, and doesn't
+loosen a mandatory part inside or around it. A part that's given both is an ordinary mandatory one.
+
+`score_of` returns none for a float that's out of range, or NaN. If you return that from `grade`, it
+counts as unknown, so write `score_of(x) else fail …` where it would be a mistake.
+
 ## Speed
-A million items under eight conditions take about 0.25 s and 130 MB, apart from your own grading. With
+A million items under eight conditions take about 0.25 s and 140 MB, apart from your own grading. With
 two of those conditions costly, finding the top ten graded them 512 times instead of two million. At
 p = 50 it's four times slower, and at a p that isn't a multiple of 0.25, such as 1.37, about twelve
-times. bench/main.stet measures these times.
+times. With unknown grades, a search takes about half as long again. bench/main.stet measures these
+times.
 
 Scoring and explaining an item take a few passes over the query, and a few more for each costly grade.
 So an item that needs all of 1,000 costly conditions takes about 20 ms, and 10,000 take 2 s.
@@ -117,10 +200,22 @@ These hold of `search`, for any query that you can build, with the arithmetic's 
 - A match's losses add up to exactly 1 minus its score.
 - A query is refused just when an "or" that isn't negated, or an "and" that is, has no weighted part.
 
+These hold of `search_with_unknowns`, in both orders:
+- The matches, their order, their ranges and their marks are those that asking about everything would
+  give. No item is left out, unless it's excluded, under `minimum` or beaten by `top` others.
+- Whatever the unknown grades really are, a match's true score is in its range, and it passes every
+  mandatory part unless it's marked unconfirmed.
+- Learning a grade never widens a range. Doing better on a condition that isn't negated lowers neither
+  end, and leniency changes neither.
+- With nothing unknown, both ends are the score that `search` gives, the same items are excluded, and
+  no match is marked.
+- A match's losses add up to exactly 1 minus its score, and the same queries are refused.
+
 It's also proved that `between`, `between_dates` and `on_or_before`, which the other curves call, give
 full credit to just the values in range.
 
-The claims are in proved.stet, and core/proofs/queries.stet says what a query means. The proofs stop here:
+The claims are in proved.stet. core/proofs/queries.stet says what a query means, and ranges.stet beside
+it says what it means with unknown grades. The proofs stop here:
 - They're about calls that return.
 - They use numbers for the conditions and a table for `grade`. That stands for any `grade` that
   doesn't fail, and gives the same answer each time.
@@ -135,6 +230,9 @@ Random queries are compared with plain models for:
 - Each costly grade that's asked for: that it's asked once, that the item could still be returned, that
   the answer may be needed, and that it's the cheapest that the score or a mandatory part is waiting for.
 - That whichever grade fails, the search stops there and fails too.
+- What a match lists to find out, that skipping evaluations doesn't change it, and that a hopeful search
+  blames no unknown.
+- That with nothing unknown, both orders ask for the same grades as `search`, and give the same losses.
 
 Trying every answer also finds no wasted grade in small Boolean queries that name each condition once.
 Nor does it in one group that's `:average`, `:p(2)` or `:strict`, with weights from 0.5 to 3 or of 0,
@@ -142,6 +240,7 @@ and the default `minimum`. Other queries can waste grades, even with one group, 
 
 Examples and generated values check the rest:
 - The defaults, and that a weight, a strictness and a cost reach the part that they're given to.
+- That a part is lenient just when `.mandatory_leniently` alone was called on it.
 - The order of grading for an explanation, and the cost of a condition that's named twice.
 - The shapes of the curves, and that a nearer value never gets less credit from any of them.
 - The number of passes, by timing deep and wide queries that have nothing mandatory.
