@@ -276,3 +276,13 @@ test "every unknown in a lenient part is listed, if it's passed only at its best
   expect list_of(query, [none, 1, none]) == [0, 2]
   expect list_of(query, [1, 1, none]) == []
 }
+
+test "for the list too, cheaper conditions go first, and the earlier of two that tie" {
+  costs: [Size; 3] = [each(1..=3), each(1..=3), each(1..=3)]
+  parts = [want(0)] + [1, 2, 3].map(at => want(at, costs[at - 1]))
+
+  // The first part settles the range and the mark, so the others are only asked about for the list.
+  query = all_of([all_of([want(0), any_of(parts)]).mandatory_leniently().weighted(0)])
+  expected = [0] + [1, 2, 3].sorted_by(at => costs[at - 1])
+  expect asked([flat("A", [none, 1, 1, 1])], query, each(Order.all)).map(call => call.1) == expected
+}
