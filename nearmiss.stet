@@ -284,7 +284,7 @@ pub fn search_with_unknowns<Item, Condition: Owned + Copy + Equal, E>(
     (index, at) => grade(items[index], conditions[at]),
   )
 
-  ranked.winners.map(winner => {
+  matches = ranked.winners.map(winner => {
     ranking.Candidate { index, score, other_end } = winner
     (low, high) = if order.is_high { (other_end, score) } else { (score, other_end) }
     var known = copy ranked.known[index]
@@ -308,6 +308,25 @@ pub fn search_with_unknowns<Item, Condition: Owned + Copy + Equal, E>(
       to_find_out: unknowns.map(at => copy conditions[at]),
     }
   })
+
+  // Describing the winners has changed none of them.
+  prove ranked.winners == matches.map(found => ranking.Candidate {
+    index: found.index,
+    score: found.score,
+    other_end: if order.is_high { found.low } else { found.high },
+  })
+
+  // And each mark is right, whatever the answers that were skipped would have been.
+  prove every table: List<List<Score?>> {
+    if ranking.all_agree(ranked.known, table) {
+      every found in matches {
+        found.index < table.size
+          and found.is_unconfirmed == plan.needs_confirming(table[found.index])
+      }
+    }
+  }
+
+  matches
 }
 
 fn largest_first<Condition: Owned + Copy>(

@@ -22,15 +22,12 @@ fn main() {
     Flat { name: "Elm Street", rent: 1500.0, decibels: 49.0, allows_pets: none },
   ]
 
-  wishes = [
-    want(Wish.in_budget),
-    want(Wish.quiet),
-    want(Wish.allows_pets).mandatory_leniently().weighted(0),
-  ]
+  pets = want(Wish.allows_pets).mandatory_leniently().weighted(0)
+  query = all_of([want(Wish.in_budget), want(Wish.quiet), pets], :average)
 
   for order in [Order.cautious, :hopeful] {
     Console.print("{order}:")
-    for found in search_with_unknowns(flats, all_of(wishes, :average), grade, order: order) {
+    for found in search_with_unknowns(flats, query, grade, order: order) {
       mark = if found.is_unconfirmed { ", unconfirmed" } else { "" }
       Console.print("  {found.low} to {found.high} {found.item.name}{mark}")
       for loss in found.losses {
