@@ -52,21 +52,14 @@
 - If `grade` fails, the search fails in the same way, and returns nothing.
 
 ### With unknown grades
-- A part's low takes each mention of an unknown condition at its worst, and its high at its best.
-- A match's score is its low if the search is cautious, which is the default, and its high if it's
-  hopeful. `minimum` and the losses go by that score. Ties go by the other end, and then the list's order.
-- In both orders, an item has to pass a mandatory part with its unknowns at their worst for that part,
-  or at their best if it's lenient. One that passes a lenient part only at its best is unconfirmed.
-- Leniency changes no score, and loosens no other mandatory part. A part that's made mandatory twice is
-  lenient only if it was both times.
-- A match lists the unknown conditions that are reached through parts with a weight over 0 and a range
-  that's open, and all those in a lenient part that it passes only at its best. A weight counts however
-  small it is.
+- A mandatory part's unknowns are at their worst or their best for that part, whatever "not" is
+  around it.
+- For the list to find out, a weight over 0 counts however small it is.
 - An item's costly conditions are graded for its score and its mandatory parts first, and then for the
   other end of its range. Only one that will be returned is graded for its mark, then its list, and
   then its losses. The cheapest goes first within each of those.
 
-## Limits
+### Limits
 - Whether a grade is needed is judged one group and one mention at a time, since deciding it exactly is
   as hard as satisfiability: the item could still be returned, and the part could still move each group
   that it's in, or be blamed there. Some grades are then spent in vain. One is a condition that cancels
