@@ -146,7 +146,11 @@ fn Power.raise(self, halves: Halves) -> Total {
   }
 
   base = F64(halves) / 2e6
-  var product: Total = F64(halves) / 2.0 * (F64(fractional) / 1e9)
+
+  // A whole p can skip this division, and gets the same result.
+  scale = if @fraction.is_empty() { 1.0 } else { F64(fractional) / 1e9 }
+  prove identical(scale, F64(fractional) / 1e9)
+  var product: Total = F64(halves) / 2.0 * scale
   spec start = product
   for done in 0..Int(@multiplications) {
     invariant identical(product, multiplied(start, base, done))

@@ -111,6 +111,7 @@ pub fn rank<E>(
   }
 
   var known = List<List<Answer>>(), queue = Heap<Candidate>(), has_unknown = false
+  known.reserve(item_count)
   for index in 0..item_count {
     // Each item that's still in the running is queued once, under its best case.
     invariant is_sound(plan, minimum, order, known, queue.items(), [])
