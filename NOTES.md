@@ -1,21 +1,18 @@
 # Notes
 
 ## Open questions
-- **Is a mandatory part judged one mention at a time, as a range is?** Taken so. With x unknown, a
-  lenient "x and not x" lets an item through as unconfirmed, though no grade could pass it at a mark of
-  1. An ordinary "x or not x" excludes it, though every grade would pass it at 0.5.
-- **Does `mandatory(0)` count as one of the two times that a part is made mandatory?** Taken so. It
-  excludes nothing by itself, but that part can't be lenient any more.
-- **Does a weight of 0 keep a condition off the list to find out, where it isn't in a group?** Taken
-  not to. The weight of a whole query, or one that's replaced after a negation, has no effect on the
-  range, so it has none on the list.
+- **Should a shortlisted item that fails a mandatory part be returned?** Taken not to. The ticket says
+  that every shortlisted item is, but SPEC.md and rule 3 say that failing a mandatory part always
+  excludes an item, and a search for everything gives it no score or explanation. The same goes for an
+  item that fails an ordinary mandatory part only because a grade is unknown. To show either kind, a
+  match would need a new way to say that it's excluded.
 
 ## Rules that must always hold
 1. At full strictness with equal weights, yes-or-no conditions behave exactly like Boolean logic.
 2. Doing better on a condition that isn't negated never lowers an item's score, or either end of its
    range.
-3. An item that's known to fail a mandatory part is never returned. Whatever its unknown grades really
-   are, a match passes every mandatory part, unless it's marked unconfirmed.
+3. An item that's known to fail a mandatory part is never returned, even if it's shortlisted. Whatever
+   its unknown grades really are, a match passes every mandatory part, unless it's marked unconfirmed.
 4. Skipping evaluations never changes the top results: their items, order, scores, ranges, losses,
    marks or lists.
 5. All that an item lost is traced to conditions, and none of it to a condition that it met in full.
@@ -24,6 +21,10 @@
 7. Whatever the unknown grades really are, a match's true score lies in its range. Learning a grade
    never widens a range.
 8. With nothing unknown, both orders give the results of `search`, and ask for no more grades.
+9. A shortlist changes nothing about the matches that a search gives without it.
+10. A shortlisted item's score and explanation are just what it would get in a search that asks for
+    everything.
+11. A shortlist costs no extra grade for any item that isn't on it.
 
 ## Other rules
 - To fail a mandatory condition is to get anything short of full credit, unless the query gives a lower
@@ -46,20 +47,28 @@
   goes one group at a time, from the outside in, and cheapest first within each.
 - Parts that tie for the blame in a strict group share it equally, and a strict "or" blames its
   heaviest parts. A share that rounds to 0 isn't listed.
-- Making a part mandatory twice keeps the higher pass mark, and a mark of 0 excludes nothing.
+- Making a part mandatory twice keeps the higher pass mark, and a mark of 0 excludes nothing. But
+  `mandatory(0)` counts as one of the two times, so that part can't be lenient any more.
 - Negating a part keeps its weight.
-- A search for the top 0 grades nothing.
+- A search for the top 0 grades only the shortlisted items.
+- The shortlisted items that aren't among the matches are graded once those are ranked, in the list's
+  order. So the shortlist's own order doesn't decide which grading fails first.
 - If `grade` fails, the search fails in the same way, and returns nothing.
 
 ### With unknown grades
 - A mandatory part's unknowns are at their worst or their best for that part, whatever "not" is
   around it.
-- For the list to find out, a weight over 0 counts however small it is.
+- For the list to find out, a weight over 0 counts however small it is. A weight of 0 only keeps a
+  condition off the list in a group. The weight of a whole query, or one that's replaced after a
+  negation, has no effect on the range, so it has none on the list.
 - An item's costly conditions are graded for its score and its mandatory parts first, and then for the
   other end of its range. Only one that will be returned is graded for its mark, then its list, and
   then its losses. The cheapest goes first within each of those.
 
 ### Limits
+- A mandatory part is judged one mention at a time, as a range is. With x unknown, a lenient "x and not
+  x" lets an item through as unconfirmed, though no grade could pass it at a mark of 1. An ordinary "x or
+  not x" excludes it, though every grade would pass it at 0.5.
 - Whether a grade is needed is judged one group and one mention at a time, since deciding it exactly is
   as hard as satisfiability: the item could still be returned, and the part could still move each group
   that it's in, or be blamed there. Some grades are then spent in vain. One is a condition that cancels
