@@ -131,6 +131,10 @@ pub fn any_of<Condition: Owned>(
 // Returns the `top` best items that score at least `minimum`, best first. Of two that tie, the
 // earlier one comes first. By default, only the items that score 0 are left out.
 //
+// `shortlist` has positions in `items`. Those that aren't among the best follow them, in the same
+// kind of order, however low they score. Only one that fails a mandatory part is still left out. A
+// position counts once, and one that `items` doesn't have is ignored.
+//
 // `grade` says how well an item meets a condition. It's called at most once for each pair, and if
 // it fails, so does the search.
 pub fn search<Item, Condition: Owned + Copy + Equal, E>(
@@ -139,6 +143,7 @@ pub fn search<Item, Condition: Owned + Copy + Equal, E>(
   grade: fn(Item, Condition) -> Score fails E,
   top: Size = 10,
   minimum: Score = 0.000001,
+  shortlist: [Int] = [],
 ) -> List<Match<Item, Condition>> fails E | NothingToMeet {
   // The matches are the ranking's winners. proved.stet says what that means for the query.
   claim if succeeds {
@@ -181,7 +186,7 @@ pub fn search<Item, Condition: Owned + Copy + Equal, E>(
   }
 
   queries.Translation { conditions, plan } = queries.translate(query)
-  if top == 0 { return [] }
+  if top == 0 and shortlist.is_empty() { return [] }
 
   ranked = ranking.rank(
     plan,
@@ -189,6 +194,7 @@ pub fn search<Item, Condition: Owned + Copy + Equal, E>(
     top,
     minimum,
     :cautious,
+    shortlist,
     (index, at) => grade(items[index], conditions[at]),
   )
 
@@ -226,6 +232,7 @@ pub fn search_with_unknowns<Item, Condition: Owned + Copy + Equal, E>(
   top: Size = 10,
   minimum: Score = 0.000001,
   order: Order = :cautious,
+  shortlist: [Int] = [],
 ) -> List<RangedMatch<Item, Condition>> fails E | NothingToMeet {
   // The matches are the ranking's winners, and are marked just where they need confirming.
   claim if succeeds {
@@ -273,7 +280,7 @@ pub fn search_with_unknowns<Item, Condition: Owned + Copy + Equal, E>(
   }
 
   queries.Translation { conditions, plan } = queries.translate(query)
-  if top == 0 { return [] }
+  if top == 0 and shortlist.is_empty() { return [] }
 
   ranked = ranking.rank(
     plan,
@@ -281,6 +288,7 @@ pub fn search_with_unknowns<Item, Condition: Owned + Copy + Equal, E>(
     top,
     minimum,
     order,
+    shortlist,
     (index, at) => grade(items[index], conditions[at]),
   )
 

@@ -23,7 +23,8 @@ pub fn rank_table(
     }
   }
 
-  ranked = ranking.rank(plan, grades.size, top, minimum, order, (index, at) => grades[index][at])
+  ranked =
+    ranking.rank(plan, grades.size, top, minimum, order, [], (index, at) => grades[index][at])
   prove ranking.all_agree(ranked.known, grades)
   ranked.winners
 }

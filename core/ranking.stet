@@ -21,7 +21,8 @@ pub table Order | is_high: Bool {
 // An item, and the best that each end of its range could still be. For a winner, that's its range.
 pub data Candidate { index: Size, score: Score, other_end: Score }
 
-// `known` has a row for each item, with the answers that it got.
+// `known` has a row for each item, with the answers that it got. A search for the top 0 leaves a
+// row empty unless its item is shortlisted.
 pub data Ranking { winners: List<Candidate>, known: List<List<Answer>> }
 
 // Whether these are the winners that grading every condition of every item would give.
@@ -74,8 +75,84 @@ spec fn outranks(winner: Candidate, rival: Candidate) -> Bool {
   winner.index < rival.index
 }
 
-// `grade` takes the positions of an item and a condition, and returns none if it's unknown.
-pub fn rank<E>(
+// Returns the best items, and then the rest of the shortlist. `grade` takes the positions of an
+// item and a condition, and returns none if it's unknown.
+//
+// Without `inline` here and on its helpers, a plain search takes up to 5% more instructions.
+pub inline fn rank<E>(
+  plan: Plan,
+  item_count: Size,
+  top: Size,
+  minimum: Score,
+  order: Order,
+  shortlist: [Int],
+  grade: fn(Size, Size) -> Score? fails E,
+) -> Ranking fails E {
+  // The best are found without a look at the shortlist, so it can't change them or what they cost.
+  var ranked = if top == 0 {
+    Ranking { winners: [], known: List<List<Answer>>.filled(item_count, []) }
+  } else {
+    rank_top(plan, item_count, top, minimum, order, grade)
+  }
+
+  if shortlist.is_empty() { return ranked }
+
+  var others = List<Candidate>()
+  for index in left_out(shortlist, ranked.winners, item_count) {
+    if top == 0 {
+      ranked.known[index] = plan.first_answers(at => grade(index, at))
+    }
+
+    settled = plan.settle(index, edit ranked.known[index], order, at => grade(index, at))
+    if settled is some(candidate) { others.push(candidate) }
+  }
+
+  others.sort_with(is_ahead)
+  ranked.winners.append(others)
+  ranked
+}
+
+// Returns the shortlisted items that didn't win, once each and in the list's order.
+fn left_out(shortlist: [Int], winners: [Candidate], item_count: Size) -> List<Size> {
+  var is_left_out = List.filled(item_count, false)
+  for index in shortlist {
+    if 0 <= index < item_count { is_left_out[index] = true }
+  }
+
+  for winner in winners { is_left_out[winner.index] = false }
+
+  var indexes = List<Size>()
+  for index in 0..item_count {
+    if is_left_out[index] { indexes.push(index) }
+  }
+
+  indexes
+}
+
+// Asks about an item's free conditions.
+inline fn Plan.first_answers<E>(self, grade: fn(Size) -> Score? fails E) -> List<Answer> fails E {
+  List<Answer>.filled_by(@costs.size, at => {
+    if @costs[at] == 0 { answer_of(grade(at)) } else { :unasked }
+  })
+}
+
+// Asks about an item until its range is settled, however low that is. Returns none as soon as it
+// fails a mandatory part.
+fn Plan.settle<E>(
+  self,
+  index: Size,
+  edit known: List<Answer>,
+  order: Order,
+  grade: fn(Size) -> Score? fails E,
+) -> Candidate? fails E {
+  loop {
+    candidate = try @best_case(index, known, 0, order, known.has(:unknown))
+    at = @next_condition(known, order) else return candidate
+    known[at] = answer_of(grade(at))
+  }
+}
+
+inline fn rank_top<E>(
   plan: Plan,
   item_count: Size,
   top: Size,
@@ -117,10 +194,10 @@ pub fn rank<E>(
     invariant is_sound(plan, minimum, order, known, queue.items(), [])
     invariant has_unknown or every row in known { not row.has(:unknown) }
 
-    row = List<Answer>.filled_by(plan.costs.size, at => {
-      answer = if plan.costs[at] == 0 { answer_of(grade(index, at)) } else { :unasked }
-      if answer is :unknown { has_unknown = true }
-      answer
+    row = plan.first_answers(at => {
+      given = grade(index, at)
+      if given is none { has_unknown = true }
+      given
     })
 
     spec waiting = queue.items()
