@@ -2,7 +2,7 @@
 import nearmiss { Order, search, search_with_unknowns }
 import random
 import ./guesses { random_filtered_sketch, random_partial_items }
-import ./sketches { query_of, random_costs, random_items, random_sketch }
+import ./sketches { query_of, random_costs, random_items, random_shortlist, random_sketch }
 
 data Offline {}
 
@@ -49,5 +49,35 @@ test "a grade that fails isn't taken for an unknown one, whatever it was asked f
     }, 10, 0, order) fails Offline {}
 
     expect call == failing
+  }
+}
+
+test "a grade that fails stops both searches, even if only the shortlist needed it" (seed: u64) {
+  var rng = random.new(seed)
+  query = query_of(random_filtered_sketch(edit rng, :graded), random_costs(edit rng))
+  items = random_items(edit rng)
+  (top, shortlist) = (rng.below(2), random_shortlist(edit rng, items.size))
+
+  var call_count = 0
+  _ = search(items, query, (item, at) => {
+    call_count += 1
+    item[at]
+  }, top, shortlist: shortlist)
+
+  for failing in 1..=call_count {
+    var call = 0
+    expect search(items, query, (item, at) => {
+      call += 1
+      if call == failing { fail Offline {} }
+      item[at]
+    }, top, shortlist: shortlist) fails Offline {}
+
+    expect search_with_unknowns(items, query, (item, at) => {
+      call += 1
+      if call == 2 * failing { fail Offline {} }
+      item[at]
+    }, top, shortlist: shortlist) fails Offline {}
+
+    expect call == 2 * failing
   }
 }

@@ -162,3 +162,17 @@ pub fn model_search(
   // Where one end ties, the sum of the two orders them by the other.
   entries.sorted_by(entry => (-entry.score.units, -entry.low.units - entry.high.units))
 }
+
+// The top, and then the other shortlisted items as a search for everything has them.
+pub fn model_with_shortlist(
+  sketch: Sketch,
+  items: [List<Score?>],
+  top: Size,
+  minimum: Score,
+  order: Order,
+  shortlist: [Int],
+) -> List<Entry> {
+  best = copy model_search(sketch, items, minimum, order).first_items(top)
+  everything = model_search(sketch, items, 0, order)
+  best + everything.filter(entry => shortlist.has(entry.index) and not best.has(entry))
+}

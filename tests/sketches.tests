@@ -29,6 +29,11 @@ pub fn random_items(edit rng: Rng) -> List<List<Score>> {
   List.filled_by(rng.below(12), _ => List.filled_by(condition_count, _ => random_score(edit rng)))
 }
 
+// It's in no order, and may repeat a position or have one from beyond either end of the list.
+pub fn random_shortlist(edit rng: Rng, item_count: Size) -> List<Int> {
+  List.filled_by(rng.below(item_count + 4), _ => rng.below(item_count + 2) - 1)
+}
+
 pub fn random_sketch(
   edit rng: Rng,
   style: Style,
