@@ -161,6 +161,7 @@ pub fn search<Item, Condition: Owned + Copy + Equal, E>(
           top,
           minimum,
           :cautious,
+          shortlist,
           result.map(found => ranking.Candidate {
             index: found.index,
             score: found.score,
@@ -250,6 +251,7 @@ pub fn search_with_unknowns<Item, Condition: Owned + Copy + Equal, E>(
           top,
           minimum,
           order,
+          shortlist,
           result.map(found => ranking.Candidate {
             index: found.index,
             score: found.score,

@@ -12,9 +12,10 @@ pub fn rank_table(
   top: Size,
   minimum: Score,
   order: Order,
+  shortlist: [Int],
 ) -> List<Candidate> {
   // Skipping evaluations never changes the top results.
-  claim ranking.is_true_top(plan, grades, top, minimum, order, result)
+  claim ranking.is_true_top(plan, grades, top, minimum, order, shortlist, result)
 
   // An item that fails a mandatory condition is never returned.
   claim every winner in result {
@@ -23,8 +24,15 @@ pub fn rank_table(
     }
   }
 
-  ranked =
-    ranking.rank(plan, grades.size, top, minimum, order, [], (index, at) => grades[index][at])
+  ranked = ranking.rank(
+    plan,
+    grades.size,
+    top,
+    minimum,
+    order,
+    shortlist,
+    (index, at) => look_up_partial(grades[index], at),
+  )
   prove ranking.all_agree(ranked.known, grades)
   ranked.winners
 }
@@ -36,12 +44,13 @@ pub fn search_table(
   query: Query<Int>,
   top: Size,
   minimum: Score,
+  shortlist: [Int],
 ) -> List<Match<List<Score>, Int>> {
   // Only a query with a group that nothing could meet is refused.
   claim succeeds == query.can_be_met(false)
 
   // Skipping evaluations never changes the top results.
-  claim if succeeds { is_true_top(items, query, top, minimum, result) }
+  claim if succeeds { is_true_top(items, query, top, minimum, shortlist, result) }
 
   // An item that fails a mandatory part is never returned, wherever that part is in the query.
   claim if succeeds {
@@ -55,13 +64,13 @@ pub fn search_table(
     }
   }
 
-  matches = nearmiss.search(items, query, look_up, top, minimum)
+  matches = nearmiss.search(items, query, look_up, top, minimum, shortlist)
 
   // This is the table that the search's own claim speaks of.
   queries.Translation { conditions, plan } = queries.translate(query)
   table = items.map(item => conditions.map(condition => some(look_up(item, condition))))
 
-  proof top_is_the_querys(items, query, top, minimum, matches, plan, conditions, table)
+  proof top_is_the_querys(items, query, top, minimum, shortlist, matches, plan, conditions, table)
   matches
 }
 
@@ -70,6 +79,7 @@ proof fn top_is_the_querys(
   query: Query<Int>,
   top: Size,
   minimum: Score,
+  shortlist: [Int],
   matches: [Match<List<Score>, Int>],
   plan: Plan,
   conditions: [Int],
@@ -80,22 +90,31 @@ proof fn top_is_the_querys(
     table[index] == queries.row_of(conditions, queries.all_known(items[index]))
   }
 
-  require ranking.is_true_top(plan, table, top, minimum, :cautious, matches.map(found => Candidate {
-    index: found.index,
-    score: found.score,
-    other_end: found.score,
-  }))
+  require ranking.is_true_top(
+    plan,
+    table,
+    top,
+    minimum,
+    :cautious,
+    shortlist,
+    matches.map(found => Candidate {
+      index: found.index,
+      score: found.score,
+      other_end: found.score,
+    }),
+  )
 
   require every found in matches {
     found.index < items.size and found.item == items[found.index]
   }
 
-  claim is_true_top(items, query, top, minimum, matches)
+  claim is_true_top(items, query, top, minimum, shortlist, matches)
 
   prove every index in 0..items.size {
     plan.formula.score(table[index], false) == queries.score_of(query, items[index])
       and plan.formula.score(table[index], true) == queries.score_of(query, items[index])
       and plan.admits(table[index], minimum, :cautious) == qualifies(items[index], query, minimum)
+      and plan.admits(table[index], 0, :cautious) == not queries.excludes(query, items[index])
   } by {
     queries.plan_means_the_same(plan, query, conditions, queries.all_known(items[index]))
     queries.known_range_is_the_score(query, items[index], false)
@@ -112,25 +131,31 @@ spec fn is_true_top(
   query: Query<Int>,
   top: Size,
   minimum: Score,
+  shortlist: [Int],
   matches: [Match<List<Score>, Int>],
 ) -> Bool {
-  matches.size <= top
-    and (every found in matches {
-      found.index < items.size
-        and found.item == items[found.index]
-        and qualifies(items[found.index], query, minimum)
-        and found.score == queries.score_of(query, items[found.index])
-    })
+  (every at, found in matches {
+    found.index < items.size
+      and found.item == items[found.index]
+      and not queries.excludes(query, items[found.index])
+      and ((at < top and found.score >= minimum) or shortlist.has(found.index))
+      and found.score == queries.score_of(query, items[found.index])
+  })
     and (every later in 0..matches.size {
       every at in 0..later {
         outranks(matches[at], matches[later].index, matches[later].score)
       }
     })
+    and (every index in 0..items.size {
+      if shortlist.has(index) and not queries.excludes(query, items[index]) {
+        any found in matches { found.index == index }
+      }
+    })
     and every index in 0..items.size {
       not qualifies(items[index], query, minimum)
         or (any found in matches { found.index == index })
-        or (matches.size == top and every found in matches {
-          outranks(found, index, queries.score_of(query, items[index]))
+        or (matches.size >= top and every at in 0..top {
+          outranks(matches[at], index, queries.score_of(query, items[index]))
         })
     }
 }
@@ -150,11 +175,14 @@ pub fn search_partial_table(
   top: Size,
   minimum: Score,
   order: Order,
+  shortlist: [Int],
 ) -> List<RangedMatch<List<Score?>, Int>> {
   claim succeeds == query.can_be_met(false)
 
   // Skipping evaluations changes no item, place, range or mark.
-  claim if succeeds { is_ranged_top(items, query, top, minimum, order, result) }
+  claim if succeeds {
+    is_ranged_top(items, query, top, minimum, order, shortlist, result)
+  }
 
   // Whatever the unknown grades really are, a match's true score is in its range, and it passes
   // every mandatory part unless it's marked.
@@ -172,13 +200,14 @@ pub fn search_partial_table(
     }
   }
 
-  matches = nearmiss.search_with_unknowns(items, query, look_up_partial, top, minimum, order)
+  matches =
+    nearmiss.search_with_unknowns(items, query, look_up_partial, top, minimum, order, shortlist)
 
   queries.Translation { conditions, plan } = queries.translate(query)
   table = items.map(item => conditions.map(condition => look_up_partial(item, condition)))
 
   proof ranged_top_is_the_querys(
-    items, query, top, minimum, order, matches, plan, conditions, table,
+    items, query, top, minimum, order, shortlist, matches, plan, conditions, table,
   )
   prove every found in matches {
     every truth: List<Score> {
@@ -197,6 +226,7 @@ proof fn ranged_top_is_the_querys(
   top: Size,
   minimum: Score,
   order: Order,
+  shortlist: [Int],
   matches: [RangedMatch<List<Score?>, Int>],
   plan: Plan,
   conditions: [Int],
@@ -204,11 +234,19 @@ proof fn ranged_top_is_the_querys(
 ) {
   require queries.is_plan_of(plan, query, conditions), table.size == items.size
   require every index in 0..items.size { table[index] == queries.row_of(conditions, items[index]) }
-  require ranking.is_true_top(plan, table, top, minimum, order, matches.map(found => Candidate {
-    index: found.index,
-    score: found.score,
-    other_end: if order.is_high { found.low } else { found.high },
-  }))
+  require ranking.is_true_top(
+    plan,
+    table,
+    top,
+    minimum,
+    order,
+    shortlist,
+    matches.map(found => Candidate {
+      index: found.index,
+      score: found.score,
+      other_end: if order.is_high { found.low } else { found.high },
+    }),
+  )
 
   require every found in matches {
     found.index < items.size
@@ -217,12 +255,13 @@ proof fn ranged_top_is_the_querys(
       and found.is_unconfirmed == plan.needs_confirming(table[found.index])
   }
 
-  claim is_ranged_top(items, query, top, minimum, order, matches)
+  claim is_ranged_top(items, query, top, minimum, order, shortlist, matches)
 
   prove every index in 0..items.size {
     plan.formula.score(table[index], false) == queries.range_end(query, items[index], false)
       and plan.formula.score(table[index], true) == queries.range_end(query, items[index], true)
       and plan.admits(table[index], minimum, order) == gets_in(items[index], query, minimum, order)
+      and plan.admits(table[index], 0, order) == not queries.keeps_out(query, items[index])
       and (queries.keeps_out(query, items[index])
         or plan.needs_confirming(table[index]) == queries.is_unconfirmed(query, items[index]))
   } by {
@@ -246,18 +285,19 @@ spec fn is_ranged_top(
   top: Size,
   minimum: Score,
   order: Order,
+  shortlist: [Int],
   matches: [RangedMatch<List<Score?>, Int>],
 ) -> Bool {
-  matches.size <= top
-    and (every found in matches {
-      found.index < items.size
-        and found.item == items[found.index]
-        and gets_in(items[found.index], query, minimum, order)
-        and found.low == queries.range_end(query, items[found.index], false)
-        and found.high == queries.range_end(query, items[found.index], true)
-        and found.score == (if order == :hopeful { found.high } else { found.low })
-        and found.is_unconfirmed == queries.is_unconfirmed(query, items[found.index])
-    })
+  (every at, found in matches {
+    found.index < items.size
+      and found.item == items[found.index]
+      and not queries.keeps_out(query, items[found.index])
+      and ((at < top and found.score >= minimum) or shortlist.has(found.index))
+      and found.low == queries.range_end(query, items[found.index], false)
+      and found.high == queries.range_end(query, items[found.index], true)
+      and found.score == (if order == :hopeful { found.high } else { found.low })
+      and found.is_unconfirmed == queries.is_unconfirmed(query, items[found.index])
+  })
     and (every later in 0..matches.size {
       every at in 0..later {
         goes_before(
@@ -269,12 +309,17 @@ spec fn is_ranged_top(
         )
       }
     })
+    and (every index in 0..items.size {
+      if shortlist.has(index) and not queries.keeps_out(query, items[index]) {
+        any found in matches { found.index == index }
+      }
+    })
     and every index in 0..items.size {
       not gets_in(items[index], query, minimum, order)
         or (any found in matches { found.index == index })
-        or (matches.size == top and every found in matches {
+        or (matches.size >= top and every at in 0..top {
           goes_before(
-            found,
+            matches[at],
             index,
             queries.range_end(query, items[index], false),
             queries.range_end(query, items[index], true),

@@ -7,7 +7,7 @@ import ./formulas { Formula, cheaper }
 import ./requirements { Requirement }
 import ./scores { Answer, Score, agrees, answer_of, extends }
 
-part proofs/ranking
+part proofs/ranking, proofs/shortlist
 
 // A query that's ready to run. It has a cost for each condition.
 pub data Plan { formula: Formula, requirements: List<Requirement>, costs: List<Size> }
@@ -25,31 +25,40 @@ pub data Candidate { index: Size, score: Score, other_end: Score }
 // row empty unless its item is shortlisted.
 pub data Ranking { winners: List<Candidate>, known: List<List<Answer>> }
 
-// Whether these are the winners that grading every condition of every item would give.
+// Whether these are the winners that grading every condition of every item would give. The rest of
+// a shortlist is either beaten by the top or under the minimum, so all of them are in one order.
 pub spec fn is_true_top(
   plan: Plan,
   grades: [List<Score?>],
   top: Size,
   minimum: Score,
   order: Order,
+  shortlist: [Int],
   winners: [Candidate],
 ) -> Bool {
-  winners.size <= top
-    and (every winner in winners {
-      winner.index < grades.size
-        and plan.admits(grades[winner.index], minimum, order)
-        and winner == plan.candidate(winner.index, grades[winner.index], order)
-    })
-    and (every later in 0..winners.size {
-      every at in 0..later { outranks(winners[at], winners[later]) }
+  (every at, winner in winners {
+    winner.index < grades.size
+      and plan.admits(grades[winner.index], 0, order)
+      and winner == plan.candidate(winner.index, grades[winner.index], order)
+      and ((at < top and winner.score >= minimum) or shortlist.has(winner.index))
+  })
+    and is_in_order(winners)
+    and (every index in 0..grades.size {
+      not plan.admits(grades[index], minimum, order)
+        or has_item(winners, index)
+        or (winners.size >= top and every at in 0..top {
+          outranks(winners[at], plan.candidate(index, grades[index], order))
+        })
     })
     and every index in 0..grades.size {
-      not plan.admits(grades[index], minimum, order)
-        or (any winner in winners { winner.index == index })
-        or (winners.size == top and every winner in winners {
-          outranks(winner, plan.candidate(index, grades[index], order))
-        })
+      if shortlist.has(index) and plan.admits(grades[index], 0, order) { has_item(winners, index) }
     }
+}
+
+spec fn is_in_order(winners: [Candidate]) -> Bool {
+  every later in 0..winners.size {
+    every at in 0..later { outranks(winners[at], winners[later]) }
+  }
 }
 
 pub spec fn Plan.candidate(self, index: Size, grades: [Score?], order: Order) -> Candidate {
@@ -88,6 +97,33 @@ pub inline fn rank<E>(
   shortlist: [Int],
   grade: fn(Size, Size) -> Score? fails E,
 ) -> Ranking fails E {
+  // The winners are right, whatever the grades that were skipped would have been.
+  claim if succeeds {
+    every grades: List<List<Score?>> {
+      if all_agree(result.known, grades) {
+        is_true_top(plan, grades, top, minimum, order, shortlist, result.winners)
+      }
+    }
+  }
+
+  claim if succeeds {
+    every winner in result.winners { is_final(plan, result.known, winner) }
+  }
+
+  // And all that it knows came from `grade`.
+  claim if succeeds { result.known.size == item_count }
+  claim if succeeds {
+    every row in result.known { row.size == plan.costs.size or (top == 0 and row.size == 0) }
+  }
+
+  claim if succeeds {
+    every index, row in result.known {
+      every at, held in row {
+        if grade(index, at) returns answer { held == :unasked or held == answer_of(answer) }
+      }
+    }
+  }
+
   // The best are found without a look at the shortlist, so it can't change them or what they cost.
   var ranked = if top == 0 {
     Ranking { winners: [], known: List<List<Answer>>.filled(item_count, []) }
@@ -97,32 +133,67 @@ pub inline fn rank<E>(
 
   if shortlist.is_empty() { return ranked }
 
+  spec start = ranked
+  indexes = left_out(shortlist, ranked.winners, item_count)
   var others = List<Candidate>()
-  for index in left_out(shortlist, ranked.winners, item_count) {
+  for done, index in indexes {
+    invariant ranked.winners == start.winners and ranked.known.size == item_count
+    invariant has_settled(plan, order, start.known, ranked.known, indexes, done, others)
+    invariant every row in ranked.known {
+      row.size == plan.costs.size or (top == 0 and row.size == 0)
+    }
+
+    invariant every item, row in ranked.known {
+      every at, held in row {
+        if grade(item, at) returns answer { held == :unasked or held == answer_of(answer) }
+      }
+    }
+
+    spec earlier = ranked.known
+    spec before = others
     if top == 0 {
       ranked.known[index] = plan.first_answers(at => grade(index, at))
     }
 
     settled = plan.settle(index, edit ranked.known[index], order, at => grade(index, at))
     if settled is some(candidate) { others.push(candidate) }
+    proof settling_goes_on(
+      plan, order, start.known, earlier, ranked.known, indexes, done, before, others,
+    )
   }
 
+  spec unsorted = others
   others.sort_with(is_ahead)
+  proof shortlist_is_right(
+    plan, top, minimum, order, shortlist, start, ranked.known, indexes, unsorted, others,
+  )
   ranked.winners.append(others)
   ranked
 }
 
 // Returns the shortlisted items that didn't win, once each and in the list's order.
 fn left_out(shortlist: [Int], winners: [Candidate], item_count: Size) -> List<Size> {
+  claim are_left_out(shortlist, winners, item_count, result)
+
   var is_left_out = List.filled(item_count, false)
-  for index in shortlist {
+  for done, index in shortlist {
+    invariant every at in 0..item_count { is_left_out[at] == shortlist[..done].has(at) }
+
     if 0 <= index < item_count { is_left_out[index] = true }
   }
 
-  for winner in winners { is_left_out[winner.index] = false }
+  for done, winner in winners {
+    invariant every at in 0..item_count {
+      is_left_out[at] == (shortlist.has(at) and not has_item(winners[..done], at))
+    }
+
+    is_left_out[winner.index] = false
+  }
 
   var indexes = List<Size>()
   for index in 0..item_count {
+    invariant are_left_out(shortlist, winners, index, indexes)
+
     if is_left_out[index] { indexes.push(index) }
   }
 
@@ -145,6 +216,15 @@ fn Plan.settle<E>(
   order: Order,
   grade: fn(Size) -> Score? fails E,
 ) -> Candidate? fails E {
+  claim extends(old known, known)
+  claim if succeeds {
+    result == @best(index, known, 0, order) and (result is none or @is_settled(known))
+  }
+
+  claim every at, held in known {
+    if grade(at) returns answer { held == (old known)[at] or held == answer_of(answer) }
+  }
+
   loop {
     candidate = try @best_case(index, known, 0, order, known.has(:unknown))
     at = @next_condition(known, order) else return candidate
@@ -164,7 +244,7 @@ inline fn rank_top<E>(
   claim if succeeds {
     every grades: List<List<Score?>> {
       if all_agree(result.known, grades) {
-        is_true_top(plan, grades, top, minimum, order, result.winners)
+        is_true_top(plan, grades, top, minimum, order, [], result.winners)
       }
     }
   }
@@ -242,7 +322,7 @@ inline fn rank_top<E>(
   }
 
   prove every grades: List<List<Score?>> {
-    if all_agree(known, grades) { is_true_top(plan, grades, top, minimum, order, winners) }
+    if all_agree(known, grades) { is_true_top(plan, grades, top, minimum, order, [], winners) }
   } by {
     winners_are_right(plan, minimum, order, known, queue.items(), winners, grades, top)
   }

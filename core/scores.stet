@@ -32,10 +32,11 @@ pub spec fn end_of(grades: [Score?], at: Int, is_high: Bool) -> Score {
   }
 }
 
-// Whether these could be an item's grades, given the answers so far.
+// Whether these could be an item's grades, given the answers so far. As in `end_of`, a grade past
+// the end of the list is 0.
 pub spec fn agrees(known: [Answer], grades: [Score?]) -> Bool {
   every at in 0..known.size {
-    known[at] == :unasked or (at < grades.size and known[at] == answer_of(grades[at]))
+    known[at] == :unasked or known[at] == answer_of(if at < grades.size { grades[at] } else { 0 })
   }
 }
 

@@ -234,7 +234,7 @@ proof fn winners_are_right(
 ) {
   require is_sound(plan, minimum, order, known, queue, winners), all_agree(known, grades)
   require winners.size == top or (winners.size < top and queue.size == 0)
-  claim is_true_top(plan, grades, top, minimum, order, winners)
+  claim is_true_top(plan, grades, top, minimum, order, [], winners)
 
   prove every winner in winners {
     winner.index < grades.size

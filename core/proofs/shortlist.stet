@@ -1,0 +1,179 @@
+// Why the rest of a shortlist, settled one item at a time and sorted, is right after the winners.
+part of ranking
+
+// What `left_out` returns.
+spec fn are_left_out(
+  shortlist: [Int],
+  winners: [Candidate],
+  item_count: Size,
+  indexes: [Size],
+) -> Bool {
+  is_rising(indexes)
+    and (every index in indexes {
+      index < item_count and shortlist.has(index) and not has_item(winners, index)
+    })
+    and every index in 0..item_count {
+      if shortlist.has(index) { has_item(winners, index) or indexes.has(index) }
+    }
+}
+
+spec fn is_rising(indexes: [Size]) -> Bool {
+  every later in 0..indexes.size {
+    every at in 0..later { indexes[at] < indexes[later] }
+  }
+}
+
+// Whether a row has lost no answer. A search for the top 0 starts with empty ones.
+spec fn grows(earlier: [Answer], later: [Answer]) -> Bool {
+  earlier.size == 0 or extends(earlier, later)
+}
+
+// Whether the first `done` of the indexes are in `others` or excluded, and no other row has
+// changed.
+spec fn has_settled(
+  plan: Plan,
+  order: Order,
+  start: [List<Answer>],
+  known: [List<Answer>],
+  indexes: [Size],
+  done: Size,
+  others: [Candidate],
+) -> Bool {
+  known.size == start.size
+    and done <= indexes.size
+    and (every index in 0..known.size { grows(start[index], known[index]) })
+    and (every index in 0..known.size {
+      known[index] == start[index] or any at in 0..done { indexes[at] == index }
+    })
+    and (every other in others {
+      is_current(plan, 0, order, known, other)
+        and plan.is_settled(known[other.index])
+        and any at in 0..done { indexes[at] == other.index }
+    })
+    and (every later in 0..others.size {
+      every at in 0..later { others[at].index < others[later].index }
+    })
+    and every at in 0..done {
+      indexes[at] < known.size
+        and (plan.best(indexes[at], known[indexes[at]], 0, order) is none
+          or has_item(others, indexes[at]))
+    }
+}
+
+proof fn settling_goes_on(
+  plan: Plan,
+  order: Order,
+  start: [List<Answer>],
+  earlier: [List<Answer>],
+  later: [List<Answer>],
+  indexes: [Size],
+  done: Size,
+  before: [Candidate],
+  after: [Candidate],
+) {
+  require has_settled(plan, order, start, earlier, indexes, done, before), is_rising(indexes)
+  require done < indexes.size, indexes[done] < earlier.size == later.size
+  require grows(start[indexes[done]], later[indexes[done]])
+  require every index in 0..later.size { index == indexes[done] or later[index] == earlier[index] }
+  require if plan.best(indexes[done], later[indexes[done]], 0, order) is some(candidate) {
+    after == before + [candidate] and plan.is_settled(later[indexes[done]])
+  } else {
+    after == before
+  }
+
+  claim has_settled(plan, order, start, later, indexes, done + 1, after)
+}
+
+proof fn shortlist_is_right(
+  plan: Plan,
+  top: Size,
+  minimum: Score,
+  order: Order,
+  shortlist: [Int],
+  start: Ranking,
+  known: [List<Answer>],
+  indexes: [Size],
+  unsorted: [Candidate],
+  others: [Candidate],
+) {
+  require every grades: List<List<Score?>> {
+    if all_agree(start.known, grades) {
+      is_true_top(plan, grades, top, minimum, order, [], start.winners)
+    }
+  }
+
+  require every winner in start.winners { is_final(plan, start.known, winner) }
+  require known.size <= 1 << 56, indexes.size <= 1 << 56
+  require are_left_out(shortlist, start.winners, known.size, indexes)
+  require has_settled(plan, order, start.known, known, indexes, indexes.size, unsorted)
+  require is_permutation(others, unsorted), others.sorted(is_ahead)
+  claim every grades: List<List<Score?>> {
+    if all_agree(known, grades) {
+      is_true_top(plan, grades, top, minimum, order, shortlist, start.winners + others)
+    }
+  } by {
+    prove all_agree(start.known, grades)
+    prove every other in others {
+      other.index < grades.size
+        and plan.admits(grades[other.index], 0, order)
+        and other == plan.candidate(other.index, grades[other.index], order)
+        and shortlist.has(other.index)
+        and not has_item(start.winners, other.index)
+    } by {
+      prove unsorted.has(other)
+      best_is_right(plan, 0, order, other.index, known[other.index], grades[other.index])
+    }
+
+    prove every index in 0..grades.size {
+      if shortlist.has(index) and plan.admits(grades[index], 0, order) {
+        has_item(start.winners, index) or has_item(others, index)
+      }
+    } by {
+      best_is_right(plan, 0, order, index, known[index], grades[index])
+    }
+
+    others_follow(plan, grades, top, minimum, order, shortlist, start.winners, others)
+  }
+
+  claim every winner in start.winners + others { is_final(plan, known, winner) }
+
+  prove is_in_order(others)
+  prove every other in others { is_final(plan, known, other) } by {
+    prove unsorted.has(other)
+    if not known[other.index].has(:unknown) {
+      formulas.ends_meet(plan.formula, known[other.index], true)
+    }
+  }
+}
+
+proof fn others_follow(
+  plan: Plan,
+  grades: [List<Score?>],
+  top: Size,
+  minimum: Score,
+  order: Order,
+  shortlist: [Int],
+  winners: [Candidate],
+  others: [Candidate],
+) {
+  require is_true_top(plan, grades, top, minimum, order, [], winners), is_in_order(others)
+  require every other in others {
+    other.index < grades.size
+      and plan.admits(grades[other.index], 0, order)
+      and other == plan.candidate(other.index, grades[other.index], order)
+      and shortlist.has(other.index)
+      and not has_item(winners, other.index)
+  }
+
+  require every index in 0..grades.size {
+    if shortlist.has(index) and plan.admits(grades[index], 0, order) {
+      has_item(winners, index) or has_item(others, index)
+    }
+  }
+
+  claim is_true_top(plan, grades, top, minimum, order, shortlist, winners + others)
+
+  prove every winner in winners {
+    every other in others { outranks(winner, other) }
+  }
+}
