@@ -348,6 +348,105 @@ spec fn goes_before(
   }
 }
 
+// A shortlist changes no item, place or score among the matches that a search gives without it, and
+// adds only items that are on it.
+pub fn compare_searches(
+  items: [List<Score>],
+  query: Query<Int>,
+  top: Size,
+  minimum: Score,
+  shortlist: [Int],
+) -> (List<Match<List<Score>, Int>>, List<Match<List<Score>, Int>>) {
+  claim if succeeds {
+    (usual, matches) = result
+    usual.size <= matches.size and every at, found in matches {
+      if at < usual.size {
+        found.index == usual[at].index and found.score == usual[at].score
+      } else {
+        shortlist.has(found.index)
+      }
+    }
+  }
+
+  usual = nearmiss.search(items, query, look_up, top, minimum)
+  matches = nearmiss.search(items, query, look_up, top, minimum, shortlist)
+
+  queries.Translation { conditions, plan } = queries.translate(query)
+  table = items.map(item => conditions.map(condition => some(look_up(item, condition))))
+  proof ranking.shortlist_only_adds(
+    plan,
+    table,
+    top,
+    minimum,
+    :cautious,
+    shortlist,
+    usual.map(found => Candidate {
+      index: found.index,
+      score: found.score,
+      other_end: found.score,
+    }),
+    matches.map(found => Candidate {
+      index: found.index,
+      score: found.score,
+      other_end: found.score,
+    }),
+  )
+
+  (usual, matches)
+}
+
+// With unknown grades, it changes no range or mark either.
+pub fn compare_partial_searches(
+  items: [List<Score?>],
+  query: Query<Int>,
+  top: Size,
+  minimum: Score,
+  order: Order,
+  shortlist: [Int],
+) -> (List<RangedMatch<List<Score?>, Int>>, List<RangedMatch<List<Score?>, Int>>) {
+  claim if succeeds {
+    (usual, matches) = result
+    usual.size <= matches.size and every at, found in matches {
+      if at < usual.size {
+        found.index == usual[at].index
+          and found.score == usual[at].score
+          and found.low == usual[at].low
+          and found.high == usual[at].high
+          and found.is_unconfirmed == usual[at].is_unconfirmed
+      } else {
+        shortlist.has(found.index)
+      }
+    }
+  }
+
+  usual = nearmiss.search_with_unknowns(items, query, look_up_partial, top, minimum, order)
+  matches =
+    nearmiss.search_with_unknowns(items, query, look_up_partial, top, minimum, order, shortlist)
+
+  queries.Translation { conditions, plan } = queries.translate(query)
+  table = items.map(item => conditions.map(condition => look_up_partial(item, condition)))
+  proof ranking.shortlist_only_adds(
+    plan,
+    table,
+    top,
+    minimum,
+    order,
+    shortlist,
+    usual.map(found => Candidate {
+      index: found.index,
+      score: found.score,
+      other_end: if order.is_high { found.low } else { found.high },
+    }),
+    matches.map(found => Candidate {
+      index: found.index,
+      score: found.score,
+      other_end: if order.is_high { found.low } else { found.high },
+    }),
+  )
+
+  (usual, matches)
+}
+
 // These tie the calls that build a query to the words that the claims above use.
 
 pub proof fn want_is_its_grade(condition: Int, cost: Size, item: [Score]) {
