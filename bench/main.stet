@@ -41,14 +41,14 @@ fn deep(depth: Size, cost: Size) -> Query<Int> {
   query
 }
 
-fn measure(name: Str, item_count: Size, query: Query<Int>) {
+fn measure(name: Str, item_count: Size, query: Query<Int>, top: Size = 10, shortlist: [Int] = []) {
   items = List.filled_by(item_count, index => index)
   var calls = 0
   started = Clock.monotonic()
   matches = search(items, query, (item, condition) => {
     calls += 1
     grade(item, condition)
-  })
+  }, top, shortlist: shortlist)
 
   elapsed = Clock.monotonic() - started
   Console.print(
@@ -84,6 +84,9 @@ fn main() {
   measure("1000 wide, all costly", 20, wide(1000, 1))
   measure("1000 deep", 1000, deep(1000, 0))
   measure("100 deep, all costly", 100, deep(100, 1))
+  hundred = List.filled_by(100, at => at * 10_000)
+  measure("100 shortlisted", 1_000_000, typical(:p(2), 1), 10, hundred)
+  measure("100 shortlisted, top 0", 1_000_000, typical(:p(2), 1), 0, hundred)
   measure_with_unknowns("cautious", 1_000_000, typical(:p(2), 0), :cautious)
   measure_with_unknowns("hopeful, two costly", 1_000_000, typical(:p(2), 1), :hopeful)
   measure_with_unknowns("cautious, 1000 wide, all costly", 20, wide(1000, 1), :cautious)

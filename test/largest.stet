@@ -54,12 +54,38 @@ fn are_a_million_ties_broken() -> Bool {
     == [(999_999, 0.999999, 1), (999_998, 0.999998, 1)]
 }
 
+// The shortlist names every item twice, and the odd ones pass the mandatory condition.
+fn is_a_shortlist_of_a_million_ranked(top: Size) -> Bool {
+  items = List.filled_by(1_000_000, index => index)
+  parts = List.filled_by(7, at => want(at, cost: at / 5)) + [want(7).mandatory().weighted(0)]
+  matches = search(items, all_of(parts), (item, at) => {
+    if at == 7 { yes_if(item % 2 == 1) } else { Score.units(item) }
+  }, top, shortlist: items + items)
+
+  matches.map(found => (Int(found.index), found.score.units))
+    == items.filter(item => item % 2 == 1).reversed().map(item => (item, item))
+}
+
+fn is_a_shortlist_of_a_million_ranged() -> Bool {
+  items = List.filled_by(1_000_000, index => index)
+  query = any_of([want(0), want(1, cost: 1)], :strict)
+  matches = search_with_unknowns(items, query, (item, at) => {
+    if at == 0 { none } else { Score.units(item) }
+  }, shortlist: items)
+
+  matches.map(found => (Int(found.index), found.low.units, found.high.units))
+    == items.reversed().map(item => (item, item, 1_000_000))
+}
+
 fn main() {
   if not is_deep_query_scored(20_000, 1) { panic("a query 20,000 levels deep went wrong") }
   if not is_deep_query_scored(20_000, 0.25) { panic("a loss 20,000 levels deep went wrong") }
   if not are_the_best_of_a_million_found() { panic("a search of a million items went wrong") }
   if not is_deep_unknown_listed(20_000) { panic("an unknown 20,000 levels deep went wrong") }
   if not are_a_million_ties_broken() { panic("a hopeful search of a million items went wrong") }
+  if not is_a_shortlist_of_a_million_ranked(0) { panic("a long shortlist alone went wrong") }
+  if not is_a_shortlist_of_a_million_ranked(10) { panic("a long shortlist went wrong") }
+  if not is_a_shortlist_of_a_million_ranged() { panic("a long shortlist's ranges went wrong") }
 
   started = Clock.monotonic()
   if not is_deep_costly_query_explained(1000) { panic("a costly query's loss went wrong") }
