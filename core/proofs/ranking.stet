@@ -38,7 +38,8 @@ spec fn is_sound(
   winners: [Candidate],
 ) -> Bool {
   opaque
-  (every waiting in queue { is_current(plan, minimum, order, known, waiting) })
+  known.size <= 1 << 56
+    and (every waiting in queue { is_current(plan, minimum, order, known, waiting) })
     and has_no_repeats(queue)
     and (every winner in winners {
       is_current(plan, minimum, order, known, winner) and plan.is_settled(known[winner.index])

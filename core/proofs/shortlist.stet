@@ -72,7 +72,7 @@ proof fn settling_goes_on(
   after: [Candidate],
 ) {
   require has_settled(plan, order, start, earlier, indexes, done, before), is_rising(indexes)
-  require done < indexes.size, indexes[done] < earlier.size == later.size
+  require done < indexes.size <= 1 << 56, indexes[done] < earlier.size == later.size
   require grows(start[indexes[done]], later[indexes[done]])
   require every index in 0..later.size { index == indexes[done] or later[index] == earlier[index] }
   require if plan.best(indexes[done], later[indexes[done]], 0, order) is some(candidate) {
