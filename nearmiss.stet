@@ -179,6 +179,9 @@ pub fn search<Item, Condition: Owned + Copy + Equal, E>(
     }
   }
 
+  // Only a shortlist can make it longer than the top.
+  claim if succeeds and shortlist.is_empty() { result.size <= top }
+
   // All that it lost is listed.
   claim if succeeds {
     every found in result {
@@ -273,6 +276,9 @@ pub fn search_with_unknowns<Item, Condition: Owned + Copy + Equal, E>(
         and found.score == if order.is_high { found.high } else { found.low }
     }
   }
+
+  // Only a shortlist can make it longer than the top.
+  claim if succeeds and shortlist.is_empty() { result.size <= top }
 
   // All that it lost is listed.
   claim if succeeds {

@@ -110,6 +110,8 @@ pub inline fn rank<E>(
     every winner in result.winners { is_final(plan, result.known, winner) }
   }
 
+  claim if succeeds and shortlist.is_empty() { result.winners.size <= top }
+
   // And all that it knows came from `grade`.
   claim if succeeds { result.known.size == item_count }
   claim if succeeds {
@@ -252,6 +254,8 @@ inline fn rank_top<E>(
   claim if succeeds {
     every winner in result.winners { is_final(plan, result.known, winner) }
   }
+
+  claim if succeeds { result.winners.size <= top }
 
   // And all that it knows came from `grade`.
   claim if succeeds { result.known.size == item_count }
