@@ -30,8 +30,8 @@
 - To fail a mandatory condition is to get anything short of full credit, unless the query gives a lower
   pass mark.
 - A mandatory part counts inside an "or" or a "not", just as it's written.
-- Items with no credit at all aren't returned by default, so that a strict search returns just what a
-  Boolean one would.
+- Items with no credit at all aren't returned by default, unless they're shortlisted, so that a strict
+  search returns just what a Boolean one would.
 - A search fails with `NothingToMeet` if the query has an "or" with no weighted part, or a negated
   "and" with none, since that loss has no condition to blame. Otherwise such an "and" scores 1, as
   does the negation of such an "or", so it fully meets a strict "or" around it.
@@ -50,7 +50,6 @@
 - Making a part mandatory twice keeps the higher pass mark, and a mark of 0 excludes nothing. But
   `mandatory(0)` counts as one of the two times, so that part can't be lenient any more.
 - Negating a part keeps its weight.
-- A search for the top 0 grades only the shortlisted items.
 - The shortlisted items that aren't among the matches are graded once those are ranked, in the list's
   order. So the shortlist's own order doesn't decide which grading fails first.
 - If `grade` fails, the search fails in the same way, and returns nothing.

@@ -60,8 +60,8 @@ item, which is an exact decimal from 0 to 1 with six places.
 | `.negated()` | A "not", which scores 1 minus the score. |
 | `.weighted(w)` | Sets how much a part counts in its group. The default is 1. |
 | `.mandatory(at_least)` | Excludes the items that fail this part. The default pass mark is 1. With a weight of 0, it only filters. |
-| `search(items, query, grade, top, minimum)` | Returns the best `top` items (10 by default) that score at least `minimum` (by default, anything over 0). Ties keep the list's order. |
-| `search_with_unknowns(items, query, grade, top, minimum, order)` | The same, where a grade may be unknown. See below. |
+| `search(items, query, grade, top, minimum, shortlist)` | Returns the best `top` items (10 by default) that score at least `minimum` (by default, anything over 0). Ties keep the list's order. The rest of any shortlist follows them. |
+| `search_with_unknowns(items, query, grade, top, minimum, order, shortlist)` | The same, where a grade may be unknown. See below. |
 | `.mandatory_leniently(at_least)` | The same as `.mandatory`, but gives an unknown grade the benefit of the doubt. |
 | `yes_if`, `score_of`, `weight_of`, `strictness_of` | Convert from a Bool or a float. Scores and weights round to six places, so 0.9999996 is full credit, and 0.0000004 is no weight. |
 
@@ -171,12 +171,64 @@ loosen a mandatory part inside or around it. A part that's given both is an ordi
 `score_of` returns none for a float that's out of range, or NaN. If you return that from `grade`, it
 counts as unknown, so write `score_of(x) else fail …` where it would be a mistake.
 
+## A shortlist
+To keep some items in sight as you adjust a query, give either search their positions as `shortlist`. A
+match's `index` is its position. They're returned even if they're outside the top, under `minimum` or
+score 0.
+
+```stet
+import local/nearmiss { Score, all_of, search, want }
+
+data Flat { name: Text, cheap: Score, quiet: Score }
+
+type Wish = cheap | quiet
+
+fn grade(flat: Flat, wish: Wish) -> Score {
+  match wish {
+    :cheap => flat.cheap
+    :quiet => flat.quiet
+  }
+}
+
+fn main() {
+  flats = [
+    Flat { name: "Mill Lane", cheap: 1, quiet: 0.8 },
+    Flat { name: "Park View", cheap: 0.4, quiet: 0.2 },
+    Flat { name: "Elm Street", cheap: 0.6, quiet: 0.8 },
+  ]
+
+  query = all_of([want(Wish.cheap), want(Wish.quiet)], :average)
+  for found in search(flats, query, grade, top: 1, shortlist: [1]) {
+    Console.print("{found.score} {found.item.name}")
+    for loss in found.losses { Console.print("  lost {loss.amount} on {loss.condition}") }
+  }
+}
+```
+```text
+0.900000 Mill Lane
+  lost 0.100000 on quiet
+0.300000 Park View
+  lost 0.400000 on quiet
+  lost 0.300000 on cheap
+```
+
+- The matches that you'd get without it come first, unchanged. The other shortlisted items follow, best
+  first, with ties settled as usual. So there may be more results than `top`.
+- **An item that fails a mandatory part is still left out.** An unknown grade is judged as usual there,
+  so it only gets the benefit of the doubt in a lenient part.
+- Each is an ordinary match, with all that it would have in a search that asks for everything. If
+  `grade` fails for one, the search fails.
+- The shortlist's order doesn't matter. A position counts once, and one that the list doesn't have is
+  ignored.
+- It costs no extra grade for any other item. A search for the top 0 gives just the shortlist, and
+  grades nothing else.
+
 ## Speed
 A million items under eight conditions take about 0.25 s and 140 MB, apart from your own grading. With
 two of those conditions costly, finding the top ten graded them 512 times instead of two million. At
 p = 50 it's four times slower, and at a p that isn't a multiple of 0.25, such as 1.37, about twelve
-times. With unknown grades, a search takes about half as long again. bench/main.stet measures these
-times.
+times. With unknown grades, a search takes about half as long again. A shortlist of 100 adds about 2 ms
+to a search of a million. bench/main.stet measures these times.
 
 Scoring and explaining an item take a few passes over the query, and a few more for each costly grade.
 So an item that needs all of 1,000 costly conditions takes about 20 ms, and 10,000 take 2 s.
@@ -208,6 +260,12 @@ These hold of `search_with_unknowns`, in both orders:
   no match is marked.
 - A match's losses add up to exactly 1 minus its score, and the same queries are refused.
 
+These hold of both searches with any shortlist, as do all of those above:
+- The matches without it come first, with the same items, order, scores, ranges and marks. Only
+  shortlisted items follow, best first, and no item comes twice.
+- Every shortlisted item in the list is returned, unless a mandatory part excludes it. Its score, range
+  and mark are those that grading everything would give.
+
 It's also proved that `between`, `between_dates` and `on_or_before`, which the other curves call, give
 full credit to just the values in range.
 
@@ -230,6 +288,10 @@ Random queries are compared with plain models for:
 - What a match lists to find out, that skipping evaluations doesn't change it, and that a hopeful search
   blames no unknown.
 - That with nothing unknown, both orders ask for the same grades as `search`, and give the same losses.
+- That a shortlist changes no match's losses or list to find out, and that a shortlisted item's are
+  those of a search for everything.
+- That a shortlisted item is asked just what a search for everything would ask it, and any other item
+  just what it's asked without the shortlist.
 
 Trying every answer also finds no wasted grade in small Boolean queries that name each condition once.
 Nor does it in one group that's `:average`, `:p(2)` or `:strict`, with weights from 0.5 to 3 or of 0,
