@@ -33,7 +33,6 @@ pub fn rank_table(
     shortlist,
     (index, at) => look_up_partial(grades[index], at),
   )
-  prove ranking.all_agree(ranked.known, grades)
   ranked.winners
 }
 

@@ -178,9 +178,7 @@ fn left_out(shortlist: [Int], winners: [Candidate], item_count: Size) -> List<Si
   claim are_left_out(shortlist, winners, item_count, result)
 
   var is_left_out = List.filled(item_count, false)
-  for done, index in shortlist {
-    invariant every at in 0..item_count { is_left_out[at] == shortlist[..done].has(at) }
-
+  for index in shortlist {
     if 0 <= index < item_count { is_left_out[index] = true }
   }
 

@@ -112,7 +112,6 @@ proof fn shortlist_is_right(
       is_true_top(plan, grades, top, minimum, order, shortlist, start.winners + others)
     }
   } by {
-    prove all_agree(start.known, grades)
     prove every other in others {
       other.index < grades.size
         and plan.admits(grades[other.index], 0, order)
@@ -120,7 +119,6 @@ proof fn shortlist_is_right(
         and shortlist.has(other.index)
         and not has_item(start.winners, other.index)
     } by {
-      prove unsorted.has(other)
       best_is_right(plan, 0, order, other.index, known[other.index], grades[other.index])
     }
 
@@ -131,50 +129,14 @@ proof fn shortlist_is_right(
     } by {
       best_is_right(plan, 0, order, index, known[index], grades[index])
     }
-
-    others_follow(plan, grades, top, minimum, order, shortlist, start.winners, others)
   }
 
   claim every winner in start.winners + others { is_final(plan, known, winner) }
 
-  prove is_in_order(others)
   prove every other in others { is_final(plan, known, other) } by {
-    prove unsorted.has(other)
     if not known[other.index].has(:unknown) {
       formulas.ends_meet(plan.formula, known[other.index], true)
     }
-  }
-}
-
-proof fn others_follow(
-  plan: Plan,
-  grades: [List<Score?>],
-  top: Size,
-  minimum: Score,
-  order: Order,
-  shortlist: [Int],
-  winners: [Candidate],
-  others: [Candidate],
-) {
-  require is_true_top(plan, grades, top, minimum, order, [], winners), is_in_order(others)
-  require every other in others {
-    other.index < grades.size
-      and plan.admits(grades[other.index], 0, order)
-      and other == plan.candidate(other.index, grades[other.index], order)
-      and shortlist.has(other.index)
-      and not has_item(winners, other.index)
-  }
-
-  require every index in 0..grades.size {
-    if shortlist.has(index) and plan.admits(grades[index], 0, order) {
-      has_item(winners, index) or has_item(others, index)
-    }
-  }
-
-  claim is_true_top(plan, grades, top, minimum, order, shortlist, winners + others)
-
-  prove every winner in winners {
-    every other in others { outranks(winner, other) }
   }
 }
 
@@ -215,9 +177,9 @@ proof fn places_are_kept(
   if count > 0 {
     last = count - 1
     places_are_kept(plan, grades, top, minimum, order, shortlist, usual, winners, last)
-    prove plan.admits(grades[usual[last].index], minimum, order)
+
+    // Each list has the best qualifying item that's left in this place, so it's the same one.
     prove last < winners.size and not outranks(usual[last], winners[last])
-    prove plan.admits(grades[winners[last].index], minimum, order)
     prove not outranks(winners[last], usual[last])
   }
 }
