@@ -239,6 +239,9 @@ If your queries come from strangers, limit how deep they go:
   1 GB.
 
 ## What's proved
+Here an item is "excluded" if a mandatory part keeps it out. An unknown grade can do that too, unless the
+part is lenient.
+
 These hold of `search`, for any query that you can build, with the arithmetic's real rounding:
 - The matches, their order and their scores are those that grading everything would give, whatever
   the costs are. No item is left out, unless it's excluded, under `minimum` or beaten by `top` others.
@@ -247,35 +250,41 @@ These hold of `search`, for any query that you can build, with the arithmetic's 
 - Doing better on a condition that isn't negated never lowers a score. Nor does it get an item
   excluded, unless a mandatory part negates that condition.
 - A match's losses add up to exactly 1 minus its score.
-- A query is refused just when an "or" that isn't negated, or an "and" that is, has no weighted part.
+- A query is refused just when it has an "or" in which no part has a weight over 0. For this, a negated
+  "and" counts as an "or", and a negated "or" doesn't.
 
-These hold of `search_with_unknowns`, in both orders:
-- The matches, their order, their ranges and their marks are those that asking about everything would
-  give. No item is left out, unless it's excluded, under `minimum` or beaten by `top` others.
+These hold of `search_with_unknowns`, whether it's cautious or hopeful:
+- The matches, their order, their ranges and which are unconfirmed are just what asking about everything
+  would give. No item is left out, unless it's excluded, under `minimum` or beaten by `top` others.
 - Whatever the unknown grades really are, a match's true score is in its range, and it passes every
-  mandatory part unless it's marked unconfirmed.
+  mandatory part unless it's unconfirmed.
 - Learning a grade never widens a range. Doing better on a condition that isn't negated lowers neither
-  end, and leniency changes neither.
+  end, and making a part lenient changes neither.
 - With nothing unknown, both ends are the score that `search` gives, the same items are excluded, and
-  no match is marked.
-- A match's losses add up to exactly 1 minus its score, and the same queries are refused.
+  no match is unconfirmed.
+- A match's losses add up to exactly 1 minus its score, and it refuses the same queries as `search`.
 
-These hold of both searches with any shortlist, as do all of those above:
-- The matches without it come first, with the same items, order, scores, ranges and marks. Only
-  shortlisted items follow, best first, and no item comes twice.
-- Every shortlisted item in the list is returned, unless a mandatory part excludes it. Its score, range
-  and mark are those that grading everything would give.
+All of that still holds with a shortlist, and so do these, for both searches:
+- The matches that you'd get without it come first, in the same order. Their scores, their ranges and
+  which are unconfirmed don't change.
+- Only shortlisted items follow them, best first, and no item comes twice.
+- Every shortlisted item is returned, unless it's excluded. Its score, its range and whether it's
+  unconfirmed are what grading everything would give.
 
-It's also proved that `between`, `between_dates` and `on_or_before`, which the other curves call, give
-full credit to just the values in range.
+Of the curves, `between`, `between_dates` and `on_or_before` are proved to give full credit to just the
+values in range. The rest, such as `at_most`, are built on those, and are only tested.
 
-The claims are in proved.stet. core/proofs/queries.stet says what a query means, and ranges.stet beside
-it says what it means with unknown grades. The proofs stop here:
-- They're about calls that return.
-- They use numbers for the conditions and a table for `grade`. That stands for any `grade` that
-  doesn't fail, and gives the same answer each time.
-- A group's score is taken to be what the package's own arithmetic makes of its parts' scores and
-  weights. That this is the p-norm is only tested.
+The proofs stop here:
+- They don't say that a search ends or that it can't panic, and a very deep query does panic.
+- They assume that `grade` doesn't fail, and gives the same answer each time. They use numbers to stand
+  for your conditions.
+- They take a group's score from the package's own arithmetic. That this matches the formula above is
+  only tested.
+- They don't say which conditions a loss is blamed on, what a match lists to find out, or which grades
+  are asked for. Those are only tested.
+
+The claims are in proved.stet and curves.stet. core/proofs/queries.stet says what a query means, and
+ranges.stet beside it says what it means with unknown grades.
 
 ## What's only tested
 Random queries are compared with plain models for:
