@@ -5,8 +5,9 @@
 
 - 90,000 random queries, through both searches and both orders, against a model written apart from the
   project's. They had shortlists, costs, unknowns, mandatory and lenient parts, many ties, empty groups,
-  any p, and weights from 0 to the largest. Exclusions, order, marks, lists and losses all agreed. So did
-  scores and ranges, but for 40 queries that were one millionth off.
+  any p, and weights from 0 to the largest. Exclusions, order and marks all agreed. So did lists, losses
+  (to 30 millionths) and scores, apart from 40 queries with a score one millionth off. Those three weren't
+  compared for a match where some group's score was close to a rounding tie.
 - Each of those again with no shortlist, and as a search for everything at no cost. Neither skipping
   nor a shortlist changed a match. No grade was asked twice, and a shortlist cost no other item a grade.
 - Curves and conversions at NaN, infinities, the smallest floats, a leap day and the years 1 and 9999.
