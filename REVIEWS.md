@@ -43,3 +43,48 @@ README.md or NOTES.md names each of these gaps. I saw each one, and the likelies
    an item that any grade would let in. A lenient "x and not x" returns one that no grade would.
 8. **Some costly grades are wasted.** Take a strict "or" of a (weight 10, cost 200) and b (weight 1, cost
    100), at a minimum of 0.5. It grades b first, though b can give no more than 0.1.
+
+## 2027-01-09, at 55743e4
+**No bug found.** This looked where the review above didn't, from callers that aren't committed.
+
+- 60,000 random searches with unknowns and shortlists. A development build, a release and JavaScript gave
+  the same results, and asked for the same grades in the same order. Scores were within 1.04 millionths
+  of the unrounded formula, three groups deep.
+- In those, no loss went to a condition that was met or weightless. Learning what a match lists settled
+  its range and its mark. No costly grade went to an item that was already excluded, or to one off the
+  shortlist that was beaten or under `minimum`. Those ranges and scores were compared to 4 millionths.
+- README.md's three examples print what it shows. `stet release` and `stet prove deps` pass in a caller.
+- The demo and the benchmark from before each of the last two features build unchanged, and the demo
+  prints the same. Tiny searches and searches for everything take no more instructions than they did
+  before the shortlist.
+- Borrowed, uncopyable and 1 MB items. Sets, optionals and private records as conditions. A search inside
+  `grade`, a slice, no items, and the largest top, cost and shortlist position.
+
+### For the owner to decide
+Each follows from a rule or a limit that README.md or NOTES.md gives, or from a parameter's type. I saw
+each one, and the likeliest to hurt come first.
+
+1. **Ruling out a curve excludes far too much.** Grade "near the motorway" by
+   `at_most(minutes, 10.0, :exponential(10.0))`, and ask for `want(x).negated().mandatory()`, as README.md
+   says to. A flat that's 120 minutes away is excluded, since its grade is 0.000488 and not 0.
+2. **A fade of 0 panics.** `near(x, target, :linear(target * 0.1))` panics at the caller's line if the
+   target is 0 or NaN, and a `catch` doesn't help. README.md says that curves fail on NaN, and doesn't
+   say that the distance has to be over 0.
+3. **A filter doesn't guard a free grade.** Take an "and" of mandatory "has a garden" and "garden's size",
+   where grading the size fails if there's no garden. One such flat fails the whole search. If the size
+   costs 1, the search works.
+4. **README.md's "20,000 levels deep works" isn't true in other hosts.** With "and" and "or" in turn, a
+   caller that's built as Wasm works at 300 levels and **panics at 400**. JavaScript works at 1,000 and
+   panics at 2,000, and a Python library works at 5,000 and panics at 10,000. Native programs do take
+   20,000. So a limit for strangers that's taken from README.md may be 50 times too high.
+5. **Rounding can break a true tie.** Take an averaging "and" of six conditions, an item graded
+   (0.666667, 0, 0, 0.666667, 0.666667, 0), and then one with those grades reversed. The later one comes
+   first, at 0.333334 against 0.333333. That's within the stated millionth, but ties should keep the
+   list's order. It happened to 3% of such pairs with random grades.
+6. **Far misses all score 0.** With `at_most(rent, 1500.0, :bell(100.0))` alone, rents of 2,500 and 2,000
+   give no results. At a minimum of 0 they tie, so 2,500 comes first. A bell reaches 0 at about 4.6 times
+   its distance, and an exponential at 21 times.
+7. **Memory grows as items times conditions, even for those never graded.** 300,000 items under 1,000
+   costly conditions take 2.6 GB, though all but ten fail a free filter.
+8. **README.md's 20 ms for 1,000 costly conditions is for one flat group at a quick p.** That took 33 ms
+   here. As an "and" of 500 two-part "or"s, one item takes 130 ms at p = 2, and 1.7 s at p = 1.37.
