@@ -1,18 +1,15 @@
 # Notes
 
 ## Open questions
-- **Should a shortlisted item that fails a mandatory part be returned?** Taken not to. The ticket says
-  that every shortlisted item is, but SPEC.md and rule 3 say that failing a mandatory part always
-  excludes an item, and a search for everything gives it no score or explanation. The same goes for an
-  item that fails an ordinary mandatory part only because a grade is unknown. To show either kind, a
-  match would need a new way to say that it's excluded.
+There are none.
 
 ## Rules that must always hold
 1. At full strictness with equal weights, yes-or-no conditions behave exactly like Boolean logic.
 2. Doing better on a condition that isn't negated never lowers an item's score, or either end of its
    range.
-3. An item that's known to fail a mandatory part is never returned, even if it's shortlisted. Whatever
-   its unknown grades really are, a match passes every mandatory part, unless it's marked unconfirmed.
+3. An item that fails a mandatory part is never returned, even if it's shortlisted, and even if it only
+   fails because a grade is unknown. Whatever its unknown grades really are, a match passes every
+   mandatory part, unless it's marked unconfirmed.
 4. Skipping evaluations never changes the top results: their items, order, scores, ranges, losses,
    marks or lists.
 5. All that an item lost is traced to conditions, and none of it to a condition that it met in full.
