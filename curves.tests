@@ -102,3 +102,21 @@ test "dates fade by the day" {
   expect between_dates(each(day("2028-02-19"), day("2028-02-26")), first, last, fade) == 0.9
   expect between_dates(first, last, first, fade) fails :backward_range
 }
+
+fn each_fade_of(distance: F64) -> Fade {
+  each(Fade.linear(distance), :exponential(distance), :bell(distance))
+}
+
+fn tenth_of(target: F64) -> F64 { target * 0.1 }
+
+test "a distance of 0 is a sharp edge" {
+  // A float's 0 has a sign, and a miss over the negative one is minus infinity.
+  fade = each_fade_of(tenth_of(each(0.0, -0.0)))
+  expect near(0.0, 0.0, fade) == 1 and near(each(0.000001, -1.0), 0.0, fade) == 0
+  expect between(each(1.0, 2.0), 1.0, 2.0, fade) == 1
+  expect between(each(2.5, F64.infinity()), 1.0, 2.0, fade) == 0
+  expect between(F64.nan(), 1.0, 2.0, fade) fails :not_a_number
+  expect between(1.5, 2.0, 1.0, fade) fails :backward_range
+  expect on_or_before(day("2027-03-01"), day("2027-03-01"), fade) == 1
+  expect on_or_before(day("2027-03-02"), day("2027-03-01"), fade) == 0
+}
