@@ -36,9 +36,9 @@ pub Ungradable is Shown {
 
 // The range includes its ends, which may be infinite.
 pub fn between(value: F64, low: F64, high: F64, fade: Fade) -> Score fails Ungradable {
-  // Full credit goes to just the numbers in range.
   claim fails == (value.is_nan() or not (low <= high))
-  claim if succeeds { (result == 1) == (low <= value <= high) }
+  claim if succeeds { is_grade_for(low <= value <= high, fade, result) }
+  claim never panics
 
   if value.is_nan() or low.is_nan() or high.is_nan() { fail :not_a_number }
   if low > high { fail :backward_range }
@@ -53,21 +53,34 @@ pub fn between(value: F64, low: F64, high: F64, fade: Fade) -> Score fails Ungra
 }
 
 pub fn at_most(value: F64, limit: F64, fade: Fade) -> Score fails Ungradable {
+  claim fails == (value.is_nan() or limit.is_nan())
+  claim if succeeds { is_grade_for(value <= limit, fade, result) }
+  claim never panics
+
   between(value, -F64.infinity(), limit, fade)
 }
 
 pub fn at_least(value: F64, limit: F64, fade: Fade) -> Score fails Ungradable {
+  claim fails == (value.is_nan() or limit.is_nan())
+  claim if succeeds { is_grade_for(value >= limit, fade, result) }
+  claim never panics
+
   between(value, limit, F64.infinity(), fade)
 }
 
 pub fn near(value: F64, target: F64, fade: Fade) -> Score fails Ungradable {
+  claim fails == (value.is_nan() or target.is_nan())
+  claim if succeeds { is_grade_for(value == target, fade, result) }
+  claim never panics
+
   between(value, target, target, fade)
 }
 
 // The range includes both of its days.
 pub fn between_dates(date: Date, first: Date, last: Date, fade: Fade) -> Score fails Ungradable {
   claim fails == (first > last)
-  claim if succeeds { (result == 1) == (first <= date <= last) }
+  claim if succeeds { is_grade_for(first <= date <= last, fade, result) }
+  claim never panics
 
   if first > last { fail :backward_range }
 
@@ -75,14 +88,23 @@ pub fn between_dates(date: Date, first: Date, last: Date, fade: Fade) -> Score f
 }
 
 pub fn on_or_before(date: Date, last: Date, fade: Fade) -> Score {
-  claim (result == 1) == (date <= last)
+  claim is_grade_for(date <= last, fade, result)
+  claim never panics
 
   if date <= last { 1 } else { grade_miss(F64(time.days_between(last, date)), fade) }
 }
 
-pub fn on_or_after(date: Date, first: Date, fade: Fade) -> Score { on_or_before(first, date, fade) }
+pub fn on_or_after(date: Date, first: Date, fade: Fade) -> Score {
+  claim is_grade_for(date >= first, fade, result)
+  claim never panics
+
+  on_or_before(first, date, fade)
+}
 
 pub fn near_date(date: Date, target: Date, fade: Fade) -> Score {
+  claim is_grade_for(date == target, fade, result)
+  claim never panics
+
   min(on_or_after(date, target, fade), on_or_before(date, target, fade))
 }
 
@@ -95,4 +117,13 @@ fn grade_miss(miss: F64, fade: Fade) -> Score {
   }
 
   Score.units((credit * 1e6).round().to_int_clamped(0, 999_999))
+}
+
+// Full credit goes to just what's in range, and a distance of 0 gives the rest none.
+spec fn is_grade_for(is_in_range: Bool, fade: Fade, grade: Score) -> Bool {
+  is_sharp = match fade {
+    :linear(half) | :exponential(half) | :bell(half) => half == 0.0
+  }
+
+  if is_in_range { grade == 1 } else if is_sharp { grade == 0 } else { grade < 1 }
 }

@@ -120,3 +120,25 @@ test "a distance of 0 is a sharp edge" {
   expect on_or_before(day("2027-03-01"), day("2027-03-01"), fade) == 1
   expect on_or_before(day("2027-03-02"), day("2027-03-01"), fade) == 0
 }
+
+// These draw plain floats, since a generated Fade only has what its type lets in.
+test "the check accepts just the distances that are finite and not negative" (drawn: F64) {
+  distance = each(drawn, 0.0, -0.0, 2.0, -1.0, F64.nan(), F64.infinity())
+  expect (Distance.of(distance) is not none) == (distance.is_finite() and distance >= 0.0)
+}
+
+test "any allowed distance gives full credit to just the values in range" (
+  drawn: F64,
+  values: [F64; 3],
+) {
+  distance = each(drawn.abs(), 0.0, -0.0, 0.0.nextafter(1.0), F64.max_value())
+  if not distance.is_finite() or values.any(value => value.is_nan()) { return }
+
+  fade = each_fade_of(distance)
+  (low, high) = (min(values[0], values[1]), max(values[0], values[1]))
+  for value in [values[2], low, high, low.nextafter(-F64.infinity()), F64.infinity()] {
+    credit = between(value, low, high, fade)
+    expect (credit == 1) == (low <= value <= high)
+    expect distance > 0.0 or credit == 0 or credit == 1
+  }
+}
