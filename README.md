@@ -87,7 +87,22 @@ around it. So if you gather your filters in one, give it a weight of 0 too.
 `curves` grades numbers by `at_most`, `at_least`, `near` and `between`, and dates by `on_or_before`,
 `on_or_after`, `near_date` and `between_dates`. Outside the range, the grade fades by `:linear(d)`,
 `:exponential(d)` or `:bell(d)`, where d is the distance that gets half credit, in days for a date.
-They fail on NaN, and on a range that's backward.
+They fail on a value or an end that's NaN, and on a range that's backward.
+
+A distance of 0 is a sharp edge: every fade then gives 1 in range and 0 outside it. **A distance that's
+negative, NaN or infinite isn't allowed, and panics.** So check a computed one with `Distance.of`, which
+returns none for those.
+
+```stet
+import local/nearmiss/curves { Distance, Score }
+
+data BadTarget {}
+
+fn within_a_tenth(value: F64, target: F64) -> Score {
+  distance = Distance.of(target * 0.1) else fail BadTarget {}
+  curves.near(value, target, :linear(distance))
+}
+```
 
 ## Losses
 A match's `losses` name each condition that cost it something, largest first, with its grade and the
@@ -271,8 +286,8 @@ All of that still holds with a shortlist, and so do these, for both searches:
 - Every shortlisted item is returned, unless it's excluded. Its score, its range and whether it's
   unconfirmed are what grading everything would give.
 
-Of the curves, `between`, `between_dates` and `on_or_before` are proved to give full credit to just the
-values in range. The rest, such as `at_most`, are built on those, and are only tested.
+At every allowed distance, each curve gives full credit to just the values in range, and never panics. At
+a distance of 0, it gives the rest no credit.
 
 The proofs stop here:
 - They don't say that a search ends or that it can't panic, and a very deep query does panic.

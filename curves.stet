@@ -10,8 +10,9 @@ import ./core/scores
 pub type Score = scores.Score
 pub type AnyScore = scores.AnyScore
 
-// It's in the number's own units, or in days for a date.
-pub type Distance = F64 where 0.0 < it <= F64.max_value()
+// It's in the number's own units, or in days for a date. 0 makes a sharp edge, where every miss
+// gets no credit. Check a computed one with `Distance.of`, since a fade panics on any other float.
+pub type Distance = F64 where 0.0 <= it <= F64.max_value()
 
 // How fast a miss loses credit. Each case holds the distance at which the grade is one half.
 pub type Fade =
@@ -111,6 +112,7 @@ pub fn near_date(date: Date, target: Date, fade: Fade) -> Score {
 // No miss is rounded up to 1, or it would pass as a mandatory condition.
 fn grade_miss(miss: F64, fade: Fade) -> Score {
   credit = match fade {
+    :linear(half) | :exponential(half) | :bell(half) if half == 0.0 => return 0
     :linear(half) => 1.0 - miss / half / 2.0
     :exponential(half) => (-miss / half).exp2()
     :bell(half) => (-(miss / half).powi(2)).exp2()
