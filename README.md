@@ -78,7 +78,7 @@ So if any one part should be fully enough, as with "a garden or a balcony", make
 leave its weights equal.
 
 A mandatory group ignores strictness and weights: an "and" passes if all of its parts do, and an "or"
-if any does. To rule something out, write `want(x).negated().mandatory()`, in that order.
+if any does.
 
 An "and" whose parts all have a weight of 0 scores 1 for every item, and that counts in the group
 around it. So if you gather your filters in one, give it a weight of 0 too.
@@ -88,6 +88,14 @@ around it. So if you gather your filters in one, give it a weight of 0 too.
 `on_or_after`, `near_date` and `between_dates`. Outside the range, the grade fades by `:linear(d)`,
 `:exponential(d)` or `:bell(d)`, where d is the distance that gets half credit, in days for a date.
 They fail on a value or an end that's NaN, and on a range that's backward.
+
+Grades have six places, so every fade reaches exactly 0, and all misses beyond that tie:
+
+| Fade | Is 0 once the miss is |
+|-|-|
+| `:linear(d)` | 2 times d |
+| `:bell(d)` | About 4.6 times d |
+| `:exponential(d)` | About 21 times d |
 
 A distance of 0 is a sharp edge: every fade then gives 1 in range and 0 outside it. **A distance that's
 negative, NaN or infinite isn't allowed, and panics.** So check a computed one with `Distance.of`, which
@@ -103,6 +111,39 @@ fn within_a_tenth(value: F64, target: F64) -> Score {
   curves.near(value, target, :linear(distance))
 }
 ```
+
+## Ruling something out
+To rule out a yes-or-no condition, write `want(x).negated().mandatory()`, in that order. **That only keeps
+an item whose grade is exactly 0,** so with a curve it excludes everything until the fade reaches 0. If
+"near the motorway" is at most 10 minutes, fading exponentially by 10, it excludes a flat that's two hours
+away, whose grade is 0.000488.
+
+To rule out a graded condition, give it a pass mark. A mark of m keeps the grades up to 1 minus m, so 0.5
+keeps what misses by the fade's distance or more, and further misses still score higher.
+
+```stet
+import local/nearmiss { Score, search, want }
+import local/nearmiss/curves
+
+type Wish = near_motorway
+
+// A flat is just its minutes from the motorway.
+fn grade(minutes: F64, _wish: Wish) -> Score { curves.at_most(minutes, 10.0, :exponential(10.0)) }
+
+fn main() {
+  flats = [5.0, 15.0, 20.0, 30.0, 120.0]
+  query = want(Wish.near_motorway).negated().mandatory(0.5)
+  for found in search(flats, query, grade) { Console.print("{found.score} {found.item} minutes") }
+}
+```
+```text
+0.999512 120 minutes
+0.750000 30 minutes
+0.500000 20 minutes
+```
+
+Or give it a sharp edge, as in `curves.at_most(minutes, 10.0, :exponential(0.0))`, and keep the default
+mark. Every flat that's over 10 minutes away then stays, with a score of 1.
 
 ## Losses
 A match's `losses` name each condition that cost it something, largest first, with its grade and the
@@ -325,7 +366,7 @@ Examples and generated values check the rest:
 - The defaults, and that a weight, a strictness and a cost reach the part that they're given to.
 - That a part is lenient just when `.mandatory_leniently` alone was called on it.
 - The order of grading for an explanation, and the cost of a condition that's named twice.
-- The shapes of the curves, and that a nearer value never gets less credit from any of them.
+- The shapes of the curves, where each reaches 0, and that a nearer value never gets less credit from any of them.
 - The number of passes, by timing deep and wide queries that have nothing mandatory.
 - That a search ends and doesn't panic. Indexes and ranges are checked at run time, and so is it that
   an unsettled score has a condition to ask about, that a loss has a part to blame, and that a blamed

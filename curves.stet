@@ -18,9 +18,9 @@ pub type Distance = F64 where 0.0 <= it <= F64.max_value()
 pub type Fade =
   // A straight line, which reaches 0 at twice that distance.
   | linear(Distance)
-  // Halves again with each such distance, so that far misses keep some credit.
+  // Halves again with each such distance, and rounds to 0 at about 21 times it.
   | exponential(Distance)
-  // A Gaussian curve, which forgives small misses and then falls quickly.
+  // A Gaussian curve, which forgives small misses, and rounds to 0 at about 4.6 times it.
   | bell(Distance)
 
 // Any grade for these would be a guess, and a low one would count in an item's favor if negated.

@@ -1,4 +1,4 @@
-// README.md's way to rule something out.
+// README.md's example of ruling out a graded condition.
 import nearmiss { Score, search, want }
 import nearmiss/curves
 
@@ -9,6 +9,6 @@ fn grade(minutes: F64, _wish: Wish) -> Score { curves.at_most(minutes, 10.0, :ex
 
 fn main() {
   flats = [5.0, 15.0, 20.0, 30.0, 120.0]
-  query = want(Wish.near_motorway).negated().mandatory()
+  query = want(Wish.near_motorway).negated().mandatory(0.5)
   for found in search(flats, query, grade) { Console.print("{found.score} {found.item} minutes") }
 }
