@@ -1,0 +1,34 @@
+// Items with the same exact average tie in an averaging group.
+import nearmiss {
+  Order, Query, Score, Strictness, all_of, any_of, search, search_with_unknowns, want,
+}
+
+fn each_averaging() -> Strictness { each(Strictness.average, :p(1)) }
+
+// Either of the two is the top 1 if it's listed first, with one score and all of its loss.
+fn expect_tie(query: Query<Int>, first: List<Score>, second: List<Score>, scores: [Score]) {
+  items = each([first, second], [second, first])
+  matches = search(items, query, (item, at) => item[at])
+  expect matches.map(found => found.index) == [0, 1]
+  expect matches[0].score == matches[1].score and scores.has(matches[0].score)
+  expect search(items, query, (item, at) => item[at], top: 1).map(found => found.index) == [0]
+  for found in matches {
+    expect found.losses.sum(loss => loss.amount.units) == 1_000_000 - found.score.units
+  }
+
+  score = matches[0].score
+  ranged = search_with_unknowns(items, query, (item, at) => item[at], order: each(Order.all))
+  expect ranged.map(found => (found.index, found.low, found.high))
+    == [(0, score, score), (1, score, score)]
+}
+
+test "the same grades in another order tie" {
+  query = all_of(List.filled_by(6, at => want(at)), each_averaging())
+  grades: List<Score> = [0.666667, 0, 0, 0.666667, 0.666667, 0]
+  expect_tie(query, grades, grades.reversed(), [0.333333, 0.333334])
+}
+
+test "different grades with the same weighted average tie" {
+  query = any_of([want(0).weighted(7), want(1).weighted(3)], each_averaging())
+  expect_tie(query, [0.700005, 0], [0.400005, 0.7], [0.490003, 0.490004])
+}
