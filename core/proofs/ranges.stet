@@ -238,6 +238,52 @@ proof fn end_rises(
   )
 }
 
+// Each end of an averaging group's range is the exact average of its parts', to the nearest
+// millionth. A half goes to the even one.
+pub proof fn average_is_exact(query: Query<Int>, grades: [Score?], is_high: Bool) {
+  require averaged_weight(query) > 0
+  claim is_nearest(
+    range_end(query, grades, is_high).units,
+    weighted_sum(query, grades, is_high),
+    averaged_weight(query),
+  )
+}
+
+// So the same exact average gives the same score, in any two averaging groups and at either end.
+pub proof fn equal_averages_tie(
+  queries: [Query<Int>; 2],
+  grades: [List<Score?>; 2],
+  is_high: [Bool; 2],
+) {
+  require averaged_weight(queries[0]) > 0, averaged_weight(queries[1]) > 0
+  require weighted_sum(queries[0], grades[0], is_high[0]) * averaged_weight(queries[1])
+    == weighted_sum(queries[1], grades[1], is_high[1]) * averaged_weight(queries[0])
+  claim range_end(queries[0], grades[0], is_high[0]) == range_end(queries[1], grades[1], is_high[1])
+}
+
+// The parts of an averaging group. Any other query has none.
+spec fn averaged_parts(query: Query<Int>) -> [Query<Int>] {
+  match query.shape {
+    :all_of(strictness, parts) | :any_of(strictness, parts) =>
+      if strictness == :average or strictness == :p(1) { parts } else { [] }
+    else => []
+  }
+}
+
+spec fn averaged_weight(query: Query<Int>) -> Int {
+  averaged_parts(query).sum(part => part.weight.units)
+}
+
+spec fn weighted_sum(query: Query<Int>, grades: [Score?], is_high: Bool) -> Int {
+  averaged_parts(query).sum(part => part.weight.units * range_end(part, grades, is_high).units)
+}
+
+// Whether a whole number is the nearest to a fraction, or else the even one of the two that are.
+spec fn is_nearest(whole: Int, numerator: Int, denominator: Int) -> Bool {
+  error = 2 * (whole * denominator - numerator).abs()
+  error < denominator or (error == denominator and whole % 2 == 0)
+}
+
 spec fn ends_of(parts: [Query<Int>], grades: [Score?], is_high: Bool) -> [Score] {
   parts.map(part => range_end(part, grades, is_high))
 }
