@@ -22,6 +22,8 @@ There are none.
 10. A shortlisted item's score and explanation are just what it would get in a search that asks for
     everything.
 11. A shortlist costs no extra grade for any item that isn't on it.
+12. Items with the same exact average get the same score from an averaging group, at both ends of a range.
+13. Every allowed distance gives full credit to just the values in range, and never panics.
 
 ## Other rules
 - To fail a mandatory condition is to get anything short of full credit, unless the query gives a lower

@@ -77,6 +77,13 @@ parts lack. With one part met and one failed, they give:
 So if any one part should be fully enough, as with "a garden or a balcony", make that "or" strict and
 leave its weights equal.
 
+Every group rounds its score to six places. At `:average` or `:p(1)`, it rounds the exact weighted average
+of its parts' scores, and a half-millionth goes to the even side. So the same average always gives the
+same score, in an "and" or an "or". Rounding can still split a true tie by a millionth or so, which may put
+the later item first:
+- At any other p, and in a strict group with unequal weights, since those use floats.
+- Between nested groups, even averaging ones, since the outer one gets scores that are already rounded.
+
 A mandatory group ignores strictness and weights: an "and" passes if all of its parts do, and an "or"
 if any does.
 
@@ -305,6 +312,8 @@ These hold of `search`, for any query that you can build, with the arithmetic's 
 - At full strictness with equal weights over 0, yes-or-no conditions score exactly as in Boolean logic.
 - Doing better on a condition that isn't negated never lowers a score. Nor does it get an item
   excluded, unless a mandatory part negates that condition.
+- An averaging group's score is the exact weighted average of its parts' scores, to the nearest
+  millionth. The same average always gives the same score.
 - A match's losses add up to exactly 1 minus its score.
 - A query is refused just when it has an "or" in which no part has a weight over 0. For this, a negated
   "and" counts as an "or", and a negated "or" doesn't.
@@ -316,6 +325,8 @@ These hold of `search_with_unknowns`, whether it's cautious or hopeful:
   mandatory part unless it's unconfirmed.
 - Learning a grade never widens a range. Doing better on a condition that isn't negated lowers neither
   end, and making a part lenient changes neither.
+- Each end of an averaging group's range is the exact average of that end of its parts', rounded in the
+  same way.
 - With nothing unknown, both ends are the score that `search` gives, the same items are excluded, and
   no match is unconfirmed.
 - A match's losses add up to exactly 1 minus its score, and it refuses the same queries as `search`.
@@ -334,8 +345,8 @@ The proofs stop here:
 - They don't say that a search ends or that it can't panic, and a very deep query does panic.
 - They assume that `grade` doesn't fail, and gives the same answer each time. They use numbers to stand
   for your conditions.
-- They take a group's score from the package's own arithmetic. That this matches the formula above is
-  only tested.
+- Apart from an average, they take a group's score from the package's own arithmetic. That this matches
+  the formula above is only tested.
 - They don't say which conditions a loss is blamed on, what a match lists to find out, or which grades
   are asked for. Those are only tested.
 

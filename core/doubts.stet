@@ -46,7 +46,7 @@ fn follow(formula: Formula, outlook: Outlook, edit is_reached: List<Bool>) {
     :condition(at) => is_reached[at] = true
     :opposite(inner) => follow(inner, outlook, edit is_reached)
     :any_of(_, parts) => for at, part in parts {
-      if part.has_weight { follow(part.formula, outlook.parts[at], edit is_reached) }
+      if part.share.weight > 0 { follow(part.formula, outlook.parts[at], edit is_reached) }
     }
   }
 }

@@ -1,6 +1,6 @@
 // The tree that scores an item. It needs no "and", since that's the opposite of an "or" of
 // opposites.
-import ./means { Mean, Share, Total }
+import ./means { Average, Mean, Share, Total }
 import ./scores { Answer, Score, agrees, bound_of, end_of, extends, opposite }
 
 part proofs/formulas
@@ -8,8 +8,7 @@ part proofs/formulas
 // A condition is named by its position in an item's list of grades.
 pub type Formula = condition(Size) | opposite(Formula) | any_of(Mean, List<Part>)
 
-// A weight that's tiny beside the others can have a share of 0, but it's still a weight.
-pub data Part { share: Share, has_weight: Bool, formula: Formula }
+pub data Part { share: Share, formula: Formula }
 
 // One end of an item's range, if every one of its conditions were asked for.
 pub spec fn Formula.score(self, grades: [Score?], is_high: Bool) -> Score {
@@ -45,6 +44,16 @@ pub fn Formula.bound(self, known: [Answer], is_upper: Bool, is_high: Bool) -> Sc
   match self {
     :condition(at) => bound_of(known[at], is_upper, is_high)
     :opposite(inner) => opposite(inner.bound(known, not is_upper, not is_high))
+    :any_of(mean, parts) if mean.is_average() => {
+      var average = Average {}
+      for at, part in parts {
+        invariant average.holds(shares_of(parts), bounds_of(parts, known, is_upper, is_high), at)
+
+        average.add(part.share, part.bound(known, is_upper, is_high))
+      }
+
+      average.finish()
+    }
     :any_of(mean, parts) => {
       var total: Total = 0.0
       for at, part in parts {
@@ -112,16 +121,30 @@ fn group_outlook(
   claim result.parts == old outlooks
   claim result.next is none or any part in result.parts { part.next == result.next }
 
-  var least: Total = 0.0, most: Total = 0.0
-  for at, part in parts {
-    invariant identical(least, mean.total_of(shares_of(parts), floors, at))
-    invariant identical(most, mean.total_of(shares_of(parts), ceilings, at))
+  (floor, ceiling) = if mean.is_average() {
+    var least = Average {}, most = Average {}
+    for at, part in parts {
+      invariant least.holds(shares_of(parts), floors, at)
+      invariant most.holds(shares_of(parts), ceilings, at)
 
-    least = mean.add(least, part.share, outlooks[at].floor)
-    most = mean.add(most, part.share, outlooks[at].ceiling)
+      least.add(part.share, outlooks[at].floor)
+      most.add(part.share, outlooks[at].ceiling)
+    }
+
+    (least.finish(), most.finish())
+  } else {
+    var least: Total = 0.0, most: Total = 0.0
+    for at, part in parts {
+      invariant identical(least, mean.total_of(shares_of(parts), floors, at))
+      invariant identical(most, mean.total_of(shares_of(parts), ceilings, at))
+
+      least = mean.add(least, part.share, outlooks[at].floor)
+      most = mean.add(most, part.share, outlooks[at].ceiling)
+    }
+
+    (mean.finish(least), mean.finish(most))
   }
 
-  (floor, ceiling) = (mean.finish(least), mean.finish(most))
   if floor == ceiling {
     return Outlook { floor, ceiling, next: none, parts: outlooks }
   }

@@ -5,9 +5,11 @@
 //
 // A search skips work by trusting that a better part never gives a worse mean, even by a rounding.
 // F64.pow doesn't promise that, so scores only pass through operations that keep their order.
+//
+// At p = 1 it's an average, which is worked out in whole numbers, so that equal ones always tie.
 import ./scores { Score }
 
-part proofs/means
+part proofs/averages, proofs/means
 
 // Scores have six places, and a float can't hold a millionth to a power much over 50.
 pub type Exponent = AnyExponent where 1 <= it <= 50
@@ -21,8 +23,10 @@ pub type Strictness = average | p(Exponent) | strict
 pub type Weight = AnyWeight where it >= 0
 pub type AnyWeight = Decimal(6)
 
-// A part's weight, in the form that its mean multiplies by.
-pub type Share = F64 where 0.0 <= it <= 1.0
+// A part's weight, and the fraction that stands for it wherever its mean uses floats. A weight
+// that's tiny beside the others can have a fraction of 0.
+pub data Share { weight: Weight, fraction: Fraction }
+pub type Fraction = F64 where 0.0 <= it <= 1.0
 
 // The parts that have been added to a mean so far, in millionths.
 pub type Total = F64 where 0.0 <= it <= 1e6
@@ -54,22 +58,36 @@ pub fn Mean.of(strictness: Strictness) -> Mean {
   }
 }
 
-// Returns a share for each weight. They're all 0 if the weights are.
+// Whether its score has to come from an Average, and not from `add` and `finish`.
+pub fn Mean.is_average(self) -> Bool { self is :norm(power) and power.exponent == 1.0 }
+
+// Returns a share for each weight.
 pub fn Mean.shares(self, weights: [Weight]) -> List<Share> {
   claim identical(result, @shares_for(weights))
 
-  heaviest = weights.max() else 0
-  if heaviest == 0 { return weights.map(_ => Share(0.0)) }
+  fractions = @fractions(weights)
+  List.filled_by(weights.size, at => Share { weight: weights[at], fraction: fractions[at] })
+}
 
-  ratios = weights.map(weight => Share(F64(weight.units) / F64(heaviest.units)))
+// They're all 0 if the weights are.
+fn Mean.fractions(self, weights: [Weight]) -> List<Fraction> {
+  claim identical(result, @fractions_for(weights))
+
+  heaviest = weights.max() else 0
+  if heaviest == 0 { return weights.map(_ => Fraction(0.0)) }
+
+  ratios = weights.map(weight => Fraction(F64(weight.units) / F64(heaviest.units)))
   prove identical(ratios, weights.map(weight => ratio_of(weight.units, heaviest.units)))
 
   :norm(power) = self else return ratios
   powers = ratios.map(ratio => ratio.pow(power.exponent))
   sum = powers.sum()
-  shares = powers.map(each_power => Share(each_power / sum))
-  prove every at in 0..weights.size { identical(shares[at], as_share(powers[at] / powers.sum())) }
-  shares
+  fractions = powers.map(each_power => Fraction(each_power / sum))
+  prove every at in 0..weights.size {
+    identical(fractions[at], as_fraction(powers[at] / powers.sum()))
+  }
+
+  fractions
 }
 
 // Adds a part to a total, which starts at 0.
@@ -77,9 +95,9 @@ pub fn Mean.add(self, total: Total, share: Share, score: Score) -> Total {
   claim identical(result, @added(total, share, score))
 
   match self {
-    :largest => max(total, share * F64(score.units))
+    :largest => max(total, share.fraction * F64(score.units))
     // Rounding can leave the shares' sum a little over 1.
-    :norm(power) => min(total + share * power.raise(2 * score.units), 1e6)
+    :norm(power) => min(total + share.fraction * power.raise(2 * score.units), 1e6)
   }
 }
 
@@ -93,11 +111,28 @@ pub fn Mean.finish(self, total: Total) -> Score {
   }
 }
 
+// The parts that have been added to an average so far. An i128 has room for 2^44 of the heaviest.
+pub data Average { weight: i128 = 0, weighted_sum: i128 = 0 }
+
+pub fn Average.add(edit self, share: Share, score: Score) {
+  @weight += share.weight.units
+  @weighted_sum += i128(share.weight.units) * score.units
+}
+
+// A half-millionth goes to the even side. An "and" averages what its parts lack, and that rounding
+// gives it the same score as an "or".
+pub fn Average.finish(self) -> Score {
+  claim result == rounded(@weighted_sum, @weight)
+
+  if @weight <= 0 { return 0 }
+  Score.units(Int(@weighted_sum.div_round(@weight, :half_even) else never))
+}
+
 // Whether a part that may score as much as `ceiling` could lift a mean that's at least `floor`.
 pub fn Mean.can_lift(self, floor: Score, share: Share, ceiling: Score) -> Bool {
   match self {
     :largest => @finish(@add(0.0, share, ceiling)) > floor
-    :norm(_) => share > 0.0
+    :norm(_) => share.fraction > 0.0
   }
 }
 
@@ -110,10 +145,10 @@ pub fn Mean.blames(self, shares: [Share], scores: [Score], is_negated: Bool) -> 
   terms = List.filled_by(shares.size, at => @add(0.0, shares[at], scores[at]))
   match self {
     :norm(_) if is_negated => terms.map(term => F64(term))
-    :norm(_) => List.filled_by(shares.size, at => shares[at] * 1e6 - terms[at])
+    :norm(_) => List.filled_by(shares.size, at => shares[at].fraction * 1e6 - terms[at])
     // Terms that should tie can differ by two roundings each, since a share such as 1/3 is inexact.
     :largest if is_negated => only_largest(terms, tolerance: 4.0 * F64.epsilon())
-    :largest => only_largest(shares, tolerance: 0.0)
+    :largest => only_largest(shares.map(share => share.fraction), tolerance: 0.0)
   }
 }
 

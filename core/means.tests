@@ -2,12 +2,13 @@ data Part { weight: u8, score: Score }
 
 fn mean_of(strictness: Strictness, parts: [Part]) -> Score {
   mean = Mean.of(strictness)
-  var total: Total = 0.0
+  var total: Total = 0.0, average = Average {}
   for at, share in mean.shares(parts.map(part => Weight(part.weight))) {
     total = mean.add(total, share, parts[at].score)
+    average.add(share, parts[at].score)
   }
 
-  mean.finish(total)
+  if mean.is_average() { average.finish() } else { mean.finish(total) }
 }
 
 fn evenly(scores: [Score]) -> List<Part> { scores.map(score => Part { weight: 1, score }) }
@@ -63,5 +64,5 @@ test "a millionth more never lowers a mean" (strictness: Strictness, parts: List
 
 test "weights may be as far apart as their type allows" {
   shares = Mean.of(:p(50)).shares([Weight.units(Int.max_value()), Weight.units(1)])
-  expect shares == [1.0, 0.0]
+  expect shares.map(share => share.fraction) == [1.0, 0.0]
 }

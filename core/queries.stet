@@ -156,7 +156,7 @@ fn Translator.parts_of<Condition: Owned + Copy + Equal>(
       formula_survives(parts[at], translated[at].formula, before.conditions, @conditions)
     }
 
-    translated.push(Part { share: shares[done], has_weight: part.weight > 0, formula })
+    translated.push(Part { share: shares[done], formula })
   }
 
   translated

@@ -35,6 +35,14 @@ test "different grades with the same weighted average tie" {
   expect_tie(query, [0.700005, 0], [0.400005, 0.7], [0.490003, 0.490004])
 }
 
+test "a half-millionth goes to the even side" {
+  parts = [want(0), want(1)]
+  query = each(all_of(parts, :average), any_of(parts, :average))
+  items: List<List<Score>> = [[0.000001, 0], [0.000003, 0], [0.999999, 1]]
+  expect search(items, query, (item, at) => item[at], minimum: 0).map(found => found.score)
+    == [1, 0.000002, 0]
+}
+
 data Part { weight: Weight, grade: Score? }
 
 // A few small weights put many averages on a half-millionth. They're scaled to any size, and one

@@ -170,8 +170,9 @@ pub spec fn Formula.is_strict_and_even(self) -> Bool {
   match self {
     :condition(_) => true
     :opposite(inner) => inner.is_strict_and_even()
-    :any_of(mean, parts) => mean is :largest
-      and every part in parts { part.share == 1.0 and part.formula.is_strict_and_even() }
+    :any_of(mean, parts) => mean is :largest and every part in parts {
+      part.share.fraction == 1.0 and part.formula.is_strict_and_even()
+    }
   }
 }
 

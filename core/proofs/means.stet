@@ -7,23 +7,33 @@ pub spec fn Mean.shares_for(self, weights: [Weight]) -> [Share] {
   opaque
 
   claim result.size == weights.size
+  claim every at in 0..weights.size { result[at].weight == weights[at] }
+
+  fractions = @fractions_for(weights)
+  range_list(0, weights.size).map(at => Share { weight: weights[at], fraction: fractions[at] })
+}
+
+spec fn Mean.fractions_for(self, weights: [Weight]) -> [Fraction] {
+  opaque
+
+  claim result.size == weights.size
 
   heaviest = weights.max() else 0
-  if heaviest == 0 { return weights.map(_ => Share(0.0)) }
+  if heaviest == 0 { return weights.map(_ => Fraction(0.0)) }
 
   ratios = weights.map(weight => ratio_of(weight.units, heaviest.units))
   :norm(power) = self else return ratios
   powers = ratios.map(ratio => ratio.pow(power.exponent))
-  powers.map(each_power => as_share(each_power / powers.sum()))
+  powers.map(each_power => as_fraction(each_power / powers.sum()))
 }
 
-spec fn ratio_of(weight: Int, heaviest: Int) -> Share {
+spec fn ratio_of(weight: Int, heaviest: Int) -> Fraction {
   // A proof's numbers have no limit, but only those that fit can be converted.
   if not (0 <= weight <= heaviest <= Int.max_value()) { return 1.0 }
-  as_share(F64(weight) / F64(heaviest))
+  as_fraction(F64(weight) / F64(heaviest))
 }
 
-spec fn as_share(fraction: F64) -> Share {
+spec fn as_fraction(fraction: F64) -> Fraction {
   claim 0.0 <= result <= 1.0
 
   if 0.0 <= fraction <= 1.0 { fraction } else { 0.0 }
@@ -32,8 +42,8 @@ spec fn as_share(fraction: F64) -> Share {
 pub spec fn Mean.added(self, total: Total, share: Share, score: Score) -> Total {
   opaque
   match self {
-    :largest => max(total, share * F64(score.units))
-    :norm(power) => min(total + share * power.raised(2 * score.units), 1e6)
+    :largest => max(total, share.fraction * F64(score.units))
+    :norm(power) => min(total + share.fraction * power.raised(2 * score.units), 1e6)
   }
 }
 
@@ -60,19 +70,19 @@ spec fn fractional_power(digits: [Bool], halves: Halves) -> Billionths {
   (before * if is_set { halves * 500 } else { 1_000_000_000 }).isqrt()
 }
 
-spec fn multiplied(start: Total, base: Share, times: Int) -> Total {
+spec fn multiplied(start: Total, base: Fraction, times: Int) -> Total {
   if times <= 0 { start } else { scaled(multiplied(start, base, times - 1), base) }
 }
 
-spec fn scaled(total: Total, share: Share) -> Total {
-  prove total * share <= 1e6 * 1.0 by { product_rises(total, 1e6, share, 1.0) }
+spec fn scaled(total: Total, base: Fraction) -> Total {
+  prove total * base <= 1e6 * 1.0 by { product_rises(total, 1e6, base, 1.0) }
 
-  total * share
+  total * base
 }
 
-proof fn product_rises(low: Total, high: Total, low_share: Share, high_share: Share) {
-  require low <= high, low_share <= high_share
-  claim low * low_share <= high * high_share
+proof fn product_rises(low: Total, high: Total, low_base: Fraction, high_base: Fraction) {
+  require low <= high, low_base <= high_base
+  claim low * low_base <= high * high_base
 }
 
 type Millionths = Int where 0 <= it <= 1_000_000
@@ -92,6 +102,7 @@ pub spec fn Mean.total_of(self, shares: [Share], scores: [Score], count: Int) ->
 }
 
 pub spec fn Mean.of_parts(self, shares: [Share], scores: [Score]) -> Score {
+  if @is_average() { return average_of(shares, scores) }
   @finished(@total_of(shares, scores, shares.size))
 }
 
@@ -99,6 +110,7 @@ pub proof fn mean_rises(mean: Mean, shares: [Share], worse: [Score], better: [Sc
   require worse.size == better.size, every at in 0..worse.size { worse[at] <= better[at] }
   claim mean.of_parts(shares, worse) <= mean.of_parts(shares, better)
 
+  average_rises(shares, worse, better)
   total_rises(mean, shares, worse, better, shares.size)
   finished_rises(
     mean,
@@ -109,7 +121,7 @@ pub proof fn mean_rises(mean: Mean, shares: [Share], worse: [Score], better: [Sc
 
 pub proof fn equal_weights_are_even(weights: [Weight]) {
   require every weight in weights { weight == weights[0] and weight > 0 }
-  claim every share in Mean.largest.shares_for(weights) { share == 1.0 }
+  claim every share in Mean.largest.shares_for(weights) { share.fraction == 1.0 }
 
   prove every weight in weights {
     weights.max() == weight and ratio_of(weight.units, weight.units) == 1.0
@@ -118,7 +130,7 @@ pub proof fn equal_weights_are_even(weights: [Weight]) {
 
 // A strict mean of equal shares is 1 if any part is, as long as the rest are 0.
 pub proof fn strict_mean_is_any(shares: [Share], scores: [Score]) {
-  require shares.size == scores.size, every share in shares { share == 1.0 }
+  require shares.size == scores.size, every share in shares { share.fraction == 1.0 }
   require every score in scores { score == 0 or score == 1 }
   claim Mean.largest.of_parts(shares, scores) == if scores.has(1) { 1 } else { 0 }
 
@@ -126,7 +138,7 @@ pub proof fn strict_mean_is_any(shares: [Share], scores: [Score]) {
 }
 
 proof fn strict_total_is_any(shares: [Share], scores: [Score], count: Int) {
-  require 0 <= count <= shares.size == scores.size, every share in shares { share == 1.0 }
+  require 0 <= count <= shares.size == scores.size, every share in shares { share.fraction == 1.0 }
   require every score in scores { score == 0 or score == 1 }
   claim Mean.largest.total_of(shares, scores, count)
     == if any at in 0..count { scores[at] == 1 } { 1e6 } else { 0.0 }
@@ -202,7 +214,13 @@ proof fn fractional_power_rises(digits: [Bool], low: Halves, high: Halves) {
   if digits.size > 0 { fractional_power_rises(digits[..digits.size - 1], low, high) }
 }
 
-proof fn multiplied_rises(low: Total, high: Total, low_base: Share, high_base: Share, times: Int) {
+proof fn multiplied_rises(
+  low: Total,
+  high: Total,
+  low_base: Fraction,
+  high_base: Fraction,
+  times: Int,
+) {
   require low <= high, low_base <= high_base
   claim multiplied(low, low_base, times) <= multiplied(high, high_base, times)
 

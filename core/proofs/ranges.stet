@@ -242,11 +242,23 @@ proof fn end_rises(
 // millionth. A half goes to the even one.
 pub proof fn average_is_exact(query: Query<Int>, grades: [Score?], is_high: Bool) {
   require averaged_weight(query) > 0
-  claim is_nearest(
+  claim means.is_nearest(
     range_end(query, grades, is_high).units,
     weighted_sum(query, grades, is_high),
     averaged_weight(query),
   )
+
+  match query.shape {
+    :all_of(strictness, parts) | :any_of(strictness, parts) => {
+      shares = shares_for(strictness, parts)
+      (ends, lacks) = (ends_of(parts, grades, is_high), end_lacks_of(parts, grades, is_high))
+      prove Mean.of(strictness).is_average()
+      sums_match(parts, shares, grades, is_high, parts.size)
+      means.average_is_nearest(shares, ends)
+      means.average_of_lacks(shares, ends, lacks)
+    }
+    else => {}
+  }
 }
 
 // So the same exact average gives the same score, in any two averaging groups and at either end.
@@ -259,13 +271,52 @@ pub proof fn equal_averages_tie(
   require weighted_sum(queries[0], grades[0], is_high[0]) * averaged_weight(queries[1])
     == weighted_sum(queries[1], grades[1], is_high[1]) * averaged_weight(queries[0])
   claim range_end(queries[0], grades[0], is_high[0]) == range_end(queries[1], grades[1], is_high[1])
+
+  average_is_exact(queries[0], grades[0], is_high[0])
+  average_is_exact(queries[1], grades[1], is_high[1])
+  means.nearest_rises(
+    range_end(queries[0], grades[0], is_high[0]).units,
+    weighted_sum(queries[0], grades[0], is_high[0]),
+    averaged_weight(queries[0]),
+    range_end(queries[1], grades[1], is_high[1]).units,
+    weighted_sum(queries[1], grades[1], is_high[1]),
+    averaged_weight(queries[1]),
+  )
+  means.nearest_rises(
+    range_end(queries[1], grades[1], is_high[1]).units,
+    weighted_sum(queries[1], grades[1], is_high[1]),
+    averaged_weight(queries[1]),
+    range_end(queries[0], grades[0], is_high[0]).units,
+    weighted_sum(queries[0], grades[0], is_high[0]),
+    averaged_weight(queries[0]),
+  )
+}
+
+proof fn sums_match(
+  parts: [Query<Int>],
+  shares: [means.Share],
+  grades: [Score?],
+  is_high: Bool,
+  count: Int,
+) {
+  require 0 <= count <= parts.size == shares.size
+  require every at in 0..parts.size { shares[at].weight == parts[at].weight }
+  claim means.weight_of(shares, count) == parts[..count].sum(part => part.weight.units)
+  claim means.sum_of(shares, ends_of(parts, grades, is_high), count)
+    == parts[..count].sum(part => part.weight.units * range_end(part, grades, is_high).units)
+
+  if count > 0 { sums_match(parts, shares, grades, is_high, count - 1) }
 }
 
 // The parts of an averaging group. Any other query has none.
 spec fn averaged_parts(query: Query<Int>) -> [Query<Int>] {
   match query.shape {
-    :all_of(strictness, parts) | :any_of(strictness, parts) =>
-      if strictness == :average or strictness == :p(1) { parts } else { [] }
+    :all_of(strictness, parts) | :any_of(strictness, parts) => if strictness == :average
+        or strictness == :p(1) {
+      parts
+    } else {
+      []
+    }
     else => []
   }
 }
@@ -276,12 +327,6 @@ spec fn averaged_weight(query: Query<Int>) -> Int {
 
 spec fn weighted_sum(query: Query<Int>, grades: [Score?], is_high: Bool) -> Int {
   averaged_parts(query).sum(part => part.weight.units * range_end(part, grades, is_high).units)
-}
-
-// Whether a whole number is the nearest to a fraction, or else the even one of the two that are.
-spec fn is_nearest(whole: Int, numerator: Int, denominator: Int) -> Bool {
-  error = 2 * (whole * denominator - numerator).abs()
-  error < denominator or (error == denominator and whole % 2 == 0)
 }
 
 spec fn ends_of(parts: [Query<Int>], grades: [Score?], is_high: Bool) -> [Score] {
