@@ -2,12 +2,12 @@
 import nearmiss { Order, Score, all_of, any_of, search, search_with_unknowns, want, yes_if }
 import random
 import ./guesses {
-  by_mention, mandatory_parts, model_list, model_search, random_filtered_sketch,
+  by_mention, entries_of, mandatory_parts, model_list, model_search, random_filtered_sketch,
   random_partial_items,
 }
 import ./sketches {
   Sketch, all_free, condition_count, look_up, parts_of, pick, query_of, random_costs, random_items,
-  random_sketch,
+  random_nest, random_score, random_sketch,
 }
 
 // A group's score if its parts had these. This asks the package, to get the same rounding.
@@ -209,7 +209,37 @@ test "with unknowns too, a costly condition is only graded while it may be neede
   sketch = random_filtered_sketch(edit rng, :graded)
   (items, costs) = (random_partial_items(edit rng), random_costs(edit rng))
   (top, minimum) = (1 + rng.below(6), pick<Score>(edit rng, [0, 0.000001, 0.5, 1]))
-  order = each(Order.all)
+  expect_needed(sketch, items, costs, top, minimum, each(Order.all))
+}
+
+test "a deep nest of mandatory parts asks for what the model does, and gives its results" (
+  seed: u64,
+) {
+  var rng = random.new(seed)
+  passing = List.filled_by(condition_count, _ => Score.units(rng.below(11) * 100_000))
+  nest = Sketch { ..random_nest(edit rng, passing), weight: 0 }
+  sketch = Sketch { shape: :all_of(:average, [nest]), weight: 1, pass_mark: none }
+  items = List.filled_by(3, _ => passing.map(grade => match rng.below(6) {
+    0 => none
+    1 => some(random_score(edit rng))
+    else => some(grade)
+  }))
+
+  (costs, order) = (random_costs(edit rng), pick(edit rng, Order.all))
+  expect_needed(sketch, items, costs, items.size, 0, order)
+  matches =
+    search_with_unknowns(items, query_of(sketch, costs), (item, at) => item[at], order: order)
+  expect entries_of(matches) == model_search(sketch, items, 0, order)
+}
+
+fn expect_needed(
+  sketch: Sketch,
+  items: [List<Score?>],
+  costs: [Size],
+  top: Size,
+  minimum: Score,
+  order: Order,
+) {
   (mentions, is_hopeful) = (by_mention(sketch), order == :hopeful)
   everything = model_search(sketch, items, minimum, order)
   winners = everything.first_items(top)

@@ -86,6 +86,38 @@ fn random_shape(edit rng: Rng, style: Style, depth: Int, is_negated: Bool) -> Sh
   if is_all { :all_of(strictness, parts) } else { :any_of(strictness, parts) }
 }
 
+// A tower of mandatory parts, with small parts on either side of each level. Marks are set so that
+// one item passes them all, since few would pass so many by chance.
+pub fn random_nest(edit rng: Rng, passing: [Score]) -> Sketch {
+  var nest = random_side(edit rng)
+  for _ in 0..30 {
+    var parts = List.filled_by(rng.below(3), _ => random_side(edit rng))
+    parts.insert(rng.below(parts.size + 1), nest)
+    shape: Shape = match rng.below(5) {
+      0 => :negation(nest)
+      1 | 2 => :all_of(:strict, parts)
+      else => :any_of(:strict, parts)
+    }
+
+    nest = Sketch { shape, weight: 1, pass_mark: none, is_lenient: rng.below(8) > 0 }
+    most = logic(nest, passing).units
+    if rng.below(5) > 0 {
+      nest.pass_mark = Score.units(pick(edit rng, [most, rng.below(most + 1)]))
+    }
+  }
+
+  nest
+}
+
+fn random_side(edit rng: Rng) -> Sketch {
+  side = Sketch { shape: :condition(rng.below(condition_count)), weight: 1, pass_mark: none }
+  if rng.below(2) == 0 {
+    side
+  } else {
+    Sketch { shape: :negation(side), weight: 1, pass_mark: none }
+  }
+}
+
 pub fn parts_of(sketch: Sketch) -> List<Sketch> {
   match sketch.shape {
     :condition(_) => []
