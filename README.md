@@ -298,8 +298,7 @@ So an item that needs all of 1,000 costly conditions takes about 20 ms, and 10,0
 
 If your queries come from strangers, limit how deep they go:
 - A query 20,000 levels deep works, but one of 50,000 runs out of stack and panics.
-- Each mandatory part is kept and checked separately, even inside another. Nesting 3,000 of them takes
-  1 GB.
+- Each mandatory part is checked separately, even inside another.
 
 ## What's proved
 Here an item is "excluded" if a mandatory part keeps it out. An unknown grade can do that too, unless the

@@ -20,7 +20,7 @@ pub fn rank_table(
   // An item that fails a mandatory condition is never returned.
   claim every winner in result {
     every requirement in plan.requirements {
-      requirement.is_met(grades[winner.index], requirement.is_lenient)
+      requirement.is_met(plan.logic, grades[winner.index], requirement.is_lenient)
     }
   }
 

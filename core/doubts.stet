@@ -29,9 +29,17 @@ fn in_doubt(plan: Plan, known: [Answer]) -> List<Size> {
   var is_reached = List.filled(known.size, false)
   follow(plan.formula, plan.formula.outlook(graded, plan.costs, false), edit is_reached)
 
-  for requirement in plan.requirements {
-    if requirement.is_lenient and requirement.verdict(known, plan.costs, false) == :failed {
-      reach_all(requirement.formula, edit is_reached)
+  // An outer part comes after those inside it, and reaches all that they would.
+  var reached_from = plan.logic.clauses.size
+  for requirement in reverse plan.requirements {
+    if requirement.root >= reached_from { continue }
+    if requirement.is_lenient
+        and requirement.verdict(plan.logic, known, plan.costs, false) == :failed {
+      for clause in plan.logic.clauses[requirement.first..=requirement.root] {
+        if clause is :condition(at) { is_reached[at] = true }
+      }
+
+      reached_from = requirement.first
     }
   }
 
@@ -48,13 +56,5 @@ fn follow(formula: Formula, outlook: Outlook, edit is_reached: List<Bool>) {
     :any_of(_, parts) => for at, part in parts {
       if part.share.weight > 0 { follow(part.formula, outlook.parts[at], edit is_reached) }
     }
-  }
-}
-
-fn reach_all(formula: Formula, edit is_reached: List<Bool>) {
-  match formula {
-    :condition(at) => is_reached[at] = true
-    :opposite(inner) => reach_all(inner, edit is_reached)
-    :any_of(_, parts) => for part in parts { reach_all(part.formula, edit is_reached) }
   }
 }

@@ -2,7 +2,7 @@
 import ./formulas { Formula, Part }
 import ./means { Mean, Strictness, Weight }
 import ./ranking { Plan }
-import ./requirements { Requirement }
+import ./requirements { Logic, Requirement }
 import ./scores { Score, end_of }
 
 part proofs/queries, proofs/ranges, proofs/translation
@@ -75,13 +75,15 @@ pub fn translate<Condition: Owned + Copy + Equal>(query: Query<Condition>) -> Tr
 
   var translator = Translator<Condition> {}
   formula = translator.formula_of(query)
-  Translator { conditions, costs, requirements } = take translator
-  Translation { conditions, plan: Plan { formula, requirements, costs } }
+  translator.add_mandatory(query, formula, false)
+  Translator { conditions, costs, logic, requirements } = take translator
+  Translation { conditions, plan: Plan { formula, logic, requirements, costs } }
 }
 
 type Translator<Condition: Owned> {
   conditions: List<Condition> = [],
   costs: List<Size> = [],
+  logic: Logic = Logic.new(),
   requirements: List<Requirement> = [],
 }
   claim @costs.size == @conditions.size
@@ -91,9 +93,9 @@ fn Translator.formula_of<Condition: Owned + Copy + Equal>(
   query: Query<Condition>,
 ) -> Formula {
   claim translates_to(query, result, @conditions)
-  claim adds(old self, self, query.mandatory_parts())
+  claim begins(old @conditions, @conditions) and @requirements == old @requirements
 
-  formula: Formula = match query.shape {
+  match query.shape {
     :condition(condition, cost) => :condition(@position_of(condition, cost))
     :negation(inner) => negate(@formula_of(inner))
     :any_of(strictness, parts) => :any_of(Mean.of(strictness), @parts_of(strictness, parts))
@@ -115,16 +117,6 @@ fn Translator.formula_of<Condition: Owned + Copy + Equal>(
       :opposite(:any_of(Mean.of(strictness), opposites))
     }
   }
-
-  if query.pass_mark > 0 {
-    @requirements.push(Requirement {
-      formula,
-      pass_mark: query.pass_mark,
-      is_lenient: query.is_lenient,
-    })
-  }
-
-  formula
 }
 
 fn Translator.parts_of<Condition: Owned + Copy + Equal>(
@@ -135,7 +127,7 @@ fn Translator.parts_of<Condition: Owned + Copy + Equal>(
   claim result.size == parts.size
   claim has_shares(result, strictness, parts)
   claim every at in 0..parts.size { translates_to(parts[at], result[at].formula, @conditions) }
-  claim adds(old self, self, parts.flat_map(part => part.mandatory_parts()))
+  claim begins(old @conditions, @conditions) and @requirements == old @requirements
 
   shares = Mean.of(strictness).shares(parts.map(part => part.weight))
   var translated = List<Part>()
@@ -143,10 +135,10 @@ fn Translator.parts_of<Condition: Owned + Copy + Equal>(
     invariant translated.size == done
     invariant every at in 0..done { identical(translated[at].share, shares[at]) }
 
-    // The parts so far keep their meaning as later ones add conditions and requirements.
+    // The parts so far keep their meaning as later ones add conditions.
     invariant every at in 0..done {
       translates_to(parts[at], translated[at].formula, @conditions)
-    } and adds(old self, self, parts[..done].flat_map(earlier => earlier.mandatory_parts()))
+    } and begins(old @conditions, @conditions)
 
     spec before = self
     formula = @formula_of(part)
@@ -175,6 +167,72 @@ fn Translator.position_of<Condition: Owned + Copy + Equal>(
   @conditions.push(condition)
   @costs.push(cost)
   @conditions.size - 1
+}
+
+// Adds a requirement for each mandatory part of a query. It's given the query's formula or the
+// opposite, for the positions of its conditions. A query that's mandatory, or inside a mandatory
+// part, also becomes the last clause.
+fn Translator.add_mandatory<Condition: Owned + Copy + Equal>(
+  edit self,
+  query: Query<Condition>,
+  formula: Formula,
+  is_inside: Bool,
+) {
+  proved require translates_to(query, formula, @conditions)
+    or translates_to(query, flipped(formula), @conditions)
+  claim adds(old self, self, query.mandatory_parts())
+  claim if is_inside {
+    stands_for(query, @logic.clauses.size - 1, @logic, @conditions)
+  }
+
+  first = @logic.clauses.size
+  has_clause = is_inside or query.pass_mark > 0
+  bare = if formula is :opposite(inner) { inner } else { formula }
+  match query.shape {
+    :condition(_, _) => {
+      :condition(at) = bare else panic("a condition's formula is a condition")
+      if has_clause { @logic.add(:condition(at)) }
+    }
+    :negation(inner) => {
+      @add_mandatory(inner, bare, has_clause)
+      spec inside = @logic
+      if has_clause { @logic.add(:opposite(@logic.clauses.size - 1)) }
+      proof clauses_survive(inside, @logic, @conditions)
+    }
+    :all_of(_, parts) | :any_of(_, parts) => {
+      :any_of(_, translated) = bare else panic("a group's formula is a group")
+      var roots = List<Size>()
+      for done, part in parts {
+        invariant adds(old self, self, parts[..done].flat_map(earlier => earlier.mandatory_parts()))
+        invariant if has_clause { all_stand_for(parts[..done], roots, @logic, @conditions) }
+
+        spec before = self
+        @add_mandatory(part, translated[done].formula, has_clause)
+        proof clauses_survive(before.logic, @logic, @conditions)
+        if has_clause { roots.push(@logic.clauses.size - 1) }
+      }
+
+      spec inside = @logic
+      if has_clause {
+        @logic.add(if query.shape is :all_of(_, _) { :all_of(roots) } else { :any_of(roots) })
+      }
+
+      proof clauses_survive(inside, @logic, @conditions)
+    }
+  }
+
+  prove if has_clause {
+    stands_for(query, @logic.clauses.size - 1, @logic, @conditions)
+  }
+
+  if query.pass_mark > 0 {
+    @requirements.push(Requirement {
+      first,
+      root: @logic.clauses.size - 1,
+      pass_mark: query.pass_mark,
+      is_lenient: query.is_lenient,
+    })
+  }
 }
 
 fn Query.has_nothing_to_meet(self, is_negated: Bool) -> Bool {

@@ -4,13 +4,13 @@
 // front is ever asked about, since any other might lose without it. Once the front one's range is
 // settled, nothing behind it can catch up, so it's the next winner.
 import ./formulas { Formula, cheaper }
-import ./requirements { Requirement }
+import ./requirements { Logic, Requirement }
 import ./scores { Answer, Score, agrees, answer_of, extends }
 
 part proofs/ranking, proofs/shortlist
 
 // A query that's ready to run. It has a cost for each condition.
-pub data Plan { formula: Formula, requirements: List<Requirement>, costs: List<Size> }
+pub data Plan { formula: Formula, logic: Logic, requirements: List<Requirement>, costs: List<Size> }
 
 // Which end of an item's range is its score: the low one if cautious, and the high one if hopeful.
 pub table Order | is_high: Bool {
@@ -70,12 +70,13 @@ pub spec fn Plan.candidate(self, index: Size, grades: [Score?], order: Order) ->
 }
 
 pub spec fn Plan.admits(self, grades: [Score?], minimum: Score, order: Order) -> Bool {
-  @formula.score(grades, order.is_high) >= minimum
-    and every requirement in @requirements { requirement.is_met(grades, requirement.is_lenient) }
+  @formula.score(grades, order.is_high) >= minimum and every requirement in @requirements {
+    requirement.is_met(@logic, grades, requirement.is_lenient)
+  }
 }
 
 pub spec fn Plan.needs_confirming(self, grades: [Score?]) -> Bool {
-  any requirement in @requirements { not requirement.is_met(grades, false) }
+  any requirement in @requirements { not requirement.is_met(@logic, grades, false) }
 }
 
 spec fn outranks(winner: Candidate, rival: Candidate) -> Bool {
@@ -366,7 +367,7 @@ fn Plan.best_case(
   claim result == @best(index, known, minimum, order)
 
   if @requirements.any(
-    requirement => requirement.verdict(known, @costs, requirement.is_lenient) == :failed
+    requirement => requirement.verdict(@logic, known, @costs, requirement.is_lenient) == :failed
   ) {
     return none
   }
@@ -409,13 +410,13 @@ fn Plan.next_mandatory(self, known: [Answer], allows_leniency: Bool) -> Size? {
     at < known.size and known[at] == :unasked
   } else {
     every requirement in @requirements {
-      requirement.is_settled(known, allows_leniency and requirement.is_lenient)
+      requirement.is_settled(@logic, known, allows_leniency and requirement.is_lenient)
     }
   }
 
   var next: Size? = none
   for requirement in @requirements {
-    verdict = requirement.verdict(known, @costs, allows_leniency and requirement.is_lenient)
+    verdict = requirement.verdict(@logic, known, @costs, allows_leniency and requirement.is_lenient)
     if verdict is :open(at) { next = cheaper(next, at, @costs) }
   }
 
@@ -424,12 +425,12 @@ fn Plan.next_mandatory(self, known: [Answer], allows_leniency: Bool) -> Size? {
 
 // Whether a winner passes some mandatory part only with its unknown grades at their best.
 pub fn Plan.is_unconfirmed(self, known: [Answer]) -> Bool {
-  proved require every requirement in @requirements { requirement.is_settled(known, false) }
+  proved require every requirement in @requirements { requirement.is_settled(@logic, known, false) }
   claim every grades: List<Score?> {
     if agrees(known, grades) { result == @needs_confirming(grades) }
   } by {
     mark_is_right(self, known, grades)
   }
 
-  @requirements.any(requirement => requirement.verdict(known, @costs, false) == :failed)
+  @requirements.any(requirement => requirement.verdict(@logic, known, @costs, false) == :failed)
 }

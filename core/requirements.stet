@@ -1,89 +1,151 @@
 // The mandatory parts of a query. They're judged by plain logic, so no strictness or weight can let
 // in an item that fails one, or keep out one that passes.
-import ./formulas { Formula, cheaper }
+import ./formulas { cheaper }
 import ./scores { Answer, Score, agrees, end_of, opposite }
 
 part proofs/requirements
 
-// Each of the formula's conditions counts as met if it gets the pass mark. An item has to meet a
-// lenient requirement with its unknown grades at their best, and any other with them at their
-// worst.
-pub data Requirement { formula: Formula, pass_mark: Score, is_lenient: Bool }
+// A mandatory part, or anything inside one. It names its own parts by their positions in a Logic.
+pub type Clause = condition(Size) | opposite(Size) | all_of(List<Size>) | any_of(List<Size>)
+
+// Each clause is kept once, however many mandatory parts it's in, and comes after its own parts.
+pub type Logic { pub readonly clauses: List<Clause> }
+  claim every at, clause in @clauses { clause.has_parts_before(at) }
+
+pub fn Logic.new() -> Logic { Logic { clauses: [] } }
+
+pub fn Logic.add(edit self, take clause: Clause) {
+  proved require clause.has_parts_before(@clauses.size)
+  claim @clauses == old @clauses + [clause]
+
+  @clauses.push(clause)
+}
+
+// A mandatory part is the clause at `root`, and those from `first` up to it are inside it.
+//
+// Each of its conditions counts as met if it gets the pass mark. An item has to meet a lenient
+// requirement with its unknown grades at their best, and any other with them at their worst.
+pub data Requirement { first: Size, root: Size, pass_mark: Score, is_lenient: Bool }
+  where pass_mark > 0
 
 // Whether an item would meet it, if every one of its conditions were asked for. Each mention of an
 // unknown one is at its best for that, or else at its worst.
-pub spec fn Requirement.is_met(self, grades: [Score?], is_at_best: Bool) -> Bool {
-  passes(@formula, false, @pass_mark, grades, is_at_best)
+pub spec fn Requirement.is_met(self, logic: Logic, grades: [Score?], is_at_best: Bool) -> Bool {
+  logic.passes(@root, false, @pass_mark, grades, is_at_best)
 }
 
-pub spec fn passes(
-  formula: Formula,
+pub spec fn Logic.passes(
+  self,
+  clause: Size,
   is_negated: Bool,
   mark: Score,
   grades: [Score?],
   is_at_best: Bool,
 ) -> Bool {
-  match formula {
+  decreases clause
+
+  if clause >= @clauses.size { return false }
+  match @clauses[clause] {
     :condition(at) if is_negated => 1 - end_of(grades, at, not is_at_best) >= mark
     :condition(at) => end_of(grades, at, is_at_best) >= mark
-    :opposite(inner) => passes(inner, not is_negated, mark, grades, is_at_best)
-    :any_of(_, parts) if is_negated => every part in parts {
-      passes(part.formula, true, mark, grades, is_at_best)
+    :opposite(inner) => @passes(inner, not is_negated, mark, grades, is_at_best)
+    :all_of(parts) | :any_of(parts) => if @clauses[clause].is_and(is_negated) {
+      every part in parts { @passes(part, is_negated, mark, grades, is_at_best) }
+    } else {
+      any part in parts { @passes(part, is_negated, mark, grades, is_at_best) }
     }
-    :any_of(_, parts) => any part in parts { passes(part.formula, false, mark, grades, is_at_best) }
   }
 }
+
+// A negated "or" is an "and" of the negated parts, and the other way around.
+pub fn Clause.is_and(self, is_negated: Bool) -> Bool { (self is :all_of(_)) != is_negated }
 
 // An open verdict has the cheapest condition that it's waiting for.
 pub type Verdict = met | failed | open(Size)
 
-pub fn Requirement.verdict(self, known: [Answer], costs: [Size], is_at_best: Bool) -> Verdict {
-  claim (result == :met) == @is_decided(known, is_at_best, true)
-  claim (result == :failed) == @is_decided(known, is_at_best, false)
+pub fn Requirement.verdict(
+  self,
+  logic: Logic,
+  known: [Answer],
+  costs: [Size],
+  is_at_best: Bool,
+) -> Verdict {
+  claim (result == :met) == @is_decided(logic, known, is_at_best, true)
+  claim (result == :failed) == @is_decided(logic, known, is_at_best, false)
   claim if result is :open(at) { at < known.size and known[at] == :unasked }
 
-  judge(@formula, false, @pass_mark, known, costs, is_at_best)
+  logic.judge_quickly(@root, false, @pass_mark, known, costs, is_at_best)
 }
 
-fn judge(
-  formula: Formula,
+fn Logic.judge(
+  self,
+  clause: Size,
   is_negated: Bool,
   mark: Score,
   known: [Answer],
   costs: [Size],
   is_at_best: Bool,
 ) -> Verdict {
-  claim (result == :met) == must_end(formula, is_negated, mark, known, is_at_best, true)
-  claim (result == :failed) == must_end(formula, is_negated, mark, known, is_at_best, false)
+  decreases 2 * clause
+  claim terminates
+  claim (result == :met) == @must_end(clause, is_negated, mark, known, is_at_best, true)
+  claim (result == :failed) == @must_end(clause, is_negated, mark, known, is_at_best, false)
   claim if result is :open(at) { at < known.size and known[at] == :unasked }
 
-  match formula {
-    :condition(at) => {
-      credit: Score = match known[at] {
-        :unasked => return :open(at)
-        :unknown => if is_at_best { 1 } else { 0 }
-        :graded(grade) => if is_negated { opposite(grade) } else { grade }
-      }
-
-      if credit >= mark { :met } else { :failed }
-    }
-    :opposite(inner) => judge(inner, not is_negated, mark, known, costs, is_at_best)
-    // A negated "or" is an "and" of the negated parts.
-    :any_of(_, parts) => {
+  match @clauses[clause] {
+    :condition(at) => judge_condition(at, is_negated, mark, known, is_at_best)
+    :opposite(inner) => @judge_quickly(inner, not is_negated, mark, known, costs, is_at_best)
+    :all_of(parts) | :any_of(parts) => {
+      is_and = @clauses[clause].is_and(is_negated)
       var next: Size? = none
       for done, part in parts {
         invariant every at in 0..done {
-          not must_end(parts[at].formula, is_negated, mark, known, is_at_best, not is_negated)
+          not @must_end(parts[at], is_negated, mark, known, is_at_best, not is_and)
         }
 
-        match judge(part.formula, is_negated, mark, known, costs, is_at_best) {
-          :met => if not is_negated { return :met }
-          :failed => if is_negated { return :failed }
+        match @judge_quickly(part, is_negated, mark, known, costs, is_at_best) {
+          :met => if not is_and { return :met }
+          :failed => if is_and { return :failed }
           :open(at) => next = cheaper(next, at, costs)
         }
       }
 
-      if next is some(at) { :open(at) } else if is_negated { :met } else { :failed }
+      if next is some(at) { :open(at) } else if is_and { :met } else { :failed }
     }
   }
+}
+
+// Most clauses are a condition, and a call for each would be most of the work.
+inline fn Logic.judge_quickly(
+  self,
+  clause: Size,
+  is_negated: Bool,
+  mark: Score,
+  known: [Answer],
+  costs: [Size],
+  is_at_best: Bool,
+) -> Verdict {
+  decreases 2 * clause + 1
+  claim terminates
+
+  match @clauses[clause] {
+    :condition(at) => judge_condition(at, is_negated, mark, known, is_at_best)
+    else => @judge(clause, is_negated, mark, known, costs, is_at_best)
+  }
+}
+
+inline fn judge_condition(
+  at: Size,
+  is_negated: Bool,
+  mark: Score,
+  known: [Answer],
+  is_at_best: Bool,
+) -> Verdict {
+  credit: Score = match known[at] {
+    :unasked => return :open(at)
+    :unknown => if is_at_best { 1 } else { 0 }
+    :graded(grade) => if is_negated { opposite(grade) } else { grade }
+  }
+
+  if credit >= mark { :met } else { :failed }
 }

@@ -10,7 +10,7 @@ pub spec fn all_agree(known: [List<Answer>], grades: [List<Score?>]) -> Bool {
 spec fn Plan.best(self, index: Size, known: [Answer], minimum: Score, order: Order) -> Candidate? {
   opaque
   if any requirement in @requirements {
-    requirement.is_decided(known, requirement.is_lenient, false)
+    requirement.is_decided(@logic, known, requirement.is_lenient, false)
   } {
     return none
   }
@@ -25,7 +25,8 @@ spec fn Plan.is_settled(self, known: [Answer]) -> Bool {
   @formula.bounded(known, false, false) == @formula.bounded(known, true, false)
     and @formula.bounded(known, false, true) == @formula.bounded(known, true, true)
     and every requirement in @requirements {
-      requirement.is_settled(known, requirement.is_lenient) and requirement.is_settled(known, false)
+      requirement.is_settled(@logic, known, requirement.is_lenient)
+        and requirement.is_settled(@logic, known, false)
     }
 }
 
@@ -179,15 +180,17 @@ proof fn settles_early(plan: Plan, known: [Answer], order: Order) {
   require plan.formula.bounded(known, false, order.is_high)
     == plan.formula.bounded(known, true, order.is_high)
   require every requirement in plan.requirements {
-    requirement.is_settled(known, requirement.is_lenient)
+    requirement.is_settled(plan.logic, known, requirement.is_lenient)
   }
 
   claim plan.is_settled(known)
 
   formulas.ends_meet(plan.formula, known, false)  // The ends have the same floor.
   formulas.ends_meet(plan.formula, known, true)   // And the same ceiling.
-  prove every requirement in plan.requirements { requirement.is_settled(known, false) } by {
-    requirements.verdicts_meet(requirement, known)
+  prove every requirement in plan.requirements {
+    requirement.is_settled(plan.logic, known, false)
+  } by {
+    requirements.verdicts_meet(requirement, plan.logic, known)
   }
 }
 
@@ -212,14 +215,14 @@ proof fn best_is_right(
   formulas.score_is_bounded(plan.formula, known, grades, false)  // For the low.
   formulas.score_is_bounded(plan.formula, known, grades, true)   // For the high.
   prove every requirement in plan.requirements {
-    (if requirement.is_decided(known, requirement.is_lenient, true) {
-      requirement.is_met(grades, requirement.is_lenient)
+    (if requirement.is_decided(plan.logic, known, requirement.is_lenient, true) {
+      requirement.is_met(plan.logic, grades, requirement.is_lenient)
     })
-      and if requirement.is_decided(known, requirement.is_lenient, false) {
-        not requirement.is_met(grades, requirement.is_lenient)
+      and if requirement.is_decided(plan.logic, known, requirement.is_lenient, false) {
+        not requirement.is_met(plan.logic, grades, requirement.is_lenient)
       }
   } by {
-    requirements.verdict_is_final(requirement, known, grades, requirement.is_lenient)
+    requirements.verdict_is_final(requirement, plan.logic, known, grades, requirement.is_lenient)
   }
 }
 
@@ -258,11 +261,15 @@ proof fn winners_are_right(
 
 proof fn mark_is_right(plan: Plan, known: [Answer], grades: [Score?]) {
   require agrees(known, grades)
-  require every requirement in plan.requirements { requirement.is_settled(known, false) }
+  require every requirement in plan.requirements {
+    requirement.is_settled(plan.logic, known, false)
+  }
+
   claim every requirement in plan.requirements {
-    requirement.is_met(grades, false) == not requirement.is_decided(known, false, false)
+    requirement.is_met(plan.logic, grades, false)
+      == not requirement.is_decided(plan.logic, known, false, false)
   } by {
-    requirements.verdict_is_final(requirement, known, grades, false)
+    requirements.verdict_is_final(requirement, plan.logic, known, grades, false)
   }
 }
 
@@ -288,7 +295,7 @@ proof fn winners_are_final(
 pub spec fn is_final(plan: Plan, known: [List<Answer>], winner: Candidate) -> Bool {
   winner.index < known.size
     and (every requirement in plan.requirements {
-      requirement.is_settled(known[winner.index], false)
+      requirement.is_settled(plan.logic, known[winner.index], false)
     })
     and (known[winner.index].has(:unknown) or winner.other_end == winner.score)
 }

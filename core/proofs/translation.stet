@@ -10,7 +10,9 @@ pub spec fn is_plan_of<Condition: Owned + Equal>(
   mandatory = query.mandatory_parts()
   translates_to(query, plan.formula, conditions)
     and plan.requirements.size == mandatory.size
-    and every at in 0..mandatory.size { enforces(plan.requirements[at], mandatory[at], conditions) }
+    and every at in 0..mandatory.size {
+      enforces(plan.requirements[at], mandatory[at], plan.logic, conditions)
+    }
 }
 
 // Every mandatory part, however deep it is, which may include the whole query.
@@ -27,11 +29,48 @@ pub spec fn Query.mandatory_parts(self) -> [Query<Condition>] {
 spec fn enforces<Condition: Owned + Equal>(
   requirement: Requirement,
   part: Query<Condition>,
+  logic: Logic,
   conditions: [Condition],
 ) -> Bool {
   requirement.pass_mark == part.pass_mark
     and requirement.is_lenient == part.is_lenient
-    and translates_to(part, requirement.formula, conditions)
+    and stands_for(part, requirement.root, logic, conditions)
+}
+
+// Whether a clause has a query's conditions, negations and groups, in the same places.
+spec fn stands_for<Condition: Owned + Equal>(
+  query: Query<Condition>,
+  root: Int,
+  logic: Logic,
+  conditions: [Condition],
+) -> Bool {
+  decreases query.node_count()
+  claim if result { 0 <= root < logic.clauses.size }
+
+  if not (0 <= root < logic.clauses.size) { return false }
+  clause = logic.clauses[root]
+  match query.shape {
+    :condition(condition, _) => clause is :condition(at)
+      and at < conditions.size
+      and (conditions[at] == condition or identical(conditions[at], condition))
+    :negation(inner) => clause is :opposite(at) and stands_for(inner, at, logic, conditions)
+    :all_of(_, parts) => clause is :all_of(roots)
+      and roots.size == parts.size
+      and every at in 0..parts.size { stands_for(parts[at], roots[at], logic, conditions) }
+    :any_of(_, parts) => clause is :any_of(roots)
+      and roots.size == parts.size
+      and every at in 0..parts.size { stands_for(parts[at], roots[at], logic, conditions) }
+  }
+}
+
+spec fn all_stand_for<Condition: Owned + Equal>(
+  parts: [Query<Condition>],
+  roots: [Size],
+  logic: Logic,
+  conditions: [Condition],
+) -> Bool {
+  roots.size == parts.size
+    and every at in 0..parts.size { stands_for(parts[at], roots[at], logic, conditions) }
 }
 
 // Each group keeps its strictness and its parts' weights, and an "and" becomes the opposite of an
@@ -96,13 +135,14 @@ spec fn adds<Condition: Owned + Equal>(
   mandatory: [Query<Condition>],
 ) -> Bool {
   count = before.requirements.size
-  begins(before.conditions, after.conditions)
+  identical(before.conditions, after.conditions)
+    and begins(before.logic.clauses, after.logic.clauses)
     and after.requirements.size == count + mandatory.size
     and every at in 0..after.requirements.size {
       if at < count {
         identical(after.requirements[at], before.requirements[at])
       } else {
-        enforces(after.requirements[at], mandatory[at - count], after.conditions)
+        enforces(after.requirements[at], mandatory[at - count], after.logic, after.conditions)
       }
     }
 }
@@ -142,6 +182,48 @@ proof fn formula_survives<Condition: Owned + Equal>(
   }
 }
 
+// Every clause keeps its meaning as more are added.
+proof fn clauses_survive<Condition: Owned + Equal>(
+  logic: Logic,
+  later: Logic,
+  conditions: [Condition],
+) {
+  require begins(logic.clauses, later.clauses)
+  claim every query: Query<Condition> {
+    every root in 0..logic.clauses.size {
+      if stands_for(query, root, logic, conditions) { stands_for(query, root, later, conditions) }
+    }
+  } by {
+    clause_survives(query, root, logic, later, conditions)
+  }
+}
+
+proof fn clause_survives<Condition: Owned + Equal>(
+  query: Query<Condition>,
+  root: Int,
+  logic: Logic,
+  later: Logic,
+  conditions: [Condition],
+) {
+  require stands_for(query, root, logic, conditions)
+  require begins(logic.clauses, later.clauses)
+  decreases query.node_count()
+  claim stands_for(query, root, later, conditions)
+
+  match query.shape {
+    :condition(_, _) => {}
+    :negation(inner) => if logic.clauses[root] is :opposite(at) {
+      clause_survives(inner, at, logic, later, conditions)
+    }
+    :all_of(_, parts) | :any_of(_, parts) => if logic.clauses[root] is :all_of(roots)
+        | :any_of(roots) {
+      prove every at in 0..parts.size { stands_for(parts[at], roots[at], later, conditions) } by {
+        clause_survives(parts[at], roots[at], logic, later, conditions)
+      }
+    }
+  }
+}
+
 // An item's grades, in the order that a plan lists the conditions.
 pub spec fn row_of(conditions: [Int], grades: [Score?]) -> [Score?] {
   conditions.map(condition => if 0 <= condition < grades.size {
@@ -164,8 +246,10 @@ pub proof fn plan_means_the_same(
 
   claim plan.formula.score(row, false) == range_end(query, grades, false)
   claim plan.formula.score(row, true) == range_end(query, grades, true)
-  claim keeps_out(query, grades)
-    == any requirement in plan.requirements { not requirement.is_met(row, requirement.is_lenient) }
+  claim keeps_out(query, grades) == any requirement in plan.requirements {
+    not requirement.is_met(plan.logic, row, requirement.is_lenient)
+  }
+
   claim keeps_out(query, grades) or is_unconfirmed(query, grades) == plan.needs_confirming(row)
 
   scores_the_same(query, plan.formula, conditions, grades, false)  // The low is the same.
@@ -173,13 +257,14 @@ pub proof fn plan_means_the_same(
   mandatory = query.mandatory_parts()
   prove every at in 0..mandatory.size {
     every is_at_best: Bool {
-      plan.requirements[at].is_met(row, is_at_best)
+      plan.requirements[at].is_met(plan.logic, row, is_at_best)
         == passes_at(mandatory[at], false, mandatory[at].pass_mark, grades, is_at_best)
     }
   } by {
     passes_the_same(
       mandatory[at],
-      plan.requirements[at].formula,
+      plan.requirements[at].root,
+      plan.logic,
       conditions,
       false,
       mandatory[at].pass_mark,
@@ -231,49 +316,37 @@ proof fn scores_the_same(
 
 proof fn passes_the_same(
   query: Query<Int>,
-  formula: Formula,
+  root: Size,
+  logic: Logic,
   conditions: [Int],
   is_negated: Bool,
   mark: Score,
   grades: [Score?],
   is_at_best: Bool,
 ) {
-  require translates_to(query, formula, conditions)
+  require stands_for(query, root, logic, conditions)
   decreases query.node_count()
 
   spec row = row_of(conditions, grades)
 
-  claim requirements.passes(formula, is_negated, mark, row, is_at_best)
+  claim logic.passes(root, is_negated, mark, row, is_at_best)
     == passes_at(query, is_negated, mark, grades, is_at_best)
 
   match query.shape {
     :condition(_, _) => {}
-    :negation(inner) =>
-      passes_the_same(inner, flipped(formula), conditions, not is_negated, mark, grades, is_at_best)
-    :any_of(_, parts) => if formula is :any_of(_, translated) {
-      prove every at in 0..parts.size {
-        requirements.passes(translated[at].formula, is_negated, mark, row, is_at_best)
-          == passes_at(parts[at], is_negated, mark, grades, is_at_best)
-      } by {
-        passes_the_same(
-          parts[at],
-          translated[at].formula,
-          conditions,
-          is_negated,
-          mark,
-          grades,
-          is_at_best,
-        )
-      }
+    :negation(inner) => if logic.clauses[root] is :opposite(at) {
+      passes_the_same(inner, at, logic, conditions, not is_negated, mark, grades, is_at_best)
     }
-    :all_of(_, parts) => if formula is :opposite(:any_of(_, opposites)) {
+    :all_of(_, parts) | :any_of(_, parts) => if logic.clauses[root] is :all_of(roots)
+        | :any_of(roots) {
       prove every at in 0..parts.size {
-        requirements.passes(opposites[at].formula, not is_negated, mark, row, is_at_best)
+        logic.passes(roots[at], is_negated, mark, row, is_at_best)
           == passes_at(parts[at], is_negated, mark, grades, is_at_best)
       } by {
         passes_the_same(
           parts[at],
-          flipped(opposites[at].formula),
+          roots[at],
+          logic,
           conditions,
           is_negated,
           mark,
