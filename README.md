@@ -294,11 +294,12 @@ times. With unknown grades, a search takes about half as long again. A shortlist
 to a search of a million. bench/main.stet measures these times.
 
 Scoring and explaining an item take a few passes over the query, and a few more for each costly grade.
-So an item that needs all of 1,000 costly conditions takes about 20 ms, and 10,000 take 2 s.
+So an item that needs all of 1,000 costly conditions takes about 20 ms, and 10,000 take 2 s. With
+1,000 mandatory parts, each inside the next and each adding a costly condition, an item takes about 0.1 s.
+The slowest such nest that was found, with a group of its own at each level, takes just over 1 s.
 
 If your queries come from strangers, limit how deep they go:
 - A query 20,000 levels deep works, but one of 50,000 runs out of stack and panics.
-- Each mandatory part is checked separately, even inside another.
 
 ## What's proved
 Here an item is "excluded" if a mandatory part keeps it out. An unknown grade can do that too, unless the
@@ -359,6 +360,7 @@ Random queries are compared with plain models for:
   evaluations doesn't change it.
 - Each costly grade that's asked for: that it's asked once, that the item could still be returned, that
   the answer may be needed, and that it's the cheapest that the score or a mandatory part is waiting for.
+- That deeply nested mandatory parts, which are judged together, ask for just what they would one by one.
 - That whichever grade fails, the search stops there and fails too.
 - What a match lists to find out, that skipping evaluations doesn't change it, and that a hopeful search
   blames no unknown.
@@ -377,7 +379,7 @@ Examples and generated values check the rest:
 - That a part is lenient just when `.mandatory_leniently` alone was called on it.
 - The order of grading for an explanation, and the cost of a condition that's named twice.
 - The shapes of the curves, where each reaches 0, and that a nearer value never gets less credit from any of them.
-- The number of passes, by timing deep and wide queries that have nothing mandatory.
+- The number of passes, by timing deep and wide queries, and nests of mandatory parts.
 - That a search ends and doesn't panic. Indexes and ranges are checked at run time, and so is it that
-  an unsettled score has a condition to ask about, that a loss has a part to blame, and that a blamed
+  an unsettled score or mandatory part has a condition to ask about, that a loss has a part to blame, and that a blamed
   condition was graded.

@@ -4,6 +4,7 @@
 // its answer is needed. Once all that's on the list is really unknown, no other answer can change
 // it.
 import ./formulas { Formula, Outlook }
+import ./nesting { Credit }
 import ./ranking { Plan }
 import ./scores { Answer, Score, answer_of }
 
@@ -30,11 +31,13 @@ fn in_doubt(plan: Plan, known: [Answer]) -> List<Size> {
   follow(plan.formula, plan.formula.outlook(graded, plan.costs, false), edit is_reached)
 
   // An outer part comes after those inside it, and reaches all that they would.
-  var reached_from = plan.logic.clauses.size
+  var reached_from = plan.logic.clauses.size, credits = List<Credit>()
   for requirement in reverse plan.requirements {
-    if requirement.root >= reached_from { continue }
-    if requirement.is_lenient
-        and requirement.verdict(plan.logic, known, plan.costs, false) == :failed {
+    invariant nesting.are_credits(credits, plan.logic, known)
+
+    if not requirement.is_lenient or requirement.root >= reached_from { continue }
+    credit = nesting.credit_at(requirement.root, plan.logic, known, edit credits)
+    if credit.at_worst.ceiling < requirement.pass_mark {
       for clause in plan.logic.clauses[requirement.first..=requirement.root] {
         if clause is :condition(at) { is_reached[at] = true }
       }

@@ -4,13 +4,21 @@
 // front is ever asked about, since any other might lose without it. Once the front one's range is
 // settled, nothing behind it can catch up, so it's the next winner.
 import ./formulas { Formula, cheaper }
+import ./nesting
 import ./requirements { Logic, Requirement }
 import ./scores { Answer, Score, agrees, answer_of, extends }
 
 part proofs/ranking, proofs/shortlist
 
 // A query that's ready to run. It has a cost for each condition.
-pub data Plan { formula: Formula, logic: Logic, requirements: List<Requirement>, costs: List<Size> }
+pub data Plan {
+  formula: Formula,
+  logic: Logic,
+  requirements: List<Requirement>,
+  // Whether it's quicker to judge the requirements together. The answers are the same.
+  is_deeply_nested: Bool,
+  costs: List<Size>,
+}
 
 // Which end of an item's range is its score: the low one if cautious, and the high one if hopeful.
 pub table Order | is_high: Bool {
@@ -366,11 +374,7 @@ fn Plan.best_case(
   proved require has_unknown or not known.has(:unknown)
   claim result == @best(index, known, minimum, order)
 
-  if @requirements.any(
-    requirement => requirement.verdict(@logic, known, @costs, requirement.is_lenient) == :failed
-  ) {
-    return none
-  }
+  if @has_failed(known, allows_leniency: true) { return none }
 
   score = @formula.bound(known, true, order.is_high)
   if score < minimum { return none }
@@ -414,6 +418,10 @@ fn Plan.next_mandatory(self, known: [Answer], allows_leniency: Bool) -> Size? {
     }
   }
 
+  if @is_deeply_nested {
+    return nesting.next_condition(@logic, @requirements, known, @costs, allows_leniency)
+  }
+
   var next: Size? = none
   for requirement in @requirements {
     verdict = requirement.verdict(@logic, known, @costs, allows_leniency and requirement.is_lenient)
@@ -432,5 +440,21 @@ pub fn Plan.is_unconfirmed(self, known: [Answer]) -> Bool {
     mark_is_right(self, known, grades)
   }
 
-  @requirements.any(requirement => requirement.verdict(@logic, known, @costs, false) == :failed)
+  @has_failed(known, allows_leniency: false)
+}
+
+// Whether an item is known to fail some requirement.
+inline fn Plan.has_failed(self, known: [Answer], allows_leniency: Bool) -> Bool {
+  claim result == any requirement in @requirements {
+    requirement.is_decided(@logic, known, allows_leniency and requirement.is_lenient, false)
+  }
+
+  if @is_deeply_nested {
+    return nesting.has_failed(@logic, @requirements, known, @costs, allows_leniency)
+  }
+
+  @requirements.any(requirement => {
+    requirement.verdict(@logic, known, @costs, allows_leniency and requirement.is_lenient)
+      == :failed
+  })
 }

@@ -28,6 +28,9 @@ pub fn Logic.add(edit self, take clause: Clause) {
 pub data Requirement { first: Size, root: Size, pass_mark: Score, is_lenient: Bool }
   where pass_mark > 0
 
+// How many clauses it has.
+pub fn Requirement.size(self) -> Int { @root - @first + 1 }
+
 // Whether an item would meet it, if every one of its conditions were asked for. Each mention of an
 // unknown one is at its best for that, or else at its worst.
 pub spec fn Requirement.is_met(self, logic: Logic, grades: [Score?], is_at_best: Bool) -> Bool {
@@ -130,6 +133,7 @@ inline fn Logic.judge_quickly(
 
   match @clauses[clause] {
     :condition(at) => judge_condition(at, is_negated, mark, known, is_at_best)
+    // allow(deep-input): It goes no deeper than the query, and README.md says what depth is safe.
     else => @judge(clause, is_negated, mark, known, costs, is_at_best)
   }
 }

@@ -42,7 +42,7 @@ type Leniency = lenient | ordinary | mixed
 
 const nest_depth = 300
 
-// The most that was measured is about 5. Judging each mandatory part on its own would take
+// The most that was measured is about 3. Judging each mandatory part on its own would take
 // hundreds.
 const most_slowdown = 30.0
 

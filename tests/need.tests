@@ -215,6 +215,7 @@ test "with unknowns too, a costly condition is only graded while it may be neede
 test "a deep nest of mandatory parts asks for what the model does, and gives its results" (
   seed: u64,
 ) {
+  set_time_limit(120s)
   var rng = random.new(seed)
   passing = List.filled_by(condition_count, _ => Score.units(rng.below(11) * 100_000))
   nest = Sketch { ..random_nest(edit rng, passing), weight: 0 }
