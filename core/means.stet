@@ -203,9 +203,23 @@ fn Power.root(self, total: Total) -> Score {
   // The default p is 2, and a square root is much quicker than a power.
   guess = if @exponent == 2.0 { (total / 1e6).sqrt() } else { (total / 1e6).pow(1.0 / @exponent) }
   var units = (guess * 1e6).round().to_int_clamped(0, 1_000_000)
-  while units < 1_000_000 and @raise(2 * units + 1) <= total { units += 1 }
-  while units > 0 and total < @raise(2 * units - 1) { units -= 1 }
+  while units < 1_000_000 and @edge(2 * units + 1) <= total { units += 1 }
+  while units > 0 and total < @edge(2 * units - 1) { units -= 1 }
 
   proof root_is_unique(self, total, units, 1_000_000)
   Score.units(units)
+}
+
+// Raises the point between two scores. At the default p, setting up `raise` is most of the work.
+fn Power.edge(self, halves: Halves) -> Total {
+  claim identical(result, @raised(halves))
+
+  if @multiplications != 1 or not @fraction.is_empty() { return @raise(halves) }
+
+  scale = 1.0
+  proof whole_has_no_scale(fractional_power(@fraction, halves))
+  start: Total = F64(halves) / 2.0 * scale
+  base = F64(halves) / 2e6
+  prove identical(multiplied(start, base, 1), start * base)
+  start * base
 }

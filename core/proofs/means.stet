@@ -85,6 +85,16 @@ proof fn product_rises(low: Total, high: Total, low_base: Fraction, high_base: F
   claim low * low_base <= high * high_base
 }
 
+proof fn whole_has_no_scale(fractional: Billionths) {
+  require fractional == 1_000_000_000
+  claim identical(F64(fractional) / 1e9, 1.0)
+
+  prove F64(fractional) == 1e9
+  prove F64(fractional) / 1e9 >= 1e9 / 1e9
+  prove F64(fractional) / 1e9 <= 1e9 / 1e9
+  prove F64(fractional) / 1e9 == 1.0
+}
+
 type Millionths = Int where 0 <= it <= 1_000_000
 
 // The highest score up to a limit whose lower edge the total reaches.
