@@ -21,7 +21,11 @@ for host in js wasm; do
     if (!works($depth)) throw new Error('a deep query went wrong in $host');"
 done
 
+# Python's thread has a small stack.
 python3 -m zipfile -e "$built"/python/*.whl "$built/unpacked"
 PYTHONPATH="$built/unpacked" python3 -c "
+import threading
+from concurrent.futures import ThreadPoolExecutor
 from stet_deep import works
-assert works($depth), 'a deep query went wrong in Python'"
+threading.stack_size(256 * 1024)
+assert ThreadPoolExecutor().submit(works, $depth).result(), 'a deep query went wrong in Python'"

@@ -42,6 +42,23 @@ fn is_deep_unknown_listed(depth: Size) -> Bool {
   (found.low, found.high) == (0, 1) and found.is_unconfirmed and found.to_find_out == [0, 1]
 }
 
+// Every level is a negated group that's mandatory.
+fn is_deep_nest_judged(depth: Size) -> Bool {
+  var query = want(0, cost: 1)
+  for level in 1..=depth {
+    group = if level % 2 == 0 { all_of([query, want(1)]) } else { any_of([query, want(1)]) }
+    query = group.negated().mandatory_leniently(0.5)
+  }
+
+  items: List<Score?> = [0.5, none, 0]
+  [known, unknown] =
+    search_with_unknowns(items, query, (item, _) => item, minimum: 0) else return false
+  known.score == 0.5
+    and not known.is_unconfirmed
+    and unknown.is_unconfirmed
+    and unknown.to_find_out == [0, 1]
+}
+
 // Each item's high is 1, so the order comes from its low, where the best are last.
 fn are_a_million_ties_broken() -> Bool {
   items = List.filled_by(1_000_000, index => index)
@@ -82,6 +99,7 @@ fn main() {
   if not is_deep_query_scored(20_000, 0.25) { panic("a loss 20,000 levels deep went wrong") }
   if not are_the_best_of_a_million_found() { panic("a search of a million items went wrong") }
   if not is_deep_unknown_listed(20_000) { panic("an unknown 20,000 levels deep went wrong") }
+  if not is_deep_nest_judged(20_000) { panic("mandatory parts 20,000 levels deep went wrong") }
   if not are_a_million_ties_broken() { panic("a hopeful search of a million items went wrong") }
   if not is_a_shortlist_of_a_million_ranked(0) { panic("a long shortlist alone went wrong") }
   if not is_a_shortlist_of_a_million_ranked(10) { panic("a long shortlist went wrong") }
