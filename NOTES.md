@@ -73,4 +73,4 @@ There are none.
   out, being both wanted and negated. Another is a light part that could lift its own strict "or", but
   never up to `minimum` or past a rival in an outer group. A third is a part whose effect is lost in
   rounding, such as one with half the weight at p = 50.
-- A query's depth isn't limited, so one that's deep enough panics or fills memory, as README.md says.
+- A query's depth isn't limited, so one that's deep enough panics, as README.md says.

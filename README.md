@@ -298,8 +298,27 @@ So an item that needs all of 1,000 costly conditions takes about 20 ms, and 10,0
 1,000 mandatory parts, each inside the next and each adding a costly condition, an item takes about 0.1 s.
 The slowest such nest that was found, with a group of its own at each level, takes just over 1 s.
 
-If your queries come from strangers, limit how deep they go:
-- A query 20,000 levels deep works, but one of 50,000 runs out of stack and panics.
+## Depth
+The package sets no limit on a query's depth, and one that's too deep runs out of stack and panics. So if
+your queries come from strangers, limit it yourself. Here a level is a group, which may also be negated
+once and mandatory. Count any further negation as a level of its own.
+
+**A query 100 levels deep works in every host:** Wasm, JavaScript, Python and native. In Python, that
+takes a thread with at least 256 KiB of stack.
+
+**20,000 levels work only in a native Stet program,** with its default stack of 64 MiB. That doesn't go for
+a library that another language calls, even a native one, since it has its caller's stack.
+
+These are about the deepest that worked, with "and" and "or" in turn. They vary with the engine and the
+build, so don't set a limit near them.
+
+| Host | Plain | Each level negated and mandatory |
+|-|-|-|
+| Wasm, in Node 22 | 340 | 300 |
+| JavaScript, in Node 22 | 1,700 | 1,500 |
+| Python, in a thread with 256 KiB of stack | 150 | 130 |
+| Python, in a main thread with 8 MiB | 7,200 | 6,400 |
+| A native Stet program | 50,000 | 50,000 |
 
 ## What's proved
 Here an item is "excluded" if a mandatory part keeps it out. An unknown grade can do that too, unless the
@@ -380,6 +399,7 @@ Examples and generated values check the rest:
 - The order of grading for an explanation, and the cost of a condition that's named twice.
 - The shapes of the curves, where each reaches 0, and that a nearer value never gets less credit from any of them.
 - The number of passes, by timing deep and wide queries, and nests of mandatory parts.
+- That the depths which are promised above work, by test/hosts.sh and test/largest.stet.
 - That a search ends and doesn't panic. Indexes and ranges are checked at run time, and so is it that
   an unsettled score or mandatory part has a condition to ask about, that a loss has a part to blame, and that a blamed
   condition was graded.

@@ -21,7 +21,7 @@ for host in js wasm; do
     if (!works($depth)) throw new Error('a deep query went wrong in $host');"
 done
 
-# Python's thread has a small stack.
+# Python's thread has the smallest stack that README.md allows.
 python3 -m zipfile -e "$built"/python/*.whl "$built/unpacked"
 PYTHONPATH="$built/unpacked" python3 -c "
 import threading
