@@ -315,7 +315,7 @@ build, so don't set a limit near them.
 | Host | Plain | Each level negated and mandatory |
 |-|-|-|
 | Wasm, in Node 22 | 340 | 300 |
-| JavaScript, in Node 22 | 1,700 | 1,500 |
+| JavaScript, in Node 22 | 1,500 | 1,400 |
 | Python, in a thread with 256 KiB of stack | 150 | 130 |
 | Python, in a main thread with 8 MiB | 7,200 | 6,400 |
 | A native Stet program | 50,000 | 50,000 |

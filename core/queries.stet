@@ -100,25 +100,29 @@ fn Translator.formula_of<Condition: Owned + Copy + Equal>(
   match query.shape {
     :condition(condition, cost) => :condition(@position_of(condition, cost))
     :negation(inner) => negate(@formula_of(inner))
-    :any_of(strictness, parts) => :any_of(Mean.of(strictness), @parts_of(strictness, parts))
-    :all_of(strictness, parts) => {
-      var opposites = @parts_of(strictness, parts)
-      spec plain = opposites
-      for done, edit part in opposites {
-        invariant every at in 0..plain.size {
-          identical(opposites[at].share, plain[at].share)
-            and identical(
-              opposites[at].formula,
-              if at < done { flipped(plain[at].formula) } else { plain[at].formula },
-            )
-        }
-
-        part.formula = negate(part.formula)
-      }
-
-      :opposite(:any_of(Mean.of(strictness), opposites))
-    }
+    :all_of(strictness, parts) | :any_of(strictness, parts) =>
+      group_of(query.shape is :all_of(_, _), strictness, @parts_of(strictness, parts))
   }
+}
+
+// This is kept out of `formula_of`, whose frame limits how deep a query can go in JavaScript.
+fn group_of(is_and: Bool, strictness: Strictness, take parts: List<Part>) -> Formula {
+  if not is_and { return :any_of(Mean.of(strictness), parts) }
+
+  spec plain = parts
+  for done, edit part in parts {
+    invariant every at in 0..plain.size {
+      identical(parts[at].share, plain[at].share)
+        and identical(
+          parts[at].formula,
+          if at < done { flipped(plain[at].formula) } else { plain[at].formula },
+        )
+    }
+
+    part.formula = negate(part.formula)
+  }
+
+  :opposite(:any_of(Mean.of(strictness), parts))
 }
 
 fn Translator.parts_of<Condition: Owned + Copy + Equal>(
