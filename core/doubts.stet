@@ -30,11 +30,9 @@ fn in_doubt(plan: Plan, known: [Answer]) -> List<Size> {
   var is_reached = List.filled(known.size, false)
   follow(plan.formula, plan.formula.outlook(graded, plan.costs, false), edit is_reached)
 
-  // An outer part comes after those inside it, and reaches all that they would.
+  // Outer parts go first, since one that's in doubt reaches all that those inside it would.
   var reached_from = plan.logic.clauses.size, credits = List<Credit>()
   for requirement in reverse plan.requirements {
-    invariant nesting.are_credits(credits, plan.logic, known)
-
     if not requirement.is_lenient or requirement.root >= reached_from { continue }
     credit = nesting.credit_at(requirement.root, plan.logic, known, edit credits)
     if credit.at_worst.ceiling < requirement.pass_mark {

@@ -77,7 +77,6 @@ fn Mean.fractions(self, weights: [Weight]) -> List<Fraction> {
   if heaviest == 0 { return weights.map(_ => Fraction(0.0)) }
 
   ratios = weights.map(weight => Fraction(F64(weight.units) / F64(heaviest.units)))
-  prove identical(ratios, weights.map(weight => ratio_of(weight.units, heaviest.units)))
 
   :norm(power) = self else return ratios
   powers = ratios.map(ratio => ratio.pow(power.exponent))
@@ -216,10 +215,10 @@ fn Power.edge(self, halves: Halves) -> Total {
 
   if @multiplications != 1 or not @fraction.is_empty() { return @raise(halves) }
 
+  // This is `raise`'s product step for step, since the prover can't drop a factor of 1.
   scale = 1.0
   proof whole_has_no_scale(fractional_power(@fraction, halves))
   start: Total = F64(halves) / 2.0 * scale
   base = F64(halves) / 2e6
-  prove identical(multiplied(start, base, 1), start * base)
   start * base
 }

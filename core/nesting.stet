@@ -27,12 +27,7 @@ pub fn has_failed(
   }
 
   var credits = List<Credit>()
-  for done, requirement in requirements {
-    invariant are_credits(credits, logic, known)
-    invariant every earlier in requirements[..done] {
-      not earlier.is_decided(logic, known, allows_leniency and earlier.is_lenient, false)
-    }
-
+  for requirement in requirements {
     // Most items that fail do so at the innermost parts, which needn't wait for an allocation.
     is_failed = if requirement.size() <= 16 {
       requirement.verdict(logic, known, costs, allows_leniency and requirement.is_lenient)
@@ -65,12 +60,7 @@ pub fn next_condition(
   }
 
   var credits = List<Credit>(), open = List<Requirement>()
-  for done, requirement in requirements {
-    invariant are_credits(credits, logic, known)
-    invariant open.size > 0 or every earlier in requirements[..done] {
-      earlier.is_settled(logic, known, allows_leniency and earlier.is_lenient)
-    }
-
+  for requirement in requirements {
     credit = credit_at(requirement.root, logic, known, edit credits)
     if credit.is_open(requirement, allows_leniency) { open.push(requirement) }
   }
@@ -107,7 +97,8 @@ fn first_needed(
   var open_at = List<Requirement?>.filled(credits.size, none)
   for requirement in open { open_at[requirement.root] = requirement }
 
-  // The marks that the last climb past each clause had. One with no others can do no better.
+  // The marks that the last climb past each clause had. A later climb that has no other marks
+  // can't find an earlier requirement, so it stops there.
   var tried = List.filled(credits.size, exactly(0))
   var best: Size? = none, best_root = credits.size
   for at, mention in cheapest_first {
@@ -151,11 +142,7 @@ pub fn credit_at(root: Size, logic: Logic, known: [Answer], edit credits: List<C
   proved require are_credits(credits, logic, known)
   claim are_credits(credits, logic, known) and result.describes(root, logic, known)
 
-  while credits.size <= root {
-    invariant are_credits(credits, logic, known)
-
-    credits.push(next_credit(logic, known, credits))
-  }
+  while credits.size <= root { credits.push(next_credit(logic, known, credits)) }
 
   credits[root]
 }

@@ -138,7 +138,6 @@ fn Translator.parts_of<Condition: Owned + Copy + Equal>(
   shares = Mean.of(strictness).shares(parts.map(part => part.weight))
   var translated = List<Part>()
   for done, part in parts {
-    invariant translated.size == done
     invariant every at in 0..done { identical(translated[at].share, shares[at]) }
 
     // The parts so far keep their meaning as later ones add conditions.

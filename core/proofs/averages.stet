@@ -101,7 +101,7 @@ pub proof fn average_of_lacks(shares: [Share], scores: [Score], lacks: [Score]) 
   )
 
   sum_of_lacks(shares, scores, lacks, shares.size)
-  average_is_nearest(shares, lacks)
+  average_is_nearest(shares, lacks)  // A million is even, so a half goes the same way in both.
 }
 
 proof fn sum_of_lacks(shares: [Share], scores: [Score], lacks: [Score], count: Int) {

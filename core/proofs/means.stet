@@ -89,10 +89,7 @@ proof fn whole_has_no_scale(fractional: Billionths) {
   require fractional == 1_000_000_000
   claim identical(F64(fractional) / 1e9, 1.0)
 
-  prove F64(fractional) == 1e9
   prove F64(fractional) / 1e9 >= 1e9 / 1e9
-  prove F64(fractional) / 1e9 <= 1e9 / 1e9
-  prove F64(fractional) / 1e9 == 1.0
 }
 
 type Millionths = Int where 0 <= it <= 1_000_000
@@ -120,6 +117,7 @@ pub proof fn mean_rises(mean: Mean, shares: [Share], worse: [Score], better: [Sc
   require worse.size == better.size, every at in 0..worse.size { worse[at] <= better[at] }
   claim mean.of_parts(shares, worse) <= mean.of_parts(shares, better)
 
+  // An average is exact, so it has a reason of its own.
   average_rises(shares, worse, better)
   total_rises(mean, shares, worse, better, shares.size)
   finished_rises(

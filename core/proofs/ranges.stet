@@ -272,6 +272,7 @@ pub proof fn equal_averages_tie(
     == weighted_sum(queries[1], grades[1], is_high[1]) * averaged_weight(queries[0])
   claim range_end(queries[0], grades[0], is_high[0]) == range_end(queries[1], grades[1], is_high[1])
 
+  // Each is nearest to the same fraction, so neither is over the other.
   average_is_exact(queries[0], grades[0], is_high[0])
   average_is_exact(queries[1], grades[1], is_high[1])
   means.nearest_rises(
