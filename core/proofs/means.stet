@@ -18,6 +18,9 @@ spec fn Mean.fractions_for(self, weights: [Weight]) -> [Fraction] {
 
   claim result.size == weights.size
 
+  // No real list is this long, but a program that adds the package can't assume that of a proof's.
+  if weights.size > Size.max_items() { return weights.map(_ => Fraction(1.0)) }
+
   heaviest = weights.max() else 0
   if heaviest == 0 { return weights.map(_ => Fraction(0.0)) }
 
