@@ -307,7 +307,8 @@ once and mandatory. Count any further negation as a level of its own.
 takes a thread with at least 256 KiB of stack.
 
 **20,000 levels work only in a native Stet program,** with its default stack of 64 MiB. That doesn't go for
-a library that another language calls, even a native one, since it has its caller's stack.
+a library that another language calls, even a native one, since it has its caller's stack. C, Rust and Go
+callers weren't measured.
 
 These are about the deepest that worked, with "and" and "or" in turn. They vary with the engine and the
 build, so don't set a limit near them.
@@ -332,7 +333,7 @@ These hold of `search`, for any query that you can build, with the arithmetic's 
 - Doing better on a condition that isn't negated never lowers a score. Nor does it get an item
   excluded, unless a mandatory part negates that condition.
 - An averaging group's score is the exact weighted average of its parts' scores, to the nearest
-  millionth. The same average always gives the same score.
+  millionth, if any part has a weight. The same average always gives the same score.
 - A match's losses add up to exactly 1 minus its score.
 - A query is refused just when it has an "or" in which no part has a weight over 0. For this, a negated
   "and" counts as an "or", and a negated "or" doesn't.
@@ -370,7 +371,7 @@ The proofs stop here:
   are asked for. Those are only tested.
 
 The claims are in proved.stet and curves.stet. core/proofs/queries.stet says what a query means, and
-ranges.stet beside it says what it means with unknown grades.
+ranges.stet beside it says what it means with unknown grades, and has the claims about averages.
 
 ## What's only tested
 Random queries are compared with plain models for:
@@ -397,9 +398,10 @@ Examples and generated values check the rest:
 - The defaults, and that a weight, a strictness and a cost reach the part that they're given to.
 - That a part is lenient just when `.mandatory_leniently` alone was called on it.
 - The order of grading for an explanation, and the cost of a condition that's named twice.
-- The shapes of the curves, where each reaches 0, and that a nearer value never gets less credit from any of them.
+- The shapes of the curves, where each reaches 0, and that a nearer value never gets less credit from any
+  of them.
 - The number of passes, by timing deep and wide queries, and nests of mandatory parts.
 - That the depths which are promised above work, by test/hosts.sh and test/largest.stet.
 - That a search ends and doesn't panic. Indexes and ranges are checked at run time, and so is it that
-  an unsettled score or mandatory part has a condition to ask about, that a loss has a part to blame, and that a blamed
-  condition was graded.
+  an unsettled score or mandatory part has a condition to ask about, that a loss has a part to blame, and
+  that a blamed condition was graded.
