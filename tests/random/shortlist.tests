@@ -1,10 +1,13 @@
 // Tries random shortlists against a search that asks for everything, and one with no shortlist.
 import nearmiss { Order, Score, search, search_with_unknowns }
 import random { Rng }
-import ./guesses { entries_of, model_with_shortlist, random_filtered_sketch, random_partial_items }
-import ./sketches {
-  Style, is_excluded, pick, query_of, random_costs, random_items, random_shortlist,
+import ../support/generators {
+  Style, pick, random_costs, random_filtered_sketch, random_items, random_partial_items,
+  random_shortlist,
 }
+import ../support/plain_model { is_excluded }
+import ../support/sketches { query_of }
+import ../support/unknowns_model { entries_of, model_with_shortlist }
 
 fn random_limits(edit rng: Rng) -> (Size, Score) {
   (rng.below(5), pick<Score>(edit rng, [0, 0.000001, 0.5, 1]))

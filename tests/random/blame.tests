@@ -1,9 +1,9 @@
 // Compares how a search divides an item's loss with a plain model, on random queries.
 import nearmiss { Score, Strictness, search }
 import random
-import ./sketches {
-  Sketch, condition_count, credit_of, look_up, query_of, random_costs, random_items, random_sketch,
-}
+import ../support/generators { random_costs, random_items, random_sketch }
+import ../support/plain_model { credit_of }
+import ../support/sketches { Sketch, condition_count, look_up, query_of }
 
 // What one mention of a condition cost an item.
 data Piece { condition: Int, is_negated: Bool, amount: F64 }

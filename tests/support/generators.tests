@@ -1,18 +1,8 @@
-// Random queries and items, for the tests that compare a search with a model.
-import nearmiss { Exponent, Query, Score, Strictness, Weight, all_of, any_of, search, want }
+// Makes random queries and items.
+import nearmiss { Exponent, Score, Strictness, Weight }
 import random { Rng }
-
-// So few that a query often names one twice.
-pub const condition_count = 5
-
-// A query in a form that the model can read.
-pub data Sketch { shape: Shape, weight: Weight, pass_mark: Score?, is_lenient: Bool = false }
-
-pub type Shape =
-  | condition(Int)
-  | negation(Sketch)
-  | all_of(Strictness, List<Sketch>)
-  | any_of(Strictness, List<Sketch>)
+import ./plain_model { logic }
+import ./sketches { Shape, Sketch, condition_count }
 
 // A Boolean query is strict, with equal weights and nothing mandatory. A graded one has a few round
 // weights and exponents, and an extreme one has any that their types allow.
@@ -27,6 +17,16 @@ pub fn random_score(edit rng: Rng) -> Score {
 
 pub fn random_items(edit rng: Rng) -> List<List<Score>> {
   List.filled_by(rng.below(12), _ => List.filled_by(condition_count, _ => random_score(edit rng)))
+}
+
+pub fn random_partial_items(edit rng: Rng) -> List<List<Score?>> {
+  random_items(edit rng)
+    .map(item => item.map(grade => if rng.below(3) == 0 { none } else { some(grade) }))
+}
+
+pub fn random_costs(edit rng: Rng) -> List<Size> {
+  unit = pick(edit rng, [1, 1 << 50])
+  List.filled_by(condition_count, _ => rng.below(4) * unit)
 }
 
 // It's in no order, and may repeat a position or have one from beyond either end of the list.
@@ -86,6 +86,16 @@ fn random_shape(edit rng: Rng, style: Style, depth: Int, is_negated: Bool) -> Sh
   if is_all { :all_of(strictness, parts) } else { :any_of(strictness, parts) }
 }
 
+// Half of these have a lenient filter too, since few random parts are both lenient and large.
+pub fn random_filtered_sketch(edit rng: Rng, style: Style) -> Sketch {
+  sketch = random_sketch(edit rng, style)
+  if rng.below(2) == 0 { return sketch }
+
+  shape = random_sketch(edit rng, style, depth: 2).shape
+  filter = Sketch { shape, weight: 0, pass_mark: random_score(edit rng), is_lenient: true }
+  Sketch { shape: :all_of(:average, [sketch, filter]), weight: 1, pass_mark: none }
+}
+
 // A tower of mandatory parts, with small parts on either side of each level. Marks are set so that
 // one item passes them all, since few would pass so many by chance.
 pub fn random_nest(edit rng: Rng, passing: [Score]) -> Sketch {
@@ -115,86 +125,5 @@ fn random_side(edit rng: Rng) -> Sketch {
     side
   } else {
     Sketch { shape: :negation(side), weight: 1, pass_mark: none }
-  }
-}
-
-pub fn parts_of(sketch: Sketch) -> List<Sketch> {
-  match sketch.shape {
-    :condition(_) => []
-    :negation(inner) => [inner]
-    :all_of(_, parts) | :any_of(_, parts) => parts
-  }
-}
-
-pub fn with_nothing_mandatory(sketch: Sketch) -> Sketch {
-  shape: Shape = match sketch.shape {
-    :condition(at) => :condition(at)
-    :negation(inner) => :negation(with_nothing_mandatory(inner))
-    :all_of(strictness, parts) => :all_of(strictness, parts.map(with_nothing_mandatory))
-    :any_of(strictness, parts) => :any_of(strictness, parts.map(with_nothing_mandatory))
-  }
-
-  Sketch { shape, weight: sketch.weight, pass_mark: none }
-}
-
-pub fn query_of(sketch: Sketch, costs: [Size]) -> Query<Int> {
-  query = match sketch.shape {
-    :condition(at) => want(at, costs[at])
-    :negation(inner) => query_of(inner, costs).negated()
-    :all_of(strictness, parts) => all_of(parts.map(part => query_of(part, costs)), strictness)
-    :any_of(strictness, parts) => any_of(parts.map(part => query_of(part, costs)), strictness)
-  }
-
-  weighted = query.weighted(sketch.weight)
-  mark = sketch.pass_mark else return weighted
-  if sketch.is_lenient { weighted.mandatory_leniently(mark) } else { weighted.mandatory(mark) }
-}
-
-pub const all_free: [Size; condition_count] = [0; condition_count]
-
-pub fn random_costs(edit rng: Rng) -> List<Size> {
-  unit = pick(edit rng, [1, 1 << 50])
-  List.filled_by(condition_count, _ => rng.below(4) * unit)
-}
-
-pub fn look_up(item: List<Score>, at: Int) -> Score { item[at] }
-
-// What a part scores on its own, or what its negation does. This asks the package, since a model of
-// blame or of skipping needs the same roundings, and model.tests checks those scores.
-pub fn credit_of(sketch: Sketch, is_negated: Bool, item: [Score]) -> Score {
-  query = query_of(with_nothing_mandatory(sketch), all_free)
-  wanted = if is_negated { query.negated() } else { query }
-  matches = search([0], wanted, (_, at) => item[at], minimum: 0) catch _ {
-    panic("a sketch has no group that can't be met")
-  }
-
-  matches[0].score
-}
-
-// Fuzzy logic, which is Boolean logic on 0 and 1.
-pub fn logic(sketch: Sketch, item: [Score]) -> Score {
-  match sketch.shape {
-    :condition(at) => item[at]
-    :negation(inner) => 1 - logic(inner, item)
-    :all_of(_, parts) => parts.map(part => logic(part, item)).min() else 1
-    :any_of(_, parts) => parts.map(part => logic(part, item)).max() else 0
-  }
-}
-
-pub fn is_excluded(sketch: Sketch, item: [Score]) -> Bool {
-  if sketch.pass_mark is some(mark) and logic(sketch, item) < mark { return true }
-  match sketch.shape {
-    :condition(_) => false
-    :negation(inner) => is_excluded(inner, item)
-    :all_of(_, parts) | :any_of(_, parts) => parts.any(part => is_excluded(part, item))
-  }
-}
-
-// Whether a condition appears under an odd number of negations, or else under an even number.
-pub fn appears(sketch: Sketch, at: Int, is_negated: Bool) -> Bool {
-  match sketch.shape {
-    :condition(named) => named == at and not is_negated
-    :negation(inner) => appears(inner, at, not is_negated)
-    :all_of(_, parts) | :any_of(_, parts) => parts.any(part => appears(part, at, is_negated))
   }
 }

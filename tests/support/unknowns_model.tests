@@ -1,11 +1,8 @@
 // A slow model of a search with unknown grades. It guesses each mention of one, and leaves the rest
 // to the plain search, which the other models check.
-import nearmiss { Match, Order, RangedLoss, Score, search, yes_if }
-import random { Rng }
-import ./sketches {
-  Shape, Sketch, Style, condition_count, logic, parts_of, pick, query_of, random_items,
-  random_score, random_sketch,
-}
+import nearmiss { Order, RangedLoss, Score, search, yes_if }
+import ./plain_model { logic }
+import ./sketches { Shape, Sketch, condition_count, parts_of, query_of }
 
 // All that a match says about an item.
 pub data Entry {
@@ -28,21 +25,6 @@ pub fn entries_of<Item>(matches: [nearmiss.RangedMatch<Item, Int>]) -> List<Entr
     losses: found.losses,
     to_find_out: found.to_find_out,
   })
-}
-
-pub fn random_partial_items(edit rng: Rng) -> List<List<Score?>> {
-  random_items(edit rng)
-    .map(item => item.map(grade => if rng.below(3) == 0 { none } else { some(grade) }))
-}
-
-// Half of these have a lenient filter too, since few random parts are both lenient and large.
-pub fn random_filtered_sketch(edit rng: Rng, style: Style) -> Sketch {
-  sketch = random_sketch(edit rng, style)
-  if rng.below(2) == 0 { return sketch }
-
-  shape = random_sketch(edit rng, style, depth: 2).shape
-  filter = Sketch { shape, weight: 0, pass_mark: random_score(edit rng), is_lenient: true }
-  Sketch { shape: :all_of(:average, [sketch, filter]), weight: 1, pass_mark: none }
 }
 
 // Gives a condition's negated mentions a number of their own, and makes nothing mandatory.

@@ -1,13 +1,13 @@
 // Checks each grade that a search asks for against a plain model of what it's still waiting for.
 import nearmiss { Order, Score, all_of, any_of, search, search_with_unknowns, want, yes_if }
 import random
-import ./guesses {
-  by_mention, entries_of, mandatory_parts, model_list, model_search, random_filtered_sketch,
-  random_partial_items,
+import ../support/generators {
+  pick, random_costs, random_filtered_sketch, random_items, random_nest, random_partial_items,
+  random_score, random_sketch,
 }
-import ./sketches {
-  Sketch, all_free, condition_count, look_up, parts_of, pick, query_of, random_costs, random_items,
-  random_nest, random_score, random_sketch,
+import ../support/sketches { Sketch, all_free, condition_count, look_up, parts_of, query_of }
+import ../support/unknowns_model {
+  by_mention, entries_of, guesses, mandatory_parts, model_list, model_search,
 }
 
 // A group's score if its parts had these. This asks the package, to get the same rounding.
@@ -181,7 +181,7 @@ data Progress { item: List<Score?>, is_asked: List<Bool> }
 
 // What's known of each mention, with the unknowns at one end.
 fn Progress.at_end(self, is_at_best: Bool) -> List<Score?> {
-  grades = guesses.guesses(@item, is_at_best)
+  grades = guesses(@item, is_at_best)
   List.filled_by<Score?>(grades.size, at => if @is_asked[at % condition_count] {
     grades[at]
   } else {

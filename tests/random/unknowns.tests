@@ -2,11 +2,13 @@
 // must always hold.
 import nearmiss { Order, RangedLoss, Score, search, search_with_unknowns, yes_if }
 import random
-import ./guesses { Entry, entries_of, model_search, random_filtered_sketch, random_partial_items }
-import ./sketches {
-  Style, all_free, condition_count, is_excluded, pick, query_of, random_costs, random_items,
-  random_score, with_nothing_mandatory,
+import ../support/generators {
+  Style, pick, random_costs, random_filtered_sketch, random_items, random_partial_items,
+  random_score,
 }
+import ../support/plain_model { is_excluded }
+import ../support/sketches { all_free, query_of, with_nothing_mandatory }
+import ../support/unknowns_model { Entry, entries_of, model_search }
 
 fn look_up(item: List<Score?>, at: Int) -> Score? { item[at] }
 

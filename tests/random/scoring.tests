@@ -2,9 +2,12 @@
 // the package.
 import nearmiss { Score, Strictness, search, yes_if }
 import random
-import ./sketches {
-  Sketch, Style, all_free, appears, condition_count, is_excluded, logic, look_up, pick, query_of,
-  random_costs, random_items, random_score, random_sketch, with_nothing_mandatory,
+import ../support/generators {
+  Style, pick, random_costs, random_items, random_score, random_sketch,
+}
+import ../support/plain_model { appears, is_excluded, logic }
+import ../support/sketches {
+  Sketch, all_free, condition_count, look_up, query_of, with_nothing_mandatory,
 }
 
 fn model_score(sketch: Sketch, item: [Score]) -> F64 {
@@ -80,7 +83,7 @@ test "doing better on a condition that isn't negated never lowers a score" (seed
   var rng = random.new(seed)
   sketch = random_sketch(edit rng, each(Style.graded, :extreme))
   costs = random_costs(edit rng)
-  (query, lenient) = (query_of(sketch, costs), query_of(with_nothing_mandatory(sketch), costs))
+  (query, unfiltered) = (query_of(sketch, costs), query_of(with_nothing_mandatory(sketch), costs))
   for item in random_items(edit rng) {
     for at in 0..condition_count {
       if appears(sketch, at, true) { continue }
@@ -89,7 +92,7 @@ test "doing better on a condition that isn't negated never lowers a score" (seed
 
       // The earlier of two that tie comes first, so the better one only loses with a lower score.
       pair = [better, item]
-      expect search(pair, lenient, look_up, minimum: 0).map(found => found.index) == [0, 1]
+      expect search(pair, unfiltered, look_up, minimum: 0).map(found => found.index) == [0, 1]
 
       // Wherever the worse one is found, the better one is too, and ahead of it.
       if not is_ruled_out(sketch, at) {

@@ -1,8 +1,11 @@
 // A grade is asked for at the start, during the ranking, or for an explanation, and any may fail.
 import nearmiss { Order, search, search_with_unknowns }
 import random
-import ./guesses { random_filtered_sketch, random_partial_items }
-import ./sketches { query_of, random_costs, random_items, random_shortlist, random_sketch }
+import ../support/generators {
+  random_costs, random_filtered_sketch, random_items, random_partial_items, random_shortlist,
+  random_sketch,
+}
+import ../support/sketches { query_of }
 
 data Offline {}
 

@@ -2,7 +2,8 @@
 // only exact for simple queries, as NOTES.md says.
 import nearmiss { Loss, Query, Score, Strictness, Weight, all_of, any_of, search, want }
 import random { Rng }
-import ./sketches { look_up, pick }
+import ../support/generators { pick }
+import ../support/sketches { look_up }
 
 // Every way to fill in an item's unknown grades from some choices.
 fn completions(known: [Score?], choices: [Score]) -> List<List<Score>> {
