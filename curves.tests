@@ -1,7 +1,9 @@
+import ./tests/support/helpers { each_fade }
+
 fn day(text: Str) -> Date { Date.parse(text) else panic("that's a date") }
 
 test "each fade gives half credit at its distance" {
-  fade = each(Fade.linear(200.0), :exponential(200.0), :bell(200.0))
+  fade = each_fade(200.0)
   expect at_most(1700.0, 1500.0, fade) == 0.5 and at_most(1500.0, 1500.0, fade) == 1
   expect at_least(1300.0, 1500.0, fade) == 0.5 and at_least(9000.0, 1500.0, fade) == 1
   expect near(each(1300.0, 1700.0), 1500.0, fade) == 0.5
@@ -38,13 +40,8 @@ test "on either side of a range, a further miss never gets more credit" (
 }
 
 // Generated floats are seldom where a curve is still falling, so the next two tests walk along it.
-fn each_fade() -> Fade {
-  half: Distance = each(0.5, 7.0, 90.0)
-  each(Fade.linear(half), :exponential(half), :bell(half))
-}
-
 test "each step away from a number loses credit or keeps it, the same on both sides" {
-  fade = each_fade()
+  fade = each_fade(each(0.5, 7.0, 90.0))
   var nearer: Score = 1
   for quarters in 1..=8000 {
     miss = F64(quarters) / 4.0
@@ -61,7 +58,7 @@ test "each step away from a number loses credit or keeps it, the same on both si
 }
 
 test "each day away from a date loses credit or keeps it, as a number would" {
-  fade = each_fade()
+  fade = each_fade(each(0.5, 7.0, 90.0))
   (first, last) = (day("2028-02-20"), day("2028-02-25"))
   var nearer: Score = 1
   for days in 0..=2000 {
@@ -80,7 +77,7 @@ test "each day away from a date loses credit or keeps it, as a number would" {
 }
 
 test "infinities are graded, and NaN isn't" {
-  fade = each(Fade.linear(1.0), :exponential(1.0), :bell(1.0))
+  fade = each_fade(1.0)
   expect at_most(F64.infinity(), 5.0, fade) == 0
   expect at_most(F64.infinity(), F64.infinity(), fade) == 1
   expect near(F64.max_value(), -F64.max_value(), fade) == 0
@@ -103,15 +100,11 @@ test "dates fade by the day" {
   expect between_dates(first, last, first, fade) fails :backward_range
 }
 
-fn each_fade_of(distance: F64) -> Fade {
-  each(Fade.linear(distance), :exponential(distance), :bell(distance))
-}
-
 fn tenth_of(target: F64) -> F64 { target * 0.1 }
 
 test "a distance of 0 is a sharp edge" {
   // A float's 0 has a sign, and a miss over the negative one is minus infinity.
-  fade = each_fade_of(tenth_of(each(0.0, -0.0)))
+  fade = each_fade(tenth_of(each(0.0, -0.0)))
   expect near(0.0, 0.0, fade) == 1 and near(each(0.000001, -1.0), 0.0, fade) == 0
   expect between(each(1.0, 2.0), 1.0, 2.0, fade) == 1
   expect between(each(2.5, F64.infinity()), 1.0, 2.0, fade) == 0
@@ -134,7 +127,7 @@ test "any allowed distance gives full credit to just the values in range" (
   distance = each(drawn.abs(), 0.0, -0.0, 0.0.nextafter(1.0), F64.max_value())
   if not distance.is_finite() or values.any(value => value.is_nan()) { return }
 
-  fade = each_fade_of(distance)
+  fade = each_fade(distance)
   (low, high) = (min(values[0], values[1]), max(values[0], values[1]))
   for value in [values[2], low, high, low.nextafter(-F64.infinity()), F64.infinity()] {
     credit = between(value, low, high, fade)

@@ -1,7 +1,8 @@
 import nearmiss { Loss, Query, Score, Strictness, Weight, all_of, any_of, search, want }
+import ../support/helpers { look_up }
 
 fn losses(query: Query<Int>, item: List<Score>) -> List<Loss<Int>> {
-  search([item], query, (grades, at) => grades[at], minimum: 0)[0].losses
+  search([item], query, look_up, minimum: 0)[0].losses
 }
 
 fn amounts(query: Query<Int>, item: List<Score>) -> List<(Int, Score)> {

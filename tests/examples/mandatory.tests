@@ -1,7 +1,8 @@
 import nearmiss { Query, Score, Strictness, all_of, any_of, search, want }
+import ../support/helpers { look_up }
 
 fn is_found(query: Query<Int>, item: List<Score>) -> Bool {
-  not search([item], query, (grades, at) => grades[at], minimum: 0).is_empty()
+  not search([item], query, look_up, minimum: 0).is_empty()
 }
 
 test "nothing makes up for a mandatory condition" (strictness: Strictness) {

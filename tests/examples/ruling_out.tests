@@ -2,15 +2,12 @@
 // most 10.
 import nearmiss { Score, search, want }
 import nearmiss/curves { Fade }
+import ../support/helpers { each_fade }
 
 fn kept(items: [F64], fade: Fade, pass_mark: Score = 1) -> List<(F64, Score)> {
   query = want(0).negated().mandatory(pass_mark)
   search(items, query, (item, _) => curves.at_most(item, 10.0, fade), items.size)
     .map(found => (found.item, found.score))
-}
-
-fn each_fade(distance: F64) -> Fade {
-  each(Fade.linear(distance), :exponential(distance), :bell(distance))
 }
 
 const flats = [5.0, 15.0, 20.0, 30.0, 120.0]

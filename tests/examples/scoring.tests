@@ -1,7 +1,5 @@
 import nearmiss { NothingToMeet, Query, Score, Strictness, all_of, any_of, search, want, yes_if }
-
-// In these tests an item is a list of grades, and a condition is a position in it.
-fn look_up(item: List<Score>, at: Int) -> Score { item[at] }
+import ../support/helpers { look_up }
 
 fn score(query: Query<Int>, item: List<Score>) -> Score {
   search([item], query, look_up, minimum: 0)[0].score

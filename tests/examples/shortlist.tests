@@ -11,11 +11,11 @@ data Offline {}
 
 fn flat(name: Str, cheap: Score, quiet: Score?) -> Flat { Flat { name, cheap, quiet } }
 
-fn look_up(item: Flat, wish: Wish) -> Score? {
+fn grade_if_known(item: Flat, wish: Wish) -> Score? {
   if wish == :cheap { item.cheap } else { item.quiet }
 }
 
-fn grade(item: Flat, wish: Wish) -> Score { look_up(item, wish) else panic("it's known") }
+fn grade(item: Flat, wish: Wish) -> Score { grade_if_known(item, wish) else panic("it's known") }
 
 const ash = 0
 const birch = 1
@@ -134,16 +134,21 @@ test "with unknown grades, a shortlist follows the search's order" {
   on_cheap = RangedLoss { condition: Wish.cheap, is_negated: false, grade: 0.2, amount: 0.4 }
   on_quiet = RangedLoss { condition: Wish.quiet, is_negated: false, grade: none, amount: 0.5 }
 
-  cautious = search_with_unknowns(items, cheap_and_quiet(), look_up, 1, shortlist: [birch, cedar])
+  cautious =
+    search_with_unknowns(items, cheap_and_quiet(), grade_if_known, 1, shortlist: [birch, cedar])
   expect cautious.map(found => (found.index, found.low, found.high))
     == [(ash, 1, 1), (cedar, 0.4, 0.4), (birch, 0.1, 0.6)]
   expect cautious[2].losses == [on_quiet, on_cheap]
   expect cautious[2].to_find_out == [:quiet]
 
-  hopeful = search_with_unknowns(items, cheap_and_quiet(), look_up, 1, order: :hopeful, shortlist: [
-    birch,
-    cedar,
-  ])
+  hopeful = search_with_unknowns(
+    items,
+    cheap_and_quiet(),
+    grade_if_known,
+    1,
+    order: :hopeful,
+    shortlist: [birch, cedar],
+  )
 
   expect hopeful.map(found => found.index) == [ash, birch, cedar]
   expect hopeful[1].losses == [on_cheap]
@@ -152,8 +157,8 @@ test "with unknown grades, a shortlist follows the search's order" {
 test "a shortlisted item's unknown fails a mandatory part, and is unconfirmed in a lenient one" {
   (items, order) = ([flat("Ash", 1, none)], each(Order.all))
   (strict, lenient) = (want(Wish.quiet).mandatory(), want(Wish.quiet).mandatory_leniently())
-  expect search_with_unknowns(items, strict, look_up, 0, 1, order, [ash]).is_empty()
-  expect search_with_unknowns(items, lenient, look_up, 0, 1, order, [ash])
+  expect search_with_unknowns(items, strict, grade_if_known, 0, 1, order, [ash]).is_empty()
+  expect search_with_unknowns(items, lenient, grade_if_known, 0, 1, order, [ash])
       .map(found => found.is_unconfirmed)
     == [true]
 }

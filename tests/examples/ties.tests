@@ -2,22 +2,23 @@
 import nearmiss {
   Order, Query, Score, Strictness, all_of, any_of, search, search_with_unknowns, want,
 }
+import ../support/helpers { look_up }
 
 fn each_averaging() -> Strictness { each(Strictness.average, :p(1)) }
 
 // Either of the two is the top 1 if it's listed first, with one score and all of its loss.
 fn expect_tie(query: Query<Int>, first: List<Score>, second: List<Score>, scores: [Score]) {
   items = each([first, second], [second, first])
-  matches = search(items, query, (item, at) => item[at])
+  matches = search(items, query, look_up)
   expect matches.map(found => found.index) == [0, 1]
   expect matches[0].score == matches[1].score and scores.has(matches[0].score)
-  expect search(items, query, (item, at) => item[at], top: 1).map(found => found.index) == [0]
+  expect search(items, query, look_up, top: 1).map(found => found.index) == [0]
   for found in matches {
     expect found.losses.sum(loss => loss.amount.units) == 1_000_000 - found.score.units
   }
 
   score = matches[0].score
-  ranged = search_with_unknowns(items, query, (item, at) => item[at], order: each(Order.all))
+  ranged = search_with_unknowns(items, query, look_up, order: each(Order.all))
   expect ranged.map(found => (found.index, found.low, found.high))
     == [(0, score, score), (1, score, score)]
 }
@@ -37,6 +38,5 @@ test "a half-millionth goes to the even side" {
   parts = [want(0), want(1)]
   query = each(all_of(parts, :average), any_of(parts, :average))
   items: List<List<Score>> = [[0.000001, 0], [0.000003, 0], [0.999999, 1]]
-  expect search(items, query, (item, at) => item[at], minimum: 0).map(found => found.score)
-    == [1, 0.000002, 0]
+  expect search(items, query, look_up, minimum: 0).map(found => found.score) == [1, 0.000002, 0]
 }

@@ -8,7 +8,7 @@ data Flat { name: Text, grades: List<Score?> }
 
 fn flat(name: Str, take grades: List<Score?>) -> Flat { Flat { name, grades } }
 
-fn look_up(item: Flat, condition: Int) -> Score? { item.grades[condition] }
+fn grade_of(item: Flat, condition: Int) -> Score? { item.grades[condition] }
 
 fn names(matches: [RangedMatch<Flat, Int>]) -> List<Text> {
   matches.map(found => copy found.item.name)
@@ -31,7 +31,7 @@ fn asked(flats: [Flat], query: Query<Int>, order: Order, top: Size = 10) -> List
   var calls = List<(Text, Int)>()
   _ = search_with_unknowns(flats, query, (item, condition) => {
     calls.push((copy item.name, condition))
-    look_up(item, condition)
+    grade_of(item, condition)
   }, top, 0, order)
 
   calls
@@ -58,7 +58,7 @@ fn six_flats() -> List<Flat> {
 
 test "by default, a search goes by the low, and then by the high" {
   flats = six_flats()
-  matches = search_with_unknowns(flats, cheap_and_quiet(), look_up)
+  matches = search_with_unknowns(flats, cheap_and_quiet(), grade_of)
   expect ranges(matches) == [
     ("Dale", 1, 1),
     ("Birch", 0.9, 0.9),
@@ -74,7 +74,7 @@ test "by default, a search goes by the low, and then by the high" {
 
 test "a hopeful search goes by the high, and then by the low" {
   flats = six_flats()
-  matches = search_with_unknowns(flats, cheap_and_quiet(), look_up, order: :hopeful)
+  matches = search_with_unknowns(flats, cheap_and_quiet(), grade_of, order: :hopeful)
   expect names(matches) == ["Dale", "Ash", "Blank", "Birch", "Cedar", "Elm"]
   expect matches.all(found => found.score == found.high)
   expect matches[2].low == 0 and matches[2].high == 1
@@ -85,21 +85,21 @@ test "a hopeful search goes by the high, and then by the low" {
 
 test "the minimum applies to the end that the order picks" {
   (flats, query) = (six_flats(), cheap_and_quiet())
-  expect names(search_with_unknowns(flats, query, look_up, 10, 0.95, :hopeful))
+  expect names(search_with_unknowns(flats, query, grade_of, 10, 0.95, :hopeful))
     == ["Dale", "Ash", "Blank"]
-  expect names(search_with_unknowns(flats, query, look_up, 10, 0.95, :cautious)) == ["Dale"]
+  expect names(search_with_unknowns(flats, query, grade_of, 10, 0.95, :cautious)) == ["Dale"]
 }
 
 test "by default, a search returns the ten best, and the least credit is enough" {
   flats = List.filled_by(12, index => flat("{index}", [Score.units(index)]))
-  expect search_with_unknowns(flats, want(0), look_up).size == 10
-  expect names(search_with_unknowns(flats[..2], want(0), look_up)) == ["1"]
+  expect search_with_unknowns(flats, want(0), grade_of).size == 10
+  expect names(search_with_unknowns(flats[..2], want(0), grade_of)) == ["1"]
 }
 
 test "a loss is divided with the unknowns at the score's end" {
   (flats, query) = ([flat("A", [0.8, none])], all_of([want(cheap), want(quiet)], :p(2)))
-  cautious = search_with_unknowns(flats, query, look_up)
-  hopeful = search_with_unknowns(flats, query, look_up, order: :hopeful)
+  cautious = search_with_unknowns(flats, query, grade_of)
+  hopeful = search_with_unknowns(flats, query, grade_of, order: :hopeful)
   expect ranges(cautious) == [("A", 0.278890, 0.858579)] and ranges(hopeful) == ranges(cautious)
   expect cautious[0].losses == [loss(quiet, none, 0.693375), loss(cheap, 0.8, 0.027735)]
   expect hopeful[0].losses == [loss(cheap, 0.8, 0.141421)]
@@ -110,10 +110,10 @@ test "strict logic can settle a score that has unknowns" {
   query =
     all_of([any_of([want(garden), want(balcony)], :strict), want(basement).negated()], :strict)
   flats = [flat("A", [0, none, 0]), flat("B", [1, none, 0]), flat("C", [none, none, 1])]
-  expect ranges(search_with_unknowns(flats, query, look_up)) == [("B", 1, 1)]
-  expect lists(search_with_unknowns(flats, query, look_up)) == [[]]
+  expect ranges(search_with_unknowns(flats, query, grade_of)) == [("B", 1, 1)]
+  expect lists(search_with_unknowns(flats, query, grade_of)) == [[]]
 
-  hopeful = search_with_unknowns(flats, query, look_up, order: :hopeful)
+  hopeful = search_with_unknowns(flats, query, grade_of, order: :hopeful)
   expect ranges(hopeful) == [("B", 1, 1), ("A", 0, 1)]
   expect lists(hopeful) == [[], [balcony]]
 }
@@ -132,18 +132,18 @@ fn four_flats() -> List<Flat> {
 
 test "in both orders, an unknown fails a mandatory part" {
   (flats, query) = (four_flats(), with_filters(want(pets).mandatory()))
-  expect names(search_with_unknowns(flats, query, look_up, order: each(Order.all))) == ["B"]
+  expect names(search_with_unknowns(flats, query, grade_of, order: each(Order.all))) == ["B"]
 }
 
 test "a mandatory part's unknowns are at their worst for it, whatever is around it" {
   (flats, query) = ([flat("A", [none])], want(0).mandatory().negated())
-  expect search_with_unknowns(flats, query, look_up, 10, 0, each(Order.all)).is_empty()
+  expect search_with_unknowns(flats, query, grade_of, 10, 0, each(Order.all)).is_empty()
 }
 
 test "each mention of an unknown is at its own worst, and it's graded once" {
   furnished = want(0, cost: each(0, 1))
   (flats, query) = ([flat("A", [none])], any_of([furnished, furnished.negated()], :average))
-  matches = search_with_unknowns(flats, query, look_up, minimum: 0)
+  matches = search_with_unknowns(flats, query, grade_of, minimum: 0)
   expect ranges(matches) == [("A", 0, 1)]
   expect matches[0].losses == [loss(0, none, 0.5), loss(0, none, 0.5, is_negated: true)]
   expect lists(matches) == [[0]]
@@ -154,11 +154,11 @@ test "a costly condition is only asked about for the items that the order may re
   park = 1
   query = all_of([want(cheap), want(park, cost: 100)], :average)
   flats = [flat("A", [1, none]), flat("B", [0.8, 1]), flat("C", [0.2, 1])]
-  expect ranges(search_with_unknowns(flats, query, look_up, top: 1)) == [("B", 0.9, 0.9)]
+  expect ranges(search_with_unknowns(flats, query, grade_of, top: 1)) == [("B", 0.9, 0.9)]
   expect asked(flats, query, :cautious, top: 1).filter(call => call.1 == park)
     == [("A", park), ("B", park)]
 
-  expect ranges(search_with_unknowns(flats, query, look_up, top: 1, order: :hopeful))
+  expect ranges(search_with_unknowns(flats, query, grade_of, top: 1, order: :hopeful))
     == [("A", 0.5, 1)]
   expect asked(flats, query, :hopeful, top: 1).filter(call => call.1 == park) == [("A", park)]
   expect asked(flats, query, :hopeful, top: 0) == []
@@ -167,7 +167,7 @@ test "a costly condition is only asked about for the items that the order may re
 test "a costly condition that only moves the other end can break a tie" {
   query = any_of([want(0), want(1, cost: 1)], :strict)
   flats = [flat("A", [none, 0.2]), flat("B", [none, 0.7])]
-  expect ranges(search_with_unknowns(flats, query, look_up, top: 1, order: :hopeful))
+  expect ranges(search_with_unknowns(flats, query, grade_of, top: 1, order: :hopeful))
     == [("B", 0.7, 1)]
 }
 
@@ -177,12 +177,12 @@ fn marks(matches: [RangedMatch<Flat, Int>]) -> List<Bool> {
 
 // Returns whether a flat with these grades is marked unconfirmed, or none if it's excluded.
 fn mark_of(query: Query<Int>, grades: List<Score?>) -> Bool? {
-  marks(search_with_unknowns([flat("A", grades)], query, look_up, 10, 0, each(Order.all))).first()
+  marks(search_with_unknowns([flat("A", grades)], query, grade_of, 10, 0, each(Order.all))).first()
 }
 
 test "a lenient part lets an unknown through, as unconfirmed" {
   (flats, query) = (four_flats(), with_filters(want(pets).mandatory_leniently()))
-  matches = search_with_unknowns(flats, query, look_up, order: each(Order.all))
+  matches = search_with_unknowns(flats, query, grade_of, order: each(Order.all))
   expect ranges(matches) == [("A", 1, 1), ("B", 0.8, 0.8)]
   expect marks(matches) == [true, false]
   expect matches[0].losses == []
@@ -199,7 +199,7 @@ test "a part that's made mandatory twice is lenient only if it was both times" {
     )
   )
 
-  expect names(search_with_unknowns(flats, query, look_up, order: each(Order.all))) == ["B"]
+  expect names(search_with_unknowns(flats, query, grade_of, order: each(Order.all))) == ["B"]
 }
 
 test "a part that's made lenient twice keeps the higher mark" {
@@ -227,18 +227,18 @@ test "a costly condition is graded to settle a match's mark" {
   (cats, dogs) = (0, 1)
   query = any_of([want(cats), want(dogs, cost: 100)], :strict).mandatory_leniently()
   flats = [flat("A", [0, 0]), flat("B", [none, 0]), flat("C", [none, 1])]
-  matches = search_with_unknowns(flats, query, look_up, 10, 0, each(Order.all))
+  matches = search_with_unknowns(flats, query, grade_of, 10, 0, each(Order.all))
   expect ranges(matches) == [("C", 1, 1), ("B", 0, 1)]
   expect marks(matches) == [false, true]
   expect lists(matches) == [[], [cats]]
 
   // Here the range doesn't need it.
   filtered = all_of([query.weighted(0)])
-  expect marks(search_with_unknowns(flats, filtered, look_up)) == [true, false]
+  expect marks(search_with_unknowns(flats, filtered, grade_of)) == [true, false]
 }
 
 fn list_of(query: Query<Int>, grades: List<Score?>) -> List<Int> {
-  lists(search_with_unknowns([flat("A", grades)], query, look_up, 10, 0, each(Order.all)))[0]
+  lists(search_with_unknowns([flat("A", grades)], query, grade_of, 10, 0, each(Order.all)))[0]
 }
 
 test "conditions are listed in the order that the query first names them" {

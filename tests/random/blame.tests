@@ -2,8 +2,9 @@
 import nearmiss { Score, Strictness, search }
 import random
 import ../support/generators { random_costs, random_items, random_sketch }
+import ../support/helpers { look_up }
 import ../support/plain_model { credit_of }
-import ../support/sketches { Sketch, condition_count, look_up, query_of }
+import ../support/sketches { Sketch, condition_count, query_of }
 
 // What one mention of a condition cost an item.
 data Piece { condition: Int, is_negated: Bool, amount: F64 }

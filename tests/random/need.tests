@@ -5,7 +5,8 @@ import ../support/generators {
   pick, random_costs, random_filtered_sketch, random_items, random_nest, random_partial_items,
   random_score, random_sketch,
 }
-import ../support/sketches { Sketch, all_free, condition_count, look_up, parts_of, query_of }
+import ../support/helpers { look_up }
+import ../support/sketches { Sketch, all_free, condition_count, parts_of, query_of }
 import ../support/unknowns_model {
   by_mention, entries_of, guesses, mandatory_parts, model_list, model_search,
 }
@@ -21,7 +22,7 @@ fn group_score(group: Sketch, scores: [Score]) -> Score {
   }
 
   // Only an "or" with no weighted part is refused.
-  matches = search([0], query, (_, at) => scores[at], minimum: 0) catch _ { return 0 }
+  matches = search([copy scores], query, look_up, minimum: 0) catch _ { return 0 }
   matches[0].score
 }
 
@@ -228,8 +229,7 @@ test "a deep nest of mandatory parts asks for what the model does, and gives its
 
   (costs, order) = (random_costs(edit rng), pick(edit rng, Order.all))
   expect_needed(sketch, items, costs, items.size, 0, order)
-  matches =
-    search_with_unknowns(items, query_of(sketch, costs), (item, at) => item[at], order: order)
+  matches = search_with_unknowns(items, query_of(sketch, costs), look_up, order: order)
   expect entries_of(matches) == model_search(sketch, items, 0, order)
 }
 

@@ -5,10 +5,9 @@ import random
 import ../support/generators {
   Style, pick, random_costs, random_items, random_score, random_sketch,
 }
+import ../support/helpers { look_up }
 import ../support/plain_model { appears, is_excluded, logic }
-import ../support/sketches {
-  Sketch, all_free, condition_count, look_up, query_of, with_nothing_mandatory,
-}
+import ../support/sketches { Sketch, all_free, condition_count, query_of, with_nothing_mandatory }
 
 fn model_score(sketch: Sketch, item: [Score]) -> F64 {
   match sketch.shape {

@@ -6,11 +6,10 @@ import ../support/generators {
   Style, pick, random_costs, random_filtered_sketch, random_items, random_partial_items,
   random_score,
 }
+import ../support/helpers { look_up }
 import ../support/plain_model { is_excluded }
 import ../support/sketches { all_free, query_of, with_nothing_mandatory }
 import ../support/unknowns_model { Entry, entries_of, model_search }
-
-fn look_up(item: List<Score?>, at: Int) -> Score? { item[at] }
 
 test "whatever is skipped, all that's returned is the model's" (seed: u64) {
   var rng = random.new(seed)
@@ -45,9 +44,7 @@ test "whatever the unknown grades are, a match scores in its range, and passes u
   for found in search_with_unknowns(items, query, look_up, items.size, 0, each(Order.all)) {
     for _ in 0..4 {
       truth = found.item.map(grade => grade else random_score(edit rng))
-      expect found.low
-        <= search([0], unfiltered, (_, at) => truth[at], minimum: 0)[0].score
-        <= found.high
+      expect found.low <= search([truth], unfiltered, look_up, minimum: 0)[0].score <= found.high
       expect found.is_unconfirmed or not is_excluded(sketch, truth)
     }
   }

@@ -3,7 +3,7 @@
 import nearmiss { Loss, Query, Score, Strictness, Weight, all_of, any_of, search, want }
 import random { Rng }
 import ../support/generators { pick }
-import ../support/sketches { look_up }
+import ../support/helpers { look_up }
 
 // Every way to fill in an item's unknown grades from some choices.
 fn completions(known: [Score?], choices: [Score]) -> List<List<Score>> {

@@ -1,5 +1,6 @@
 // Slow models of what a query means for an item whose grades are all known.
 import nearmiss { Score, search }
+import ./helpers { look_up }
 import ./sketches { Sketch, all_free, query_of, with_nothing_mandatory }
 
 // What a part scores on its own, or what its negation does. This asks the package, since a model of
@@ -7,7 +8,7 @@ import ./sketches { Sketch, all_free, query_of, with_nothing_mandatory }
 pub fn credit_of(sketch: Sketch, is_negated: Bool, item: [Score]) -> Score {
   query = query_of(with_nothing_mandatory(sketch), all_free)
   wanted = if is_negated { query.negated() } else { query }
-  matches = search([0], wanted, (_, at) => item[at], minimum: 0) catch _ {
+  matches = search([copy item], wanted, look_up, minimum: 0) catch _ {
     panic("a sketch has no group that can't be met")
   }
 

@@ -45,5 +45,3 @@ pub fn query_of(sketch: Sketch, costs: [Size]) -> Query<Int> {
 }
 
 pub const all_free: [Size; condition_count] = [0; condition_count]
-
-pub fn look_up(item: List<Score>, at: Int) -> Score { item[at] }

@@ -1,6 +1,7 @@
 // A slow model of a search with unknown grades. It guesses each mention of one, and leaves the rest
 // to the plain search, which the other models check.
 import nearmiss { Order, RangedLoss, Score, search, yes_if }
+import ./helpers { look_up }
 import ./plain_model { logic }
 import ./sketches { Shape, Sketch, condition_count, parts_of, query_of }
 
@@ -55,13 +56,9 @@ fn guessed(
   is_at_best: Bool,
 ) -> (Score, List<RangedLoss<Int>>) {
   query = query_of(by_mention(sketch, is_negated), List<Size>.filled(2 * condition_count, 0))
-  grades = guesses(item, is_at_best)
-  matches = search(
-    [0],
-    if is_negated { query.negated() } else { query },
-    (_, at) => grades[at],
-    minimum: 0,
-  ) catch _ {
+  wanted = if is_negated { query.negated() } else { query }
+  items = [guesses(item, is_at_best)]
+  matches = search(items, wanted, look_up, minimum: 0) catch _ {
     panic("a sketch has no group that can't be met")
   }
 
