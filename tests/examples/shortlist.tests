@@ -2,6 +2,7 @@
 import nearmiss {
   Loss, Match, Order, Query, RangedLoss, Score, all_of, any_of, search, search_with_unknowns, want,
 }
+import ../support/recording { record }
 
 data Flat { name: Text, cheap: Score, quiet: Score? }
 
@@ -47,13 +48,8 @@ fn loss(condition: Wish, given: Score, amount: Score) -> Loss<Wish> {
 
 // Returns the name and the condition of each grade that a search asked for, in order.
 fn asked(query: Query<Wish>, top: Size, shortlist: [Int]) -> List<(Text, Wish)> {
-  var calls = List<(Text, Wish)>()
-  _ = search(flats, query, (item, wish) => {
-    calls.push((copy item.name, wish))
-    grade(item, wish)
-  }, top, shortlist: shortlist)
-
-  calls
+  recording = record(flats, query, grade, top, shortlist: shortlist)
+  recording.asked.map(((index, wish)) => (copy flats[index].name, wish))
 }
 
 test "a shortlisted item follows the top, and is explained" {

@@ -1,14 +1,10 @@
-import nearmiss { Query, Score, all_of, any_of, search, want }
+import nearmiss { Query, Score, all_of, any_of, want }
+import ../support/helpers { look_up }
+import ../support/recording { record }
 
 // Returns each item and condition that a search graded, in order, apart from condition 0.
 fn asked(query: Query<Int>, items: List<List<Score>>, top: Size = 10) -> List<(Int, Int)> {
-  var calls = List<(Int, Int)>()
-  _ = search(List.filled_by(items.size, index => index), query, (index, at) => {
-    if at != 0 { calls.push((index, at)) }
-    items[index][at]
-  }, top)
-
-  calls
+  record(items, query, look_up, top).asked.filter(call => call.1 != 0)
 }
 
 test "an item that can't reach the top isn't asked about" {

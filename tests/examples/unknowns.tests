@@ -2,6 +2,7 @@
 import nearmiss {
   Order, Query, RangedLoss, RangedMatch, Score, Weight, all_of, any_of, search_with_unknowns, want,
 }
+import ../support/recording { record_with_unknowns }
 
 // A flat's grades go with the query's conditions, which are numbered from 0.
 data Flat { name: Text, grades: List<Score?> }
@@ -28,13 +29,8 @@ fn loss(condition: Int, grade: Score?, amount: Score, is_negated: Bool = false) 
 
 // Returns the name and the condition of each grade that a search asked for, in order.
 fn asked(flats: [Flat], query: Query<Int>, order: Order, top: Size = 10) -> List<(Text, Int)> {
-  var calls = List<(Text, Int)>()
-  _ = search_with_unknowns(flats, query, (item, condition) => {
-    calls.push((copy item.name, condition))
-    grade_of(item, condition)
-  }, top, 0, order)
-
-  calls
+  recording = record_with_unknowns(flats, query, grade_of, top, 0, order)
+  recording.asked.map(((index, condition)) => (copy flats[index].name, condition))
 }
 
 const cheap = 0

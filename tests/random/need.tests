@@ -1,15 +1,14 @@
 // Checks each grade that a search asks for against a plain model of what it's still waiting for.
-import nearmiss { Order, Score, all_of, any_of, search, search_with_unknowns, want, yes_if }
+import nearmiss { Order, Score, all_of, any_of, search, want, yes_if }
 import random
 import ../support/generators {
   pick, random_costs, random_filtered_sketch, random_items, random_nest, random_partial_items,
   random_score, random_sketch,
 }
 import ../support/helpers { look_up }
+import ../support/recording { record, record_with_unknowns }
 import ../support/sketches { Sketch, all_free, condition_count, parts_of, query_of }
-import ../support/unknowns_model {
-  by_mention, entries_of, guesses, mandatory_parts, model_list, model_search,
-}
+import ../support/unknowns_model { by_mention, guesses, mandatory_parts, model_list, model_search }
 
 // A group's score if its parts had these. This asks the package, to get the same rounding.
 fn group_score(group: Sketch, scores: [Score]) -> Score {
@@ -145,12 +144,7 @@ test "a costly condition is only graded while it may be needed, cheapest first" 
   (items, costs) = (random_items(edit rng), random_costs(edit rng))
   (top, minimum) = (1 + rng.below(6), pick<Score>(edit rng, [0, 0.000001, 0.5, 1]))
   winners = search(items, query_of(sketch, all_free), look_up, top, minimum)
-
-  var calls = List<(Int, Int)>()
-  _ = search(List.filled_by(items.size, index => index), query_of(sketch, costs), (index, at) => {
-    calls.push((index, at))
-    items[index][at]
-  }, top, minimum)
+  calls = record(items, query_of(sketch, costs), look_up, top, minimum).asked
 
   // The free conditions count as known from the start.
   var known = items.map(item => List.filled_by<Score?>(condition_count, at => {
@@ -229,8 +223,8 @@ test "a deep nest of mandatory parts asks for what the model does, and gives its
 
   (costs, order) = (random_costs(edit rng), pick(edit rng, Order.all))
   expect_needed(sketch, items, costs, items.size, 0, order)
-  matches = search_with_unknowns(items, query_of(sketch, costs), look_up, order: order)
-  expect entries_of(matches) == model_search(sketch, items, 0, order)
+  expect record_with_unknowns(items, query_of(sketch, costs), look_up, order: order).entries
+    == model_search(sketch, items, 0, order)
 }
 
 fn expect_needed(
@@ -244,13 +238,7 @@ fn expect_needed(
   (mentions, is_hopeful) = (by_mention(sketch), order == :hopeful)
   everything = model_search(sketch, items, minimum, order)
   winners = everything.first_items(top)
-
-  var calls = List<(Int, Int)>()
-  indexes = List.filled_by(items.size, index => index)
-  _ = search_with_unknowns(indexes, query_of(sketch, costs), (index, at) => {
-    calls.push((index, at))
-    items[index][at]
-  }, top, minimum, order)
+  calls = record_with_unknowns(items, query_of(sketch, costs), look_up, top, minimum, order).asked
 
   var rows = items.map(item => Progress { item, is_asked: costs.map(cost => cost == 0) })
   for (index, at) in calls.filter(call => costs[call.1] > 0) {

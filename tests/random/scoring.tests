@@ -7,6 +7,7 @@ import ../support/generators {
 }
 import ../support/helpers { look_up }
 import ../support/plain_model { appears, is_excluded, logic }
+import ../support/recording { record }
 import ../support/sketches { Sketch, all_free, condition_count, query_of, with_nothing_mandatory }
 
 fn model_score(sketch: Sketch, item: [Score]) -> F64 {
@@ -108,19 +109,10 @@ test "skipping evaluations never changes the top results" (seed: u64) {
   sketch = random_sketch(edit rng, each(Style.graded, :extreme))
   items = random_items(edit rng)
   (top, minimum) = (rng.below(6), pick<Score>(edit rng, [0, 0.000001, 0.5, 1]))
-  everything = search(items, query_of(sketch, all_free), look_up, items.size, 0)
-  expected = everything.filter(found => found.score >= minimum)
-
-  var asked = Set<(Int, Int)>()
-  indexes = List.filled_by(items.size, index => index)
-  matches = search(indexes, query_of(sketch, random_costs(edit rng)), (index, at) => {
-    expect not asked.has((index, at))
-    asked.add((index, at))
-    items[index][at]
-  }, top, minimum)
-
-  expect matches.map(found => (found.index, found.score, found.losses))
-    == expected.first_items(top).map(found => (found.index, found.score, found.losses))
+  everything = record(items, query_of(sketch, all_free), look_up, items.size, 0).entries
+  expected = everything.filter(entry => entry.score >= minimum)
+  query = query_of(sketch, random_costs(edit rng))
+  expect record(items, query, look_up, top, minimum).entries == expected.first_items(top)
 }
 
 test "all that's lost is traced to conditions that fell short" (seed: u64) {

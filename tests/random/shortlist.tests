@@ -1,13 +1,15 @@
 // Tries random shortlists against a search that asks for everything, and one with no shortlist.
-import nearmiss { Order, Score, search, search_with_unknowns }
+import nearmiss { Order, Score }
 import random { Rng }
 import ../support/generators {
   Style, pick, random_costs, random_filtered_sketch, random_items, random_partial_items,
   random_shortlist,
 }
+import ../support/helpers { look_up }
 import ../support/plain_model { is_excluded }
+import ../support/recording { record, record_with_unknowns }
 import ../support/sketches { query_of }
-import ../support/unknowns_model { entries_of, model_with_shortlist }
+import ../support/unknowns_model { model_with_shortlist }
 
 fn random_limits(edit rng: Rng) -> (Size, Score) {
   (rng.below(5), pick<Score>(edit rng, [0, 0.000001, 0.5, 1]))
@@ -22,7 +24,6 @@ fn expect_same_calls(
   without: [(Int, Int)],
   for_everything: [(Int, Int)],
 ) {
-  expect Set.of(calls).size == calls.size
   for index in 0..item_count {
     expected = if shortlist.has(index) { for_everything } else { without }
     expect calls.filter(call => call.0 == index) == expected.filter(call => call.0 == index)
@@ -37,33 +38,17 @@ test "the usual matches are followed by the rest of the shortlist, at no cost to
   (query, items) = (query_of(sketch, random_costs(edit rng)), random_items(edit rng))
   (top, minimum) = random_limits(edit rng)
   shortlist = random_shortlist(edit rng, items.size)
-  indexes = List.filled_by(items.size, index => index)
 
-  searches: List<(Size, Score, List<Int>)> = [
-    (top, minimum, shortlist),
-    (top, minimum, shortlist.reversed()),
-    (top, minimum, []),
-    (items.size, 0, []),
-  ]
+  listed = record(items, query, look_up, top, minimum, shortlist)
+  usual = record(items, query, look_up, top, minimum)
+  everything = record(items, query, look_up, items.size, 0)
+  others =
+    everything.entries.filter(entry => shortlist.has(entry.index) and not usual.entries.has(entry))
 
-  [(matches, calls), reversed, (usual, usual_calls), (everything, all_calls)] = searches.map(
-    ((count, least, kept)) => {
-      var asked = List<(Int, Int)>()
-      results = search(indexes, query, (index, at) => {
-        asked.push((index, at))
-        items[index][at]
-      }, count, least, kept)
-
-      expect results.all(found => found.item == found.index)
-      (results.map(found => (found.index, found.score, copy found.losses)), asked)
-    }
-  ) else panic("there are four searches")
-
-  expect matches
-    == usual + everything.filter(found => shortlist.has(found.0) and not usual.has(found))
-  expect matches.all(found => not is_excluded(sketch, items[found.0]))
-  expect reversed == (matches, calls)
-  expect_same_calls(items.size, shortlist, calls, usual_calls, all_calls)
+  expect listed.entries == usual.entries + others
+  expect listed.entries.all(entry => not is_excluded(sketch, items[entry.index]))
+  expect record(items, query, look_up, top, minimum, shortlist.reversed()) == listed
+  expect_same_calls(items.size, shortlist, listed.asked, usual.asked, everything.asked)
 }
 
 test "with unknown grades too, and all that's returned is the model's" (seed: u64) {
@@ -72,26 +57,12 @@ test "with unknown grades too, and all that's returned is the model's" (seed: u6
   (query, items) = (query_of(sketch, random_costs(edit rng)), random_partial_items(edit rng))
   (top, minimum) = random_limits(edit rng)
   (shortlist, order) = (random_shortlist(edit rng, items.size), each(Order.all))
-  indexes = List.filled_by(items.size, index => index)
 
-  searches: List<(Size, Score, List<Int>)> = [
-    (top, minimum, shortlist),
-    (top, minimum, []),
-    (items.size, 0, []),
-  ]
-  [(entries, calls), (usual, usual_calls), (_, all_calls)] = searches.map(
-    ((count, least, kept)) => {
-      var asked = List<(Int, Int)>()
-      results = search_with_unknowns(indexes, query, (index, at) => {
-        asked.push((index, at))
-        items[index][at]
-      }, count, least, order, kept)
+  listed = record_with_unknowns(items, query, look_up, top, minimum, order, shortlist)
+  usual = record_with_unknowns(items, query, look_up, top, minimum, order)
+  everything = record_with_unknowns(items, query, look_up, items.size, 0, order)
 
-      (entries_of(results), asked)
-    }
-  ) else panic("there are three searches")
-
-  expect entries == model_with_shortlist(sketch, items, top, minimum, order, shortlist)
-  expect entries.first_items(usual.size) == usual
-  expect_same_calls(items.size, shortlist, calls, usual_calls, all_calls)
+  expect listed.entries == model_with_shortlist(sketch, items, top, minimum, order, shortlist)
+  expect listed.entries.first_items(usual.entries.size) == usual.entries
+  expect_same_calls(items.size, shortlist, listed.asked, usual.asked, everything.asked)
 }

@@ -1,6 +1,6 @@
 // Tries random queries on items with unknown grades, against a model and against the rules that
 // must always hold.
-import nearmiss { Order, RangedLoss, Score, search, search_with_unknowns, yes_if }
+import nearmiss { Order, Score, search, search_with_unknowns, yes_if }
 import random
 import ../support/generators {
   Style, pick, random_costs, random_filtered_sketch, random_items, random_partial_items,
@@ -8,8 +8,9 @@ import ../support/generators {
 }
 import ../support/helpers { look_up }
 import ../support/plain_model { is_excluded }
+import ../support/recording { record, record_with_unknowns }
 import ../support/sketches { all_free, query_of, with_nothing_mandatory }
-import ../support/unknowns_model { Entry, entries_of, model_search }
+import ../support/unknowns_model { model_search }
 
 test "whatever is skipped, all that's returned is the model's" (seed: u64) {
   var rng = random.new(seed)
@@ -17,19 +18,12 @@ test "whatever is skipped, all that's returned is the model's" (seed: u64) {
   (items, order) = (random_partial_items(edit rng), each(Order.all))
   minimum = pick<Score>(edit rng, [0, 0, 0.000001, 0.5, 1])
   expected = model_search(sketch, items, minimum, order)
-  indexes = List.filled_by(items.size, index => index)
 
   for costs in [copy all_free[..], random_costs(edit rng), random_costs(edit rng)] {
     for top in [rng.below(4), items.size] {
-      var asked = Set<(Int, Int)>()
-      matches = search_with_unknowns(indexes, query_of(sketch, costs), (index, at) => {
-        expect not asked.has((index, at))
-        asked.add((index, at))
-        items[index][at]
-      }, top, minimum, order)
-
-      expect entries_of(matches) == expected.first_items(top)
-      expect matches.all(found => found.item == found.index)
+      query = query_of(sketch, costs)
+      expect record_with_unknowns(items, query, look_up, top, minimum, order).entries
+        == expected.first_items(top)
     }
   }
 }
@@ -59,7 +53,7 @@ test "learning a grade never widens a range, and learning all that's listed clos
     var item = copy found.item, low = found.low, high = found.high
     for at in found.to_find_out {
       item[at] = random_score(edit rng)
-      learned = entries_of(search_with_unknowns([item], unfiltered, look_up, minimum: 0))[0]
+      learned = record_with_unknowns([item], unfiltered, look_up, minimum: 0).entries[0]
       expect low <= learned.low <= learned.high <= high
       low = learned.low
       high = learned.high
@@ -91,32 +85,6 @@ test "with nothing unknown, both orders ask and answer just as the plain search 
     query_of(random_filtered_sketch(edit rng, each(Style.graded, :extreme)), random_costs(edit rng))
   items = random_items(edit rng)
   (top, minimum) = (rng.below(12), pick<Score>(edit rng, [0, 0.000001, 0.5, 1]))
-  indexes = List.filled_by(items.size, index => index)
-
-  var plain_calls = List<(Int, Int)>(), calls = List<(Int, Int)>()
-  plain = search(indexes, query, (index, at) => {
-    plain_calls.push((index, at))
-    items[index][at]
-  }, top, minimum)
-
-  matches = search_with_unknowns(indexes, query, (index, at) => {
-    calls.push((index, at))
-    items[index][at]
-  }, top, minimum, each(Order.all))
-
-  expect calls == plain_calls
-  expect entries_of(matches) == plain.map(found => Entry {
-    index: found.index,
-    score: found.score,
-    low: found.score,
-    high: found.score,
-    is_unconfirmed: false,
-    losses: found.losses.map(loss => RangedLoss {
-      condition: loss.condition,
-      is_negated: loss.is_negated,
-      grade: loss.grade,
-      amount: loss.amount,
-    }),
-    to_find_out: [],
-  })
+  expect record_with_unknowns(items, query, look_up<Score>, top, minimum, each(Order.all))
+    == record(items, query, look_up, top, minimum)
 }

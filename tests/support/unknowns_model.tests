@@ -3,30 +3,8 @@
 import nearmiss { Order, RangedLoss, Score, search, yes_if }
 import ./helpers { look_up }
 import ./plain_model { logic }
+import ./recording { Entry }
 import ./sketches { Shape, Sketch, condition_count, parts_of, query_of }
-
-// All that a match says about an item.
-pub data Entry {
-  index: Size,
-  score: Score,
-  low: Score,
-  high: Score,
-  is_unconfirmed: Bool,
-  losses: List<RangedLoss<Int>>,
-  to_find_out: List<Int>,
-}
-
-pub fn entries_of<Item>(matches: [nearmiss.RangedMatch<Item, Int>]) -> List<Entry> {
-  matches.map(found => Entry {
-    index: found.index,
-    score: found.score,
-    low: found.low,
-    high: found.high,
-    is_unconfirmed: found.is_unconfirmed,
-    losses: found.losses,
-    to_find_out: found.to_find_out,
-  })
-}
 
 // Gives a condition's negated mentions a number of their own, and makes nothing mandatory.
 pub fn by_mention(sketch: Sketch, is_negated: Bool = false) -> Sketch {
@@ -120,8 +98,8 @@ pub fn model_search(
   items: [List<Score?>],
   minimum: Score,
   order: Order,
-) -> List<Entry> {
-  var entries = List<Entry>()
+) -> List<Entry<Int>> {
+  var entries = List<Entry<Int>>()
   for index, item in items {
     (score, losses) = guessed(sketch, false, item, order == :hopeful)
     if score < minimum { continue }
@@ -150,7 +128,7 @@ pub fn model_with_shortlist(
   minimum: Score,
   order: Order,
   shortlist: [Int],
-) -> List<Entry> {
+) -> List<Entry<Int>> {
   best = copy model_search(sketch, items, minimum, order).first_items(top)
   everything = model_search(sketch, items, 0, order)
   best + everything.filter(entry => shortlist.has(entry.index) and not best.has(entry))
