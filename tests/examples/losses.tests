@@ -1,5 +1,6 @@
 import nearmiss { Loss, Query, Score, Strictness, Weight, all_of, any_of, search, want }
 import ../support/helpers { look_up }
+import ../support/recording { record }
 
 fn losses(query: Query<Int>, item: List<Score>) -> List<Loss<Int>> {
   search([item], query, look_up, minimum: 0)[0].losses
@@ -82,4 +83,14 @@ test "the smallest loss is traced at every exponent" {
     expect amounts(all_of([want(0)], strictness), [0.999999]) == [(0, 0.000001)]
     expect amounts(any_of([want(0)], strictness), [0.999999]) == [(0, 0.000001)]
   }
+}
+
+test "a condition that's both wanted and negated is graded once, and has two losses" {
+  query = all_of([want(0, cost: 5).weighted(3), want(0, cost: 5).negated()], :average)
+  items: List<List<Score>> = [[0.6]]
+  recording = record(items, query, look_up)
+  expect recording.entries.map(entry => entry.score) == [0.55]
+  expect recording.asked == [(0, 0)]
+  expect losses(query, [0.6]).map(loss => (loss.condition, loss.is_negated, loss.amount))
+    == [(0, false, 0.3), (0, true, 0.15)]
 }

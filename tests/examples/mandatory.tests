@@ -47,3 +47,12 @@ test "with nothing unknown, a lenient part is like any other" {
   expect is_found(want(0).mandatory_leniently(0.7), [0.7])
   expect not is_found(want(0).mandatory_leniently(0.7), [0.699999])
 }
+
+test "an \"and\" of nothing but filters gives full credit, unless it has no weight either" {
+  filters = all_of([want(1).mandatory().weighted(0)])
+  items: List<List<Score>> = [[0, 1], [0, 0]]
+  matches = search(items, all_of([want(0), filters], :average), look_up)
+  expect matches.map(found => (found.index, found.score)) == [(0, 0.5)]
+  expect matches[0].losses.map(loss => (loss.condition, loss.amount)) == [(0, 0.5)]
+  expect search(items, all_of([want(0), filters.weighted(0)], :average), look_up).is_empty()
+}

@@ -1,4 +1,7 @@
-import nearmiss { NothingToMeet, Query, Score, Strictness, all_of, any_of, search, want, yes_if }
+import nearmiss {
+  NothingToMeet, Query, Score, Strictness, all_of, any_of, search, search_with_unknowns, want,
+  yes_if,
+}
 import ../support/helpers { look_up }
 
 fn score(query: Query<Int>, item: List<Score>) -> Score {
@@ -38,6 +41,13 @@ test "a group that nothing could meet is refused" {
   group = each(any_of<Int>([]), any_of([want(0).weighted(0)]), all_of<Int>([]).negated())
   expect score(all_of([want(0), group]), [1]) fails NothingToMeet {}
   expect score(group.negated(), [1]) == 1
+}
+
+test "both searches refuse such a group even if there's nothing to rank" {
+  items = List<List<Score>>.filled(each(0, 1), [])
+  (query, top): (Query<Int>, Size) = (any_of([]), each(0, 10))
+  expect search(items, query, look_up, top) fails NothingToMeet {}
+  expect search_with_unknowns(items, query, look_up<Score>, top) fails NothingToMeet {}
 }
 
 test "a strict search finds just what Boolean logic does" {

@@ -2,6 +2,7 @@
 import nearmiss {
   Loss, Match, Order, Query, RangedLoss, Score, all_of, any_of, search, search_with_unknowns, want,
 }
+import ../support/helpers { look_up }
 import ../support/recording { record }
 
 data Flat { name: Text, cheap: Score, quiet: Score? }
@@ -157,4 +158,17 @@ test "a shortlisted item's unknown fails a mandatory part, and is unconfirmed in
   expect search_with_unknowns(items, lenient, grade_if_known, 0, 1, order, [ash])
       .map(found => found.is_unconfirmed)
     == [true]
+}
+
+test "the rest of a shortlist is graded after the top, in the list's order" {
+  items: List<List<Score>> = [[0.2, 1], [1, 1], [0.4, 0], [0, 0]]
+  query = all_of([want(0), want(1, cost: 5)], :average)
+  recording = record(items, query, look_up, top: 1, shortlist: [3, 0])
+  expect recording.entries.map(entry => (entry.index, entry.score)) == [(1, 1), (0, 0.6), (3, 0)]
+  expect recording.asked == [(0, 0), (1, 0), (2, 0), (3, 0), (1, 1), (0, 1), (3, 1)]
+}
+
+test "for the top 0, each shortlisted item is settled before the next is graded at all" {
+  expect asked(cheap_and_quiet(100), 0, [dale, birch])
+    == [("Birch", :cheap), ("Birch", :quiet), ("Dale", :cheap), ("Dale", :quiet)]
 }

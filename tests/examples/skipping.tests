@@ -1,4 +1,4 @@
-import nearmiss { Query, Score, all_of, any_of, want }
+import nearmiss { Query, Score, all_of, any_of, search, want }
 import ../support/helpers { look_up }
 import ../support/recording { record }
 
@@ -75,4 +75,12 @@ test "a condition that's named twice is graded once, at its higher cost" {
   (first, second): (Size, Size) = each((0, 9), (9, 0), (1, 9), (9, 1))
   query = all_of([want(1, first), any_of([want(1, second).negated(), want(2, cost: 2)])])
   expect asked(query, [[0, 0.5, 0.5]]) == [(0, 2), (0, 1)]
+}
+
+test "a mandatory part only saves a grade that has a cost" {
+  items: List<List<Score>> = [[0, 1], [1, 0.6]]
+  cost: Size = each(0, 1)
+  query = all_of([want(0).mandatory(), want(1, cost)], :average)
+  expect search(items, query, look_up).map(found => (found.index, found.score)) == [(1, 0.8)]
+  expect asked(query, items) == if cost == 0 { [(0, 1), (1, 1)] } else { [(1, 1)] }
 }

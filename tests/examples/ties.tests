@@ -1,7 +1,8 @@
-// Items with the same exact average tie in an averaging group.
+// Examples of which items tie, such as those with the same exact average in an averaging group.
 import nearmiss {
   Order, Query, Score, Strictness, all_of, any_of, search, search_with_unknowns, want,
 }
+import nearmiss/curves
 import ../support/helpers { look_up }
 
 fn each_averaging() -> Strictness { each(Strictness.average, :p(1)) }
@@ -39,4 +40,21 @@ test "a half-millionth goes to the even side" {
   query = each(all_of(parts, :average), any_of(parts, :average))
   items: List<List<Score>> = [[0.000001, 0], [0.000003, 0], [0.999999, 1]]
   expect search(items, query, look_up, minimum: 0).map(found => found.score) == [1, 0.000002, 0]
+}
+
+test "inner groups round first, which can split a tie between nested averages" {
+  pairs = [all_of([want(0), want(1)], :average), all_of([want(2), want(3)], :average)]
+  items: List<List<Score>> = [[0.500001, 0.5, 0.500003, 0.500002], [0.500003, 0.5, 0.500003, 0.5]]
+  expect search(items, all_of(pairs, :average), look_up).map(found => (found.index, found.score))
+    == [(1, 0.500002), (0, 0.500001)]
+}
+
+fn grade_rent(rent: F64, _condition: Int) -> Score { curves.at_most(rent, 1500.0, :bell(100.0)) }
+
+test "misses beyond the end of a fade tie at 0" {
+  rents = [2500.0, 2000.0, 1900.0]
+  expect search(rents, want(0), grade_rent).map(found => (found.item, found.score))
+    == [(1900.0, 0.000015)]
+  expect search(rents, want(0), grade_rent, minimum: 0).map(found => (found.item, found.score))
+    == [(1900.0, 0.000015), (2500.0, 0), (2000.0, 0)]
 }

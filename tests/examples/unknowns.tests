@@ -282,3 +282,16 @@ test "for the list too, cheaper conditions go first, and the earlier of two that
   expected = [0] + [1, 2, 3].sorted_by(at => costs[at - 1])
   expect asked([flat("A", [none, 1, 1, 1])], query, each(Order.all)).map(call => call.1) == expected
 }
+
+test "a mandatory part is judged one mention at a time" {
+  (flats, order) = ([flat("A", [none])], each(Order.all))
+  parts = [want(0), want(0).negated()]
+  impossible = all_of(parts, :strict).mandatory_leniently()
+  matches = search_with_unknowns(flats, impossible, grade_of, 10, 0, order)
+  expect ranges(matches) == [("A", 0, 1)]
+  expect marks(matches) == [true]
+  expect lists(matches) == [[0]]
+
+  certain = any_of(parts, :strict).mandatory(0.5)
+  expect search_with_unknowns(flats, certain, grade_of, 10, 0, order).is_empty()
+}
