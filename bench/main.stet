@@ -1,5 +1,7 @@
 // Times searches of many items, and of wide and deep queries.
-import nearmiss { Query, Score, Strictness, all_of, any_of, search, search_with_unknowns, want }
+import nearmiss {
+  Order, Query, Score, Strictness, all_of, any_of, search, search_with_unknowns, want,
+}
 
 // An item is a number, and its grades are a hash of that and the condition.
 fn grade(item: Int, condition: Int) -> Score {
@@ -41,36 +43,40 @@ fn deep(depth: Size, cost: Size) -> Query<Int> {
   query
 }
 
-fn measure(name: Str, item_count: Size, query: Query<Int>, top: Size = 10, shortlist: [Int] = []) {
+// If it's given an order, a tenth of the grades are unknown.
+fn measure(
+  name: Str,
+  item_count: Size,
+  query: Query<Int>,
+  top: Size = 10,
+  shortlist: [Int] = [],
+  order: Order? = none,
+) {
   items = List.filled_by(item_count, index => index)
   var calls = 0
   started = Clock.monotonic()
-  matches = search(items, query, (item, condition) => {
-    calls += 1
-    grade(item, condition)
-  }, top, shortlist: shortlist)
+  best = if order is some(chosen) {
+    search_with_unknowns(
+      items,
+      query,
+      (item, condition) => {
+        calls += 1
+        score = grade(item, condition)
+        if score.units % 10 == 0 { none } else { score }
+      },
+      top,
+      order: chosen,
+      shortlist: shortlist,
+    )[0].score
+  } else {
+    search(items, query, (item, condition) => {
+      calls += 1
+      grade(item, condition)
+    }, top, shortlist: shortlist)[0].score
+  }
 
   elapsed = Clock.monotonic() - started
-  Console.print(
-    "{name}: {item_count} items, {calls} grades, {elapsed.ms()} ms, best {matches[0].score}"
-  )
-}
-
-// A tenth of the grades are unknown.
-fn measure_with_unknowns(name: Str, item_count: Size, query: Query<Int>, order: nearmiss.Order) {
-  items = List.filled_by(item_count, index => index)
-  var calls = 0
-  started = Clock.monotonic()
-  matches = search_with_unknowns(items, query, (item, condition) => {
-    calls += 1
-    score = grade(item, condition)
-    if score.units % 10 == 0 { none } else { score }
-  }, order: order)
-
-  elapsed = Clock.monotonic() - started
-  Console.print(
-    "{name}: {item_count} items, {calls} grades, {elapsed.ms()} ms, best {matches[0].score}"
-  )
+  Console.print("{name}: {item_count} items, {calls} grades, {elapsed.ms()} ms, best {best}")
 }
 
 fn main() {
@@ -87,7 +93,7 @@ fn main() {
   hundred = List.filled_by(100, at => at * 10_000)
   measure("100 shortlisted", 1_000_000, typical(:p(2), 1), 10, hundred)
   measure("100 shortlisted, top 0", 1_000_000, typical(:p(2), 1), 0, hundred)
-  measure_with_unknowns("cautious", 1_000_000, typical(:p(2), 0), :cautious)
-  measure_with_unknowns("hopeful, two costly", 1_000_000, typical(:p(2), 1), :hopeful)
-  measure_with_unknowns("cautious, 1000 wide, all costly", 20, wide(1000, 1), :cautious)
+  measure("cautious", 1_000_000, typical(:p(2), 0), order: :cautious)
+  measure("hopeful, two costly", 1_000_000, typical(:p(2), 1), order: :hopeful)
+  measure("cautious, 1000 wide, all costly", 20, wide(1000, 1), order: :cautious)
 }
