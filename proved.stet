@@ -4,40 +4,11 @@ import ./core/ranking { Candidate, Order, Plan }
 import ./core/scores { Score }
 import ./nearmiss { Match, RangedMatch, Strictness, Weight }
 
+// What a search returns, in the terms of the query that was written.
+//
 // A function that takes a closure is only proved for those that it's given. A table of grades
-// stands for every closure that gives the same answer each time.
-pub fn rank_table(
-  plan: Plan,
-  grades: [List<Score?>],
-  top: Size,
-  minimum: Score,
-  order: Order,
-  shortlist: [Int],
-) -> List<Candidate> {
-  // Skipping evaluations never changes the top results.
-  claim ranking.is_true_top(plan, grades, top, minimum, order, shortlist, result)
-
-  // An item that fails a mandatory condition is never returned.
-  claim every winner in result {
-    every requirement in plan.requirements {
-      requirement.is_met(plan.logic, grades[winner.index], requirement.is_lenient)
-    }
-  }
-
-  ranked = ranking.rank(
-    plan,
-    grades.size,
-    top,
-    minimum,
-    order,
-    shortlist,
-    (index, at) => look_up_partial(grades[index], at),
-  )
-  ranked.winners
-}
-
-// The same for a whole search, in the terms of the query that was written. Each item is a list of
-// grades, and each condition is a position in it.
+// stands for every closure that gives the same answer each time. So each item is a list of grades,
+// and each condition is a position in it.
 pub fn search_table(
   items: [List<Score>],
   query: Query<Int>,

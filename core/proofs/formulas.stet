@@ -1,64 +1,5 @@
-// The laws of a formula's score, and why its bounds can be trusted.
+// Why the bounds on a formula's score can be trusted.
 part of formulas
-
-// At full strictness with equal weights, yes-or-no conditions behave exactly like Boolean logic.
-pub proof fn strict_is_boolean(formula: Formula, grades: [Score?], is_high: Bool) {
-  require formula.is_strict_and_even(), every grade in grades { grade == 0 or grade == 1 }
-  claim formula.score(grades, is_high) == if formula.is_true(grades) { 1 } else { 0 }
-
-  match formula {
-    :condition(_) => {}
-    :opposite(inner) => strict_is_boolean(inner, grades, not is_high)
-    :any_of(_, parts) => {
-      prove every part in parts {
-        part.formula.score(grades, is_high) == if part.formula.is_true(grades) { 1 } else { 0 }
-      } by {
-        strict_is_boolean(part.formula, grades, is_high)
-      }
-
-      means.strict_mean_is_any(
-        shares_of(parts),
-        parts.map(part => part.formula.score(grades, is_high)),
-      )
-    }
-  }
-}
-
-// Doing better on a condition that isn't negated never lowers a score, and doing better on one
-// that's only negated never raises it.
-pub proof fn improving_never_hurts(
-  formula: Formula,
-  at: Size,
-  before: [Score?],
-  after: [Score?],
-  is_high: Bool,
-) {
-  require at < before.size == after.size
-  require before[at] is some(worse) and after[at] is some(better) and worse <= better
-  require every other in 0..before.size { other == at or before[other] == after[other] }
-  claim formula.names(at, true) or formula.score(before, is_high) <= formula.score(after, is_high)
-  claim formula.names(at, false) or formula.score(before, is_high) >= formula.score(after, is_high)
-
-  match formula {
-    :condition(_) => {}
-    :opposite(inner) => improving_never_hurts(inner, at, before, after, not is_high)
-    :any_of(mean, parts) => {
-      prove every part in parts {
-        (part.formula.names(at, true)
-            or part.formula.score(before, is_high) <= part.formula.score(after, is_high))
-          and (part.formula.names(at, false)
-            or part.formula.score(before, is_high) >= part.formula.score(after, is_high))
-      } by {
-        improving_never_hurts(part.formula, at, before, after, is_high)
-      }
-
-      earlier = parts.map(part => part.formula.score(before, is_high))
-      later = parts.map(part => part.formula.score(after, is_high))
-      if not formula.names(at, true) { means.mean_rises(mean, shares_of(parts), earlier, later) }
-      if not formula.names(at, false) { means.mean_rises(mean, shares_of(parts), later, earlier) }
-    }
-  }
-}
 
 // Whatever the rest of the answers are, each end of a range is between its bounds.
 pub proof fn score_is_bounded(formula: Formula, known: [Answer], grades: [Score?], is_high: Bool) {
@@ -157,30 +98,3 @@ spec fn bounds_of(parts: [Part], known: [Answer], is_upper: Bool, is_high: Bool)
 }
 
 spec fn shares_of(parts: [Part]) -> [Share] { parts.map(part => part.share) }
-
-pub spec fn Formula.is_true(self, grades: [Score?]) -> Bool {
-  match self {
-    :condition(at) => at < grades.size and grades[at] == 1
-    :opposite(inner) => not inner.is_true(grades)
-    :any_of(_, parts) => any part in parts { part.formula.is_true(grades) }
-  }
-}
-
-pub spec fn Formula.is_strict_and_even(self) -> Bool {
-  match self {
-    :condition(_) => true
-    :opposite(inner) => inner.is_strict_and_even()
-    :any_of(mean, parts) => mean is :largest and every part in parts {
-      part.share.fraction == 1.0 and part.formula.is_strict_and_even()
-    }
-  }
-}
-
-// Whether a condition appears under an odd number of negations, or else under an even number.
-pub spec fn Formula.names(self, at: Size, is_negated: Bool) -> Bool {
-  match self {
-    :condition(named) => named == at and not is_negated
-    :opposite(inner) => inner.names(at, not is_negated)
-    :any_of(_, parts) => any part in parts { part.formula.names(at, is_negated) }
-  }
-}

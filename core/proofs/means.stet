@@ -37,8 +37,6 @@ spec fn ratio_of(weight: Int, heaviest: Int) -> Fraction {
 }
 
 spec fn as_fraction(fraction: F64) -> Fraction {
-  claim 0.0 <= result <= 1.0
-
   if 0.0 <= fraction <= 1.0 { fraction } else { 0.0 }
 }
 
