@@ -371,7 +371,7 @@ The proofs stop here:
   are asked for. Those are only tested.
 
 The claims are in proved.stet and curves.stet. core/proofs/queries.stet says what a query means, and
-ranges.stet beside it says what it means with unknown grades, and has the claims about averages.
+ranges.stet beside it says what it means with unknown grades. averages.stet has the claims about averages.
 
 ## What's only tested
 Random queries are compared with plain models for:

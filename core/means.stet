@@ -9,7 +9,7 @@
 // At p = 1 it's an average, which is worked out in whole numbers, so that equal ones always tie.
 import ./scores { Score }
 
-part proofs/averages, proofs/means
+part proofs/means, proofs/rounding
 
 // Scores have six places, and a float can't hold a millionth to a power much over 50.
 pub type Exponent = AnyExponent where 1 <= it <= 50

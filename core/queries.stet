@@ -6,7 +6,7 @@ import ./ranking { Plan }
 import ./requirements { Logic, Requirement }
 import ./scores { Score, end_of }
 
-part proofs/queries, proofs/ranges, proofs/translation
+part proofs/averages, proofs/queries, proofs/ranges, proofs/translation
 
 // A Condition is the user's own description of something to look for, usually a variant.
 pub type Query<Condition: Owned> {

@@ -1,114 +1,94 @@
-// Why an average is exact, and never falls when one of its parts rises.
-part of means
+// What a query's averaging groups promise. rounding.stet has the arithmetic behind it.
+part of queries
 
-// Whether a whole number is the nearest to a fraction, or else the even one of the two that are.
-pub spec fn is_nearest(whole: Int, numerator: Int, denominator: Int) -> Bool {
-  error = 2 * (whole * denominator - numerator).abs()
-  error < denominator or (error == denominator and whole % 2 == 0)
-}
-
-// Whether the first few parts are just those that have been added.
-pub spec fn Average.holds(self, shares: [Share], scores: [Score], count: Int) -> Bool {
-  @weight == weight_of(shares, count) and @weighted_sum == sum_of(shares, scores, count)
-}
-
-pub spec fn weight_of(shares: [Share], count: Int) -> Int {
-  claim result >= 0
-
-  if count <= 0 or count > shares.size { return 0 }
-  weight_of(shares, count - 1) + shares[count - 1].weight.units
-}
-
-pub spec fn sum_of(shares: [Share], scores: [Score], count: Int) -> Int {
-  claim 0 <= result <= 1_000_000 * weight_of(shares, count)
-
-  if count <= 0 or count > shares.size or count > scores.size { return 0 }
-  sum_of(shares, scores, count - 1) + shares[count - 1].weight.units * scores[count - 1].units
-}
-
-spec fn average_of(shares: [Share], scores: [Score]) -> Score {
-  rounded(sum_of(shares, scores, shares.size), weight_of(shares, shares.size))
-}
-
-// What `finish` returns.
-spec fn rounded(sum: Int, weight: Int) -> Score {
-  opaque
-
-  claim if weight > 0 and 0 <= sum <= 1_000_000 * weight { is_nearest(result.units, sum, weight) }
-
-  if weight <= 0 { return 0 }
-  below = sum.floor_div(weight)
-  units = if is_nearest(below, sum, weight) { below } else { below + 1 }
-  Score.units(max(0, min(units, 1_000_000)))
-}
-
-pub proof fn average_is_nearest(shares: [Share], scores: [Score]) {
-  require weight_of(shares, shares.size) > 0
-  claim is_nearest(
-    average_of(shares, scores).units,
-    sum_of(shares, scores, shares.size),
-    weight_of(shares, shares.size),
+// Each end of an averaging group's range is the exact average of its parts', to the nearest
+// millionth. A half goes to the even one.
+pub proof fn average_is_exact(query: Query<Int>, grades: [Score?], is_high: Bool) {
+  require averaged_weight(query) > 0
+  claim means.is_nearest(
+    range_end(query, grades, is_high).units,
+    weighted_sum(query, grades, is_high),
+    averaged_weight(query),
   )
-}
 
-// A fraction that's no larger than another rounds to no more than it does.
-pub proof fn nearest_rises(
-  low: Int,
-  low_sum: Int,
-  low_weight: Int,
-  high: Int,
-  high_sum: Int,
-  high_weight: Int,
-) {
-  require low_weight > 0, high_weight > 0, low_sum * high_weight <= high_sum * low_weight
-  require is_nearest(low, low_sum, low_weight), is_nearest(high, high_sum, high_weight)
-  claim low <= high
-}
-
-proof fn average_rises(shares: [Share], worse: [Score], better: [Score]) {
-  require worse.size == better.size, every at in 0..worse.size { worse[at] <= better[at] }
-  claim average_of(shares, worse) <= average_of(shares, better)
-
-  sum_rises(shares, worse, better, shares.size)
-  weight = weight_of(shares, shares.size)
-  if weight > 0 {
-    nearest_rises(
-      average_of(shares, worse).units,
-      sum_of(shares, worse, shares.size),
-      weight,
-      average_of(shares, better).units,
-      sum_of(shares, better, shares.size),
-      weight,
-    )
+  match query.shape {
+    :all_of(strictness, parts) | :any_of(strictness, parts) => {
+      shares = shares_for(strictness, parts)
+      (ends, lacks) = (ends_of(parts, grades, is_high), end_lacks_of(parts, grades, is_high))
+      prove Mean.of(strictness).is_average()
+      sums_match(parts, shares, grades, is_high, parts.size)
+      means.average_is_nearest(shares, ends)
+      means.average_of_lacks(shares, ends, lacks)
+    }
+    else => {}
   }
 }
 
-proof fn sum_rises(shares: [Share], worse: [Score], better: [Score], count: Int) {
-  require worse.size == better.size, every at in 0..worse.size { worse[at] <= better[at] }
-  claim sum_of(shares, worse, count) <= sum_of(shares, better, count)
+// So the same exact average gives the same score, in any two averaging groups and at either end.
+pub proof fn equal_averages_tie(
+  queries: [Query<Int>; 2],
+  grades: [List<Score?>; 2],
+  is_high: [Bool; 2],
+) {
+  require averaged_weight(queries[0]) > 0, averaged_weight(queries[1]) > 0
+  require weighted_sum(queries[0], grades[0], is_high[0]) * averaged_weight(queries[1])
+    == weighted_sum(queries[1], grades[1], is_high[1]) * averaged_weight(queries[0])
+  claim range_end(queries[0], grades[0], is_high[0]) == range_end(queries[1], grades[1], is_high[1])
 
-  if count > 0 { sum_rises(shares, worse, better, count - 1) }
-}
-
-// An "and" is as near to its parts' average as an "or" is.
-pub proof fn average_of_lacks(shares: [Share], scores: [Score], lacks: [Score]) {
-  require weight_of(shares, shares.size) > 0, shares.size == scores.size == lacks.size
-  require every at in 0..scores.size { lacks[at] == 1 - scores[at] }
-  claim is_nearest(
-    1_000_000 - average_of(shares, lacks).units,
-    sum_of(shares, scores, shares.size),
-    weight_of(shares, shares.size),
+  // Each is nearest to the same fraction, so neither is over the other.
+  average_is_exact(queries[0], grades[0], is_high[0])
+  average_is_exact(queries[1], grades[1], is_high[1])
+  means.nearest_rises(
+    range_end(queries[0], grades[0], is_high[0]).units,
+    weighted_sum(queries[0], grades[0], is_high[0]),
+    averaged_weight(queries[0]),
+    range_end(queries[1], grades[1], is_high[1]).units,
+    weighted_sum(queries[1], grades[1], is_high[1]),
+    averaged_weight(queries[1]),
   )
-
-  sum_of_lacks(shares, scores, lacks, shares.size)
-  average_is_nearest(shares, lacks)  // A million is even, so a half goes the same way in both.
+  means.nearest_rises(
+    range_end(queries[1], grades[1], is_high[1]).units,
+    weighted_sum(queries[1], grades[1], is_high[1]),
+    averaged_weight(queries[1]),
+    range_end(queries[0], grades[0], is_high[0]).units,
+    weighted_sum(queries[0], grades[0], is_high[0]),
+    averaged_weight(queries[0]),
+  )
 }
 
-proof fn sum_of_lacks(shares: [Share], scores: [Score], lacks: [Score], count: Int) {
-  require count <= shares.size, shares.size == scores.size == lacks.size
-  require every at in 0..scores.size { lacks[at] == 1 - scores[at] }
-  claim sum_of(shares, scores, count) + sum_of(shares, lacks, count)
-    == 1_000_000 * weight_of(shares, count)
+proof fn sums_match(
+  parts: [Query<Int>],
+  shares: [means.Share],
+  grades: [Score?],
+  is_high: Bool,
+  count: Int,
+) {
+  require 0 <= count <= parts.size == shares.size
+  require every at in 0..parts.size { shares[at].weight == parts[at].weight }
+  claim means.weight_of(shares, count) == parts[..count].sum(part => part.weight.units)
+  claim means.sum_of(shares, ends_of(parts, grades, is_high), count)
+    == parts[..count].sum(part => part.weight.units * range_end(part, grades, is_high).units)
 
-  if count > 0 { sum_of_lacks(shares, scores, lacks, count - 1) }
+  if count > 0 { sums_match(parts, shares, grades, is_high, count - 1) }
+}
+
+// The parts of an averaging group. Any other query has none.
+spec fn averaged_parts(query: Query<Int>) -> [Query<Int>] {
+  match query.shape {
+    :all_of(strictness, parts) | :any_of(strictness, parts) => if strictness == :average
+        or strictness == :p(1) {
+      parts
+    } else {
+      []
+    }
+    else => []
+  }
+}
+
+spec fn averaged_weight(query: Query<Int>) -> Int {
+  averaged_parts(query).sum(part => part.weight.units)
+}
+
+spec fn weighted_sum(query: Query<Int>, grades: [Score?], is_high: Bool) -> Int {
+  averaged_parts(query).sum(part => part.weight.units * range_end(part, grades, is_high).units)
 }
