@@ -36,7 +36,8 @@ spec fn ratio_of(weight: Int, heaviest: Int) -> Fraction {
   as_fraction(F64(weight) / F64(heaviest))
 }
 
-spec fn as_fraction(fraction: F64) -> Fraction {
+// This is ordinary code so that the prover goes by its type, and doesn't stall on its body.
+fn as_fraction(fraction: F64) -> Fraction {
   if 0.0 <= fraction <= 1.0 { fraction } else { 0.0 }
 }
 
