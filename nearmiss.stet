@@ -262,7 +262,7 @@ pub fn search_with_unknowns<Item, Condition: Owned + Copy + Equal, E>(
           }),
         )
           and every found in result {
-            found.is_unconfirmed == translation.plan.needs_confirming(table[found.index])
+            found.is_unconfirmed == translation.plan.mandatory.needs_confirming(table[found.index])
           }
       }
     }
@@ -319,7 +319,7 @@ pub fn search_with_unknowns<Item, Condition: Owned + Copy + Equal, E>(
       score,
       low,
       high,
-      is_unconfirmed: plan.is_unconfirmed(ranked.known[index]),
+      is_unconfirmed: plan.mandatory.is_unconfirmed(ranked.known[index], plan.costs),
       losses: ranged_largest_first(amounts, conditions, known),
       to_find_out: unknowns.map(at => copy conditions[at]),
     }
@@ -337,7 +337,7 @@ pub fn search_with_unknowns<Item, Condition: Owned + Copy + Equal, E>(
     if ranking.all_agree(ranked.known, table) {
       every found in matches {
         found.index < table.size
-          and found.is_unconfirmed == plan.needs_confirming(table[found.index])
+          and found.is_unconfirmed == plan.mandatory.needs_confirming(table[found.index])
       }
     }
   }

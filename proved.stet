@@ -222,7 +222,7 @@ proof fn ranged_top_is_the_querys(
     found.index < items.size
       and found.item == items[found.index]
       and found.score == (if order.is_high { found.high } else { found.low })
-      and found.is_unconfirmed == plan.needs_confirming(table[found.index])
+      and found.is_unconfirmed == plan.mandatory.needs_confirming(table[found.index])
   }
 
   claim is_ranged_top(items, query, top, minimum, order, shortlist, matches)
@@ -233,7 +233,8 @@ proof fn ranged_top_is_the_querys(
       and plan.admits(table[index], minimum, order) == gets_in(items[index], query, minimum, order)
       and plan.admits(table[index], 0, order) == not queries.keeps_out(query, items[index])
       and (queries.keeps_out(query, items[index])
-        or plan.needs_confirming(table[index]) == queries.is_unconfirmed(query, items[index]))
+        or plan.mandatory.needs_confirming(table[index])
+          == queries.is_unconfirmed(query, items[index]))
   } by {
     queries.plan_means_the_same(plan, query, conditions, items[index])
   }

@@ -4,7 +4,6 @@
 // its answer is needed. Once all that's on the list is really unknown, no other answer can change
 // it.
 import ./formulas { Formula, Outlook }
-import ./nesting { Credit }
 import ./ranking { Plan }
 import ./scores { Answer, Score, answer_of }
 
@@ -29,20 +28,7 @@ fn in_doubt(plan: Plan, known: [Answer]) -> List<Size> {
   graded = known.map(answer => if answer == :unknown { Answer.unasked } else { answer })
   var is_reached = List.filled(known.size, false)
   follow(plan.formula, plan.formula.outlook(graded, plan.costs, false), edit is_reached)
-
-  // Outer parts go first, since one that's in doubt reaches all that those inside it would.
-  var reached_from = plan.logic.clauses.size, credits = List<Credit>()
-  for requirement in reverse plan.requirements {
-    if not requirement.is_lenient or requirement.root >= reached_from { continue }
-    credit = nesting.credit_at(requirement.root, plan.logic, known, edit credits)
-    if credit.at_worst.ceiling < requirement.pass_mark {
-      for clause in plan.logic.clauses[requirement.first..=requirement.root] {
-        if clause is :condition(at) { is_reached[at] = true }
-      }
-
-      reached_from = requirement.first
-    }
-  }
+  plan.mandatory.flag_unconfirmed(known, edit is_reached)
 
   List.filled_by(known.size, at => Size(at)).filter(at => is_reached[at] and graded[at] == :unasked)
 }

@@ -1,68 +1,47 @@
-// Judges deeply nested mandatory parts all together, and gives the answers that judging each on its
-// own would. That would go over a clause again for every mandatory part around it.
+// Judges nested mandatory parts all together, and gives the answers that judging each on its own
+// would. mandatory.stet says when that's worth it.
 //
 // In plain logic an "and" has the credit of its worst part, and an "or" of its best. A clause's
 // credit doesn't depend on a pass mark, so it's worked out once, and settles its verdict at any.
-import ./requirements { Clause, Logic, Requirement }
+import ./requirements { Clause, Logic, Purpose, Requirement }
 import ./scores { Answer, Score, bound_of, opposite }
 
 part proofs/nesting
 
-// Whether judging each part on its own would take longer. That's quicker for each clause, and
-// often stops early, so it wins until it has to make several passes.
-pub fn is_deep(logic: Logic, requirements: [Requirement]) -> Bool {
-  requirements.sum(requirement => requirement.size()) > 8 * logic.clauses.size
-}
-
-// Whether an item is known to fail some requirement.
-pub fn has_failed(
+// Whether an item is known to fail a requirement. `credits` keeps the work for its next one.
+pub inline fn has_failed(
+  requirement: Requirement,
   logic: Logic,
-  requirements: [Requirement],
   known: [Answer],
-  costs: [Size],
-  allows_leniency: Bool,
+  purpose: Purpose,
+  edit credits: List<Credit>,
 ) -> Bool {
-  claim result == any requirement in requirements {
-    requirement.is_decided(logic, known, allows_leniency and requirement.is_lenient, false)
-  }
+  proved require are_credits(credits, logic, known)
+  claim are_credits(credits, logic, known)
+  claim result == requirement.is_decided(logic, known, purpose, false)
 
-  var credits = List<Credit>()
-  for requirement in requirements {
-    // Most items that fail do so at the innermost parts, which needn't wait for an allocation.
-    is_failed = if requirement.size() <= 16 {
-      requirement.verdict(logic, known, costs, allows_leniency and requirement.is_lenient)
-        == :failed
-    } else {
-      credit = credit_at(requirement.root, logic, known, edit credits)
-      credit.span_for(requirement, allows_leniency).ceiling < requirement.pass_mark
-    }
-
-    if is_failed { return true }
-  }
-
-  false
+  credit = credit_at(requirement.root, logic, known, edit credits)
+  credit.span_for(requirement, purpose).ceiling < requirement.pass_mark
 }
 
 // Returns the cheapest condition that the requirements are waiting for.
 pub fn next_condition(
-  logic: Logic,
   requirements: [Requirement],
+  logic: Logic,
   known: [Answer],
   costs: [Size],
-  allows_leniency: Bool,
+  purpose: Purpose,
 ) -> Size? {
   claim if result is some(at) {
     at < known.size and known[at] == :unasked
   } else {
-    every requirement in requirements {
-      requirement.is_settled(logic, known, allows_leniency and requirement.is_lenient)
-    }
+    every requirement in requirements { requirement.is_settled(logic, known, purpose) }
   }
 
   var credits = List<Credit>(), open = List<Requirement>()
   for requirement in requirements {
     credit = credit_at(requirement.root, logic, known, edit credits)
-    if credit.is_open(requirement, allows_leniency) { open.push(requirement) }
+    if credit.is_open(requirement, purpose) { open.push(requirement) }
   }
 
   if open.is_empty() { return none }
@@ -75,7 +54,7 @@ pub fn next_condition(
   }
 
   unasked.sort_by_int(mention => mention.cost)
-  unasked[first_needed(unasked, logic, credits, open, allows_leniency)].condition
+  unasked[first_needed(unasked, logic, credits, open, purpose)].condition
 }
 
 // A clause that's a condition.
@@ -91,7 +70,7 @@ fn first_needed(
   logic: Logic,
   credits: [Credit],
   open: [Requirement],
-  allows_leniency: Bool,
+  purpose: Purpose,
 ) -> Size {
   parents = parents_of(logic)
   var open_at = List<Requirement?>.filled(credits.size, none)
@@ -111,7 +90,7 @@ fn first_needed(
       if tried[clause].covers(marks) { break }
 
       tried[clause] = marks
-      if open_at[clause] is some(requirement) and marks.is_open(requirement, allows_leniency) {
+      if open_at[clause] is some(requirement) and marks.is_open(requirement, purpose) {
         best = at
         best_root = clause
         break
@@ -138,7 +117,7 @@ fn parents_of(logic: Logic) -> List<Size?> {
 }
 
 // Returns a clause's credit. `credits` keeps those of the first few clauses for the next call.
-pub fn credit_at(root: Size, logic: Logic, known: [Answer], edit credits: List<Credit>) -> Credit {
+fn credit_at(root: Size, logic: Logic, known: [Answer], edit credits: List<Credit>) -> Credit {
   proved require are_credits(credits, logic, known)
   claim are_credits(credits, logic, known) and result.describes(root, logic, known)
 
@@ -182,7 +161,7 @@ fn next_credit(logic: Logic, known: [Answer], earlier: [Credit]) -> Credit {
 
 // The least and the most that a clause can come to, once the rest of its grades are asked for. It's
 // open at the marks that are over its floor, up to its ceiling.
-pub data Span { floor: Score, ceiling: Score }
+data Span { floor: Score, ceiling: Score }
 
 // A clause's span with its unknown grades at their worst for it, and at their best.
 pub data Credit { at_worst: Span, at_best: Span }
@@ -196,12 +175,12 @@ fn exactly(score: Score) -> Credit {
   Credit { at_worst: span, at_best: span }
 }
 
-fn Credit.span_for(self, requirement: Requirement, allows_leniency: Bool) -> Span {
-  if allows_leniency and requirement.is_lenient { @at_best } else { @at_worst }
+fn Credit.span_for(self, requirement: Requirement, purpose: Purpose) -> Span {
+  if requirement.is_at_best(purpose) { @at_best } else { @at_worst }
 }
 
-fn Credit.is_open(self, requirement: Requirement, allows_leniency: Bool) -> Bool {
-  span = @span_for(requirement, allows_leniency)
+fn Credit.is_open(self, requirement: Requirement, purpose: Purpose) -> Bool {
+  span = @span_for(requirement, purpose)
   span.floor < requirement.pass_mark <= span.ceiling
 }
 

@@ -1,7 +1,7 @@
 // A query as its author builds it, and its translation into a plan.
 import ./formulas { Formula, Part }
+import ./mandatory { Mandatory }
 import ./means { Mean, Strictness, Weight }
-import ./nesting
 import ./ranking { Plan }
 import ./requirements { Logic, Requirement }
 import ./scores { Score, end_of }
@@ -78,8 +78,10 @@ pub fn translate<Condition: Owned + Copy + Equal>(query: Query<Condition>) -> Tr
   formula = translator.formula_of(query)
   translator.add_mandatory(query, formula, false)
   Translator { conditions, costs, logic, requirements } = take translator
-  is_deeply_nested = nesting.is_deep(logic, requirements)
-  Translation { conditions, plan: Plan { formula, logic, requirements, is_deeply_nested, costs } }
+  Translation {
+    conditions,
+    plan: Plan { formula, mandatory: Mandatory(logic, requirements), costs },
+  }
 }
 
 type Translator<Condition: Owned> {

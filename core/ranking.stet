@@ -4,21 +4,13 @@
 // front is ever asked about, since any other might lose without it. Once the front one's range is
 // settled, nothing behind it can catch up, so it's the next winner.
 import ./formulas { Formula, cheaper }
-import ./nesting
-import ./requirements { Logic, Requirement }
+import ./mandatory { Mandatory }
 import ./scores { Answer, Score, agrees, answer_of, extends }
 
 part proofs/ranking, proofs/shortlist
 
 // A query that's ready to run. It has a cost for each condition.
-pub data Plan {
-  formula: Formula,
-  logic: Logic,
-  requirements: List<Requirement>,
-  // Whether it's quicker to judge the requirements together. The answers are the same.
-  is_deeply_nested: Bool,
-  costs: List<Size>,
-}
+pub data Plan { formula: Formula, mandatory: Mandatory, costs: List<Size> }
 
 // Which end of an item's range is its score: the low one if cautious, and the high one if hopeful.
 pub table Order | is_high: Bool {
@@ -78,13 +70,7 @@ pub spec fn Plan.candidate(self, index: Size, grades: [Score?], order: Order) ->
 }
 
 pub spec fn Plan.admits(self, grades: [Score?], minimum: Score, order: Order) -> Bool {
-  @formula.score(grades, order.is_high) >= minimum and every requirement in @requirements {
-    requirement.is_met(@logic, grades, requirement.is_lenient)
-  }
-}
-
-pub spec fn Plan.needs_confirming(self, grades: [Score?]) -> Bool {
-  any requirement in @requirements { not requirement.is_met(@logic, grades, false) }
+  @formula.score(grades, order.is_high) >= minimum and @mandatory.admits(grades)
 }
 
 spec fn outranks(winner: Candidate, rival: Candidate) -> Bool {
@@ -374,7 +360,7 @@ fn Plan.best_case(
   proved require has_unknown or not known.has(:unknown)
   claim result == @best(index, known, minimum, order)
 
-  if @has_failed(known, allows_leniency: true) { return none }
+  if @mandatory.has_failed(known, @costs, :admitting) { return none }
 
   score = @formula.bound(known, true, order.is_high)
   if score < minimum { return none }
@@ -396,7 +382,7 @@ fn Plan.next_condition(self, known: [Answer], order: Order) -> Size? {
 
   // At equal cost a mandatory one goes first, since it may rule the item out.
   for_score = @formula.outlook(known, @costs, order.is_high).next
-  next = cheaper(@next_mandatory(known, allows_leniency: true), for_score, @costs)
+  next = cheaper(@mandatory.next_condition(known, @costs, :admitting), for_score, @costs)
   if next is not none { return next }
   if not known.has(:unknown) {
     proof settles_early(self, known, order)
@@ -405,56 +391,5 @@ fn Plan.next_condition(self, known: [Answer], order: Order) -> Size? {
 
   // The other end of its range only counts in a tie or once it's returned, and its mark only then.
   @formula.outlook(known, @costs, not order.is_high).next
-    else @next_mandatory(known, allows_leniency: false)
-}
-
-// Returns the cheapest condition that the requirements are waiting for.
-fn Plan.next_mandatory(self, known: [Answer], allows_leniency: Bool) -> Size? {
-  claim if result is some(at) {
-    at < known.size and known[at] == :unasked
-  } else {
-    every requirement in @requirements {
-      requirement.is_settled(@logic, known, allows_leniency and requirement.is_lenient)
-    }
-  }
-
-  if @is_deeply_nested {
-    return nesting.next_condition(@logic, @requirements, known, @costs, allows_leniency)
-  }
-
-  var next: Size? = none
-  for requirement in @requirements {
-    verdict = requirement.verdict(@logic, known, @costs, allows_leniency and requirement.is_lenient)
-    if verdict is :open(at) { next = cheaper(next, at, @costs) }
-  }
-
-  next
-}
-
-// Whether a winner passes some mandatory part only with its unknown grades at their best.
-pub fn Plan.is_unconfirmed(self, known: [Answer]) -> Bool {
-  proved require every requirement in @requirements { requirement.is_settled(@logic, known, false) }
-  claim every grades: List<Score?> {
-    if agrees(known, grades) { result == @needs_confirming(grades) }
-  } by {
-    mark_is_right(self, known, grades)
-  }
-
-  @has_failed(known, allows_leniency: false)
-}
-
-// Whether an item is known to fail some requirement.
-inline fn Plan.has_failed(self, known: [Answer], allows_leniency: Bool) -> Bool {
-  claim result == any requirement in @requirements {
-    requirement.is_decided(@logic, known, allows_leniency and requirement.is_lenient, false)
-  }
-
-  if @is_deeply_nested {
-    return nesting.has_failed(@logic, @requirements, known, @costs, allows_leniency)
-  }
-
-  @requirements.any(requirement => {
-    requirement.verdict(@logic, known, @costs, allows_leniency and requirement.is_lenient)
-      == :failed
-  })
+    else @mandatory.next_condition(known, @costs, :confirming)
 }

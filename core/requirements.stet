@@ -1,5 +1,5 @@
-// The mandatory parts of a query. They're judged by plain logic, so no strictness or weight can let
-// in an item that fails one, or keep out one that passes.
+// A mandatory part of a query, and how to judge it on its own. That goes by plain logic, so no
+// strictness or weight can let in an item that fails it, or keep out one that passes.
 import ./formulas { cheaper }
 import ./scores { Answer, Score, agrees, end_of, opposite }
 
@@ -22,11 +22,17 @@ pub fn Logic.add(edit self, take clause: Clause) {
 }
 
 // A mandatory part is the clause at `root`, and those from `first` up to it are inside it.
-//
-// Each of its conditions counts as met if it gets the pass mark. An item has to meet a lenient
-// requirement with its unknown grades at their best, and any other with them at their worst.
+// Each of its conditions counts as met if it gets the pass mark.
 pub data Requirement { first: Size, root: Size, pass_mark: Score, is_lenient: Bool }
   where pass_mark > 0
+
+// An item is judged once to admit it. If it wins, it's judged again to confirm it.
+pub type Purpose = admitting | confirming
+
+// Whether an item's unknown grades are taken at their best for it, or else at their worst.
+pub inline fn Requirement.is_at_best(self, purpose: Purpose) -> Bool {
+  purpose == :admitting and @is_lenient
+}
 
 // How many clauses it has.
 pub fn Requirement.size(self) -> Int { @root - @first + 1 }
@@ -71,13 +77,13 @@ pub fn Requirement.verdict(
   logic: Logic,
   known: [Answer],
   costs: [Size],
-  is_at_best: Bool,
+  purpose: Purpose,
 ) -> Verdict {
-  claim (result == :met) == @is_decided(logic, known, is_at_best, true)
-  claim (result == :failed) == @is_decided(logic, known, is_at_best, false)
+  claim (result == :met) == @is_decided(logic, known, purpose, true)
+  claim (result == :failed) == @is_decided(logic, known, purpose, false)
   claim if result is :open(at) { at < known.size and known[at] == :unasked }
 
-  logic.judge_quickly(@root, false, @pass_mark, known, costs, is_at_best)
+  logic.judge_quickly(@root, false, @pass_mark, known, costs, @is_at_best(purpose))
 }
 
 fn Logic.judge(

@@ -5,7 +5,7 @@ pub spec fn are_credits(credits: [Credit], logic: Logic, known: [Answer]) -> Boo
   every clause, credit in credits { credit.describes(clause, logic, known) }
 }
 
-pub spec fn Credit.describes(self, clause: Size, logic: Logic, known: [Answer]) -> Bool {
+spec fn Credit.describes(self, clause: Size, logic: Logic, known: [Answer]) -> Bool {
   every question: Question {
     @decides(question) == question.is_decided(clause, logic, known)
   }

@@ -9,11 +9,7 @@ pub spec fn all_agree(known: [List<Answer>], grades: [List<Score?>]) -> Bool {
 // What `best_case` returns.
 spec fn Plan.best(self, index: Size, known: [Answer], minimum: Score, order: Order) -> Candidate? {
   opaque
-  if any requirement in @requirements {
-    requirement.is_decided(@logic, known, requirement.is_lenient, false)
-  } {
-    return none
-  }
+  if @mandatory.is_failed(known, :admitting) { return none }
 
   score = @formula.bounded(known, true, order.is_high)
   if score < minimum { return none }
@@ -24,10 +20,8 @@ spec fn Plan.is_settled(self, known: [Answer]) -> Bool {
   opaque
   @formula.bounded(known, false, false) == @formula.bounded(known, true, false)
     and @formula.bounded(known, false, true) == @formula.bounded(known, true, true)
-    and every requirement in @requirements {
-      requirement.is_settled(@logic, known, requirement.is_lenient)
-        and requirement.is_settled(@logic, known, false)
-    }
+    and @mandatory.is_settled(known, :admitting)
+    and @mandatory.is_settled(known, :confirming)
 }
 
 spec fn is_sound(
@@ -179,19 +173,12 @@ proof fn settles_early(plan: Plan, known: [Answer], order: Order) {
   require not known.has(:unknown)
   require plan.formula.bounded(known, false, order.is_high)
     == plan.formula.bounded(known, true, order.is_high)
-  require every requirement in plan.requirements {
-    requirement.is_settled(plan.logic, known, requirement.is_lenient)
-  }
-
+  require plan.mandatory.is_settled(known, :admitting)
   claim plan.is_settled(known)
 
   formulas.ends_meet(plan.formula, known, false)  // The ends have the same floor.
   formulas.ends_meet(plan.formula, known, true)   // And the same ceiling.
-  prove every requirement in plan.requirements {
-    requirement.is_settled(plan.logic, known, false)
-  } by {
-    requirements.verdicts_meet(requirement, plan.logic, known)
-  }
+  mandatory.mark_settles_early(plan.mandatory, known)
 }
 
 proof fn best_is_right(
@@ -214,16 +201,7 @@ proof fn best_is_right(
 
   formulas.score_is_bounded(plan.formula, known, grades, false)  // For the low.
   formulas.score_is_bounded(plan.formula, known, grades, true)   // For the high.
-  prove every requirement in plan.requirements {
-    (if requirement.is_decided(plan.logic, known, requirement.is_lenient, true) {
-      requirement.is_met(plan.logic, grades, requirement.is_lenient)
-    })
-      and if requirement.is_decided(plan.logic, known, requirement.is_lenient, false) {
-        not requirement.is_met(plan.logic, grades, requirement.is_lenient)
-      }
-  } by {
-    requirements.verdict_is_final(requirement, plan.logic, known, grades, requirement.is_lenient)
-  }
+  mandatory.admission_is_right(plan.mandatory, known, grades)
 }
 
 proof fn winners_are_right(
@@ -259,20 +237,6 @@ proof fn winners_are_right(
   }
 }
 
-proof fn mark_is_right(plan: Plan, known: [Answer], grades: [Score?]) {
-  require agrees(known, grades)
-  require every requirement in plan.requirements {
-    requirement.is_settled(plan.logic, known, false)
-  }
-
-  claim every requirement in plan.requirements {
-    requirement.is_met(plan.logic, grades, false)
-      == not requirement.is_decided(plan.logic, known, false, false)
-  } by {
-    requirements.verdict_is_final(requirement, plan.logic, known, grades, false)
-  }
-}
-
 proof fn winners_are_final(
   plan: Plan,
   minimum: Score,
@@ -294,8 +258,6 @@ proof fn winners_are_final(
 // Whether a winner needs no more answers for its mark, and has one score if nothing was unknown.
 pub spec fn is_final(plan: Plan, known: [List<Answer>], winner: Candidate) -> Bool {
   winner.index < known.size
-    and (every requirement in plan.requirements {
-      requirement.is_settled(plan.logic, known[winner.index], false)
-    })
+    and plan.mandatory.is_settled(known[winner.index], :confirming)
     and (known[winner.index].has(:unknown) or winner.other_end == winner.score)
 }

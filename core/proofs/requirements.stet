@@ -14,14 +14,17 @@ pub proof fn verdict_is_final(
   logic: Logic,
   known: [Answer],
   grades: [Score?],
-  is_at_best: Bool,
+  purpose: Purpose,
 ) {
   require agrees(known, grades)
-  claim if requirement.is_decided(logic, known, is_at_best, true) {
+
+  spec is_at_best = requirement.is_at_best(purpose)
+
+  claim if requirement.is_decided(logic, known, purpose, true) {
     requirement.is_met(logic, grades, is_at_best)
   }
 
-  claim if requirement.is_decided(logic, known, is_at_best, false) {
+  claim if requirement.is_decided(logic, known, purpose, false) {
     not requirement.is_met(logic, grades, is_at_best)
   }
 
@@ -63,10 +66,11 @@ proof fn ends_as_judged(
   }
 }
 
-// With nothing unknown, a verdict is the same at best and at worst.
+// With nothing unknown, a verdict is the same for both purposes.
 pub proof fn verdicts_meet(requirement: Requirement, logic: Logic, known: [Answer]) {
   require not known.has(:unknown)
-  claim requirement.is_settled(logic, known, false) == requirement.is_settled(logic, known, true)
+  claim requirement.is_settled(logic, known, :confirming)
+    == requirement.is_settled(logic, known, :admitting)
 
   endings_meet(logic, requirement.root, false, requirement.pass_mark, known, true)   // For :met.
   endings_meet(logic, requirement.root, false, requirement.pass_mark, known, false)  // For :failed.
@@ -105,15 +109,15 @@ pub spec fn Requirement.is_decided(
   self,
   logic: Logic,
   known: [Answer],
-  is_at_best: Bool,
+  purpose: Purpose,
   is_met: Bool,
 ) -> Bool {
-  logic.must_end(@root, false, @pass_mark, known, is_at_best, is_met)
+  logic.must_end(@root, false, @pass_mark, known, @is_at_best(purpose), is_met)
 }
 
 // Whether `verdict` is either of those.
-pub spec fn Requirement.is_settled(self, logic: Logic, known: [Answer], is_at_best: Bool) -> Bool {
-  @is_decided(logic, known, is_at_best, true) or @is_decided(logic, known, is_at_best, false)
+pub spec fn Requirement.is_settled(self, logic: Logic, known: [Answer], purpose: Purpose) -> Bool {
+  @is_decided(logic, known, purpose, true) or @is_decided(logic, known, purpose, false)
 }
 
 pub spec fn Logic.must_end(

@@ -7,11 +7,11 @@ pub spec fn is_plan_of<Condition: Owned + Equal>(
   query: Query<Condition>,
   conditions: [Condition],
 ) -> Bool {
-  mandatory = query.mandatory_parts()
+  required = query.mandatory_parts()
   translates_to(query, plan.formula, conditions)
-    and plan.requirements.size == mandatory.size
-    and every at in 0..mandatory.size {
-      enforces(plan.requirements[at], mandatory[at], plan.logic, conditions)
+    and plan.mandatory.requirements.size == required.size
+    and every at in 0..required.size {
+      enforces(plan.mandatory.requirements[at], required[at], plan.mandatory.logic, conditions)
     }
 }
 
@@ -132,17 +132,17 @@ spec fn flipped(formula: Formula) -> Formula {
 spec fn adds<Condition: Owned + Equal>(
   before: Translator<Condition>,
   after: Translator<Condition>,
-  mandatory: [Query<Condition>],
+  required: [Query<Condition>],
 ) -> Bool {
   count = before.requirements.size
   identical(before.conditions, after.conditions)
     and begins(before.logic.clauses, after.logic.clauses)
-    and after.requirements.size == count + mandatory.size
+    and after.requirements.size == count + required.size
     and every at in 0..after.requirements.size {
       if at < count {
         identical(after.requirements[at], before.requirements[at])
       } else {
-        enforces(after.requirements[at], mandatory[at - count], after.logic, after.conditions)
+        enforces(after.requirements[at], required[at - count], after.logic, after.conditions)
       }
     }
 }
@@ -246,28 +246,26 @@ pub proof fn plan_means_the_same(
 
   claim plan.formula.score(row, false) == range_end(query, grades, false)
   claim plan.formula.score(row, true) == range_end(query, grades, true)
-  claim keeps_out(query, grades) == any requirement in plan.requirements {
-    not requirement.is_met(plan.logic, row, requirement.is_lenient)
-  }
-
-  claim keeps_out(query, grades) or is_unconfirmed(query, grades) == plan.needs_confirming(row)
+  claim keeps_out(query, grades) == not plan.mandatory.admits(row)
+  claim keeps_out(query, grades)
+    or is_unconfirmed(query, grades) == plan.mandatory.needs_confirming(row)
 
   scores_the_same(query, plan.formula, conditions, grades, false)  // The low is the same.
   scores_the_same(query, plan.formula, conditions, grades, true)   // And so is the high.
-  mandatory = query.mandatory_parts()
-  prove every at in 0..mandatory.size {
+  required = query.mandatory_parts()
+  prove every at in 0..required.size {
     every is_at_best: Bool {
-      plan.requirements[at].is_met(plan.logic, row, is_at_best)
-        == passes_at(mandatory[at], false, mandatory[at].pass_mark, grades, is_at_best)
+      plan.mandatory.requirements[at].is_met(plan.mandatory.logic, row, is_at_best)
+        == passes_at(required[at], false, required[at].pass_mark, grades, is_at_best)
     }
   } by {
     passes_the_same(
-      mandatory[at],
-      plan.requirements[at].root,
-      plan.logic,
+      required[at],
+      plan.mandatory.requirements[at].root,
+      plan.mandatory.logic,
       conditions,
       false,
-      mandatory[at].pass_mark,
+      required[at].pass_mark,
       grades,
       is_at_best,
     )

@@ -1,6 +1,6 @@
 // Compares judging the requirements together with judging each on its own, on any nest at all.
 import random { Rng }
-import ./formulas { cheaper }
+import ./requirements { Clause }
 
 const condition_count = 12
 
@@ -55,21 +55,22 @@ test "together or apart, the requirements fail alike and wait for the same condi
   }
 
   costs = List.filled_by(condition_count, _ => Size(rng.below(3)))
-  allows_leniency = each(false, true)
+  purpose = each(Purpose.all)
+  parts = Mandatory { logic, requirements, is_deep: each(false, true) }
 
   var known = List<Answer>.filled(condition_count, :unasked)
   for _ in 0..2 * condition_count {
     var next: Size? = none, is_failed = false
     for requirement in requirements {
-      match requirement.verdict(logic, known, costs, allows_leniency and requirement.is_lenient) {
+      match requirement.verdict(logic, known, costs, purpose) {
         :met => {}
         :failed => is_failed = true
         :open(at) => next = cheaper(next, at, costs)
       }
     }
 
-    expect has_failed(logic, requirements, known, costs, allows_leniency) == is_failed
-    expect next_condition(logic, requirements, known, costs, allows_leniency) == next
+    expect parts.has_failed(known, costs, purpose) == is_failed
+    expect parts.next_condition(known, costs, purpose) == next
 
     at = if next is some(needed) and rng.below(2) == 0 {
       needed
