@@ -3,6 +3,7 @@
 
 pub module
 
+import ./core/candidates
 import ./core/doubts
 import ./core/losses
 import ./core/means
@@ -35,7 +36,7 @@ pub type NothingToMeet = queries.NothingToMeet
 
 // Whether a search with unknown grades goes by each item's low score, which is :cautious, or by its
 // high one, which is :hopeful.
-pub type Order = ranking.Order
+pub type Order = candidates.Order
 
 // An item that a search found.
 pub data Match<Item, Condition: Owned> {
@@ -162,7 +163,7 @@ pub fn search<Item, Condition: Owned + Copy + Equal, E>(
           minimum,
           :cautious,
           shortlist,
-          result.map(found => ranking.Candidate {
+          result.map(found => candidates.Candidate {
             index: found.index,
             score: found.score,
             other_end: found.score,
@@ -203,7 +204,7 @@ pub fn search<Item, Condition: Owned + Copy + Equal, E>(
   )
 
   matches = ranked.winners.map(winner => {
-    ranking.Candidate { index, score, .. } = winner
+    candidates.Candidate { index, score, .. } = winner
     var known = copy ranked.known[index]
     amounts =
       losses.explain(plan, score, false, edit known, at => grade(items[index], conditions[at]))
@@ -213,7 +214,7 @@ pub fn search<Item, Condition: Owned + Copy + Equal, E>(
   })
 
   prove if every row in ranked.known { not row.has(:unknown) } {
-    ranked.winners == matches.map(found => ranking.Candidate {
+    ranked.winners == matches.map(found => candidates.Candidate {
       index: found.index,
       score: found.score,
       other_end: found.score,
@@ -255,7 +256,7 @@ pub fn search_with_unknowns<Item, Condition: Owned + Copy + Equal, E>(
           minimum,
           order,
           shortlist,
-          result.map(found => ranking.Candidate {
+          result.map(found => candidates.Candidate {
             index: found.index,
             score: found.score,
             other_end: if order.is_high { found.low } else { found.high },
@@ -301,7 +302,7 @@ pub fn search_with_unknowns<Item, Condition: Owned + Copy + Equal, E>(
   )
 
   matches = ranked.winners.map(winner => {
-    ranking.Candidate { index, score, other_end } = winner
+    candidates.Candidate { index, score, other_end } = winner
     (low, high) = if order.is_high { (other_end, score) } else { (score, other_end) }
     var known = copy ranked.known[index]
     unknowns = doubts.to_find_out(plan, edit known, at => grade(items[index], conditions[at]))
@@ -326,7 +327,7 @@ pub fn search_with_unknowns<Item, Condition: Owned + Copy + Equal, E>(
   })
 
   // Describing the winners has changed none of them.
-  prove ranked.winners == matches.map(found => ranking.Candidate {
+  prove ranked.winners == matches.map(found => candidates.Candidate {
     index: found.index,
     score: found.score,
     other_end: if order.is_high { found.low } else { found.high },

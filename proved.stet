@@ -1,6 +1,8 @@
 // This file is only here for its proofs, and the package's users can't import it.
+import ./core/candidates { Candidate, Order }
+import ./core/plans { Plan }
 import ./core/queries { Query }
-import ./core/ranking { Candidate, Order, Plan }
+import ./core/ranking
 import ./core/scores { Score }
 import ./nearmiss { Match, RangedMatch, Strictness, Weight }
 
@@ -83,8 +85,10 @@ proof fn top_is_the_querys(
   prove every index in 0..items.size {
     plan.formula.score(table[index], false) == queries.score_of(query, items[index])
       and plan.formula.score(table[index], true) == queries.score_of(query, items[index])
-      and plan.admits(table[index], minimum, :cautious) == qualifies(items[index], query, minimum)
-      and plan.admits(table[index], 0, :cautious) == not queries.excludes(query, items[index])
+      and candidates.qualifies(plan, table[index], minimum, :cautious)
+        == qualifies(items[index], query, minimum)
+      and candidates.qualifies(plan, table[index], 0, :cautious)
+        == not queries.excludes(query, items[index])
   } by {
     queries.plan_means_the_same(plan, query, conditions, queries.all_known(items[index]))
     queries.known_range_is_the_score(query, items[index], false)
@@ -230,8 +234,10 @@ proof fn ranged_top_is_the_querys(
   prove every index in 0..items.size {
     plan.formula.score(table[index], false) == queries.range_end(query, items[index], false)
       and plan.formula.score(table[index], true) == queries.range_end(query, items[index], true)
-      and plan.admits(table[index], minimum, order) == gets_in(items[index], query, minimum, order)
-      and plan.admits(table[index], 0, order) == not queries.keeps_out(query, items[index])
+      and candidates.qualifies(plan, table[index], minimum, order)
+        == gets_in(items[index], query, minimum, order)
+      and candidates.qualifies(plan, table[index], 0, order)
+        == not queries.keeps_out(query, items[index])
       and (queries.keeps_out(query, items[index])
         or plan.mandatory.needs_confirming(table[index])
           == queries.is_unconfirmed(query, items[index]))

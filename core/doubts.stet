@@ -4,7 +4,7 @@
 // its answer is needed. Once all that's on the list is really unknown, no other answer can change
 // it.
 import ./formulas { Formula, Outlook }
-import ./ranking { Plan }
+import ./plans { Plan }
 import ./scores { Answer, Score, answer_of }
 
 // Returns a winner's conditions in the order of their positions, which is how the query first names

@@ -1,7 +1,7 @@
 // Traces what an item lost to the conditions that caused it. The whole loss starts at the top of
 // the formula, and each group divides what it gets among its parts, so the pieces always add up.
 import ./formulas { Formula, Outlook, cheaper }
-import ./ranking { Plan }
+import ./plans { Plan }
 import ./scores { Answer, Score, answer_of, opposite }
 
 // A condition, by its position, and whether the query wanted it to be false.

@@ -2,7 +2,7 @@
 import ./formulas { Formula, Part }
 import ./mandatory { Mandatory }
 import ./means { Mean, Strictness, Weight }
-import ./ranking { Plan }
+import ./plans { Plan }
 import ./requirements { Logic, Requirement }
 import ./scores { Score, end_of }
 

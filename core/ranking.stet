@@ -3,23 +3,14 @@
 // Items wait in a queue, ordered by the best range that they could still get. Only the one at the
 // front is ever asked about, since any other might lose without it. Once the front one's range is
 // settled, nothing behind it can catch up, so it's the next winner.
-import ./formulas { Formula, cheaper }
-import ./mandatory { Mandatory }
+import ./candidates {
+  Candidate, Order, best_of, is_ahead, is_settled, outranks, qualifies, true_candidate,
+}
+import ./formulas
+import ./plans { Plan }
 import ./scores { Answer, Score, agrees, answer_of, extends }
 
 part proofs/ranking, proofs/shortlist
-
-// A query that's ready to run. It has a cost for each condition.
-pub data Plan { formula: Formula, mandatory: Mandatory, costs: List<Size> }
-
-// Which end of an item's range is its score: the low one if cautious, and the high one if hopeful.
-pub table Order | is_high: Bool {
-  cautious      | false
-  hopeful       | true
-}
-
-// An item, and the best that each end of its range could still be. For a winner, that's its range.
-pub data Candidate { index: Size, score: Score, other_end: Score }
 
 // `known` has a row for each item, with the answers that it got. A search for the top 0 leaves a
 // row empty unless its item is shortlisted.
@@ -38,20 +29,22 @@ pub spec fn is_true_top(
 ) -> Bool {
   (every at, winner in winners {
     winner.index < grades.size
-      and plan.admits(grades[winner.index], 0, order)
-      and winner == plan.candidate(winner.index, grades[winner.index], order)
+      and qualifies(plan, grades[winner.index], 0, order)
+      and winner == true_candidate(plan, winner.index, grades[winner.index], order)
       and ((at < top and winner.score >= minimum) or shortlist.has(winner.index))
   })
     and is_in_order(winners)
     and (every index in 0..grades.size {
-      not plan.admits(grades[index], minimum, order)
+      not qualifies(plan, grades[index], minimum, order)
         or has_item(winners, index)
         or (winners.size >= top and every at in 0..top {
-          outranks(winners[at], plan.candidate(index, grades[index], order))
+          outranks(winners[at], true_candidate(plan, index, grades[index], order))
         })
     })
     and every index in 0..grades.size {
-      if shortlist.has(index) and plan.admits(grades[index], 0, order) { has_item(winners, index) }
+      if shortlist.has(index) and qualifies(plan, grades[index], 0, order) {
+        has_item(winners, index)
+      }
     }
 }
 
@@ -59,24 +52,6 @@ spec fn is_in_order(winners: [Candidate]) -> Bool {
   every later in 0..winners.size {
     every at in 0..later { outranks(winners[at], winners[later]) }
   }
-}
-
-pub spec fn Plan.candidate(self, index: Size, grades: [Score?], order: Order) -> Candidate {
-  Candidate {
-    index,
-    score: @formula.score(grades, order.is_high),
-    other_end: @formula.score(grades, not order.is_high),
-  }
-}
-
-pub spec fn Plan.admits(self, grades: [Score?], minimum: Score, order: Order) -> Bool {
-  @formula.score(grades, order.is_high) >= minimum and @mandatory.admits(grades)
-}
-
-spec fn outranks(winner: Candidate, rival: Candidate) -> Bool {
-  if winner.score != rival.score { return winner.score > rival.score }
-  if winner.other_end != rival.other_end { return winner.other_end > rival.other_end }
-  winner.index < rival.index
 }
 
 // Returns the best items, and then the rest of the shortlist. `grade` takes the positions of an
@@ -149,10 +124,11 @@ pub inline fn rank<E>(
     spec earlier = ranked.known
     spec before = others
     if top == 0 {
-      ranked.known[index] = plan.first_answers(at => grade(index, at))
+      ranked.known[index] = candidates.first_answers(plan, at => grade(index, at))
     }
 
-    settled = plan.settle(index, edit ranked.known[index], order, at => grade(index, at))
+    settled =
+      candidates.settle(plan, index, edit ranked.known[index], order, at => grade(index, at))
     if settled is some(candidate) { others.push(candidate) }
     proof settling_goes_on(
       plan, order, start.known, earlier, ranked.known, indexes, done, before, others,
@@ -193,38 +169,6 @@ fn left_out(shortlist: [Int], winners: [Candidate], item_count: Size) -> List<Si
   }
 
   indexes
-}
-
-// Asks about an item's free conditions.
-inline fn Plan.first_answers<E>(self, grade: fn(Size) -> Score? fails E) -> List<Answer> fails E {
-  List<Answer>.filled_by(@costs.size, at => {
-    if @costs[at] == 0 { answer_of(grade(at)) } else { :unasked }
-  })
-}
-
-// Asks about an item until its range is settled, however low that is. Returns none as soon as it
-// fails a mandatory part.
-fn Plan.settle<E>(
-  self,
-  index: Size,
-  edit known: List<Answer>,
-  order: Order,
-  grade: fn(Size) -> Score? fails E,
-) -> Candidate? fails E {
-  claim extends(old known, known)
-  claim if succeeds {
-    result == @best(index, known, 0, order) and (result is none or @is_settled(known))
-  }
-
-  claim every at, held in known {
-    if grade(at) returns answer { held == (old known)[at] or held == answer_of(answer) }
-  }
-
-  loop {
-    candidate = try @best_case(index, known, 0, order, known.has(:unknown))
-    at = @next_condition(known, order) else return candidate
-    known[at] = answer_of(grade(at))
-  }
 }
 
 inline fn rank_top<E>(
@@ -271,14 +215,14 @@ inline fn rank_top<E>(
     invariant is_sound(plan, minimum, order, known, queue.items(), [])
     invariant has_unknown or every row in known { not row.has(:unknown) }
 
-    row = plan.first_answers(at => {
+    row = candidates.first_answers(plan, at => {
       given = grade(index, at)
       if given is none { has_unknown = true }
       given
     })
 
     spec waiting = queue.items()
-    enqueue(edit queue, plan.best_case(index, row, minimum, order, has_unknown))
+    enqueue(edit queue, candidates.best_case(plan, index, row, minimum, order, has_unknown))
     proof entering_is_sound(plan, minimum, order, known, row, waiting, queue.items())
     known.push(row)
   }
@@ -292,7 +236,7 @@ inline fn rank_top<E>(
     spec waiting = queue.items()
     front = dequeue(edit queue)
     index = front.index
-    at = plan.next_condition(known[index], order) else {
+    at = candidates.next_condition(plan, known[index], order) else {
       proof winning_is_sound(plan, minimum, order, known, waiting, queue.items(), winners, front)
       winners.push(front)
       continue
@@ -303,7 +247,10 @@ inline fn rank_top<E>(
     answer = answer_of(grade(index, at))
     if answer is :unknown { has_unknown = true }
     known[index][at] = answer
-    enqueue(edit queue, plan.best_case(index, known[index], minimum, order, has_unknown))
+    enqueue(
+      edit queue,
+      candidates.best_case(plan, index, known[index], minimum, order, has_unknown),
+    )
     proof learning_is_sound(
       plan,
       minimum,
@@ -341,55 +288,4 @@ fn dequeue(edit queue: Heap<Candidate>) -> Candidate {
   claim is_heap(queue.items(), is_ahead) and takes_front((old queue).items(), result, queue.items())
 
   queue.pop(is_ahead) else panic("the queue isn't empty")
-}
-
-fn is_ahead(a: Candidate, b: Candidate) -> Bool {
-  if a.score != b.score { return a.score > b.score }
-  a.other_end > b.other_end or (a.other_end == b.other_end and a.index < b.index)
-}
-
-// Returns the best range that an item could still get, or none if it's out of the running.
-fn Plan.best_case(
-  self,
-  index: Size,
-  known: [Answer],
-  minimum: Score,
-  order: Order,
-  has_unknown: Bool,
-) -> Candidate? {
-  proved require has_unknown or not known.has(:unknown)
-  claim result == @best(index, known, minimum, order)
-
-  if @mandatory.has_failed(known, @costs, :admitting) { return none }
-
-  score = @formula.bound(known, true, order.is_high)
-  if score < minimum { return none }
-
-  // Until the search has met an unknown grade, the two ends are the same.
-  proof if not has_unknown { formulas.ends_meet(@formula, known, true) }
-  other_end = if has_unknown { @formula.bound(known, true, not order.is_high) } else { score }
-
-  Candidate { index, score, other_end }
-}
-
-// Returns the next condition to ask about for an item, or none if it's settled.
-fn Plan.next_condition(self, known: [Answer], order: Order) -> Size? {
-  claim if result is some(at) {
-    at < known.size and known[at] == :unasked
-  } else {
-    @is_settled(known)
-  }
-
-  // At equal cost a mandatory one goes first, since it may rule the item out.
-  for_score = @formula.outlook(known, @costs, order.is_high).next
-  next = cheaper(@mandatory.next_condition(known, @costs, :admitting), for_score, @costs)
-  if next is not none { return next }
-  if not known.has(:unknown) {
-    proof settles_early(self, known, order)
-    return none
-  }
-
-  // The other end of its range only counts in a tie or once it's returned, and its mark only then.
-  @formula.outlook(known, @costs, not order.is_high).next
-    else @mandatory.next_condition(known, @costs, :confirming)
 }

@@ -6,24 +6,6 @@ pub spec fn all_agree(known: [List<Answer>], grades: [List<Score?>]) -> Bool {
   known.size == grades.size and every index in 0..known.size { agrees(known[index], grades[index]) }
 }
 
-// What `best_case` returns.
-spec fn Plan.best(self, index: Size, known: [Answer], minimum: Score, order: Order) -> Candidate? {
-  opaque
-  if @mandatory.is_failed(known, :admitting) { return none }
-
-  score = @formula.bounded(known, true, order.is_high)
-  if score < minimum { return none }
-  Candidate { index, score, other_end: @formula.bounded(known, true, not order.is_high) }
-}
-
-spec fn Plan.is_settled(self, known: [Answer]) -> Bool {
-  opaque
-  @formula.bounded(known, false, false) == @formula.bounded(known, true, false)
-    and @formula.bounded(known, false, true) == @formula.bounded(known, true, true)
-    and @mandatory.is_settled(known, :admitting)
-    and @mandatory.is_settled(known, :confirming)
-}
-
 spec fn is_sound(
   plan: Plan,
   minimum: Score,
@@ -37,7 +19,7 @@ spec fn is_sound(
     and (every waiting in queue { is_current(plan, minimum, order, known, waiting) })
     and has_no_repeats(queue)
     and (every winner in winners {
-      is_current(plan, minimum, order, known, winner) and plan.is_settled(known[winner.index])
+      is_current(plan, minimum, order, known, winner) and is_settled(plan, known[winner.index])
     })
     and (every later in 0..winners.size {
       every at in 0..later { is_ahead(winners[at], winners[later]) }
@@ -46,7 +28,7 @@ spec fn is_sound(
       every waiting in queue { is_ahead(winner, waiting) }
     })
     and every index in 0..known.size {
-      plan.best(index, known[index], minimum, order) is none
+      best_of(plan, index, known[index], minimum, order) is none
         or has_item(queue, index)
         or has_item(winners, index)
     }
@@ -60,11 +42,11 @@ spec fn is_current(
   candidate: Candidate,
 ) -> Bool {
   candidate.index < known.size
-    and plan.best(candidate.index, known[candidate.index], minimum, order) == candidate
+    and best_of(plan, candidate.index, known[candidate.index], minimum, order) == candidate
 }
 
-spec fn has_item(candidates: [Candidate], index: Int) -> Bool {
-  any candidate in candidates { candidate.index == index }
+spec fn has_item(listed: [Candidate], index: Int) -> Bool {
+  any candidate in listed { candidate.index == index }
 }
 
 spec fn has_no_repeats(queue: [Candidate]) -> Bool {
@@ -111,7 +93,7 @@ proof fn entering_is_sound(
   after: [Candidate],
 ) {
   require known.size < 1 << 56, is_sound(plan, minimum, order, known, before, [])
-  require adds(before, plan.best(known.size, row, minimum, order), after)
+  require adds(before, best_of(plan, known.size, row, minimum, order), after)
   claim is_sound(plan, minimum, order, known + [row], after, [])
 }
 
@@ -126,7 +108,7 @@ proof fn winning_is_sound(
   front: Candidate,
 ) {
   require is_sound(plan, minimum, order, known, before, winners), takes_front(before, front, after)
-  require front.index < known.size, plan.is_settled(known[front.index])
+  require front.index < known.size, is_settled(plan, known[front.index])
   claim is_sound(plan, minimum, order, known, after, winners + [front])
 
   after_taking(before, front, after)
@@ -148,13 +130,18 @@ proof fn learning_is_sound(
   require front.index < earlier.size == later.size,
     extends(earlier[front.index], later[front.index])
   require every index in 0..earlier.size { index == front.index or later[index] == earlier[index] }
-  require adds(rest, plan.best(front.index, later[front.index], minimum, order), after)
+  require adds(rest, best_of(plan, front.index, later[front.index], minimum, order), after)
   claim is_sound(plan, minimum, order, later, after, winners)
 
   after_taking(before, front, rest)
   prove is_current(plan, minimum, order, earlier, front)
-  after_adding(rest, front.index, plan.best(front.index, later[front.index], minimum, order), after)
-  prove if plan.best(front.index, later[front.index], minimum, order) is some(best) {
+  after_adding(
+    rest,
+    front.index,
+    best_of(plan, front.index, later[front.index], minimum, order),
+    after,
+  )
+  prove if best_of(plan, front.index, later[front.index], minimum, order) is some(best) {
     not is_ahead(best, front)
   } by {
     formulas.bounds_close_in(plan.formula, earlier[front.index], later[front.index], false)
@@ -162,46 +149,10 @@ proof fn learning_is_sound(
   }
 
   prove every index in 0..later.size {
-    plan.best(index, later[index], minimum, order) is none
+    best_of(plan, index, later[index], minimum, order) is none
       or has_item(after, index)
       or has_item(winners, index)
   }
-}
-
-// With nothing unknown, an item is settled once its score and its admission are.
-proof fn settles_early(plan: Plan, known: [Answer], order: Order) {
-  require not known.has(:unknown)
-  require plan.formula.bounded(known, false, order.is_high)
-    == plan.formula.bounded(known, true, order.is_high)
-  require plan.mandatory.is_settled(known, :admitting)
-  claim plan.is_settled(known)
-
-  formulas.ends_meet(plan.formula, known, false)  // The ends have the same floor.
-  formulas.ends_meet(plan.formula, known, true)   // And the same ceiling.
-  mandatory.mark_settles_early(plan.mandatory, known)
-}
-
-proof fn best_is_right(
-  plan: Plan,
-  minimum: Score,
-  order: Order,
-  index: Size,
-  known: [Answer],
-  grades: [Score?],
-) {
-  require agrees(known, grades)
-  claim if plan.admits(grades, minimum, order) {
-    plan.best(index, known, minimum, order) is some(best)
-      and not outranks(plan.candidate(index, grades, order), best)
-  }
-
-  claim if plan.is_settled(known) and plan.best(index, known, minimum, order) is some(best) {
-    plan.admits(grades, minimum, order) and plan.candidate(index, grades, order) == best
-  }
-
-  formulas.score_is_bounded(plan.formula, known, grades, false)  // For the low.
-  formulas.score_is_bounded(plan.formula, known, grades, true)   // For the high.
-  mandatory.admission_is_right(plan.mandatory, known, grades)
 }
 
 proof fn winners_are_right(
@@ -220,20 +171,27 @@ proof fn winners_are_right(
 
   prove every winner in winners {
     winner.index < grades.size
-      and plan.admits(grades[winner.index], minimum, order)
-      and winner == plan.candidate(winner.index, grades[winner.index], order)
+      and qualifies(plan, grades[winner.index], minimum, order)
+      and winner == true_candidate(plan, winner.index, grades[winner.index], order)
   } by {
-    best_is_right(plan, minimum, order, winner.index, known[winner.index], grades[winner.index])
+    candidates.best_is_right(
+      plan,
+      minimum,
+      order,
+      winner.index,
+      known[winner.index],
+      grades[winner.index],
+    )
   }
 
   prove every index in 0..grades.size {
-    if plan.admits(grades[index], minimum, order) and not has_item(winners, index) {
+    if qualifies(plan, grades[index], minimum, order) and not has_item(winners, index) {
       winners.size == top and every winner in winners {
-        outranks(winner, plan.candidate(index, grades[index], order))
+        outranks(winner, true_candidate(plan, index, grades[index], order))
       }
     }
   } by {
-    best_is_right(plan, minimum, order, index, known[index], grades[index])
+    candidates.best_is_right(plan, minimum, order, index, known[index], grades[index])
   }
 }
 

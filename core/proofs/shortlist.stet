@@ -47,7 +47,7 @@ spec fn has_settled(
     })
     and (every other in others {
       is_current(plan, 0, order, known, other)
-        and plan.is_settled(known[other.index])
+        and is_settled(plan, known[other.index])
         and any at in 0..done { indexes[at] == other.index }
     })
     and (every later in 0..others.size {
@@ -55,7 +55,7 @@ spec fn has_settled(
     })
     and every at in 0..done {
       indexes[at] < known.size
-        and (plan.best(indexes[at], known[indexes[at]], 0, order) is none
+        and (best_of(plan, indexes[at], known[indexes[at]], 0, order) is none
           or has_item(others, indexes[at]))
     }
 }
@@ -75,8 +75,8 @@ proof fn settling_goes_on(
   require done < indexes.size <= 1 << 56, indexes[done] < earlier.size == later.size
   require grows(start[indexes[done]], later[indexes[done]])
   require every index in 0..later.size { index == indexes[done] or later[index] == earlier[index] }
-  require if plan.best(indexes[done], later[indexes[done]], 0, order) is some(candidate) {
-    after == before + [candidate] and plan.is_settled(later[indexes[done]])
+  require if best_of(plan, indexes[done], later[indexes[done]], 0, order) is some(candidate) {
+    after == before + [candidate] and is_settled(plan, later[indexes[done]])
   } else {
     after == before
   }
@@ -114,20 +114,20 @@ proof fn shortlist_is_right(
   } by {
     prove every other in others {
       other.index < grades.size
-        and plan.admits(grades[other.index], 0, order)
-        and other == plan.candidate(other.index, grades[other.index], order)
+        and qualifies(plan, grades[other.index], 0, order)
+        and other == true_candidate(plan, other.index, grades[other.index], order)
         and shortlist.has(other.index)
         and not has_item(start.winners, other.index)
     } by {
-      best_is_right(plan, 0, order, other.index, known[other.index], grades[other.index])
+      candidates.best_is_right(plan, 0, order, other.index, known[other.index], grades[other.index])
     }
 
     prove every index in 0..grades.size {
-      if shortlist.has(index) and plan.admits(grades[index], 0, order) {
+      if shortlist.has(index) and qualifies(plan, grades[index], 0, order) {
         has_item(start.winners, index) or has_item(others, index)
       }
     } by {
-      best_is_right(plan, 0, order, index, known[index], grades[index])
+      candidates.best_is_right(plan, 0, order, index, known[index], grades[index])
     }
   }
 
