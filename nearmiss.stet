@@ -7,9 +7,12 @@ import ./core/candidates
 import ./core/doubts
 import ./core/losses
 import ./core/means
+import ./core/plans { Plan }
 import ./core/queries
+import ./core/queue
 import ./core/ranking
 import ./core/scores { Answer }
+import ./core/shortlists
 
 // How well something is met, from 0 to 1, with six decimal places.
 pub type Score = scores.Score
@@ -191,9 +194,7 @@ pub fn search<Item, Condition: Owned + Copy + Equal, E>(
   }
 
   queries.Translation { conditions, plan } = queries.translate(query)
-  if top == 0 and shortlist.is_empty() { return [] }
-
-  ranked = ranking.rank(
+  ranked = rank(
     plan,
     items.size,
     top,
@@ -289,9 +290,7 @@ pub fn search_with_unknowns<Item, Condition: Owned + Copy + Equal, E>(
   }
 
   queries.Translation { conditions, plan } = queries.translate(query)
-  if top == 0 and shortlist.is_empty() { return [] }
-
-  ranked = ranking.rank(
+  ranked = rank(
     plan,
     items.size,
     top,
@@ -335,7 +334,7 @@ pub fn search_with_unknowns<Item, Condition: Owned + Copy + Equal, E>(
 
   // And each mark is right, whatever the answers that were skipped would have been.
   prove every table: List<List<Score?>> {
-    if ranking.all_agree(ranked.known, table) {
+    if table.size == items.size and ranking.all_agree(ranked.known, table) {
       every found in matches {
         found.index < table.size
           and found.is_unconfirmed == plan.mandatory.needs_confirming(table[found.index])
@@ -344,6 +343,20 @@ pub fn search_with_unknowns<Item, Condition: Owned + Copy + Equal, E>(
   }
 
   matches
+}
+
+inline fn rank<E>(
+  plan: Plan,
+  item_count: Size,
+  top: Size,
+  minimum: Score,
+  order: Order,
+  shortlist: [Int],
+  grade: fn(Size, Size) -> Score? fails E,
+) -> ranking.Ranking fails E {
+  var ranked = queue.rank_top(plan, item_count, top, minimum, order, grade)
+  shortlists.add_rest(edit ranked, plan, item_count, order, shortlist, grade)
+  ranked
 }
 
 fn largest_first<Condition: Owned + Copy>(

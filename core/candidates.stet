@@ -103,7 +103,7 @@ pub fn settle<E>(
   order: Order,
   grade: fn(Size) -> Score? fails E,
 ) -> Candidate? fails E {
-  claim extends(old known, known)
+  claim known.size == (old known).size and extends(old known, known)
   claim if succeeds {
     result == best_of(plan, index, known, 0, order) and (result is none or is_settled(plan, known))
   }

@@ -1,20 +1,47 @@
-// Finds the best items while asking for few grades, by Chang and Hwang's minimal probing.
-//
-// Items wait in a queue, ordered by the best range that they could still get. Only the one at the
-// front is ever asked about, since any other might lose without it. Once the front one's range is
-// settled, nothing behind it can catch up, so it's the next winner.
-import ./candidates {
-  Candidate, Order, best_of, is_ahead, is_settled, outranks, qualifies, true_candidate,
-}
-import ./formulas
+// What ranking the items gives, and what it takes for that to be right. queue.stet finds the top,
+// and shortlists.stet adds the rest of a shortlist.
+import ./candidates { Candidate, Order, outranks, qualifies, true_candidate }
 import ./plans { Plan }
-import ./scores { Answer, Score, agrees, answer_of, extends }
+import ./scores { Answer, Score, agrees, answer_of }
 
-part proofs/ranking, proofs/shortlist
+part proofs/ranking
 
-// `known` has a row for each item, with the answers that it got. A search for the top 0 leaves a
-// row empty unless its item is shortlisted.
+// `known` has the answers so far, by the positions of an item and a condition. Anything beyond the
+// end of it, or of one of its rows, hasn't been asked for.
 pub data Ranking { winners: List<Candidate>, known: List<List<Answer>> }
+
+// Whether the winners are right, whatever the grades that were skipped would have been.
+pub spec fn Ranking.is_right(
+  self,
+  plan: Plan,
+  item_count: Size,
+  top: Size,
+  minimum: Score,
+  order: Order,
+  shortlist: [Int],
+) -> Bool {
+  @known.size <= item_count
+    and (shortlist.size > 0 or @winners.size <= top)
+    and (every winner in @winners { is_final(plan, @known, winner) })
+    and every grades: List<List<Score?>> {
+      if grades.size == item_count and all_agree(@known, grades) {
+        is_true_top(plan, grades, top, minimum, order, shortlist, @winners)
+      }
+    }
+}
+
+// Whether all that it knows came from `grade`.
+pub spec fn Ranking.came_from<E>(
+  self,
+  plan: Plan,
+  grade: fn(Size, Size) -> Score? fails E,
+) -> Bool {
+  every index, row in @known {
+    row.size <= plan.costs.size and every at, held in row {
+      if grade(index, at) returns answer { held == :unasked or held == answer_of(answer) }
+    }
+  }
+}
 
 // Whether these are the winners that grading every condition of every item would give. The rest of
 // a shortlist is either beaten by the top or under the minimum, so all of them are in one order.
@@ -54,238 +81,18 @@ spec fn is_in_order(winners: [Candidate]) -> Bool {
   }
 }
 
-// Returns the best items, and then the rest of the shortlist. `grade` takes the positions of an
-// item and a condition, and returns none if it's unknown.
-//
-// Without `inline` here and on its helpers, a plain search takes up to 5% more instructions.
-pub inline fn rank<E>(
-  plan: Plan,
-  item_count: Size,
-  top: Size,
-  minimum: Score,
-  order: Order,
-  shortlist: [Int],
-  grade: fn(Size, Size) -> Score? fails E,
-) -> Ranking fails E {
-  // The winners are right, whatever the grades that were skipped would have been.
-  claim if succeeds {
-    every grades: List<List<Score?>> {
-      if all_agree(result.known, grades) {
-        is_true_top(plan, grades, top, minimum, order, shortlist, result.winners)
-      }
-    }
-  }
-
-  claim if succeeds {
-    every winner in result.winners { is_final(plan, result.known, winner) }
-  }
-
-  claim if succeeds and shortlist.is_empty() { result.winners.size <= top }
-
-  // And all that it knows came from `grade`.
-  claim if succeeds { result.known.size == item_count }
-  claim if succeeds {
-    every row in result.known { row.size == plan.costs.size or (top == 0 and row.size == 0) }
-  }
-
-  claim if succeeds {
-    every index, row in result.known {
-      every at, held in row {
-        if grade(index, at) returns answer { held == :unasked or held == answer_of(answer) }
-      }
-    }
-  }
-
-  // The best are found without a look at the shortlist, so it can't change them or what they cost.
-  var ranked = if top == 0 {
-    Ranking { winners: [], known: List<List<Answer>>.filled(item_count, []) }
-  } else {
-    rank_top(plan, item_count, top, minimum, order, grade)
-  }
-
-  if shortlist.is_empty() { return ranked }
-
-  spec start = ranked
-  indexes = left_out(shortlist, ranked.winners, item_count)
-  var others = List<Candidate>()
-  for done, index in indexes {
-    invariant ranked.winners == start.winners and ranked.known.size == item_count
-    invariant has_settled(plan, order, start.known, ranked.known, indexes, done, others)
-    invariant every row in ranked.known {
-      row.size == plan.costs.size or (top == 0 and row.size == 0)
-    }
-
-    invariant every item, row in ranked.known {
-      every at, held in row {
-        if grade(item, at) returns answer { held == :unasked or held == answer_of(answer) }
-      }
-    }
-
-    spec earlier = ranked.known
-    spec before = others
-    if top == 0 {
-      ranked.known[index] = candidates.first_answers(plan, at => grade(index, at))
-    }
-
-    settled =
-      candidates.settle(plan, index, edit ranked.known[index], order, at => grade(index, at))
-    if settled is some(candidate) { others.push(candidate) }
-    proof settling_goes_on(
-      plan, order, start.known, earlier, ranked.known, indexes, done, before, others,
-    )
-  }
-
-  spec unsorted = others
-  others.sort_with(is_ahead)
-  proof shortlist_is_right(
-    plan, top, minimum, order, shortlist, start, ranked.known, indexes, unsorted, others,
-  )
-  ranked.winners.append(others)
-  ranked
+pub spec fn has_item(listed: [Candidate], index: Int) -> Bool {
+  any candidate in listed { candidate.index == index }
 }
 
-// Returns the shortlisted items that didn't win, once each and in the list's order.
-fn left_out(shortlist: [Int], winners: [Candidate], item_count: Size) -> List<Size> {
-  claim are_left_out(shortlist, winners, item_count, result)
-
-  var is_left_out = List.filled(item_count, false)
-  for index in shortlist {
-    if 0 <= index < item_count { is_left_out[index] = true }
-  }
-
-  for done, winner in winners {
-    invariant every at in 0..item_count {
-      is_left_out[at] == (shortlist.has(at) and not has_item(winners[..done], at))
-    }
-
-    is_left_out[winner.index] = false
-  }
-
-  var indexes = List<Size>()
-  for index in 0..item_count {
-    invariant are_left_out(shortlist, winners, index, indexes)
-
-    if is_left_out[index] { indexes.push(index) }
-  }
-
-  indexes
+// Whether these could be the items' grades, given the answers so far.
+pub spec fn all_agree(known: [List<Answer>], grades: [List<Score?>]) -> Bool {
+  known.size <= grades.size and every index in 0..known.size { agrees(known[index], grades[index]) }
 }
 
-inline fn rank_top<E>(
-  plan: Plan,
-  item_count: Size,
-  top: Size,
-  minimum: Score,
-  order: Order,
-  grade: fn(Size, Size) -> Score? fails E,
-) -> Ranking fails E {
-  // The winners are right, whatever the grades that were skipped would have been.
-  claim if succeeds {
-    every grades: List<List<Score?>> {
-      if all_agree(result.known, grades) {
-        is_true_top(plan, grades, top, minimum, order, [], result.winners)
-      }
-    }
-  }
-
-  claim if succeeds {
-    every winner in result.winners { is_final(plan, result.known, winner) }
-  }
-
-  claim if succeeds { result.winners.size <= top }
-
-  // And all that it knows came from `grade`.
-  claim if succeeds { result.known.size == item_count }
-  claim if succeeds {
-    every row in result.known { row.size == plan.costs.size }
-  }
-
-  claim if succeeds {
-    every index, row in result.known {
-      every at, held in row {
-        if grade(index, at) returns answer { held == :unasked or held == answer_of(answer) }
-      }
-    }
-  }
-
-  var known = List<List<Answer>>(), queue = Heap<Candidate>(), has_unknown = false
-  known.reserve(item_count)
-  for index in 0..item_count {
-    // Each item that's still in the running is queued once, under its best case.
-    invariant is_sound(plan, minimum, order, known, queue.items(), [])
-    invariant has_unknown or every row in known { not row.has(:unknown) }
-
-    row = candidates.first_answers(plan, at => {
-      given = grade(index, at)
-      if given is none { has_unknown = true }
-      given
-    })
-
-    spec waiting = queue.items()
-    enqueue(edit queue, candidates.best_case(plan, index, row, minimum, order, has_unknown))
-    proof entering_is_sound(plan, minimum, order, known, row, waiting, queue.items())
-    known.push(row)
-  }
-
-  var winners = List<Candidate>()
-  while winners.size < top and not queue.is_empty() {
-    // The winners are also settled, in order, and ahead of all that's in the queue.
-    invariant is_sound(plan, minimum, order, known, queue.items(), winners)
-    invariant has_unknown or every row in known { not row.has(:unknown) }
-
-    spec waiting = queue.items()
-    front = dequeue(edit queue)
-    index = front.index
-    at = candidates.next_condition(plan, known[index], order) else {
-      proof winning_is_sound(plan, minimum, order, known, waiting, queue.items(), winners, front)
-      winners.push(front)
-      continue
-    }
-
-    spec earlier = known
-    spec rest = queue.items()
-    answer = answer_of(grade(index, at))
-    if answer is :unknown { has_unknown = true }
-    known[index][at] = answer
-    enqueue(
-      edit queue,
-      candidates.best_case(plan, index, known[index], minimum, order, has_unknown),
-    )
-    proof learning_is_sound(
-      plan,
-      minimum,
-      order,
-      earlier,
-      known,
-      waiting,
-      rest,
-      queue.items(),
-      winners,
-      front,
-    )
-  }
-
-  prove every grades: List<List<Score?>> {
-    if all_agree(known, grades) { is_true_top(plan, grades, top, minimum, order, [], winners) }
-  } by {
-    winners_are_right(plan, minimum, order, known, queue.items(), winners, grades, top)
-  }
-
-  proof winners_are_final(plan, minimum, order, known, queue.items(), winners)
-  Ranking { winners, known }
-}
-
-// An item with no best case is out of the running, and isn't added.
-fn enqueue(edit queue: Heap<Candidate>, best_case: Candidate?) {
-  proved require is_heap(queue.items(), is_ahead)
-  claim is_heap(queue.items(), is_ahead) and adds((old queue).items(), best_case, queue.items())
-
-  if best_case is some(candidate) { queue.push(candidate, is_ahead) }
-}
-
-fn dequeue(edit queue: Heap<Candidate>) -> Candidate {
-  proved require is_heap(queue.items(), is_ahead)
-  claim is_heap(queue.items(), is_ahead) and takes_front((old queue).items(), result, queue.items())
-
-  queue.pop(is_ahead) else panic("the queue isn't empty")
+// Whether a winner needs no more answers for its mark, and has one score if nothing was unknown.
+pub spec fn is_final(plan: Plan, known: [List<Answer>], winner: Candidate) -> Bool {
+  winner.index < known.size
+    and plan.mandatory.is_settled(known[winner.index], :confirming)
+    and (known[winner.index].has(:unknown) or winner.other_end == winner.score)
 }

@@ -42,6 +42,6 @@ pub spec fn agrees(known: [Answer], grades: [Score?]) -> Bool {
 
 // Whether `later` knows all that `earlier` does.
 pub spec fn extends(earlier: [Answer], later: [Answer]) -> Bool {
-  earlier.size == later.size
+  earlier.size <= later.size
     and every at in 0..earlier.size { earlier[at] == :unasked or later[at] == earlier[at] }
 }

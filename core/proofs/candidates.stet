@@ -60,3 +60,15 @@ pub proof fn best_is_right(
   formulas.score_is_bounded(plan.formula, known, grades, true)   // For the high.
   mandatory.admission_is_right(plan.mandatory, known, grades)
 }
+
+// Whether a candidate is still its item's best case.
+pub spec fn is_current(
+  plan: Plan,
+  minimum: Score,
+  order: Order,
+  known: [List<Answer>],
+  candidate: Candidate,
+) -> Bool {
+  candidate.index < known.size
+    and best_of(plan, candidate.index, known[candidate.index], minimum, order) == candidate
+}

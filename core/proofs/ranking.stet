@@ -1,221 +1,46 @@
-// Why the winners are the ones that grading everything would give. Each step of `rank` keeps
-// `is_sound` true, and that's enough for the result once it stops.
+// What follows from `is_true_top`, however the winners were found.
 part of ranking
 
-pub spec fn all_agree(known: [List<Answer>], grades: [List<Score?>]) -> Bool {
-  known.size == grades.size and every index in 0..known.size { agrees(known[index], grades[index]) }
-}
-
-spec fn is_sound(
+// The winners without a shortlist come first with one, and only shortlisted items follow them.
+pub proof fn shortlist_only_adds(
   plan: Plan,
-  minimum: Score,
-  order: Order,
-  known: [List<Answer>],
-  queue: [Candidate],
-  winners: [Candidate],
-) -> Bool {
-  opaque
-  known.size <= 1 << 56
-    and (every waiting in queue { is_current(plan, minimum, order, known, waiting) })
-    and has_no_repeats(queue)
-    and (every winner in winners {
-      is_current(plan, minimum, order, known, winner) and is_settled(plan, known[winner.index])
-    })
-    and (every later in 0..winners.size {
-      every at in 0..later { is_ahead(winners[at], winners[later]) }
-    })
-    and (every winner in winners {
-      every waiting in queue { is_ahead(winner, waiting) }
-    })
-    and every index in 0..known.size {
-      best_of(plan, index, known[index], minimum, order) is none
-        or has_item(queue, index)
-        or has_item(winners, index)
-    }
-}
-
-spec fn is_current(
-  plan: Plan,
-  minimum: Score,
-  order: Order,
-  known: [List<Answer>],
-  candidate: Candidate,
-) -> Bool {
-  candidate.index < known.size
-    and best_of(plan, candidate.index, known[candidate.index], minimum, order) == candidate
-}
-
-spec fn has_item(listed: [Candidate], index: Int) -> Bool {
-  any candidate in listed { candidate.index == index }
-}
-
-spec fn has_no_repeats(queue: [Candidate]) -> Bool {
-  every waiting in queue { queue.count_of(waiting) <= 1 }
-}
-
-spec fn adds(before: [Candidate], best: Candidate?, after: [Candidate]) -> Bool {
-  if best is some(candidate) {
-    is_permutation(after, before + [candidate])
-  } else {
-    after == before
-  }
-}
-
-spec fn takes_front(before: [Candidate], front: Candidate, after: [Candidate]) -> Bool {
-  is_permutation(after + [front], before)
-    and every waiting in before { not is_ahead(waiting, front) }
-}
-
-proof fn after_adding(before: [Candidate], index: Size, best: Candidate?, after: [Candidate]) {
-  require adds(before, best, after), has_no_repeats(before), not has_item(before, index)
-  require if best is some(candidate) { candidate.index == index }
-  claim has_no_repeats(after)
-  claim every waiting in after { before.has(waiting) or best == waiting }
-
-  claim every waiting in before { after.has(waiting) }
-  claim best is none or has_item(after, index)
-}
-
-proof fn after_taking(before: [Candidate], front: Candidate, after: [Candidate]) {
-  require takes_front(before, front, after), has_no_repeats(before)
-  claim has_no_repeats(after) and before.has(front)
-  claim every waiting in after { before.has(waiting) and is_ahead(front, waiting) }
-  claim every waiting in before { waiting == front or after.has(waiting) }
-}
-
-proof fn entering_is_sound(
-  plan: Plan,
-  minimum: Score,
-  order: Order,
-  known: [List<Answer>],
-  row: List<Answer>,
-  before: [Candidate],
-  after: [Candidate],
-) {
-  require known.size < 1 << 56, is_sound(plan, minimum, order, known, before, [])
-  require adds(before, best_of(plan, known.size, row, minimum, order), after)
-  claim is_sound(plan, minimum, order, known + [row], after, [])
-}
-
-proof fn winning_is_sound(
-  plan: Plan,
-  minimum: Score,
-  order: Order,
-  known: [List<Answer>],
-  before: [Candidate],
-  after: [Candidate],
-  winners: [Candidate],
-  front: Candidate,
-) {
-  require is_sound(plan, minimum, order, known, before, winners), takes_front(before, front, after)
-  require front.index < known.size, is_settled(plan, known[front.index])
-  claim is_sound(plan, minimum, order, known, after, winners + [front])
-
-  after_taking(before, front, after)
-}
-
-proof fn learning_is_sound(
-  plan: Plan,
-  minimum: Score,
-  order: Order,
-  earlier: [List<Answer>],
-  later: [List<Answer>],
-  before: [Candidate],
-  rest: [Candidate],
-  after: [Candidate],
-  winners: [Candidate],
-  front: Candidate,
-) {
-  require is_sound(plan, minimum, order, earlier, before, winners), takes_front(before, front, rest)
-  require front.index < earlier.size == later.size,
-    extends(earlier[front.index], later[front.index])
-  require every index in 0..earlier.size { index == front.index or later[index] == earlier[index] }
-  require adds(rest, best_of(plan, front.index, later[front.index], minimum, order), after)
-  claim is_sound(plan, minimum, order, later, after, winners)
-
-  after_taking(before, front, rest)
-  prove is_current(plan, minimum, order, earlier, front)
-  after_adding(
-    rest,
-    front.index,
-    best_of(plan, front.index, later[front.index], minimum, order),
-    after,
-  )
-  prove if best_of(plan, front.index, later[front.index], minimum, order) is some(best) {
-    not is_ahead(best, front)
-  } by {
-    formulas.bounds_close_in(plan.formula, earlier[front.index], later[front.index], false)
-    formulas.bounds_close_in(plan.formula, earlier[front.index], later[front.index], true)
-  }
-
-  prove every index in 0..later.size {
-    best_of(plan, index, later[index], minimum, order) is none
-      or has_item(after, index)
-      or has_item(winners, index)
-  }
-}
-
-proof fn winners_are_right(
-  plan: Plan,
-  minimum: Score,
-  order: Order,
-  known: [List<Answer>],
-  queue: [Candidate],
-  winners: [Candidate],
   grades: [List<Score?>],
   top: Size,
-) {
-  require is_sound(plan, minimum, order, known, queue, winners), all_agree(known, grades)
-  require winners.size == top or (winners.size < top and queue.size == 0)
-  claim is_true_top(plan, grades, top, minimum, order, [], winners)
-
-  prove every winner in winners {
-    winner.index < grades.size
-      and qualifies(plan, grades[winner.index], minimum, order)
-      and winner == true_candidate(plan, winner.index, grades[winner.index], order)
-  } by {
-    candidates.best_is_right(
-      plan,
-      minimum,
-      order,
-      winner.index,
-      known[winner.index],
-      grades[winner.index],
-    )
-  }
-
-  prove every index in 0..grades.size {
-    if qualifies(plan, grades[index], minimum, order) and not has_item(winners, index) {
-      winners.size == top and every winner in winners {
-        outranks(winner, true_candidate(plan, index, grades[index], order))
-      }
-    }
-  } by {
-    candidates.best_is_right(plan, minimum, order, index, known[index], grades[index])
-  }
-}
-
-proof fn winners_are_final(
-  plan: Plan,
   minimum: Score,
   order: Order,
-  known: [List<Answer>],
-  queue: [Candidate],
+  shortlist: [Int],
+  usual: [Candidate],
   winners: [Candidate],
 ) {
-  require is_sound(plan, minimum, order, known, queue, winners)
-  claim every winner in winners { is_final(plan, known, winner) }
+  require is_true_top(plan, grades, top, minimum, order, [], usual)
+  require is_true_top(plan, grades, top, minimum, order, shortlist, winners)
+  claim usual.size <= winners.size and every at in 0..usual.size { winners[at] == usual[at] }
+  claim every at in usual.size..winners.size { shortlist.has(winners[at].index) }
 
-  prove every winner in winners { is_final(plan, known, winner) } by {
-    if not known[winner.index].has(:unknown) {
-      formulas.ends_meet(plan.formula, known[winner.index], true)
-    }
-  }
+  places_are_kept(plan, grades, top, minimum, order, shortlist, usual, winners, usual.size)
 }
 
-// Whether a winner needs no more answers for its mark, and has one score if nothing was unknown.
-pub spec fn is_final(plan: Plan, known: [List<Answer>], winner: Candidate) -> Bool {
-  winner.index < known.size
-    and plan.mandatory.is_settled(known[winner.index], :confirming)
-    and (known[winner.index].has(:unknown) or winner.other_end == winner.score)
+proof fn places_are_kept(
+  plan: Plan,
+  grades: [List<Score?>],
+  top: Size,
+  minimum: Score,
+  order: Order,
+  shortlist: [Int],
+  usual: [Candidate],
+  winners: [Candidate],
+  count: Int,
+) {
+  require is_true_top(plan, grades, top, minimum, order, [], usual), 0 <= count <= usual.size
+  require is_true_top(plan, grades, top, minimum, order, shortlist, winners)
+  claim count <= winners.size and every at in 0..count { winners[at] == usual[at] }
+
+  if count > 0 {
+    last = count - 1
+    places_are_kept(plan, grades, top, minimum, order, shortlist, usual, winners, last)
+
+    // Each list has the best qualifying item that's left in this place, so it's the same one.
+    prove last < winners.size and not outranks(usual[last], winners[last])
+    prove not outranks(winners[last], usual[last])
+  }
 }

@@ -1,5 +1,5 @@
 // Why the rest of a shortlist, settled one item at a time and sorted, is right after the winners.
-part of ranking
+part of shortlists
 
 // What `left_out` returns.
 spec fn are_left_out(
@@ -23,11 +23,6 @@ spec fn is_rising(indexes: [Size]) -> Bool {
   }
 }
 
-// Whether a row has lost no answer. A search for the top 0 starts with empty ones.
-spec fn grows(earlier: [Answer], later: [Answer]) -> Bool {
-  earlier.size == 0 or extends(earlier, later)
-}
-
 // Whether the first `done` of the indexes are in `others` or excluded, and no other row has
 // changed.
 spec fn has_settled(
@@ -41,7 +36,7 @@ spec fn has_settled(
 ) -> Bool {
   known.size == start.size
     and done <= indexes.size
-    and (every index in 0..known.size { grows(start[index], known[index]) })
+    and (every index in 0..known.size { extends(start[index], known[index]) })
     and (every index in 0..known.size {
       known[index] == start[index] or any at in 0..done { indexes[at] == index }
     })
@@ -73,7 +68,7 @@ proof fn settling_goes_on(
 ) {
   require has_settled(plan, order, start, earlier, indexes, done, before), is_rising(indexes)
   require done < indexes.size <= 1 << 56, indexes[done] < earlier.size == later.size
-  require grows(start[indexes[done]], later[indexes[done]])
+  require extends(start[indexes[done]], later[indexes[done]])
   require every index in 0..later.size { index == indexes[done] or later[index] == earlier[index] }
   require if best_of(plan, indexes[done], later[indexes[done]], 0, order) is some(candidate) {
     after == before + [candidate] and is_settled(plan, later[indexes[done]])
@@ -91,27 +86,31 @@ proof fn shortlist_is_right(
   order: Order,
   shortlist: [Int],
   start: Ranking,
-  known: [List<Answer>],
+  padded: [List<Answer>],
+  end: Ranking,
   indexes: [Size],
   unsorted: [Candidate],
   others: [Candidate],
 ) {
-  require every grades: List<List<Score?>> {
-    if all_agree(start.known, grades) {
-      is_true_top(plan, grades, top, minimum, order, [], start.winners)
-    }
-  }
+  spec known = end.known
 
-  require every winner in start.winners { is_final(plan, start.known, winner) }
-  require known.size <= 1 << 56, indexes.size <= 1 << 56
+  require shortlist.size > 0, known.size <= 1 << 56, indexes.size <= 1 << 56
+  require start.is_right(plan, known.size, top, minimum, order, [])
+  require start.known.is_prefix_of(padded)
   require are_left_out(shortlist, start.winners, known.size, indexes)
-  require has_settled(plan, order, start.known, known, indexes, indexes.size, unsorted)
+  require has_settled(plan, order, padded, known, indexes, indexes.size, unsorted)
   require is_permutation(others, unsorted), others.sorted(is_ahead)
-  claim every grades: List<List<Score?>> {
-    if all_agree(known, grades) {
+  require end.winners == start.winners + others
+
+  claim end.is_right(plan, known.size, top, minimum, order, shortlist)
+
+  prove every grades: List<List<Score?>> {
+    if grades.size == known.size and all_agree(known, grades) {
       is_true_top(plan, grades, top, minimum, order, shortlist, start.winners + others)
     }
   } by {
+    prove all_agree(start.known, grades)
+    prove is_true_top(plan, grades, top, minimum, order, [], start.winners)
     prove every other in others {
       other.index < grades.size
         and qualifies(plan, grades[other.index], 0, order)
@@ -131,55 +130,10 @@ proof fn shortlist_is_right(
     }
   }
 
-  claim every winner in start.winners + others { is_final(plan, known, winner) }
-
+  prove every winner in start.winners { is_final(plan, known, winner) }
   prove every other in others { is_final(plan, known, other) } by {
     if not known[other.index].has(:unknown) {
       formulas.ends_meet(plan.formula, known[other.index], true)
     }
-  }
-}
-
-// The winners without a shortlist come first with one, and only shortlisted items follow them.
-pub proof fn shortlist_only_adds(
-  plan: Plan,
-  grades: [List<Score?>],
-  top: Size,
-  minimum: Score,
-  order: Order,
-  shortlist: [Int],
-  usual: [Candidate],
-  winners: [Candidate],
-) {
-  require is_true_top(plan, grades, top, minimum, order, [], usual)
-  require is_true_top(plan, grades, top, minimum, order, shortlist, winners)
-  claim usual.size <= winners.size and every at in 0..usual.size { winners[at] == usual[at] }
-  claim every at in usual.size..winners.size { shortlist.has(winners[at].index) }
-
-  places_are_kept(plan, grades, top, minimum, order, shortlist, usual, winners, usual.size)
-}
-
-proof fn places_are_kept(
-  plan: Plan,
-  grades: [List<Score?>],
-  top: Size,
-  minimum: Score,
-  order: Order,
-  shortlist: [Int],
-  usual: [Candidate],
-  winners: [Candidate],
-  count: Int,
-) {
-  require is_true_top(plan, grades, top, minimum, order, [], usual), 0 <= count <= usual.size
-  require is_true_top(plan, grades, top, minimum, order, shortlist, winners)
-  claim count <= winners.size and every at in 0..count { winners[at] == usual[at] }
-
-  if count > 0 {
-    last = count - 1
-    places_are_kept(plan, grades, top, minimum, order, shortlist, usual, winners, last)
-
-    // Each list has the best qualifying item that's left in this place, so it's the same one.
-    prove last < winners.size and not outranks(usual[last], winners[last])
-    prove not outranks(winners[last], usual[last])
   }
 }
