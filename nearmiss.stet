@@ -4,15 +4,13 @@
 pub module
 
 import ./core/candidates
-import ./core/doubts
-import ./core/losses
+import ./core/matches {
+  are_best, are_marked_right, candidates_of, is_complete, is_ranged_complete, match_of,
+  ranged_candidates_of, ranged_match_of, rank,
+}
 import ./core/means
-import ./core/plans { Plan }
 import ./core/queries
-import ./core/queue
-import ./core/ranking
-import ./core/scores { Answer }
-import ./core/shortlists
+import ./core/scores
 
 // How well something is met, from 0 to 1, with six decimal places.
 pub type Score = scores.Score
@@ -149,80 +147,20 @@ pub fn search<Item, Condition: Owned + Copy + Equal, E>(
   minimum: Score = 0.000001,
   shortlist: [Int] = [],
 ) -> List<Match<Item, Condition>> fails E | NothingToMeet {
-  // The matches are the ranking's winners. proved.stet says what that means for the query.
+  spec winners = candidates_of(result)
+
+  // They're what grading everything would give, which proved.stet puts in a query's own terms.
   claim if succeeds {
-    queries.translate(query) returns translation and every table: List<List<Score?>> {
-      if table.size == items.size and every index in 0..items.size {
-        every at, condition in translation.conditions {
-          grade(items[index], condition) returns answer
-            and at < table[index].size
-            and table[index][at] == answer
-        }
-      } {
-        ranking.is_true_top(
-          translation.plan,
-          table,
-          top,
-          minimum,
-          :cautious,
-          shortlist,
-          result.map(found => candidates.Candidate {
-            index: found.index,
-            score: found.score,
-            other_end: found.score,
-          }),
-        )
-      }
-    }
+    are_best(winners, items, query, grade, top, minimum, :cautious, shortlist)
   }
 
-  // Each match holds the item that was ranked.
-  claim if succeeds {
-    every found in result {
-      found.index < items.size and identical(found.item, items[found.index])
-    }
-  }
-
-  // Only a shortlist can make it longer than the top.
+  claim if succeeds { result.all(found => is_complete(found, items)) }
   claim if succeeds and shortlist.is_empty() { result.size <= top }
 
-  // All that it lost is listed.
-  claim if succeeds {
-    every found in result {
-      found.losses.sum(loss => loss.amount.units) == 1_000_000 - found.score.units
-    }
-  }
-
-  queries.Translation { conditions, plan } = queries.translate(query)
-  ranked = rank(
-    plan,
-    items.size,
-    top,
-    minimum,
-    :cautious,
-    shortlist,
-    (index, at) => grade(items[index], conditions[at]),
-  )
-
-  matches = ranked.winners.map(winner => {
-    candidates.Candidate { index, score, .. } = winner
-    var known = copy ranked.known[index]
-    amounts =
-      losses.explain(plan, score, false, edit known, at => grade(items[index], conditions[at]))
-    listed = largest_first(amounts, conditions, known)
-    prove listed.sum(loss => loss.amount.units) == 1_000_000 - score.units
-    Match { item: items[index], index, score, losses: listed }
-  })
-
-  prove if every row in ranked.known { not row.has(:unknown) } {
-    ranked.winners == matches.map(found => candidates.Candidate {
-      index: found.index,
-      score: found.score,
-      other_end: found.score,
-    })
-  }
-
-  matches
+  translation = queries.translate(query)
+  ranked = rank(items, translation, grade, top, minimum, :cautious, shortlist)
+  proof matches.ranges_are_closed(translation.plan, ranked)
+  ranked.winners.map(winner => match_of(winner, ranked, items, translation, grade))
 }
 
 // The same as `search`, except that `grade` may return none for a grade that's unknown. That's an
@@ -240,168 +178,18 @@ pub fn search_with_unknowns<Item, Condition: Owned + Copy + Equal, E>(
   order: Order = :cautious,
   shortlist: [Int] = [],
 ) -> List<RangedMatch<Item, Condition>> fails E | NothingToMeet {
-  // The matches are the ranking's winners, and are marked just where they need confirming.
+  spec winners = ranged_candidates_of(result, order)
+
   claim if succeeds {
-    queries.translate(query) returns translation and every table: List<List<Score?>> {
-      if table.size == items.size and every index in 0..items.size {
-        every at, condition in translation.conditions {
-          grade(items[index], condition) returns answer
-            and at < table[index].size
-            and table[index][at] == answer
-        }
-      } {
-        ranking.is_true_top(
-          translation.plan,
-          table,
-          top,
-          minimum,
-          order,
-          shortlist,
-          result.map(found => candidates.Candidate {
-            index: found.index,
-            score: found.score,
-            other_end: if order.is_high { found.low } else { found.high },
-          }),
-        )
-          and every found in result {
-            found.is_unconfirmed == translation.plan.mandatory.needs_confirming(table[found.index])
-          }
-      }
-    }
+    are_best(winners, items, query, grade, top, minimum, order, shortlist)
   }
 
-  // Each match holds the item that was ranked, and its score is one end of its range.
-  claim if succeeds {
-    every found in result {
-      found.index < items.size
-        and identical(found.item, items[found.index])
-        and found.score == if order.is_high { found.high } else { found.low }
-    }
-  }
-
-  // Only a shortlist can make it longer than the top.
+  claim if succeeds { are_marked_right(result, items, query, grade) }
+  claim if succeeds { result.all(found => is_ranged_complete(found, items, order)) }
   claim if succeeds and shortlist.is_empty() { result.size <= top }
 
-  // All that it lost is listed.
-  claim if succeeds {
-    every found in result {
-      found.losses.sum(loss => loss.amount.units) == 1_000_000 - found.score.units
-    }
-  }
-
-  queries.Translation { conditions, plan } = queries.translate(query)
-  ranked = rank(
-    plan,
-    items.size,
-    top,
-    minimum,
-    order,
-    shortlist,
-    (index, at) => grade(items[index], conditions[at]),
-  )
-
-  matches = ranked.winners.map(winner => {
-    candidates.Candidate { index, score, other_end } = winner
-    (low, high) = if order.is_high { (other_end, score) } else { (score, other_end) }
-    var known = copy ranked.known[index]
-    unknowns = doubts.to_find_out(plan, edit known, at => grade(items[index], conditions[at]))
-    amounts = losses.explain(
-      plan,
-      score,
-      order.is_high,
-      edit known,
-      at => grade(items[index], conditions[at]),
-    )
-
-    RangedMatch {
-      item: items[index],
-      index,
-      score,
-      low,
-      high,
-      is_unconfirmed: plan.mandatory.is_unconfirmed(ranked.known[index], plan.costs),
-      losses: ranged_largest_first(amounts, conditions, known),
-      to_find_out: unknowns.map(at => copy conditions[at]),
-    }
-  })
-
-  // Describing the winners has changed none of them.
-  prove ranked.winners == matches.map(found => candidates.Candidate {
-    index: found.index,
-    score: found.score,
-    other_end: if order.is_high { found.low } else { found.high },
-  })
-
-  // And each mark is right, whatever the answers that were skipped would have been.
-  prove every table: List<List<Score?>> {
-    if table.size == items.size and ranking.all_agree(ranked.known, table) {
-      every found in matches {
-        found.index < table.size
-          and found.is_unconfirmed == plan.mandatory.needs_confirming(table[found.index])
-      }
-    }
-  }
-
-  matches
-}
-
-inline fn rank<E>(
-  plan: Plan,
-  item_count: Size,
-  top: Size,
-  minimum: Score,
-  order: Order,
-  shortlist: [Int],
-  grade: fn(Size, Size) -> Score? fails E,
-) -> ranking.Ranking fails E {
-  var ranked = queue.rank_top(plan, item_count, top, minimum, order, grade)
-  shortlists.add_rest(edit ranked, plan, item_count, order, shortlist, grade)
-  ranked
-}
-
-fn largest_first<Condition: Owned + Copy>(
-  amounts: Map<losses.Cause, Score>,
-  conditions: [Condition],
-  known: [Answer],
-) -> List<Loss<Condition>> {
-  claim result.sum(loss => loss.amount.units) == amounts.values().sum(amount => amount.units)
-  claim every at in 1..result.size { result[at - 1].amount >= result[at].amount }
-
-  var listed = amounts.map((cause, amount) => Loss {
-    condition: conditions[cause.condition],
-    is_negated: cause.is_negated,
-    grade: blamed_grade(known[cause.condition]) else panic("a plain search has no unknown grades"),
-    amount,
-  })
-
-  listed.sort_with((a, b) => a.amount > b.amount)
-  listed
-}
-
-// Making one kind of list from the other would slow a search that returns many items.
-fn ranged_largest_first<Condition: Owned + Copy>(
-  amounts: Map<losses.Cause, Score>,
-  conditions: [Condition],
-  known: [Answer],
-) -> List<RangedLoss<Condition>> {
-  claim result.sum(loss => loss.amount.units) == amounts.values().sum(amount => amount.units)
-  claim every at in 1..result.size { result[at - 1].amount >= result[at].amount }
-
-  var listed = amounts.map((cause, amount) => RangedLoss {
-    condition: conditions[cause.condition],
-    is_negated: cause.is_negated,
-    grade: blamed_grade(known[cause.condition]),
-    amount,
-  })
-
-  listed.sort_with((a, b) => a.amount > b.amount)
-  listed
-}
-
-fn blamed_grade(answer: Answer) -> Score? {
-  match answer {
-    :unasked => panic("a condition is graded before it's blamed")
-    :unknown => none
-    :graded(grade) => grade
-  }
+  translation = queries.translate(query)
+  ranked = rank(items, translation, grade, top, minimum, order, shortlist)
+  proof matches.marks_are_right(translation.plan, ranked)
+  ranked.winners.map(winner => ranged_match_of(winner, ranked, items, translation, grade, order))
 }

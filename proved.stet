@@ -1,5 +1,6 @@
 // This file is only here for its proofs, and the package's users can't import it.
-import ./core/candidates { Candidate, Order }
+import ./core/candidates { Order }
+import ./core/matches { candidates_of, ranged_candidates_of }
 import ./core/plans { Plan }
 import ./core/queries { Query }
 import ./core/ranking
@@ -69,11 +70,7 @@ proof fn top_is_the_querys(
     minimum,
     :cautious,
     shortlist,
-    matches.map(found => Candidate {
-      index: found.index,
-      score: found.score,
-      other_end: found.score,
-    }),
+    candidates_of(matches),
   )
 
   require every found in matches {
@@ -215,11 +212,7 @@ proof fn ranged_top_is_the_querys(
     minimum,
     order,
     shortlist,
-    matches.map(found => Candidate {
-      index: found.index,
-      score: found.score,
-      other_end: if order.is_high { found.low } else { found.high },
-    }),
+    ranged_candidates_of(matches, order),
   )
 
   require every found in matches {
@@ -357,16 +350,8 @@ pub fn compare_searches(
     minimum,
     :cautious,
     shortlist,
-    usual.map(found => Candidate {
-      index: found.index,
-      score: found.score,
-      other_end: found.score,
-    }),
-    matches.map(found => Candidate {
-      index: found.index,
-      score: found.score,
-      other_end: found.score,
-    }),
+    candidates_of(usual),
+    candidates_of(matches),
   )
 
   (usual, matches)
@@ -409,16 +394,8 @@ pub fn compare_partial_searches(
     minimum,
     order,
     shortlist,
-    usual.map(found => Candidate {
-      index: found.index,
-      score: found.score,
-      other_end: if order.is_high { found.low } else { found.high },
-    }),
-    matches.map(found => Candidate {
-      index: found.index,
-      score: found.score,
-      other_end: if order.is_high { found.low } else { found.high },
-    }),
+    ranged_candidates_of(usual, order),
+    ranged_candidates_of(matches, order),
   )
 
   (usual, matches)

@@ -15,6 +15,8 @@ pub fn to_find_out<E>(
   edit known: List<Answer>,
   grade: fn(Size) -> Score? fails E,
 ) -> List<Size> fails E {
+  claim known.size == (old known).size
+
   loop {
     listed = in_doubt(plan, known)
     at = listed.filter(at => known[at] == :unasked).min_by(at => plan.costs[at]) else return listed

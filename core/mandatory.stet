@@ -41,7 +41,7 @@ pub spec fn Mandatory.needs_confirming(self, grades: [Score?]) -> Bool {
   any requirement in @requirements { not requirement.is_met(@logic, grades, false) }
 }
 
-// Whether an item is known to fail some part.
+// Whether an item is known to fail some part. A winner that fails when confirming is unconfirmed.
 pub inline fn Mandatory.has_failed(self, known: [Answer], costs: [Size], purpose: Purpose) -> Bool {
   claim result == @is_failed(known, purpose)
 
@@ -89,20 +89,10 @@ pub fn Mandatory.next_condition(self, known: [Answer], costs: [Size], purpose: P
   next
 }
 
-// Whether a winner passes some part only with its unknown grades at their best.
-pub fn Mandatory.is_unconfirmed(self, known: [Answer], costs: [Size]) -> Bool {
-  proved require @is_settled(known, :confirming)
-  claim every grades: List<Score?> {
-    if agrees(known, grades) { result == @needs_confirming(grades) }
-  } by {
-    mark_is_right(self, known, grades)
-  }
-
-  @has_failed(known, costs, :confirming)
-}
-
-// Sets the flag of each condition that's in such a part. It judges the parts together even in a
-// shallow nest, since it can't stop at the first failure, and that's quicker from a few levels on.
+// Sets the flag of each condition in a lenient part that a winner passes only at its best.
+//
+// It judges the parts together even in a shallow nest. It can't stop at the first failure, so
+// that's quicker from a few levels on.
 pub fn Mandatory.flag_unconfirmed(self, known: [Answer], edit flags: List<Bool>) {
   // Outer parts go first, since one that's unconfirmed has all that those inside it would flag.
   var flagged_from = @logic.clauses.size, credits = List<Credit>()

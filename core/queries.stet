@@ -65,12 +65,12 @@ pub NothingToMeet is Shown {
 
 // The plan refers to the conditions by position, and each is listed once.
 pub data Translation<Condition: Owned> { conditions: List<Condition>, plan: Plan }
+  where plan.costs.size == conditions.size
 
 pub fn translate<Condition: Owned + Copy + Equal>(query: Query<Condition>) -> Translation<Condition>
     fails NothingToMeet {
   claim fails == not query.can_be_met(false)
   claim if succeeds { is_plan_of(result.plan, query, result.conditions) }
-  claim if succeeds { result.plan.costs.size == result.conditions.size }
 
   if query.has_nothing_to_meet(false) { fail NothingToMeet {} }
 

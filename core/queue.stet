@@ -26,7 +26,7 @@ pub inline fn rank_top<E>(
   grade: fn(Size, Size) -> Score? fails E,
 ) -> Ranking fails E {
   claim if succeeds { result.is_right(plan, item_count, top, minimum, order, []) }
-  claim if succeeds { result.came_from(plan, grade) }
+  claim if succeeds { result.came_from(grade) }
   claim if succeeds {
     every row in result.known { row.size == plan.costs.size }
   }

@@ -21,6 +21,7 @@ pub spec fn Ranking.is_right(
   shortlist: [Int],
 ) -> Bool {
   @known.size <= item_count
+    and (every row in @known { row.size <= plan.costs.size })
     and (shortlist.size > 0 or @winners.size <= top)
     and (every winner in @winners { is_final(plan, @known, winner) })
     and every grades: List<List<Score?>> {
@@ -31,13 +32,9 @@ pub spec fn Ranking.is_right(
 }
 
 // Whether all that it knows came from `grade`.
-pub spec fn Ranking.came_from<E>(
-  self,
-  plan: Plan,
-  grade: fn(Size, Size) -> Score? fails E,
-) -> Bool {
+pub spec fn Ranking.came_from<E>(self, grade: fn(Size, Size) -> Score? fails E) -> Bool {
   every index, row in @known {
-    row.size <= plan.costs.size and every at, held in row {
+    every at, held in row {
       if grade(index, at) returns answer { held == :unasked or held == answer_of(answer) }
     }
   }

@@ -29,7 +29,7 @@ pub inline fn add_rest<E>(
     }
   }
 
-  claim if succeeds and (old ranked).came_from(plan, grade) { ranked.came_from(plan, grade) }
+  claim if succeeds and (old ranked).came_from(grade) { ranked.came_from(grade) }
 
   if shortlist.is_empty() { return }
 
@@ -40,7 +40,11 @@ pub inline fn add_rest<E>(
   for done, index in indexes {
     invariant ranked.winners == (old ranked).winners
     invariant has_settled(plan, order, padded, ranked.known, indexes, done, others)
-    invariant if (old ranked).came_from(plan, grade) { ranked.came_from(plan, grade) }
+    invariant every at, row in ranked.known {
+      row.size == padded[at].size or row.size == plan.costs.size
+    }
+
+    invariant if (old ranked).came_from(grade) { ranked.came_from(grade) }
 
     spec earlier = ranked.known
     spec before = others

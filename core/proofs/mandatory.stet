@@ -31,9 +31,11 @@ pub proof fn admission_is_right(parts: Mandatory, known: [Answer], grades: [Scor
   }
 }
 
-proof fn mark_is_right(parts: Mandatory, known: [Answer], grades: [Score?]) {
+pub proof fn mark_is_right(parts: Mandatory, known: [Answer], grades: [Score?]) {
   require agrees(known, grades), parts.is_settled(known, :confirming)
-  claim every requirement in parts.requirements {
+  claim parts.is_failed(known, :confirming) == parts.needs_confirming(grades)
+
+  prove every requirement in parts.requirements {
     requirement.is_met(parts.logic, grades, false)
       == not requirement.is_decided(parts.logic, known, :confirming, false)
   } by {

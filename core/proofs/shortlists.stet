@@ -96,7 +96,7 @@ proof fn shortlist_is_right(
 
   require shortlist.size > 0, known.size <= 1 << 56, indexes.size <= 1 << 56
   require start.is_right(plan, known.size, top, minimum, order, [])
-  require start.known.is_prefix_of(padded)
+  require start.known.is_prefix_of(padded), every row in known { row.size <= plan.costs.size }
   require are_left_out(shortlist, start.winners, known.size, indexes)
   require has_settled(plan, order, padded, known, indexes, indexes.size, unsorted)
   require is_permutation(others, unsorted), others.sorted(is_ahead)
