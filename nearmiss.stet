@@ -11,6 +11,7 @@ import ./core/matches {
 import ./core/means
 import ./core/queries
 import ./core/scores
+import ./core/translations
 
 // How well something is met, from 0 to 1, with six decimal places.
 pub type Score = scores.Score
@@ -157,7 +158,7 @@ pub fn search<Item, Condition: Owned + Copy + Equal, E>(
   claim if succeeds { result.all(found => is_complete(found, items)) }
   claim if succeeds and shortlist.is_empty() { result.size <= top }
 
-  translation = queries.translate(query)
+  translation = translations.translate(query)
   ranked = rank(items, translation, grade, top, minimum, :cautious, shortlist)
   proof matches.ranges_are_closed(translation.plan, ranked)
   ranked.winners.map(winner => match_of(winner, ranked, items, translation, grade))
@@ -188,7 +189,7 @@ pub fn search_with_unknowns<Item, Condition: Owned + Copy + Equal, E>(
   claim if succeeds { result.all(found => is_ranged_complete(found, items, order)) }
   claim if succeeds and shortlist.is_empty() { result.size <= top }
 
-  translation = queries.translate(query)
+  translation = translations.translate(query)
   ranked = rank(items, translation, grade, top, minimum, order, shortlist)
   proof matches.marks_are_right(translation.plan, ranked)
   ranked.winners.map(winner => ranged_match_of(winner, ranked, items, translation, grade, order))

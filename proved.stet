@@ -5,6 +5,7 @@ import ./core/plans { Plan }
 import ./core/queries { Query }
 import ./core/ranking
 import ./core/scores { Score }
+import ./core/translations
 import ./nearmiss { Match, RangedMatch, Strictness, Weight }
 
 // What a search returns, in the terms of the query that was written.
@@ -40,7 +41,7 @@ pub fn search_table(
   matches = nearmiss.search(items, query, look_up, top, minimum, shortlist)
 
   // This is the table that the search's own claim speaks of.
-  queries.Translation { conditions, plan } = queries.translate(query)
+  translations.Translation { conditions, plan } = translations.translate(query)
   table = items.map(item => conditions.map(condition => some(look_up(item, condition))))
 
   proof top_is_the_querys(items, query, top, minimum, shortlist, matches, plan, conditions, table)
@@ -58,9 +59,9 @@ proof fn top_is_the_querys(
   conditions: [Int],
   table: [List<Score?>],
 ) {
-  require queries.is_plan_of(plan, query, conditions), table.size == items.size
+  require translations.is_plan_of(plan, query, conditions), table.size == items.size
   require every index in 0..items.size {
-    table[index] == queries.row_of(conditions, queries.all_known(items[index]))
+    table[index] == translations.row_of(conditions, queries.all_known(items[index]))
   }
 
   require ranking.is_true_top(
@@ -87,7 +88,7 @@ proof fn top_is_the_querys(
       and candidates.qualifies(plan, table[index], 0, :cautious)
         == not queries.excludes(query, items[index])
   } by {
-    queries.plan_means_the_same(plan, query, conditions, queries.all_known(items[index]))
+    translations.plan_means_the_same(plan, query, conditions, queries.all_known(items[index]))
     queries.known_range_is_the_score(query, items[index], false)
     queries.known_range_is_the_score(query, items[index], true)
     queries.known_needs_no_leniency(query, items[index])
@@ -174,7 +175,7 @@ pub fn search_partial_table(
   matches =
     nearmiss.search_with_unknowns(items, query, look_up_partial, top, minimum, order, shortlist)
 
-  queries.Translation { conditions, plan } = queries.translate(query)
+  translations.Translation { conditions, plan } = translations.translate(query)
   table = items.map(item => conditions.map(condition => look_up_partial(item, condition)))
 
   proof ranged_top_is_the_querys(
@@ -203,8 +204,11 @@ proof fn ranged_top_is_the_querys(
   conditions: [Int],
   table: [List<Score?>],
 ) {
-  require queries.is_plan_of(plan, query, conditions), table.size == items.size
-  require every index in 0..items.size { table[index] == queries.row_of(conditions, items[index]) }
+  require translations.is_plan_of(plan, query, conditions), table.size == items.size
+  require every index in 0..items.size {
+    table[index] == translations.row_of(conditions, items[index])
+  }
+
   require ranking.is_true_top(
     plan,
     table,
@@ -235,7 +239,7 @@ proof fn ranged_top_is_the_querys(
         or plan.mandatory.needs_confirming(table[index])
           == queries.is_unconfirmed(query, items[index]))
   } by {
-    queries.plan_means_the_same(plan, query, conditions, items[index])
+    translations.plan_means_the_same(plan, query, conditions, items[index])
   }
 }
 
@@ -341,7 +345,7 @@ pub fn compare_searches(
   usual = nearmiss.search(items, query, look_up, top, minimum)
   matches = nearmiss.search(items, query, look_up, top, minimum, shortlist)
 
-  queries.Translation { conditions, plan } = queries.translate(query)
+  translations.Translation { conditions, plan } = translations.translate(query)
   table = items.map(item => conditions.map(condition => some(look_up(item, condition))))
   proof ranking.shortlist_only_adds(
     plan,
@@ -385,7 +389,7 @@ pub fn compare_partial_searches(
   matches =
     nearmiss.search_with_unknowns(items, query, look_up_partial, top, minimum, order, shortlist)
 
-  queries.Translation { conditions, plan } = queries.translate(query)
+  translations.Translation { conditions, plan } = translations.translate(query)
   table = items.map(item => conditions.map(condition => look_up_partial(item, condition)))
   proof ranking.shortlist_only_adds(
     plan,

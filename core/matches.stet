@@ -6,11 +6,12 @@ import ./doubts
 import ./losses { Cause }
 import ./mandatory
 import ./plans { Plan }
-import ./queries { Query, Translation }
+import ./queries { Query }
 import ./queue
 import ./ranking { Ranking }
 import ./scores { Answer, Score }
 import ./shortlists
+import ./translations { Translation }
 
 part proofs/matches
 

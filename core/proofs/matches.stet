@@ -32,7 +32,7 @@ pub spec fn are_best<Item, Condition: Owned + Copy + Equal, E>(
   order: Order,
   shortlist: [Int],
 ) -> Bool {
-  queries.translate(query) returns translation and every table: List<List<Score?>> {
+  translations.translate(query) returns translation and every table: List<List<Score?>> {
     if has_every_grade(table, items, translation.conditions, grade) {
       ranking.is_true_top(translation.plan, table, top, minimum, order, shortlist, winners)
     }
@@ -46,7 +46,7 @@ pub spec fn are_marked_right<Item, Condition: Owned + Copy + Equal, E>(
   query: Query<Condition>,
   grade: fn(Item, Condition) -> Score? fails E,
 ) -> Bool {
-  queries.translate(query) returns translation and every table: List<List<Score?>> {
+  translations.translate(query) returns translation and every table: List<List<Score?>> {
     if has_every_grade(table, items, translation.conditions, grade) {
       every one in found {
         one.index < table.size

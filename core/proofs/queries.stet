@@ -20,11 +20,22 @@ spec fn mean_of(strictness: Strictness, parts: [Query<Int>], values: [Score]) ->
   Mean.of(strictness).of_parts(shares_for(strictness, parts), values)
 }
 
-spec fn shares_for<Condition: Owned>(
+pub spec fn shares_for<Condition: Owned>(
   strictness: Strictness,
   parts: [Query<Condition>],
 ) -> [means.Share] {
   Mean.of(strictness).shares_for(parts.map(part => part.weight))
+}
+
+// Every mandatory part, however deep it is, which may include the whole query.
+pub spec fn Query.mandatory_parts(self) -> [Query<Condition>] {
+  within = match @shape {
+    :condition(_, _) => []
+    :negation(inner) => inner.mandatory_parts()
+    :all_of(_, parts) | :any_of(_, parts) => parts.flat_map(part => part.mandatory_parts())
+  }
+
+  if @pass_mark > 0 { within + [self] } else { within }
 }
 
 // Whether an item fails a mandatory part.
@@ -239,5 +250,15 @@ pub spec fn names(query: Query<Int>, condition: Int, is_negated: Bool) -> Bool {
 spec fn improves(condition: Int, before: [Score], after: [Score]) -> Bool {
   before.size == after.size and every at in 0..before.size {
     if at == condition { before[at] <= after[at] } else { before[at] == after[at] }
+  }
+}
+
+internal spec fn Query.node_count(self) -> Int {
+  claim result > 0
+
+  match @shape {
+    :condition(_, _) => 1
+    :negation(inner) => 1 + inner.node_count()
+    :all_of(_, parts) | :any_of(_, parts) => 1 + parts.sum(part => part.node_count())
   }
 }

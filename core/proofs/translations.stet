@@ -1,5 +1,5 @@
 // What it takes for a plan to be a query's translation, and why it then means the same.
-part of queries
+part of translations
 
 // The plan has the query's formula, and a requirement for each mandatory part and for no other.
 pub spec fn is_plan_of<Condition: Owned + Equal>(
@@ -13,17 +13,6 @@ pub spec fn is_plan_of<Condition: Owned + Equal>(
     and every at in 0..required.size {
       enforces(plan.mandatory.requirements[at], required[at], plan.mandatory.logic, conditions)
     }
-}
-
-// Every mandatory part, however deep it is, which may include the whole query.
-pub spec fn Query.mandatory_parts(self) -> [Query<Condition>] {
-  within = match @shape {
-    :condition(_, _) => []
-    :negation(inner) => inner.mandatory_parts()
-    :all_of(_, parts) | :any_of(_, parts) => parts.flat_map(part => part.mandatory_parts())
-  }
-
-  if @pass_mark > 0 { within + [self] } else { within }
 }
 
 spec fn enforces<Condition: Owned + Equal>(
@@ -111,16 +100,6 @@ spec fn has_shares<Condition: Owned>(
   parts: [Query<Condition>],
 ) -> Bool {
   identical(translated.map(part => part.share), shares_for(strictness, parts))
-}
-
-spec fn Query.node_count(self) -> Int {
-  claim result > 0
-
-  match @shape {
-    :condition(_, _) => 1
-    :negation(inner) => 1 + inner.node_count()
-    :all_of(_, parts) | :any_of(_, parts) => 1 + parts.sum(part => part.node_count())
-  }
 }
 
 // What `negate` returns.
