@@ -8,11 +8,11 @@ part proofs/averages, proofs/queries, proofs/ranges
 pub type Query<Condition: Owned> {
   internal readonly shape: Shape<Condition>,
   internal readonly weight: Weight = 1,
-  // Everything reaches a mark of 0, so that stands for a part that isn't mandatory.
-  internal readonly pass_mark: Score = 0,
-  // This holds until the part is made mandatory in the ordinary way.
-  internal readonly is_lenient: Bool = true,
+  demand: Demand = :optional,
 }
+
+// Whether a part is mandatory, and in which way. An ordinary part stays so, even at a mark of 0.
+type Demand = optional | ordinary(pass_mark: Score) | lenient(pass_mark: Score)
 
 pub type Shape<Condition: Owned> =
   | condition(Condition, cost: Size)
@@ -39,15 +39,26 @@ pub fn Query.negated(take self) -> Query<Condition> {
 // is. An "and" passes if all of its parts do, and an "or" if any does. A grade that's unknown
 // is taken at its worst for passing this part.
 pub fn Query.mandatory(take self, at_least: Score = 1) -> Query<Condition> {
-  Query { ..self, pass_mark: max(at_least, @pass_mark), is_lenient: false }
+  Query { ..self, demand: :ordinary(max(at_least, @pass_mark())) }
 }
 
 // The same as `mandatory`, except that a grade that's unknown is taken at its best. A match that
 // passes only in that way is marked unconfirmed. This doesn't loosen any other mandatory part, or
 // this one if it's also made mandatory in the ordinary way.
 pub fn Query.mandatory_leniently(take self, at_least: Score = 1) -> Query<Condition> {
-  Query { ..self, pass_mark: max(at_least, @pass_mark) }
+  mark = max(at_least, @pass_mark())
+  Query { ..self, demand: if @demand is :ordinary(_) { :ordinary(mark) } else { :lenient(mark) } }
 }
+
+// It's 0 for an optional part, since everything reaches that.
+internal fn Query.pass_mark(self) -> Score {
+  match @demand {
+    :optional => 0
+    :ordinary(mark) | :lenient(mark) => mark
+  }
+}
+
+internal fn Query.is_lenient(self) -> Bool { @demand is :lenient(_) }
 
 // A query has an "or" with no weighted part, or the negation of such an "and". Every item would
 // lose credit there, and no condition could be named as the reason.

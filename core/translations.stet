@@ -150,7 +150,7 @@ fn Translator.add_mandatory<Condition: Owned + Copy + Equal>(
   }
 
   first = @logic.clauses.size
-  has_clause = is_inside or query.pass_mark > 0
+  has_clause = is_inside or query.pass_mark() > 0
   bare = if formula is :opposite(inner) { inner } else { formula }
   match query.shape {
     :condition(_, _) => {
@@ -189,12 +189,12 @@ fn Translator.add_mandatory<Condition: Owned + Copy + Equal>(
     stands_for(query, @logic.clauses.size - 1, @logic, @conditions)
   }
 
-  if query.pass_mark > 0 {
+  if query.pass_mark() > 0 {
     @requirements.push(Requirement {
       first,
       root: @logic.clauses.size - 1,
-      pass_mark: query.pass_mark,
-      is_lenient: query.is_lenient,
+      pass_mark: query.pass_mark(),
+      is_lenient: query.is_lenient(),
     })
   }
 }

@@ -35,12 +35,12 @@ pub spec fn Query.mandatory_parts(self) -> [Query<Condition>] {
     :all_of(_, parts) | :any_of(_, parts) => parts.flat_map(part => part.mandatory_parts())
   }
 
-  if @pass_mark > 0 { within + [self] } else { within }
+  if @pass_mark() > 0 { within + [self] } else { within }
 }
 
 // Whether an item fails a mandatory part.
 pub spec fn excludes(query: Query<Int>, grades: [Score]) -> Bool {
-  any part in query.mandatory_parts() { not passes(part, false, part.pass_mark, grades) }
+  any part in query.mandatory_parts() { not passes(part, false, part.pass_mark(), grades) }
 }
 
 // Whether an item reaches a mark on a part, or on its negation, by plain logic.
@@ -143,9 +143,11 @@ pub proof fn improving_never_excludes(
   claim excludes(query, before) or not excludes(query, after)
 
   prove every part in query.mandatory_parts() {
-    if passes(part, false, part.pass_mark, before) { passes(part, false, part.pass_mark, after) }
+    if passes(part, false, part.pass_mark(), before) {
+      passes(part, false, part.pass_mark(), after)
+    }
   } by {
-    still_passes(part, false, part.pass_mark, condition, before, after)
+    still_passes(part, false, part.pass_mark(), condition, before, after)
   }
 }
 
@@ -175,12 +177,12 @@ proof fn still_passes(
 
 // Two queries of one shape exclude the same items, apart from those that a higher pass mark adds.
 pub proof fn excludes_by_shape(query: Query<Int>, other: Query<Int>, grades: [Score]) {
-  require identical(other.shape, query.shape), other.pass_mark >= query.pass_mark
+  require identical(other.shape, query.shape), other.pass_mark() >= query.pass_mark()
   claim excludes(other, grades)
     == (excludes(query, grades)
-      or (other.pass_mark > 0 and not passes(query, false, other.pass_mark, grades)))
+      or (other.pass_mark() > 0 and not passes(query, false, other.pass_mark(), grades)))
 
-  passes_lower_mark(query, false, query.pass_mark, other.pass_mark, grades)
+  passes_lower_mark(query, false, query.pass_mark(), other.pass_mark(), grades)
 }
 
 proof fn passes_lower_mark(

@@ -40,7 +40,7 @@ pub spec fn passes_at(
 // Whether a mandatory part keeps an item out.
 pub spec fn keeps_out(query: Query<Int>, grades: [Score?]) -> Bool {
   any part in query.mandatory_parts() {
-    not passes_at(part, false, part.pass_mark, grades, part.is_lenient)
+    not passes_at(part, false, part.pass_mark(), grades, part.is_lenient())
   }
 }
 
@@ -50,7 +50,7 @@ pub spec fn all_known(grades: [Score]) -> [Score?] { grades.map(grade => some(gr
 // Whether an item passes some lenient part only at its best, given that it isn't kept out.
 pub spec fn is_unconfirmed(query: Query<Int>, grades: [Score?]) -> Bool {
   any part in query.mandatory_parts() {
-    part.is_lenient and not passes_at(part, false, part.pass_mark, grades, false)
+    part.is_lenient() and not passes_at(part, false, part.pass_mark(), grades, false)
   }
 }
 
@@ -106,12 +106,12 @@ pub proof fn known_needs_no_leniency(query: Query<Int>, grades: [Score]) {
   claim excludes(query, grades) or not is_unconfirmed(query, all_known(grades))
 
   prove every part in query.mandatory_parts() {
-    passes_at(part, false, part.pass_mark, all_known(grades), false)
-        == passes(part, false, part.pass_mark, grades)
-      and passes_at(part, false, part.pass_mark, all_known(grades), true)
-        == passes(part, false, part.pass_mark, grades)
+    passes_at(part, false, part.pass_mark(), all_known(grades), false)
+        == passes(part, false, part.pass_mark(), grades)
+      and passes_at(part, false, part.pass_mark(), all_known(grades), true)
+        == passes(part, false, part.pass_mark(), grades)
   } by {
-    passing_is_bounded(part, false, part.pass_mark, all_known(grades), grades)
+    passing_is_bounded(part, false, part.pass_mark(), all_known(grades), grades)
   }
 }
 
@@ -123,7 +123,7 @@ pub proof fn truth_is_covered(query: Query<Int>, grades: [Score?], truth: [Score
   claim keeps_out(query, grades) or is_unconfirmed(query, grades) or not excludes(query, truth)
 
   // A lenient part keeps out no item that truly passes it.
-  claim if every part in query.mandatory_parts() { part.is_lenient } {
+  claim if every part in query.mandatory_parts() { part.is_lenient() } {
     excludes(query, truth) or not keeps_out(query, grades)
   }
 
@@ -131,13 +131,13 @@ pub proof fn truth_is_covered(query: Query<Int>, grades: [Score?], truth: [Score
   known_range_is_the_score(query, truth, false)
   known_range_is_the_score(query, truth, true)
   prove every part in query.mandatory_parts() {
-    if passes(part, false, part.pass_mark, truth) {
-      passes_at(part, false, part.pass_mark, grades, true)
+    if passes(part, false, part.pass_mark(), truth) {
+      passes_at(part, false, part.pass_mark(), grades, true)
     } else {
-      not passes_at(part, false, part.pass_mark, grades, false)
+      not passes_at(part, false, part.pass_mark(), grades, false)
     }
   } by {
-    passing_is_bounded(part, false, part.pass_mark, grades, truth)
+    passing_is_bounded(part, false, part.pass_mark(), grades, truth)
   }
 }
 

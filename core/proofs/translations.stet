@@ -21,8 +21,8 @@ spec fn enforces<Condition: Owned + Equal>(
   logic: Logic,
   conditions: [Condition],
 ) -> Bool {
-  requirement.pass_mark == part.pass_mark
-    and requirement.is_lenient == part.is_lenient
+  requirement.pass_mark == part.pass_mark()
+    and requirement.is_lenient == part.is_lenient()
     and stands_for(part, requirement.root, logic, conditions)
 }
 
@@ -235,7 +235,7 @@ pub proof fn plan_means_the_same(
   prove every at in 0..required.size {
     every is_at_best: Bool {
       plan.mandatory.requirements[at].is_met(plan.mandatory.logic, row, is_at_best)
-        == passes_at(required[at], false, required[at].pass_mark, grades, is_at_best)
+        == passes_at(required[at], false, required[at].pass_mark(), grades, is_at_best)
     }
   } by {
     passes_the_same(
@@ -244,7 +244,7 @@ pub proof fn plan_means_the_same(
       plan.mandatory.logic,
       conditions,
       false,
-      required[at].pass_mark,
+      required[at].pass_mark(),
       grades,
       is_at_best,
     )
