@@ -1,4 +1,6 @@
-// Turns a query into a plan.
+// Turns a query into a plan. One pass lists its conditions and makes its formula, and a second
+// gathers its mandatory parts. A single pass would need larger frames, which would lower the depth
+// that a Wasm host can reach.
 import ./formulas { Formula, Part }
 import ./mandatory { Mandatory }
 import ./means { Mean, Strictness }
@@ -6,7 +8,7 @@ import ./plans { Plan }
 import ./queries {
   NothingToMeet, Query, is_unconfirmed, keeps_out, passes_at, range_end, shares_for,
 }
-import ./requirements { Logic, Requirement }
+import ./requirements { Clause, Logic, Requirement }
 import ./scores { Score }
 
 part proofs/translations
@@ -24,20 +26,17 @@ pub fn translate<Condition: Owned + Copy + Equal>(query: Query<Condition>) -> Tr
 
   var translator = Translator<Condition> {}
   formula = translator.formula_of(query)
-  translator.add_mandatory(query, formula, false)
-  Translator { conditions, costs, logic, requirements } = take translator
-  Translation {
-    conditions,
-    plan: Plan { formula, mandatory: Mandatory(logic, requirements), costs },
-  }
+  Translator { conditions, costs } = take translator
+
+  var gatherer = Gatherer<Condition> { conditions: proof_only(conditions) }
+  gatherer.find_mandatory(query, formula)
+  Gatherer { logic, requirements, .. } = take gatherer
+  plan = Plan { formula, mandatory: Mandatory(logic, requirements), costs }
+  Translation { conditions, plan }
 }
 
-type Translator<Condition: Owned> {
-  conditions: List<Condition> = [],
-  costs: List<Size> = [],
-  logic: Logic = Logic.new(),
-  requirements: List<Requirement> = [],
-}
+// The first pass.
+type Translator<Condition: Owned> { conditions: List<Condition> = [], costs: List<Size> = [] }
   claim @costs.size == @conditions.size
 
 fn Translator.formula_of<Condition: Owned + Copy + Equal>(
@@ -45,7 +44,7 @@ fn Translator.formula_of<Condition: Owned + Copy + Equal>(
   query: Query<Condition>,
 ) -> Formula {
   claim translates_to(query, result, @conditions)
-  claim begins(old @conditions, @conditions) and @requirements == old @requirements
+  claim begins(old @conditions, @conditions)
 
   match query.shape {
     :condition(condition, cost) => :condition(@position_of(condition, cost))
@@ -83,7 +82,7 @@ fn Translator.parts_of<Condition: Owned + Copy + Equal>(
   claim result.size == parts.size
   claim has_shares(result, strictness, parts)
   claim every at in 0..parts.size { translates_to(parts[at], result[at].formula, @conditions) }
-  claim begins(old @conditions, @conditions) and @requirements == old @requirements
+  claim begins(old @conditions, @conditions)
 
   shares = Mean.of(strictness).shares(parts.map(part => part.weight))
   var translated = List<Part>()
@@ -133,68 +132,101 @@ fn negate(take formula: Formula) -> Formula {
   }
 }
 
-// Adds a requirement for each mandatory part of a query. It's given the query's formula or the
-// opposite, for the positions of its conditions. A query that's mandatory, or inside a mandatory
-// part, also becomes the last clause.
-fn Translator.add_mandatory<Condition: Owned + Copy + Equal>(
+// The second pass. It follows the query's formula, or the opposite, for the position of each
+// condition. Looking those up again would be slower, and would miss one that holds a NaN.
+type Gatherer<Condition: Owned> {
+  logic: Logic = Logic.new(),
+  requirements: List<Requirement> = [],
+  conditions: ProofOnly<List<Condition>>,
+}
+
+// Goes down to the outermost mandatory parts, and adds each.
+fn Gatherer.find_mandatory<Condition: Owned + Copy + Equal>(
   edit self,
   query: Query<Condition>,
   formula: Formula,
-  is_inside: Bool,
 ) {
-  proved require translates_to(query, formula, @conditions)
-    or translates_to(query, flipped(formula), @conditions)
+  proved require is_formula_for(query, formula, @conditions)
   claim adds(old self, self, query.mandatory_parts())
-  claim if is_inside {
-    stands_for(query, @logic.clauses.size - 1, @logic, @conditions)
+
+  if query.pass_mark() > 0 {
+    _ = @add_part(query, formula)
+    return
   }
 
-  first = @logic.clauses.size
-  has_clause = is_inside or query.pass_mark() > 0
-  bare = if formula is :opposite(inner) { inner } else { formula }
   match query.shape {
-    :condition(_, _) => {
-      :condition(at) = bare else panic("a condition's formula is a condition")
-      if has_clause { @logic.add(:condition(at)) }
-    }
-    :negation(inner) => {
-      @add_mandatory(inner, bare, has_clause)
-      spec inside = @logic
-      if has_clause { @logic.add(:opposite(@logic.clauses.size - 1)) }
-      proof clauses_survive(inside, @logic, @conditions)
-    }
+    :condition(_, _) => {}
+    :negation(inner) => @find_mandatory(inner, bare(formula))
     :all_of(_, parts) | :any_of(_, parts) => {
-      :any_of(_, translated) = bare else panic("a group's formula is a group")
+      translated = parts_in(formula)
+      for done, part in parts {
+        invariant adds(old self, self, parts[..done].flat_map(earlier => earlier.mandatory_parts()))
+
+        spec before = self
+        @find_mandatory(part, translated[done].formula)
+        proof clauses_survive(before.logic, @logic, @conditions)
+      }
+    }
+  }
+}
+
+// Adds a part that's mandatory, or is inside one that is, and returns the position of its clause.
+fn Gatherer.add_part<Condition: Owned + Copy + Equal>(
+  edit self,
+  query: Query<Condition>,
+  formula: Formula,
+) -> Size {
+  proved require is_formula_for(query, formula, @conditions)
+  claim adds(old self, self, query.mandatory_parts())
+  claim stands_for(query, result, @logic, @conditions)
+
+  first = @logic.clauses.size
+  clause: Clause = match query.shape {
+    :condition(_, _) => :condition(position_in(formula))
+    :negation(inner) => :opposite(@add_part(inner, bare(formula)))
+    :all_of(_, parts) | :any_of(_, parts) => {
+      translated = parts_in(formula)
       var roots = List<Size>()
       for done, part in parts {
         invariant adds(old self, self, parts[..done].flat_map(earlier => earlier.mandatory_parts()))
-        invariant if has_clause { all_stand_for(parts[..done], roots, @logic, @conditions) }
+        invariant all_stand_for(parts[..done], roots, @logic, @conditions)
 
         spec before = self
-        @add_mandatory(part, translated[done].formula, has_clause)
+        roots.push(@add_part(part, translated[done].formula))
         proof clauses_survive(before.logic, @logic, @conditions)
-        if has_clause { roots.push(@logic.clauses.size - 1) }
       }
 
-      spec inside = @logic
-      if has_clause {
-        @logic.add(if query.shape is :all_of(_, _) { :all_of(roots) } else { :any_of(roots) })
-      }
-
-      proof clauses_survive(inside, @logic, @conditions)
+      if query.shape is :all_of(_, _) { :all_of(roots) } else { :any_of(roots) }
     }
   }
 
-  prove if has_clause {
-    stands_for(query, @logic.clauses.size - 1, @logic, @conditions)
-  }
+  spec inside = @logic
+  root = @logic.clauses.size
+  @logic.add(clause)
+  proof clauses_survive(inside, @logic, @conditions)
+  prove stands_for(query, root, @logic, @conditions)
+  @add_requirement(query, first, root)
+  root
+}
 
-  if query.pass_mark() > 0 {
-    @requirements.push(Requirement {
-      first,
-      root: @logic.clauses.size - 1,
-      pass_mark: query.pass_mark(),
-      is_lenient: query.is_lenient(),
-    })
+// Only a mandatory part gets one. Its clauses go from `first` up to `root`.
+inline fn Gatherer.add_requirement(edit self, query: Query<Condition>, first: Size, root: Size) {
+  pass_mark = query.pass_mark()
+  if pass_mark > 0 {
+    @requirements.push(Requirement { first, root, pass_mark, is_lenient: query.is_lenient() })
   }
+}
+
+fn bare(formula: Formula) -> read Formula {
+  if formula is :opposite(inner) { inner } else { formula }
+}
+
+fn position_in(formula: Formula) -> Size {
+  :condition(at) = bare(formula) else panic("a condition's formula is a condition")
+  at
+}
+
+fn parts_in(formula: Formula) -> [Part] {
+  :any_of(_, parts) = bare(formula) else panic("a group's formula is a group")
+  parts
 }

@@ -94,6 +94,15 @@ spec fn translates_to<Condition: Owned + Equal>(
   }
 }
 
+// Whether it's the query's formula or the opposite, which have their conditions in the same places.
+spec fn is_formula_for<Condition: Owned + Equal>(
+  query: Query<Condition>,
+  formula: Formula,
+  conditions: [Condition],
+) -> Bool {
+  translates_to(query, formula, conditions) or translates_to(query, flipped(formula), conditions)
+}
+
 spec fn has_shares<Condition: Owned>(
   translated: [Part],
   strictness: Strictness,
@@ -107,10 +116,10 @@ spec fn flipped(formula: Formula) -> Formula {
   if formula is :opposite(inner) { inner } else { :opposite(formula) }
 }
 
-// Whether a translator has kept all that it had, and gained just the requirements for these parts.
+// Whether a gatherer has kept all that it had, and gained just the requirements for these parts.
 spec fn adds<Condition: Owned + Equal>(
-  before: Translator<Condition>,
-  after: Translator<Condition>,
+  before: Gatherer<Condition>,
+  after: Gatherer<Condition>,
   required: [Query<Condition>],
 ) -> Bool {
   count = before.requirements.size
