@@ -96,7 +96,7 @@ pub fn next_condition(plan: Plan, known: [Answer], order: Order) -> Size? {
 
 // Asks about an item until its range is settled, however low that is. Returns none as soon as it
 // fails a mandatory part.
-pub fn settle<E>(
+pub inline fn settle<E>(
   plan: Plan,
   index: Size,
   edit known: List<Answer>,
