@@ -26,8 +26,14 @@ fn typical(strictness: Strictness, cost: Size) -> Query<Int> {
   )
 }
 
-fn wide(count: Size, cost: Size) -> Query<Int> {
-  all_of(List.filled_by(count, at => want(at, cost)))
+fn wide(count: Size, cost: Size, strictness: Strictness = :p(2)) -> Query<Int> {
+  all_of(List.filled_by(count, at => want(at, cost)), strictness)
+}
+
+// An "and" of two-part "or"s, whose conditions are all costly.
+fn pairs(count: Size, strictness: Strictness) -> Query<Int> {
+  parts = List.filled_by(count, at => any_of([want(2 * at, 1), want(2 * at + 1, 1)], strictness))
+  all_of(parts, strictness)
 }
 
 fn deep(depth: Size, cost: Size) -> Query<Int> {
@@ -88,6 +94,10 @@ fn main() {
   measure("strict", 1_000_000, typical(:strict, 0))
   measure("1000 wide", 1000, wide(1000, 0))
   measure("1000 wide, all costly", 20, wide(1000, 1))
+  measure("1000 wide, all costly, p = 1.37", 1, wide(1000, 1, :p(1.37)))
+  measure("500 pairs, all costly", 1, pairs(500, :p(2)))
+  measure("500 pairs, all costly, p = 1.37", 1, pairs(500, :p(1.37)))
+  measure("100,000 wide", 1, wide(100_000, 0))
   measure("1000 deep", 1000, deep(1000, 0))
   measure("100 deep, all costly", 100, deep(100, 1))
   hundred = List.filled_by(100, at => at * 10_000)
