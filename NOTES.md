@@ -33,8 +33,8 @@ There are none.
   its best for the mandatory part itself.
 - Making a part mandatory twice keeps the higher pass mark, and a mark of 0 excludes nothing. But
   `mandatory(0)` counts as one of the two times, so that part can't be lenient any more.
-- A group that can't be met is refused, with `NothingToMeet`, even where it has no weight, and even for
-  the top 0 or an empty list. So the parts of a mandatory "or" that only filters still need weights.
+- A group that can't be met is refused even where it has no weight, and even for the top 0 or an empty
+  list. So the parts of a mandatory "or" that only filters still need weights.
 - The negation of an "or" with no weighted part scores 1, as such an "and" does.
 
 ### The order of grading

@@ -1,8 +1,22 @@
 # nearmiss
-Boolean search with partial credit, as a Stet package. It ranks your items under nested "and", "or"
-and "not" conditions, so that one that barely misses is still found, and says what held each back.
+nearmiss is a Stet package for Boolean search with partial credit. An ordinary filter hides a flat that's
+just over budget, however good the rest of it is. This ranks your items under nested "and", "or" and
+"not" conditions, so that one that barely misses is still found, and it says what held each one back.
 
-Add it with `stet add DIR local/nearmiss`, where DIR is this folder.
+It's proved that a search returns the items and scores that grading everything would give, and never one
+that fails a mandatory condition. The arithmetic of most scores, the blame for each loss and the speed are
+only tested. [What's proved](#whats-proved) and [What's only tested](#whats-only-tested) have the details.
+
+## Your first search
+Go to an empty folder, make a program there, and add the package. These commands take the package's folder
+to be ../nearmiss, so change that if it's somewhere else.
+
+```sh
+stet new . tool empty
+stet add ../nearmiss local/nearmiss
+```
+
+Replace all of src/main.stet with this program.
 
 ```stet
 import local/nearmiss { Score, all_of, search, want, yes_if }
@@ -40,30 +54,40 @@ fn main() {
   }
 }
 ```
+
+Then run it.
+
+```sh
+stet run
+```
 ```text
 0.955279 Elm Street
   lost 0.044721 on in_budget
 0.776393 Mill Lane
   lost 0.223607 on near_park
 ```
+
+The query says what you want, and your `grade` function says how well one item meets one condition. Elm
+Street comes first, though it's a little over budget. Park View is left out, since pets are mandatory.
 demo/main.stet is a longer example, with dates, nesting and negation.
 
 ## Queries
 A condition is any value of yours that has `==`. Your `grade` function gives it a `Score` for an
-item, which is an exact decimal from 0 to 1 with six places.
+item, which is an exact decimal from 0 to 1 with six places. If `grade` fails, the search stops and fails
+in the same way.
 
 | Call | What it does |
 |-|-|
 | `want(condition, cost)` | Asks for a condition. At the default cost of 0, it's graded for every item. Otherwise it's graded only where it may change the results, cheapest first. NOTES.md says how that's judged. |
-| `all_of(parts, strictness)` | An "and". |
-| `any_of(parts, strictness)` | An "or". |
-| `.negated()` | A "not", which scores 1 minus the score. |
+| `all_of(parts, strictness)` | Joins the parts in an "and". |
+| `any_of(parts, strictness)` | Joins the parts in an "or". |
+| `.negated()` | Makes a "not", which scores 1 minus the part's score. |
 | `.weighted(w)` | Sets how much a part counts in its group. The default is 1. |
 | `.mandatory(at_least)` | Excludes the items that fail this part. The default pass mark is 1. With a weight of 0, it only filters. |
 | `search(items, query, grade, top, minimum, shortlist)` | Returns the best `top` items (10 by default) that score at least `minimum` (by default, anything over 0). Ties keep the list's order. The rest of any shortlist follows them. |
-| `search_with_unknowns(items, query, grade, top, minimum, order, shortlist)` | The same, where a grade may be unknown. See below. |
-| `.mandatory_leniently(at_least)` | The same as `.mandatory`, but gives an unknown grade the benefit of the doubt. |
-| `yes_if`, `score_of`, `weight_of`, `strictness_of` | Convert from a Bool or a float. Scores and weights round to six places, so 0.9999996 is full credit, and 0.0000004 is no weight. |
+| `search_with_unknowns(items, query, grade, top, minimum, order, shortlist)` | Does the same where a grade may be unknown. See [Unknown grades](#unknown-grades). |
+| `.mandatory_leniently(at_least)` | Works as `.mandatory` does, but gives an unknown grade the benefit of the doubt. |
+| `yes_if`, `score_of`, `weight_of`, `strictness_of` | Convert a Bool or a float. |
 
 Each group has its own strictness: `:average`, `:strict`, or `:p(x)` for x from 1 to 50. The default
 is `:p(2)`. An "or" scores `(Σ wᵖxᵖ / Σ wᵖ)^(1/p)`, and an "and" scores 1 minus the "or" of what its
@@ -77,18 +101,21 @@ parts lack. With one part met and one failed, they give:
 So if any one part should be fully enough, as with "a garden or a balcony", make that "or" strict and
 leave its weights equal.
 
-Every group rounds its score to six places. At `:average` or `:p(1)`, it rounds the exact weighted average
-of its parts' scores, and a half-millionth goes to the even side. So the same average always gives the
-same score, in an "and" or an "or". Rounding can still split a true tie by a millionth or so, which may put
-the later item first:
-- At any other p, and in a strict group with unequal weights, since those use floats.
-- Between nested groups, even averaging ones, since the outer one gets scores that are already rounded.
-
 A mandatory group ignores strictness and weights: an "and" passes if all of its parts do, and an "or"
 if any does.
 
 An "and" whose parts all have a weight of 0 scores 1 for every item, and that counts in the group
-around it. So if you gather your filters in one, give it a weight of 0 too.
+around it. So if you gather your filters in one, give it a weight of 0 too. An "or" needs a part with
+a weight over 0, and so does a negated "and". Otherwise the search fails with `NothingToMeet`.
+
+A mandatory part doesn't protect a condition that costs 0, which is graded even for an item that's
+excluded. So if grading a garden's size fails when there's no garden, give the size a cost, and make having
+a garden free and mandatory.
+
+## Losses
+A match's `losses` name each condition that cost it something, largest first, with its grade and the
+amount. The amounts add up to 1 minus the score. The stricter an "and" is, the more of its loss goes
+to its worst part. An amount is a share of the blame, and meeting that condition may gain more or less.
 
 ## Curves
 `curves` grades numbers by `at_most`, `at_least`, `near` and `between`, and dates by `on_or_before`,
@@ -151,11 +178,6 @@ fn main() {
 
 Or give it a sharp edge, as in `curves.at_most(minutes, 10.0, :exponential(0.0))`, and keep the default
 mark. Every flat that's over 10 minutes away then stays, with a score of 1.
-
-## Losses
-A match's `losses` name each condition that cost it something, largest first, with its grade and the
-amount. The amounts add up to 1 minus the score. The stricter an "and" is, the more of its loss goes
-to its worst part. An amount is a share of the blame, and meeting that condition may gain more or less.
 
 ## Unknown grades
 In `search_with_unknowns`, your `grade` function may return none, for "unknown". That's an answer, so
@@ -286,17 +308,132 @@ fn main() {
 - It costs no extra grade for any other item. A search for the top 0 gives just the shortlist, and
   grades nothing else.
 
-## Speed
+## What's proved
+Here an item is "excluded" if a mandatory part keeps it out. An unknown grade can do that too, unless the
+part is lenient.
+
+These hold of `search`, for any query that you can build, with the arithmetic's real rounding:
+- The matches, their order and their scores are those that grading everything would give, whatever
+  the costs are. No item is left out, unless it's excluded, under `minimum` or beaten by `top` others.
+- An item that fails a mandatory part is never returned, wherever that part is in the query.
+- At full strictness with equal weights over 0, yes-or-no conditions score exactly as in Boolean logic.
+- Doing better on a condition that isn't negated never lowers a score. Nor does it get an item
+  excluded, unless a mandatory part negates that condition.
+- An averaging group's score is the exact weighted average of its parts' scores, to the nearest
+  millionth, if any part has a weight. The same average always gives the same score.
+- A match's losses add up to exactly 1 minus its score, and come largest first.
+- A query is refused just when it has an "or" in which no part has a weight over 0. For this, a negated
+  "and" counts as an "or", and a negated "or" doesn't.
+
+These hold of `search_with_unknowns`, whether it's cautious or hopeful:
+- The matches, their order, their ranges and which are unconfirmed are just what asking about everything
+  would give. No item is left out, unless it's excluded, under `minimum` or beaten by `top` others.
+- Whatever the unknown grades really are, a match's true score is in its range, and it passes every
+  mandatory part unless it's unconfirmed.
+- Learning a grade never widens a range. Doing better on a condition that isn't negated lowers neither
+  end, and making a part lenient changes neither.
+- Each end of an averaging group's range is the exact average of that end of its parts', rounded in the
+  same way.
+- With nothing unknown, both ends are the score that `search` gives, the same items are excluded, and
+  no match is unconfirmed.
+- A match's losses add up to exactly 1 minus its score, and come largest first.
+- It refuses the same queries as `search`.
+
+All of that still holds with a shortlist, and so do these, for both searches:
+- The matches that you'd get without it come first, in the same order. Their scores, their ranges and
+  which are unconfirmed don't change.
+- Only shortlisted items follow them, best first, and no item comes twice.
+- Every shortlisted item is returned, unless it's excluded. Its score, its range and whether it's
+  unconfirmed are what grading everything would give.
+
+At every allowed distance, each curve gives full credit to just the values in range, and never panics. At
+a distance of 0, it gives the rest no credit.
+
+The proofs stop here:
+- They don't say that a search ends or that it can't panic, and a very deep query does panic.
+- They assume that `grade` doesn't fail, and gives the same answer each time. They use numbers to stand
+  for your conditions.
+- Apart from an average, they take a group's score from the package's own arithmetic. That this matches
+  the formula under Queries is only tested.
+- They don't say which conditions a loss is blamed on, what a match lists to find out, or which grades
+  are asked for. Those are only tested.
+
+The claims are in proved.stet and curves.stet. core/proofs/queries.stet says what a query means, and
+ranges.stet beside it says what it means with unknown grades. averages.stet has the claims about averages.
+
+## What's only tested
+Tests compare random queries with plain models, and check these things:
+- That each group's score is within a millionth of the formula under Queries.
+- That a loss is divided as the model divides it, that none of it goes to a condition that was met in
+  full, and that skipping evaluations doesn't change it.
+- That a costly grade is asked for once, while the item could still be returned and the answer may be
+  needed, and that it's the cheapest that the score or a mandatory part is waiting for.
+- That deeply nested mandatory parts, which are judged together, ask for just what they would one by one.
+- That whichever grade fails, the search stops there and fails too.
+- That a match lists the right conditions to find out, that skipping evaluations doesn't change them, and
+  that a hopeful search blames no unknown.
+- That with nothing unknown, both orders ask for the same grades as `search`, and give the same losses.
+- That a shortlist changes no match's losses or list to find out, and that a shortlisted item's are
+  those of a search for everything.
+- That a shortlisted item is asked just what a search for everything would ask it, and any other item
+  just what it's asked without the shortlist.
+
+Trying every answer also finds no wasted grade in small Boolean queries that name each condition once.
+Nor does it in one group that's `:average`, `:p(2)` or `:strict`, with weights from 0.5 to 3 or of 0,
+and the default `minimum`. Other queries can waste grades, even with one group, as NOTES.md says.
+
+Examples and generated values check the rest:
+- The defaults, and that a weight, a strictness and a cost reach the part that they're given to.
+- That a part is lenient just when `.mandatory_leniently` alone was called on it.
+- The order of grading for an explanation, and the cost of a condition that's named twice.
+- The shapes of the curves, where each reaches 0, and that a nearer value never gets less credit from any
+  of them.
+- The number of passes, by timing deep and wide queries, and nests of mandatory parts.
+- That the depths which are promised below work, by test/hosts.sh and test/largest.stet.
+- That the commands under Your first search print what's shown, by test/readme.sh.
+- That a search ends and doesn't panic. Indexes and ranges are checked at run time, and so is it that
+  an unsettled score or mandatory part has a condition to ask about, that a loss has a part to blame, and
+  that a blamed condition was graded.
+
+## Rounding
+`score_of` and `weight_of` round to six places, so 0.9999996 is full credit, and 0.0000004 is no weight.
+
+Every group rounds its score to six places. At `:average` or `:p(1)`, it rounds the exact weighted average
+of its parts' scores, and a half-millionth goes to the even side. So the same average always gives the
+same score, in an "and" or an "or". Rounding can still split a true tie by a millionth or so, which may put
+the later item first:
+- At any other p, and in a strict group with unequal weights, since those use floats.
+- Between nested groups, even averaging ones, since the outer one gets scores that are already rounded.
+
+## Speed and memory
 A million items under eight conditions take about 0.25 s and 140 MB, apart from your own grading. With
 two of those conditions costly, finding the top ten graded them 512 times instead of two million. At
 p = 50 it's four times slower, and at a p that isn't a multiple of 0.25, such as 1.37, about twelve
 times. With unknown grades, a search takes about half as long again. A shortlist of 100 adds about 2 ms
-to a search of a million. bench/main.stet measures these times.
+to a search of a million. bench/main.stet measures such searches.
+
+If the items all tie, few grades can be skipped. A million of them under eight costly conditions take 3 to
+5 s.
+
+**Memory grows as items times conditions, whether or not they're graded.** Each pair takes about 9 bytes.
+So 300,000 items under 1,000 costly conditions take 2.7 GB, even if all but ten fail a free filter. If
+that's too much, filter the list before you search it.
 
 Scoring and explaining an item take a few passes over the query, and a few more for each costly grade.
-So an item that needs all of 1,000 costly conditions takes about 20 ms, and 10,000 take 2 s. With
-1,000 mandatory parts, each inside the next and each adding a costly condition, an item takes about 0.1 s.
-The slowest such nest that was found, with a group of its own at each level, takes just over 1 s.
+So the time for one item grows as the square of the costly conditions that it needs, and depends on the
+query's shape and its p. These times are for one item that needs all of 1,000.
+
+| The query | At p = 2 | At p = 1.37 |
+|-|-|-|
+| One flat group | 20 ms | 0.7 s |
+| An "and" of 500 two-part "or"s | 0.1 s | 1.7 s |
+
+With 1,000 mandatory parts, each inside the next and each adding a costly condition, an item takes about
+0.1 s in strict groups. The slowest such nest that was found, with a group of its own at each level, takes
+just over 1 s.
+
+Each search also compares the query's conditions with each other, to find the equal ones. That only shows
+in a huge query: 100,000 different conditions take 0.6 s as numbers, and 3 to 9 s as text.
 
 ## Depth
 The package sets no limit on a query's depth, and one that's too deep runs out of stack and panics. So if
@@ -321,87 +458,17 @@ build, so don't set a limit near them.
 | Python, in a main thread with 8 MiB | 7,200 | 6,400 |
 | A native Stet program | 50,000 | 50,000 |
 
-## What's proved
-Here an item is "excluded" if a mandatory part keeps it out. An unknown grade can do that too, unless the
-part is lenient.
+## Working on the package
+`stet test` runs the tests, and `stet test --scripts` adds the scripts in test/. `stet prove` checks the
+proofs. AGENTS.md says where a new test goes, and NOTES.md has the rules that a change has to keep.
 
-These hold of `search`, for any query that you can build, with the arithmetic's real rounding:
-- The matches, their order and their scores are those that grading everything would give, whatever
-  the costs are. No item is left out, unless it's excluded, under `minimum` or beaten by `top` others.
-- An item that fails a mandatory part is never returned, wherever that part is in the query.
-- At full strictness with equal weights over 0, yes-or-no conditions score exactly as in Boolean logic.
-- Doing better on a condition that isn't negated never lowers a score. Nor does it get an item
-  excluded, unless a mandatory part negates that condition.
-- An averaging group's score is the exact weighted average of its parts' scores, to the nearest
-  millionth, if any part has a weight. The same average always gives the same score.
-- A match's losses add up to exactly 1 minus its score.
-- A query is refused just when it has an "or" in which no part has a weight over 0. For this, a negated
-  "and" counts as an "or", and a negated "or" doesn't.
+A search starts in nearmiss.stet, and the rest of it is in core/.
 
-These hold of `search_with_unknowns`, whether it's cautious or hopeful:
-- The matches, their order, their ranges and which are unconfirmed are just what asking about everything
-  would give. No item is left out, unless it's excluded, under `minimum` or beaten by `top` others.
-- Whatever the unknown grades really are, a match's true score is in its range, and it passes every
-  mandatory part unless it's unconfirmed.
-- Learning a grade never widens a range. Doing better on a condition that isn't negated lowers neither
-  end, and making a part lenient changes neither.
-- Each end of an averaging group's range is the exact average of that end of its parts', rounded in the
-  same way.
-- With nothing unknown, both ends are the score that `search` gives, the same items are excluded, and
-  no match is unconfirmed.
-- A match's losses add up to exactly 1 minus its score, and it refuses the same queries as `search`.
-
-All of that still holds with a shortlist, and so do these, for both searches:
-- The matches that you'd get without it come first, in the same order. Their scores, their ranges and
-  which are unconfirmed don't change.
-- Only shortlisted items follow them, best first, and no item comes twice.
-- Every shortlisted item is returned, unless it's excluded. Its score, its range and whether it's
-  unconfirmed are what grading everything would give.
-
-At every allowed distance, each curve gives full credit to just the values in range, and never panics. At
-a distance of 0, it gives the rest no credit.
-
-The proofs stop here:
-- They don't say that a search ends or that it can't panic, and a very deep query does panic.
-- They assume that `grade` doesn't fail, and gives the same answer each time. They use numbers to stand
-  for your conditions.
-- Apart from an average, they take a group's score from the package's own arithmetic. That this matches
-  the formula above is only tested.
-- They don't say which conditions a loss is blamed on, what a match lists to find out, or which grades
-  are asked for. Those are only tested.
-
-The claims are in proved.stet and curves.stet. core/proofs/queries.stet says what a query means, and
-ranges.stet beside it says what it means with unknown grades. averages.stet has the claims about averages.
-
-## What's only tested
-Random queries are compared with plain models for:
-- Each group's score, which is within a millionth of the formula above.
-- How a loss is divided, that none of it goes to a condition that was met in full, and that skipping
-  evaluations doesn't change it.
-- Each costly grade that's asked for: that it's asked once, that the item could still be returned, that
-  the answer may be needed, and that it's the cheapest that the score or a mandatory part is waiting for.
-- That deeply nested mandatory parts, which are judged together, ask for just what they would one by one.
-- That whichever grade fails, the search stops there and fails too.
-- What a match lists to find out, that skipping evaluations doesn't change it, and that a hopeful search
-  blames no unknown.
-- That with nothing unknown, both orders ask for the same grades as `search`, and give the same losses.
-- That a shortlist changes no match's losses or list to find out, and that a shortlisted item's are
-  those of a search for everything.
-- That a shortlisted item is asked just what a search for everything would ask it, and any other item
-  just what it's asked without the shortlist.
-
-Trying every answer also finds no wasted grade in small Boolean queries that name each condition once.
-Nor does it in one group that's `:average`, `:p(2)` or `:strict`, with weights from 0.5 to 3 or of 0,
-and the default `minimum`. Other queries can waste grades, even with one group, as NOTES.md says.
-
-Examples and generated values check the rest:
-- The defaults, and that a weight, a strictness and a cost reach the part that they're given to.
-- That a part is lenient just when `.mandatory_leniently` alone was called on it.
-- The order of grading for an explanation, and the cost of a condition that's named twice.
-- The shapes of the curves, where each reaches 0, and that a nearer value never gets less credit from any
-  of them.
-- The number of passes, by timing deep and wide queries, and nests of mandatory parts.
-- That the depths which are promised above work, by test/hosts.sh and test/largest.stet.
-- That a search ends and doesn't panic. Indexes and ranges are checked at run time, and so is it that
-  an unsettled score or mandatory part has a condition to ask about, that a loss has a part to blame, and
-  that a blamed condition was graded.
+| File | What it does |
+|-|-|
+| queries.stet, translations.stet, plans.stet | Build a query, and turn it into a plan. |
+| queue.stet, shortlists.stet, ranking.stet | Find the top, add the shortlist, and say what makes the result right. |
+| candidates.stet | Judges one item, and chooses what to ask about it next. |
+| formulas.stet, means.stet, scores.stet | Work out an item's score. |
+| mandatory.stet | Judges its mandatory parts, by requirements.stet or nesting.stet. |
+| matches.stet, losses.stet, doubts.stet | Describe each winner, with its losses and what to find out. |
