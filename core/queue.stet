@@ -39,6 +39,8 @@ pub inline fn rank_top<E>(
   for index in 0..item_count {
     // Each item that's still in the running is queued once, under its best case.
     invariant is_sound(plan, minimum, order, known, queue.items(), [])
+
+    // `best_case` skips the other end of a range until an unknown grade has turned up.
     invariant has_unknown or every row in known { not row.has(:unknown) }
 
     row = candidates.first_answers(plan, at => {

@@ -104,8 +104,6 @@ fn left_out(shortlist: [Int], winners: [Candidate], item_count: Size) -> List<Si
   var indexes = List<Size>()
   indexes.reserve(min(shortlist.size, item_count))
   for index in 0..item_count {
-    invariant are_left_out(shortlist, winners, index, indexes)
-
     if is_left_out[index] { indexes.push(index) }
   }
 

@@ -151,6 +151,7 @@ proof fn winners_are_right(
   require winners.size == top or (winners.size < top and queue.size == 0)
   claim is_true_top(plan, grades, top, minimum, order, [], winners)
 
+  // A winner is settled, so its best case is the truth.
   prove every winner in winners {
     winner.index < grades.size
       and qualifies(plan, grades[winner.index], minimum, order)

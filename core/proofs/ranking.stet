@@ -41,6 +41,6 @@ proof fn places_are_kept(
 
     // Each list has the best qualifying item that's left in this place, so it's the same one.
     prove last < winners.size and not outranks(usual[last], winners[last])
-    prove not outranks(winners[last], usual[last])
+    prove not outranks(winners[last], usual[last])  // And neither outranks the other.
   }
 }

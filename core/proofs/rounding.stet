@@ -70,8 +70,11 @@ proof fn average_rises(shares: [Share], worse: [Score], better: [Score]) {
   require worse.size == better.size, every at in 0..worse.size { worse[at] <= better[at] }
   claim average_of(shares, worse) <= average_of(shares, better)
 
+  // The exact sum rises.
   sum_rises(shares, worse, better, shares.size)
   weight = weight_of(shares, shares.size)
+
+  // And rounding keeps that order.
   if weight > 0 {
     nearest_rises(
       average_of(shares, worse).units,

@@ -109,8 +109,7 @@ proof fn shortlist_is_right(
       is_true_top(plan, grades, top, minimum, order, shortlist, start.winners + others)
     }
   } by {
-    prove all_agree(start.known, grades)
-    prove is_true_top(plan, grades, top, minimum, order, [], start.winners)
+    // Each of the others has its true range, and belongs after the winners.
     prove every other in others {
       other.index < grades.size
         and qualifies(plan, grades[other.index], 0, order)
@@ -130,7 +129,6 @@ proof fn shortlist_is_right(
     }
   }
 
-  prove every winner in start.winners { is_final(plan, known, winner) }
   prove every other in others { is_final(plan, known, other) } by {
     if not known[other.index].has(:unknown) {
       formulas.ends_meet(plan.formula, known[other.index], true)
