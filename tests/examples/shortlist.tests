@@ -160,10 +160,11 @@ test "a shortlisted item's unknown fails a mandatory part, and is unconfirmed in
     == [true]
 }
 
+const pairs: List<List<Score>> = [[0.2, 1], [1, 1], [0.4, 0], [0, 0]]
+
 test "the rest of a shortlist is graded after the top, in the list's order" {
-  items: List<List<Score>> = [[0.2, 1], [1, 1], [0.4, 0], [0, 0]]
   query = all_of([want(0), want(1, cost: 5)], :average)
-  recording = record(items, query, look_up, top: 1, shortlist: [3, 0])
+  recording = record(pairs, query, look_up, top: 1, shortlist: [3, 0])
   expect recording.entries.map(entry => (entry.index, entry.score)) == [(1, 1), (0, 0.6), (3, 0)]
   expect recording.asked == [(0, 0), (1, 0), (2, 0), (3, 0), (1, 1), (0, 1), (3, 1)]
 }
@@ -171,4 +172,41 @@ test "the rest of a shortlist is graded after the top, in the list's order" {
 test "for the top 0, each shortlisted item is settled before the next is graded at all" {
   expect asked(cheap_and_quiet(100), 0, [dale, birch])
     == [("Birch", :cheap), ("Birch", :quiet), ("Dale", :cheap), ("Dale", :quiet)]
+}
+
+test "the top 0 returns the shortlist best first, and grades it in the list's order" {
+  query = all_of([want(0), want(1, cost: 5)], :average)
+  recording = record(pairs, query, look_up, top: 0, shortlist: [3, 0])
+  expect recording.entries.map(entry => (entry.index, entry.score)) == [(0, 0.6), (3, 0)]
+  expect recording.asked == [(0, 0), (0, 1), (3, 0), (3, 1)]
+}
+
+test "for the top 0, an item that fails a free mandatory part gets no costly grade" {
+  query = all_of([want(0).mandatory(0.1), want(1, cost: 5)], :average)
+  recording = record(pairs, query, look_up, top: 0, shortlist: [3, 0])
+  expect recording.entries.map(entry => (entry.index, entry.score)) == [(0, 0.6)]
+  expect recording.asked == [(0, 0), (0, 1), (3, 0)]
+}
+
+test "for the top 0, a repeated or missing position adds nothing, and no shortlist gives nothing" {
+  query = all_of([want(0), want(1, cost: 5)], :average)
+  recording = record(pairs, query, look_up, top: 0, shortlist: [3, 3, 4, -1])
+  expect recording.entries.map(entry => (entry.index, entry.score)) == [(3, 0)]
+  expect recording.asked == [(3, 0), (3, 1)]
+
+  without = record(pairs, query, look_up, top: 0)
+  expect without.entries == [] and without.asked == []
+}
+
+test "for the top 0, a shortlist with an unknown grade follows the search's order" {
+  items: List<List<Score?>> = [[0.2, none], [1, 1], [0.4, 0], [0, 0]]
+  query = all_of([want(0), want(1, cost: 5)], :average)
+
+  cautious = search_with_unknowns(items, query, look_up, top: 0, shortlist: [0, 2])
+  expect cautious.map(found => (found.index, found.low, found.high, copy found.to_find_out))
+    == [(2, 0.2, 0.2, []), (0, 0.1, 0.6, [1])]
+
+  hopeful = search_with_unknowns(items, query, look_up, top: 0, order: :hopeful, shortlist: [0, 2])
+  expect hopeful.map(found => (found.index, found.low, found.high, copy found.to_find_out))
+    == [(0, 0.1, 0.6, [1]), (2, 0.2, 0.2, [])]
 }
