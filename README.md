@@ -388,6 +388,7 @@ Examples and generated values check the rest:
 - The order of grading for an explanation, and the cost of a condition that's named twice.
 - The shapes of the curves, where each reaches 0, and that a nearer value never gets less credit from any
   of them.
+- The memory that a shortlist takes for each other item, by counting bytes.
 - The number of passes, by timing deep and wide queries, and nests of mandatory parts.
 - That the depths which are promised below work, by test/hosts.sh and test/largest.stet.
 - That the commands under Your first search print what's shown, by test/readme.sh.
@@ -417,7 +418,8 @@ If the items all tie, few grades can be skipped. A million of them under eight c
 
 **Memory grows as items times conditions, whether or not they're graded.** Each pair takes about 9 bytes.
 So 300,000 items under 1,000 costly conditions take 2.7 GB, even if all but ten fail a free filter. If
-that's too much, filter the list before you search it.
+that's too much, filter the list before you search it. A search for just the shortlist takes only 25 bytes
+for each other item, whatever the query is.
 
 Scoring and explaining an item take a few passes over the query, and a few more for each costly grade.
 So the time for one item grows as the square of the costly conditions that it needs, and depends on the

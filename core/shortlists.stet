@@ -34,7 +34,7 @@ pub inline fn add_rest<E>(
   if shortlist.is_empty() { return }
 
   indexes = left_out(shortlist, ranked.winners, item_count)
-  ranked.known.grow_to(item_count, [])
+  pad(edit ranked.known, item_count)
   spec padded = ranked.known
   var others = List<Candidate>()
   for done, index in indexes {
@@ -82,6 +82,16 @@ pub inline fn add_rest<E>(
       sorted,
     )
   }
+}
+
+// Gives an empty row to each item that has none. `grow_to` would take twice the memory for that,
+// which is most of what a search for the top 0 costs.
+fn pad(edit known: List<List<Answer>>, item_count: Size) {
+  claim known.size == max(item_count, (old known).size) and (old known).is_prefix_of(known)
+  claim every index in (old known).size..known.size { known[index].is_empty() }
+
+  known.reserve(item_count - known.size)
+  while known.size < item_count { known.push([]) }
 }
 
 // Returns the shortlisted items that didn't win, once each and in the list's order.
